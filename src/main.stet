@@ -1,0 +1,43 @@
+// world-browser --listen HOST:PORT
+//
+// A UDP server list for a survival game. One task owns the list and answers each datagram in turn,
+// so every reply shows the list as it was at one moment.
+
+import cli
+import io
+import net
+import serving
+import tasks
+import ./browser { Browser }
+import ./wire
+
+data Options is cli.Cli {
+  listen: net.Address,  // where hosts and players send their packets
+}
+
+// Returns true if it was canceled, and false if the socket failed.
+fn serve(socket: net.Socket) -> Bool {
+  var browser = Browser()
+  loop {
+    var datagram = List<u8>()
+    match Udp.receive(socket, edit datagram, wire.max_datagram_size) {
+      :ok(_, peer) => {
+        sender = peer.endpoint() else continue  // A Unix socket's sender can't be answered.
+        reply = browser.answer(sender, datagram) else continue
+        _ = Udp.reply(socket, peer, reply)  // If it's lost, the client asks again.
+      }
+      :refused | :timed_out => {}
+      :closed | :canceled | :malformed => return tasks.is_canceled()
+    }
+  }
+}
+
+// The exit code is 2 for a bad option, and 1 for any other failure.
+fn main() -> u8 {
+  Options { listen } = cli.read<Options>("world-browser") catch e { return cli.report(e) }
+  _serving = serving.begin()
+  socket = net.listen_udp(listen.host, listen.port)
+  Console.line("listening on {listen}")
+  was_told_to_stop = tasks.cancel_when(() => serve(socket), () => { _ = Signal.wait_for_term() })
+  if was_told_to_stop { 0 } else { io.report(1, "world-browser: the socket failed") }
+}
