@@ -22,6 +22,7 @@ A world is known by the address and port that it announces from, and players are
 
 | Field | Type | |
 |-|-|-|
+| cookie | u64 | from the latest challenge, or 0 at first |
 | name | text | 1 to 64 bytes, with no control characters or direction marks |
 | population | u16 | may be over the capacity |
 | capacity | u16 | |
@@ -29,6 +30,10 @@ A world is known by the address and port that it announces from, and players are
 ### Accepted (kind 129)
 
 It has no fields.
+
+### Challenge (kind 130)
+
+It has one u64, a cookie, and means that nothing was changed. Send the request again with that cookie, which shows that the address is really yours. It's good for 10 to 20 minutes.
 
 ## Refused (kind 255)
 

@@ -10,17 +10,23 @@ fn put_text(edit out: List<u8>, text: Str) {
   out.extend(text)
 }
 
-pub data Announcement { name: Text = "Norrland", population: u16 = 0, capacity: u16 = 100 }
+pub data Announcement {
+  cookie: u64 = 0,
+  name: Text = "Norrland",
+  population: u16 = 0,
+  capacity: u16 = 100,
+}
 
 pub fn Announcement.bytes(self) -> List<u8> {
   var out = header(1)
+  out.put_be64(@cookie)
   put_text(edit out, @name)
   out.put_be16(@population)
   out.put_be16(@capacity)
   out
 }
 
-pub type Answer = silence | accepted | refused(u8)
+pub type Answer = silence | accepted | challenge(u64) | refused(u8)
 
 pub fn read_answer(datagram: [u8]) -> Answer {
   if datagram.is_empty() { return :silence }
@@ -30,6 +36,7 @@ pub fn read_answer(datagram: [u8]) -> Answer {
   expect input.be32() == request_id
   answer: Answer = match kind {
     129 => :accepted
+    130 => :challenge(input.be64())
     255 => :refused(input.u8())
     else => panic("an unknown kind of reply")
   }

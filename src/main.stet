@@ -9,6 +9,7 @@ import net
 import serving
 import tasks
 import ./browser { Browser }
+import ./seals { Sealer }
 import ./wire
 
 data Options is cli.Cli {
@@ -17,13 +18,16 @@ data Options is cli.Cli {
 
 // Returns true if it was canceled, and false if the socket failed.
 fn serve(socket: net.Socket) -> Bool {
-  var browser = Browser()
+  started = Clock.monotonic()
+  var key = [u8(0); 16]
+  key.copy_from(Random.bytes(16))
+  var browser = Browser(Sealer(key))
   loop {
     var datagram = List<u8>()
     match Udp.receive(socket, edit datagram, wire.max_datagram_size) {
       :ok(_, peer) => {
         sender = peer.endpoint() else continue  // A Unix socket's sender can't be answered.
-        reply = browser.answer(sender, datagram) else continue
+        reply = browser.answer(sender, datagram, Clock.monotonic() - started) else continue
         _ = Udp.reply(socket, peer, reply)  // If it's lost, the client asks again.
       }
       :refused | :timed_out => {}

@@ -16,9 +16,16 @@ fn send(name: Str, datagram: [u8]) -> Answer {
   client.read_answer(reply)
 }
 
-test "an announcement is accepted" {
+fn cookie_for(host: Str) -> u64 {
+  :challenge(cookie) = send(host, Announcement {}.bytes()) else panic("there was no challenge")
+  cookie
+}
+
+test "an announcement is accepted only with the cookie that was sent to its address" {
   with_server(() => {
-    expect send("host", Announcement { name: "Älvdalen" }.bytes()) == :accepted
+    announcement = Announcement { cookie: cookie_for("host"), name: "Älvdalen" }
+    expect send("stranger", announcement.bytes()) is :challenge(_)
+    expect send("host", announcement.bytes()) == :accepted
   })
 }
 

@@ -10,13 +10,13 @@ const first_reply_kind = 128
 pub data Header { kind: u8, id: u32 }
 pub const header_size = 9
 
-pub type Request = announce(World)
+pub type Request = announce(cookie: u64, world: World)
 
 pub table Refusal | code: u8 {
   malformed       | 1
 }
 
-pub type Reply = accepted | refused(Refusal)
+pub type Reply = accepted | challenge(cookie: u64) | refused(Refusal)
 
 // ## Requests
 
@@ -37,7 +37,7 @@ pub fn read_request(kind: u8, body: [u8]) -> Request fails Refusal {
 
 fn read_fields(kind: u8, edit input: Cursor) -> Request {
   match kind {
-    1 => :announce(read_world(edit input))
+    1 => :announce(input.be64(), read_world(edit input))
     else => fail Refusal.malformed
   }
 }
@@ -62,6 +62,7 @@ pub fn write_reply(id: u32, reply: Reply) -> List<u8> {
   out.put_be32(id)
   match reply {
     :accepted => {}
+    :challenge(cookie) => out.put_be64(cookie)
     :refused(refusal) => out.push(refusal.code)
   }
 
@@ -69,6 +70,7 @@ pub fn write_reply(id: u32, reply: Reply) -> List<u8> {
 }
 
 table kind_of(reply: Reply) -> u8 {
-  :accepted   => 129
-  :refused(_) => 255
+  :accepted     => 129
+  :challenge(_) => 130
+  :refused(_)   => 255
 }

@@ -1,0 +1,21 @@
+// Numbers that only this run of the server can make. A client hands one back, so that the server
+// can trust what it covers without having stored anything.
+import addr { Endpoint }
+import siphash
+
+const cookie_period = 10m
+
+pub type Sealer { key: [u8; 16] }
+
+// The key has to be random and secret.
+pub fn Sealer.new(key: [u8; 16]) -> Sealer { Sealer { key } }
+
+// A cookie is sent to an address, so whoever hands it back can receive there and hasn't forged it.
+pub fn Sealer.cookie(self, address: Endpoint, uptime: Duration) -> u64 {
+  siphash.siphash(@key, "cookie {address} {uptime.round_down(cookie_period).seconds()}")
+}
+
+// A cookie is good until the end of the period after its own.
+pub fn Sealer.accepts_cookie(self, cookie: u64, address: Endpoint, uptime: Duration) -> Bool {
+  cookie == @cookie(address, uptime) or cookie == @cookie(address, uptime - cookie_period)
+}
