@@ -2,11 +2,13 @@
 import addr { Endpoint }
 import ./world { World }
 
-pub data Listing { address: Endpoint, world: World }
+// Serials count up, and are never used again.
+pub data Listing { serial: Int, address: Endpoint, world: World }
 
 pub type Directory {
   pub readonly listings: List<Listing> = [],
   positions: Map<Endpoint, Size> = Map(),
+  next_serial: Int = 0,
 }
 
 pub fn Directory.new() -> Directory { Directory {} }
@@ -16,6 +18,7 @@ pub fn Directory.announce(edit self, address: Endpoint, take world: World) {
     @listings[at].world = world
   } else {
     @positions[address] = @listings.size
-    @listings.push(Listing { address, world })
+    @listings.push(Listing { serial: @next_serial, address, world })
+    @next_serial += 1
   }
 }

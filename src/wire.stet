@@ -1,5 +1,6 @@
 // Reads requests and writes replies, as PROTOCOL.md lays them out.
 import cursor { Cursor }
+import ./paging { Match }
 import ./world { Name, World }
 
 pub const max_datagram_size = 1472
@@ -55,6 +56,12 @@ fn read_text(edit input: Cursor) -> Text {
 }
 
 // ## Replies
+
+// Returns how many bytes of a page a match takes.
+pub fn match_size(found: Match) -> Int {
+  address_size = if found.address.address is :v4(_) { 4 } else { 16 }
+  8 + address_size + found.world.name.size
+}
 
 pub fn write_reply(id: u32, reply: Reply) -> List<u8> {
   var out = copy magic.bytes
