@@ -35,6 +35,38 @@ It has no fields.
 
 It has one u64, a cookie, and means that nothing was changed. Send the request again with that cookie, which shows that the address is really yours. It's good for 10 to 20 minutes.
 
+## Players
+
+### Query (kind 3)
+
+Pad it to between 1,200 and 1,472 bytes. The larger it is, the more matches fit in the reply.
+
+| Field | Type | |
+|-|-|-|
+| party | u16 | how many free slots a world needs, at least 1 |
+| marker | u8 size, and bytes | empty at first, and then the last page's |
+
+### Page (kind 131)
+
+| Field | Type | |
+|-|-|-|
+| marker | u8 size, and bytes | empty on the last page |
+| count | u8 | |
+| matches | | that many of the following |
+
+| Field | Type | |
+|-|-|-|
+| family | u8 | 4 or 6 |
+| address | 4 or 16 bytes | |
+| port | u16 | |
+| name | text | |
+| population | u16 | |
+| capacity | u16 | |
+
+For the next page, send the same query with this page's marker. The padding and the id may differ. A marker can be used again, and from any address.
+
+Worlds come in the order that they were first announced.
+
 ## Refused (kind 255)
 
 It has one u8:
@@ -42,3 +74,5 @@ It has one u8:
 | Code | Meaning |
 |-|-|
 | 1 | The request is cut short, has a value out of range, or is of an unknown kind |
+| 2 | The query isn't padded to 1,200 bytes |
+| 3 | The marker is damaged, is for another query, or is from before the server restarted. Start over |

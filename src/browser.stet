@@ -1,8 +1,9 @@
 // Answers one datagram at a time. Nothing here waits, or uses the network or the clock.
 import addr { Endpoint }
 import ./directory { Directory }
+import ./paging
 import ./seals { Sealer }
-import ./wire { Reply, Request }
+import ./wire { Refusal, Reply, Search }
 
 pub type Browser { directory: Directory, sealer: Sealer }
 
@@ -14,15 +15,17 @@ pub fn Browser.answer(edit self, sender: Endpoint, datagram: [u8], uptime: Durat
   claim if result is some(bytes) { bytes.size <= datagram.size }
 
   header = try wire.read_header(datagram)
-  body = datagram[wire.header_size..]
-  reply = @handle(sender, wire.read_request(header.kind, body), uptime) catch e { Reply.refused(e) }
+  reply = @handle(sender, header.kind, datagram, uptime) catch refusal { Reply.refused(refusal) }
 
   bytes = wire.write_reply(header.id, reply)
   if bytes.size <= datagram.size { bytes } else { none }
 }
 
-fn Browser.handle(edit self, sender: Endpoint, take request: Request, uptime: Duration) -> Reply {
-  match take request {
+fn Browser.handle(edit self, sender: Endpoint, kind: u8, datagram: [u8], uptime: Duration) -> Reply
+    fails Refusal {
+  require datagram.size >= wire.header_size
+
+  match wire.read_request(kind, datagram[wire.header_size..]) {
     :announce(cookie, world) => {
       if not @sealer.accepts_cookie(cookie, sender, uptime) {
         return :challenge(@sealer.cookie(sender, uptime))
@@ -31,5 +34,19 @@ fn Browser.handle(edit self, sender: Endpoint, take request: Request, uptime: Du
       @directory.announce(sender, world)
       :accepted
     }
+    :search(search) => @search(search, datagram.size)
   }
+}
+
+// This can't edit the list, so it keeps nothing about the player.
+fn Browser.search(self, search: Search, request_size: Size) -> Reply fails Refusal {
+  if request_size < wire.min_query_size { fail :unpadded }
+  from = match search.marker {
+    none => paging.first_place
+    some(marker) if @sealer.accepts_marker(marker, search.terms) => marker.from
+    some(_) => fail :bad_marker
+  }
+
+  page = paging.find_page(@directory, search.query, from, request_size - wire.page_overhead)
+  :page(page.matches, page.next.map(next => @sealer.marker(next, search.terms)))
 }

@@ -1,5 +1,6 @@
 // The clients' side of PROTOCOL.md, for tests. It shares no code with the server's side.
-import cursor
+import addr
+import cursor { Cursor }
 
 const request_id: u32 = 0x0102_0304
 
@@ -26,7 +27,51 @@ pub fn Announcement.bytes(self) -> List<u8> {
   out
 }
 
-pub type Answer = silence | accepted | challenge(u64) | refused(u8)
+pub data Wish { party: u16 = 1, marker: List<u8> = [], padded_size: Size = 1200 }
+
+pub fn Wish.bytes(self) -> List<u8> {
+  var out = header(3)
+  out.put_be16(@party)
+  out.push(u8(@marker.size))
+  out.extend(@marker)
+  out.grow_to(@padded_size, 0)
+  out
+}
+
+pub data Row { address: addr.Endpoint, name: Text, population: u16, capacity: u16 }
+pub data Results { marker: List<u8>, rows: List<Row> }
+
+pub fn Results.names(self) -> List<Text> { @rows.map(row => row.name) }
+
+fn read_sized(edit input: Cursor) -> List<u8> {
+  size = input.u8()
+  copy input.bytes(size)
+}
+
+fn read_row(edit input: Cursor) -> Row {
+  family = input.u8()
+  expect family is 4 | 6
+  address = addr.from_bytes(input.bytes(if family == 4 { 4 } else { 16 })) else panic("no address")
+  Row {
+    address: addr.Endpoint { address, port: input.be16() },
+    name: read_sized(edit input).utf8_lossy(),
+    population: input.be16(),
+    capacity: input.be16(),
+  }
+}
+
+fn read_results(edit input: Cursor) -> Results {
+  var results = Results { marker: read_sized(edit input), rows: [] }
+  for _ in 0..input.u8() { results.rows.push(read_row(edit input)) }
+  results
+}
+
+pub type Answer = silence | accepted | challenge(u64) | page(Results) | refused(u8)
+
+pub fn Answer.results(self) -> Results {
+  :page(results) = self else panic("expected a page, but got {self}")
+  results
+}
 
 pub fn read_answer(datagram: [u8]) -> Answer {
   if datagram.is_empty() { return :silence }
@@ -37,6 +82,7 @@ pub fn read_answer(datagram: [u8]) -> Answer {
   answer: Answer = match kind {
     129 => :accepted
     130 => :challenge(input.be64())
+    131 => :page(read_results(edit input))
     255 => :refused(input.u8())
     else => panic("an unknown kind of reply")
   }

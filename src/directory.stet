@@ -3,12 +3,12 @@ import addr { Endpoint }
 import ./world { World }
 
 // Serials count up, and are never used again.
-pub data Listing { serial: Int, address: Endpoint, world: World }
+pub data Listing { serial: u64, address: Endpoint, world: World }
 
 pub type Directory {
   pub readonly listings: List<Listing> = [],
   positions: Map<Endpoint, Size> = Map(),
-  next_serial: Int = 0,
+  next_serial: u64 = 0,
 }
 
 pub fn Directory.new() -> Directory { Directory {} }

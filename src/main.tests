@@ -1,6 +1,7 @@
 // These tests run the real main on a simulated network and clock.
-import server/scenarios { checkpoint, send_sigterm, udp_connect_to, write_bytes }
-import ./client { Announcement, Answer }
+import tasks
+import server/scenarios { checkpoint, kill, send_sigterm, start, udp_connect_to, write_bytes }
+import ./client { Announcement, Answer, Wish }
 
 with scenarios
 
@@ -21,11 +22,30 @@ fn cookie_for(host: Str) -> u64 {
   cookie
 }
 
+// The world's name is also its host's.
+fn announce(announcement: Announcement) -> Answer {
+  cookie = cookie_for(announcement.name)
+  send(announcement.name, Announcement { ..announcement, cookie }.bytes())
+}
+
+fn find(wish: Wish) -> Answer { send("player", wish.bytes()) }
+
+// About fifteen of these fit on a page.
+fn long_name(number: Int) -> Text { "world {number.zero_pad(2)}".pad_end(64, '.') }
+
+fn announce_many(count: Int) {
+  for number in 0..count {
+    expect announce(Announcement { name: long_name(number) }) == :accepted
+  }
+}
+
 test "an announcement is accepted only with the cookie that was sent to its address" {
   with_server(() => {
     announcement = Announcement { cookie: cookie_for("host"), name: "Älvdalen" }
     expect send("stranger", announcement.bytes()) is :challenge(_)
+    expect find(Wish {}).results().rows.is_empty()
     expect send("host", announcement.bytes()) == :accepted
+    expect find(Wish {}).results().names() == ["Älvdalen"]
   })
 }
 
@@ -45,6 +65,63 @@ test "there's no reply to a stranger's packet, to a reply, or where even a refus
     expect send("a", concat([client.header(255), [1, 0, 0, 0]])) == :silence
     expect send("a", client.header(9)) == :silence
     expect send("a", concat([client.header(9), [0]])) == :refused(1)
+  })
+}
+
+test "a party is shown only the worlds with room for all of it" {
+  with_server(() => {
+    _ = announce(Announcement { name: "tight", population: 7, capacity: 10 })
+    _ = announce(Announcement { name: "roomy", population: 6, capacity: 10 })
+    [row] = find(Wish { party: 4 }).results().rows else panic("expected one match")
+    expect (row.name, row.population, row.capacity) == ("roomy", 6, 10)
+    expect find(Wish { party: 0 }) == :refused(1)
+  })
+}
+
+test "a player pages through, and more padding buys a longer page" {
+  with_server(() => {
+    announce_many(20)
+    first = find(Wish {}).results()
+    second = find(Wish { marker: first.marker }).results()
+    expect first.names() + second.names() == List.filled_by(20, long_name)
+    expect second.marker.is_empty()
+    expect find(Wish { padded_size: 1472 }).results().rows.size > first.rows.size
+    expect find(Wish { padded_size: 1199 }) == :refused(2)
+  })
+}
+
+test "players who page at once, while a host announces, each see every world once" {
+  with_server(() => {
+    announce_many(20)
+    simulate(only: [], () => tasks.map_index(4, i => {
+      if i == 0 {
+        expect announce(Announcement { name: long_name(3), population: 1 }) == :accepted
+      } else {
+        first = send("player {i}", Wish {}.bytes()).results()
+        second = send("player {i}", Wish { marker: first.marker }.bytes()).results()
+        expect first.names() + second.names() == List.filled_by(20, long_name)
+      }
+    }))
+  })
+}
+
+test "a marker is refused if it's damaged, for another query, or from before a restart" {
+  with_server(() => {
+    announce_many(20)
+    marker = find(Wish {}).results().marker
+    for at in 0..marker.size {
+      var damaged = copy marker
+      damaged[at] ^= 1
+      expect find(Wish { marker: damaged }) == :refused(3)
+    }
+
+    expect find(Wish { marker: marker[1..] }) == :refused(3)
+    expect find(Wish { party: 2, marker }) == :refused(3)
+
+    kill()
+    start([])
+    announce_many(20)
+    expect find(Wish { marker }) == :refused(3)
   })
 }
 

@@ -9,7 +9,7 @@ import ./query { Query }
 import ./wire
 import ./world { World }
 
-pub data Place { serial: Int }
+pub data Place { serial: u64 }
 
 pub const first_place = Place { serial: 0 }
 

@@ -2,6 +2,7 @@
 // can trust what it covers without having stored anything.
 import addr { Endpoint }
 import siphash
+import ./paging { Place }
 
 const cookie_period = 10m
 
@@ -18,4 +19,17 @@ pub fn Sealer.cookie(self, address: Endpoint, uptime: Duration) -> u64 {
 // A cookie is good until the end of the period after its own.
 pub fn Sealer.accepts_cookie(self, cookie: u64, address: Endpoint, uptime: Duration) -> Bool {
   cookie == @cookie(address, uptime) or cookie == @cookie(address, uptime - cookie_period)
+}
+
+// All that the server needs in order to continue a search. The player keeps it.
+pub data Marker { from: Place, seal: u64 }
+
+// The seal covers the query's terms, since another query would silently miss the worlds before
+// `from`. It also shuts out an earlier run's markers, whose places mean nothing now.
+pub fn Sealer.marker(self, from: Place, terms: [u8]) -> Marker {
+  Marker { from, seal: siphash.siphash(@key, concat(["marker {from.serial} ", terms])) }
+}
+
+pub fn Sealer.accepts_marker(self, marker: Marker, terms: [u8]) -> Bool {
+  marker == @marker(marker.from, terms)
 }

@@ -1,9 +1,14 @@
 // Reads requests and writes replies, as PROTOCOL.md lays them out.
 import cursor { Cursor }
-import ./paging { Match }
+import ./paging { Match, Place }
+import ./query { Party, Query }
+import ./seals { Marker }
 import ./world { Name, World }
 
 pub const max_datagram_size = 1472
+
+// Any one match fits in a reply of this size, so no world can hold up a search.
+pub const min_query_size = 1200
 
 const magic: Str = "SWB1"
 const first_reply_kind = 128
@@ -11,13 +16,27 @@ const first_reply_kind = 128
 pub data Header { kind: u8, id: u32 }
 pub const header_size = 9
 
-pub type Request = announce(cookie: u64, world: World)
+const marker_size = 16
+
+// The most that a page takes, apart from its matches.
+pub const page_overhead = header_size + 1 + marker_size + 1
+
+// `terms` is the query as it was sent, for a marker's seal to cover.
+pub data Search { query: Query, terms: List<u8>, marker: Marker? }
+
+pub type Request = announce(cookie: u64, world: World) | search(Search)
 
 pub table Refusal | code: u8 {
   malformed       | 1
+  unpadded        | 2
+  bad_marker      | 3
 }
 
-pub type Reply = accepted | challenge(cookie: u64) | refused(Refusal)
+pub type Reply =
+  | accepted
+  | challenge(cookie: u64)
+  | page(matches: List<Match>, marker: Marker?)
+  | refused(Refusal)
 
 // ## Requests
 
@@ -39,6 +58,7 @@ pub fn read_request(kind: u8, body: [u8]) -> Request fails Refusal {
 fn read_fields(kind: u8, edit input: Cursor) -> Request {
   match kind {
     1 => :announce(input.be64(), read_world(edit input))
+    3 => :search(read_search(edit input))
     else => fail Refusal.malformed
   }
 }
@@ -48,6 +68,26 @@ fn read_world(edit input: Cursor) -> World {
   population = input.be16()
   capacity = input.be16()
   World { name, population, capacity }
+}
+
+fn read_search(edit input: Cursor) -> Search {
+  body = input.rest
+  query = read_query(edit input)
+  terms = copy body[..body.size - input.remaining()]
+  Search { query, terms, marker: read_marker(edit input) }
+}
+
+fn read_query(edit input: Cursor) -> Query {
+  party = Party.of(input.be16()) else fail Refusal.malformed
+  Query { party }
+}
+
+fn read_marker(edit input: Cursor) -> Marker? {
+  size = input.u8()
+  if size == 0 { return none }
+  if size != marker_size { fail Refusal.bad_marker }
+  serial = input.be64()
+  Marker { from: Place { serial }, seal: input.be64() }
 }
 
 fn read_text(edit input: Cursor) -> Text {
@@ -70,14 +110,48 @@ pub fn write_reply(id: u32, reply: Reply) -> List<u8> {
   match reply {
     :accepted => {}
     :challenge(cookie) => out.put_be64(cookie)
+    :page(matches, marker) => {
+      put_marker(edit out, marker)
+      out.push(u8.of(matches.size) else panic("a datagram can't hold that many matches"))
+      for found in matches { put_match(edit out, found) }
+    }
     :refused(refusal) => out.push(refusal.code)
   }
 
   out
 }
 
+fn put_marker(edit out: List<u8>, marker: Marker?) {
+  Marker { from, seal } = marker else return out.push(0)
+  out.push(marker_size)
+  out.put_be64(from.serial)
+  out.put_be64(seal)
+}
+
+fn put_match(edit out: List<u8>, found: Match) {
+  Match { address, world } = found
+  match address.address {
+    :v4(bits) => {
+      out.push(4)
+      out.put_be32(bits)
+    }
+    :v6(high, low) => {
+      out.push(6)
+      out.put_be64(high)
+      out.put_be64(low)
+    }
+  }
+
+  out.put_be16(address.port)
+  out.push(u8(world.name.size))
+  out.extend(world.name)
+  out.put_be16(world.population)
+  out.put_be16(world.capacity)
+}
+
 table kind_of(reply: Reply) -> u8 {
   :accepted     => 129
   :challenge(_) => 130
+  :page(..)     => 131
   :refused(_)   => 255
 }
