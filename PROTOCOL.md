@@ -2,7 +2,7 @@
 
 Each request is one UDP datagram of at most 1,472 bytes, and gets at most one datagram back. If nothing comes, send the same request again.
 
-Numbers are unsigned and big-endian. A `text` is a u8 size and then that many bytes of UTF-8.
+Numbers are unsigned and big-endian. A `text` is a u8 size and then that many bytes of UTF-8. `mods` is a u8 count and then that many u32 ids of modifications, in any order.
 
 Every packet begins with this header:
 
@@ -26,6 +26,8 @@ A world is known by the address and port that it announces from, and players are
 | name | text | 1 to 64 bytes, with no control characters or direction marks |
 | population | u16 | may be over the capacity |
 | capacity | u16 | |
+| season | u8 | 0 spring, 1 summer, 2 autumn, 3 winter |
+| mods | mods | those installed |
 
 ### Accepted (kind 129)
 
@@ -44,6 +46,10 @@ Pad it to between 1,200 and 1,472 bytes. The larger it is, the more matches fit 
 | Field | Type | |
 |-|-|-|
 | party | u16 | how many free slots a world needs, at least 1 |
+| seasons | u8 | the sum of those that will do: 1 spring, 2 summer, 4 autumn, 8 winter. At least one |
+| required | mods | a world has to have all of these |
+| others rule | u8 | what else it may have: 0 for anything but the next list, 1 for nothing but the next list |
+| others | mods | so rule 0 with no ids allows anything, and rule 1 with no ids allows nothing else |
 | marker | u8 size, and bytes | empty at first, and then the last page's |
 
 ### Page (kind 131)
@@ -62,6 +68,8 @@ Pad it to between 1,200 and 1,472 bytes. The larger it is, the more matches fit 
 | name | text | |
 | population | u16 | |
 | capacity | u16 | |
+| season | u8 | |
+| mods | mods | in ascending order |
 
 For the next page, send the same query with this page's marker. The padding and the id may differ. A marker can be used again, and from any address.
 

@@ -11,11 +11,18 @@ fn put_text(edit out: List<u8>, text: Str) {
   out.extend(text)
 }
 
+fn put_mods(edit out: List<u8>, ids: [u32]) {
+  out.push(u8(ids.size))
+  for id in ids { out.put_be32(id) }
+}
+
 pub data Announcement {
   cookie: u64 = 0,
   name: Text = "Norrland",
   population: u16 = 0,
   capacity: u16 = 100,
+  season: u8 = 0,
+  mods: List<u32> = [],
 }
 
 pub fn Announcement.bytes(self) -> List<u8> {
@@ -24,21 +31,43 @@ pub fn Announcement.bytes(self) -> List<u8> {
   put_text(edit out, @name)
   out.put_be16(@population)
   out.put_be16(@capacity)
+  out.push(@season)
+  put_mods(edit out, @mods)
   out
 }
 
-pub data Wish { party: u16 = 1, marker: List<u8> = [], padded_size: Size = 1200 }
+pub data Wish {
+  party: u16 = 1,
+  seasons: u8 = 15,
+  required: List<u32> = [],
+  others_rule: u8 = 0,
+  others: List<u32> = [],
+  marker: List<u8> = [],
+  padded_size: Size = 1200,
+}
 
 pub fn Wish.bytes(self) -> List<u8> {
   var out = header(3)
   out.put_be16(@party)
+  out.push(@seasons)
+  put_mods(edit out, @required)
+  out.push(@others_rule)
+  put_mods(edit out, @others)
   out.push(u8(@marker.size))
   out.extend(@marker)
   out.grow_to(@padded_size, 0)
   out
 }
 
-pub data Row { address: addr.Endpoint, name: Text, population: u16, capacity: u16 }
+pub data Row {
+  address: addr.Endpoint,
+  name: Text,
+  population: u16,
+  capacity: u16,
+  season: u8,
+  mods: List<u32>,
+}
+
 pub data Results { marker: List<u8>, rows: List<Row> }
 
 pub fn Results.names(self) -> List<Text> { @rows.map(row => row.name) }
@@ -46,6 +75,12 @@ pub fn Results.names(self) -> List<Text> { @rows.map(row => row.name) }
 fn read_sized(edit input: Cursor) -> List<u8> {
   size = input.u8()
   copy input.bytes(size)
+}
+
+fn read_mods(edit input: Cursor) -> List<u32> {
+  var ids = List<u32>()
+  for _ in 0..input.u8() { ids.push(input.be32()) }
+  ids
 }
 
 fn read_row(edit input: Cursor) -> Row {
@@ -57,6 +92,8 @@ fn read_row(edit input: Cursor) -> Row {
     name: read_sized(edit input).utf8_lossy(),
     population: input.be16(),
     capacity: input.be16(),
+    season: input.u8(),
+    mods: read_mods(edit input),
   }
 }
 

@@ -78,6 +78,23 @@ test "a party is shown only the worlds with room for all of it" {
   })
 }
 
+test "a player chooses by season and mods" {
+  with_server(() => {
+    _ = announce(Announcement { name: "plain" })
+    _ = announce(Announcement { name: "cold", season: 3, mods: [9, 4, 9] })
+    [row] = find(Wish { seasons: 8 + 2 }).results().rows else panic("expected one match")
+    expect (row.name, row.season) == ("cold", 3) and row.mods == [4, 9]
+    expect find(Wish { required: [9] }).results().names() == ["cold"]
+    expect find(Wish { others: [4] }).results().names() == ["plain"]
+    expect find(Wish { others_rule: 1, others: [4] }).results().names() == ["plain"]
+
+    expect send("host", Announcement { season: 4 }.bytes()) == :refused(1)
+    for wish in [Wish { seasons: 0 }, Wish { seasons: 16 }, Wish { others_rule: 2 }] {
+      expect find(wish) == :refused(1)
+    }
+  })
+}
+
 test "a player pages through, and more padding buys a longer page" {
   with_server(() => {
     announce_many(20)

@@ -1,5 +1,5 @@
 // Each of these worlds takes this many bytes of a page.
-const match_size = 13
+const match_size = 15
 const pair = Query { party: 2 }
 
 fn announce(edit directory: Directory, port: u16, population: u16 = 0) {

@@ -1,10 +1,32 @@
 // What a player is looking for.
-import ./world { World }
+import ./world { Mods, Season, World }
 
 pub type Party = u16 where it >= 1
 
-pub data Query { party: Party }
+// Which mods a world may have besides the required ones.
+pub type OtherMods = anything_but(Mods) | nothing_but(Mods)
+
+pub data Query {
+  party: Party,
+  seasons: List<Season> = [:spring, :summer, :autumn, :winter],
+  required_mods: Mods = Mods.of([]),
+  other_mods: OtherMods = :anything_but(Mods.of([])),
+}
 
 pub fn Query.matches(self, world: World) -> Bool {
   Int(world.population) + @party <= world.capacity
+    and @seasons.has(world.season)
+    and @accepts_mods(world.mods)
+}
+
+fn Query.accepts_mods(self, installed: Mods) -> Bool {
+  @required_mods.ids.all(id => installed.has(id))
+    and installed.ids.all(id => @other_mods.allows(id) or @required_mods.has(id))
+}
+
+fn OtherMods.allows(self, id: u32) -> Bool {
+  match self {
+    :anything_but(banned) => not banned.has(id)
+    :nothing_but(allowed) => allowed.has(id)
+  }
 }

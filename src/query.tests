@@ -8,3 +8,29 @@ test "the whole party has to fit" {
   expect not Query { party: 1 }.matches(world_of(12, 10))
   expect not Query { party: 65535 }.matches(world_of(65535, 65535))
 }
+
+test "only the chosen seasons match" {
+  season = each(Season.all)
+  query = Query { party: 1, seasons: [:summer, :winter] }
+  expect query.matches(World { ..world_of(0, 10), season }) == (season is :summer | :winter)
+}
+
+fn accepts(required: [u32], other_mods: OtherMods, installed: [u32]) -> Bool {
+  query = Query { party: 1, required_mods: Mods.of(required), other_mods }
+  query.matches(World { ..world_of(0, 10), mods: Mods.of(installed) })
+}
+
+test "a world needs every required mod, and none that's banned" {
+  banned = OtherMods.anything_but(Mods.of([5, 6]))
+  expect accepts([9, 1, 9], banned, [3, 9, 1, 1])
+  expect not accepts([9, 1], banned, [3, 9])
+  expect not accepts([9, 1], banned, [1, 6, 9])
+  expect accepts([5], banned, [5])
+}
+
+test "a player can rule out all the mods that they haven't named" {
+  expect accepts([], :nothing_but(Mods.of([])), [])
+  expect not accepts([], :nothing_but(Mods.of([])), [1])
+  expect accepts([1], :nothing_but(Mods.of([2, 3])), [1, 3])
+  expect not accepts([1], :nothing_but(Mods.of([2, 3])), [1, 3, 4])
+}

@@ -1,9 +1,9 @@
 // Reads requests and writes replies, as PROTOCOL.md lays them out.
 import cursor { Cursor }
 import ./paging { Match, Place }
-import ./query { Party, Query }
+import ./query { OtherMods, Party, Query }
 import ./seals { Marker }
-import ./world { Name, World }
+import ./world { Mods, Name, Season, World }
 
 pub const max_datagram_size = 1472
 
@@ -67,7 +67,8 @@ fn read_world(edit input: Cursor) -> World {
   name = Name.of(read_text(edit input)) else fail Refusal.malformed
   population = input.be16()
   capacity = input.be16()
-  World { name, population, capacity }
+  season = Season.all.get(input.u8()) else fail Refusal.malformed
+  World { name, population, capacity, season, mods: read_mods(edit input) }
 }
 
 fn read_search(edit input: Cursor) -> Search {
@@ -79,7 +80,23 @@ fn read_search(edit input: Cursor) -> Search {
 
 fn read_query(edit input: Cursor) -> Query {
   party = Party.of(input.be16()) else fail Refusal.malformed
-  Query { party }
+  season_bits = input.u8()
+  if not 1 <= season_bits <= 15 { fail Refusal.malformed }
+  seasons = Season.all.filter(season => ((season_bits >> Int(season)) & 1) == 1)
+  required_mods = read_mods(edit input)
+  other_mods: OtherMods = match input.u8() {
+    0 => :anything_but(read_mods(edit input))
+    1 => :nothing_but(read_mods(edit input))
+    else => fail Refusal.malformed
+  }
+
+  Query { party, seasons, required_mods, other_mods }
+}
+
+fn read_mods(edit input: Cursor) -> Mods {
+  var ids = List<u32>()
+  for _ in 0..input.u8() { ids.push(input.be32()) }
+  Mods.of(ids)
 }
 
 fn read_marker(edit input: Cursor) -> Marker? {
@@ -100,7 +117,7 @@ fn read_text(edit input: Cursor) -> Text {
 // Returns how many bytes of a page a match takes.
 pub fn match_size(found: Match) -> Int {
   address_size = if found.address.address is :v4(_) { 4 } else { 16 }
-  8 + address_size + found.world.name.size
+  10 + address_size + found.world.name.size + 4 * found.world.mods.ids.size
 }
 
 pub fn write_reply(id: u32, reply: Reply) -> List<u8> {
@@ -147,6 +164,9 @@ fn put_match(edit out: List<u8>, found: Match) {
   out.extend(world.name)
   out.put_be16(world.population)
   out.put_be16(world.capacity)
+  out.push(u8(Int(world.season)))
+  out.push(u8(world.mods.ids.size))
+  for id in world.mods.ids { out.put_be32(id) }
 }
 
 table kind_of(reply: Reply) -> u8 {
