@@ -2,7 +2,7 @@
 
 Each request is one UDP datagram of at most 1,472 bytes, and gets at most one datagram back. If nothing comes, send the same request again.
 
-Numbers are unsigned and big-endian. A `text` is a u8 size and then that many bytes of UTF-8. `mods` is a u8 count and then that many u32 ids of modifications, in any order.
+Numbers are unsigned and big-endian. A `text` is a u8 size and then that many bytes of UTF-8. `mods` is a u8 count and then that many u32 ids of modifications, in any order. A `time` is a u64 of seconds since the start of 1970 in UTC.
 
 Every packet begins with this header:
 
@@ -28,10 +28,28 @@ A world is known by the address and port that it announces from, and players are
 | capacity | u16 | |
 | season | u8 | 0 spring, 1 summer, 2 autumn, 3 winter |
 | mods | mods | those installed |
+| repeat | u8 | how the world resets, from the table below. If it's 0, the request ends here |
+| days | u16 | only if repeat is 2. At least 1 |
+| year, month, day | u16, u8, u8 | the local date of the next reset, or of any earlier one, in 1971 to 9998 |
+| hour, minute | u8, u8 | its local time |
+| zone | text | an IANA name, such as `Europe/Stockholm` or `UTC` |
+
+| Repeat | The world resets |
+|-|-|
+| 0 | never |
+| 1 | once |
+| 2 | every so many days |
+| 3 | monthly on that date, or on the last day of a shorter month |
+| 4 | monthly on that weekday, such as the first Thursday. The day has to be 28 or less |
+| 5 | monthly on the last such weekday. The date has to be one |
+
+A reset keeps its local time through summer time. As in iCalendar, a 02:30 that the clocks skip means 03:30, and one that they repeat means the first.
 
 ### Accepted (kind 129)
 
-It has no fields.
+| Field | Type | |
+|-|-|-|
+| next reset | time | as the server calculated it, or 0 if there's none |
 
 ### Challenge (kind 130)
 
@@ -46,6 +64,7 @@ Pad it to between 1,200 and 1,472 bytes. The larger it is, the more matches fit 
 | Field | Type | |
 |-|-|-|
 | party | u16 | how many free slots a world needs, at least 1 |
+| until | time | a world mustn't reset before this. Send 0 if it doesn't matter |
 | seasons | u8 | the sum of those that will do: 1 spring, 2 summer, 4 autumn, 8 winter. At least one |
 | required | mods | a world has to have all of these |
 | others rule | u8 | what else it may have: 0 for anything but the next list, 1 for nothing but the next list |
@@ -70,6 +89,7 @@ Pad it to between 1,200 and 1,472 bytes. The larger it is, the more matches fit 
 | capacity | u16 | |
 | season | u8 | |
 | mods | mods | in ascending order |
+| next reset | time | or 0 if there's none |
 
 For the next page, send the same query with this page's marker. The padding and the id may differ. A marker can be used again, and from any address.
 
@@ -84,3 +104,4 @@ It has one u8:
 | 1 | The request is cut short, has a value out of range, or is of an unknown kind |
 | 2 | The query isn't padded to 1,200 bytes |
 | 3 | The marker is damaged, is for another query, or is from before the server restarted. Start over |
+| 4 | The time zone is unknown |

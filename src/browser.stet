@@ -1,45 +1,59 @@
 // Answers one datagram at a time. Nothing here waits, or uses the network or the clock.
 import addr { Endpoint }
+import tzdata
 import ./directory { Directory }
+import ./now { Now }
 import ./paging
+import ./resets { Upcoming }
 import ./seals { Sealer }
-import ./wire { Refusal, Reply, Search }
+import ./wire { Announcement, Refusal, Reply, Search, ZonedSchedule }
 
 pub type Browser { directory: Directory, sealer: Sealer }
 
 pub fn Browser.new(sealer: Sealer) -> Browser { Browser { directory: Directory(), sealer } }
 
 // Returns the datagram to send back, if any.
-pub fn Browser.answer(edit self, sender: Endpoint, datagram: [u8], uptime: Duration) -> List<u8>? {
+pub fn Browser.answer(edit self, sender: Endpoint, datagram: [u8], now: Now) -> List<u8>? {
   // A sender's address can be forged, so a larger reply would help to flood someone else.
   claim if result is some(bytes) { bytes.size <= datagram.size }
 
   header = try wire.read_header(datagram)
-  reply = @handle(sender, header.kind, datagram, uptime) catch refusal { Reply.refused(refusal) }
+  reply = @handle(sender, header.kind, datagram, now) catch refusal { Reply.refused(refusal) }
 
   bytes = wire.write_reply(header.id, reply)
   if bytes.size <= datagram.size { bytes } else { none }
 }
 
-fn Browser.handle(edit self, sender: Endpoint, kind: u8, datagram: [u8], uptime: Duration) -> Reply
+fn Browser.handle(edit self, sender: Endpoint, kind: u8, datagram: [u8], now: Now) -> Reply
     fails Refusal {
   require datagram.size >= wire.header_size
 
   match wire.read_request(kind, datagram[wire.header_size..]) {
-    :announce(cookie, world) => {
-      if not @sealer.accepts_cookie(cookie, sender, uptime) {
-        return :challenge(@sealer.cookie(sender, uptime))
+    :announce(cookie, announcement) => {
+      if not @sealer.accepts_cookie(cookie, sender, now.uptime) {
+        return :challenge(@sealer.cookie(sender, now.uptime))
       }
 
-      @directory.announce(sender, world)
-      :accepted
+      @announce(sender, announcement, now)
     }
-    :search(search) => @search(search, datagram.size)
+    :search(search) => @search(search, datagram.size, now)
   }
 }
 
+fn Browser.announce(edit self, sender: Endpoint, announcement: Announcement, now: Now) -> Reply
+    fails Refusal {
+  resets = upcoming_resets(announcement.resets, now.calendar)
+  @directory.announce(sender, announcement.world, resets)
+  :accepted(resets.next(now.calendar))
+}
+
+fn upcoming_resets(announced: ZonedSchedule?, now: Moment) -> Upcoming fails Refusal {
+  ZonedSchedule { schedule, zone_name } = announced else return Upcoming {}
+  schedule.upcoming(tzdata.load(zone_name) else fail :unknown_zone, now)
+}
+
 // This can't edit the list, so it keeps nothing about the player.
-fn Browser.search(self, search: Search, request_size: Size) -> Reply fails Refusal {
+fn Browser.search(self, search: Search, request_size: Size, now: Now) -> Reply fails Refusal {
   if request_size < wire.min_query_size { fail :unpadded }
   from = match search.marker {
     none => paging.first_place
@@ -47,6 +61,6 @@ fn Browser.search(self, search: Search, request_size: Size) -> Reply fails Refus
     some(_) => fail :bad_marker
   }
 
-  page = paging.find_page(@directory, search.query, from, request_size - wire.page_overhead)
+  page = paging.find_page(@directory, search.query, from, request_size - wire.page_overhead, now)
   :page(page.matches, page.next.map(next => @sealer.marker(next, search.terms)))
 }

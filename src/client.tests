@@ -16,6 +16,23 @@ fn put_mods(edit out: List<u8>, ids: [u32]) {
   for id in ids { out.put_be32(id) }
 }
 
+pub data Resets {
+  repeat: u8,
+  days: u16 = 7,
+  date: (u16, u8, u8),
+  time: (u8, u8) = (19, 0),
+  zone: Text = "Europe/Stockholm",
+}
+
+fn put_resets(edit out: List<u8>, resets: Resets?) {
+  Resets { repeat, days, date, time, zone } = resets else return out.push(0)
+  out.push(repeat)
+  if repeat == 2 { out.put_be16(days) }
+  out.put_be16(date.0)
+  out.extend([date.1, date.2, time.0, time.1])
+  put_text(edit out, zone)
+}
+
 pub data Announcement {
   cookie: u64 = 0,
   name: Text = "Norrland",
@@ -23,6 +40,7 @@ pub data Announcement {
   capacity: u16 = 100,
   season: u8 = 0,
   mods: List<u32> = [],
+  resets: Resets? = none,
 }
 
 pub fn Announcement.bytes(self) -> List<u8> {
@@ -33,11 +51,13 @@ pub fn Announcement.bytes(self) -> List<u8> {
   out.put_be16(@capacity)
   out.push(@season)
   put_mods(edit out, @mods)
+  put_resets(edit out, @resets)
   out
 }
 
 pub data Wish {
   party: u16 = 1,
+  until: u64 = 0,
   seasons: u8 = 15,
   required: List<u32> = [],
   others_rule: u8 = 0,
@@ -49,6 +69,7 @@ pub data Wish {
 pub fn Wish.bytes(self) -> List<u8> {
   var out = header(3)
   out.put_be16(@party)
+  out.put_be64(@until)
   out.push(@seasons)
   put_mods(edit out, @required)
   out.push(@others_rule)
@@ -66,6 +87,7 @@ pub data Row {
   capacity: u16,
   season: u8,
   mods: List<u32>,
+  next_reset: u64,
 }
 
 pub data Results { marker: List<u8>, rows: List<Row> }
@@ -94,6 +116,7 @@ fn read_row(edit input: Cursor) -> Row {
     capacity: input.be16(),
     season: input.u8(),
     mods: read_mods(edit input),
+    next_reset: input.be64(),
   }
 }
 
@@ -103,7 +126,7 @@ fn read_results(edit input: Cursor) -> Results {
   results
 }
 
-pub type Answer = silence | accepted | challenge(u64) | page(Results) | refused(u8)
+pub type Answer = silence | accepted(next_reset: u64) | challenge(u64) | page(Results) | refused(u8)
 
 pub fn Answer.results(self) -> Results {
   :page(results) = self else panic("expected a page, but got {self}")
@@ -117,7 +140,7 @@ pub fn read_answer(datagram: [u8]) -> Answer {
   kind = input.u8()
   expect input.be32() == request_id
   answer: Answer = match kind {
-    129 => :accepted
+    129 => :accepted(input.be64())
     130 => :challenge(input.be64())
     131 => :page(read_results(edit input))
     255 => :refused(input.u8())

@@ -9,6 +9,7 @@ import net
 import serving
 import tasks
 import ./browser { Browser }
+import ./now { Now }
 import ./seals { Sealer }
 import ./wire
 
@@ -27,7 +28,8 @@ fn serve(socket: net.Socket) -> Bool {
     match Udp.receive(socket, edit datagram, wire.max_datagram_size) {
       :ok(_, peer) => {
         sender = peer.endpoint() else continue  // A Unix socket's sender can't be answered.
-        reply = browser.answer(sender, datagram, Clock.monotonic() - started) else continue
+        now = Now { uptime: Clock.monotonic() - started, calendar: Clock.now() }
+        reply = browser.answer(sender, datagram, now) else continue
         _ = Udp.reply(socket, peer, reply)  // If it's lost, the client asks again.
       }
       :refused | :timed_out => {}

@@ -1,7 +1,10 @@
 // These tests run the real main on a simulated network and clock.
 import tasks
-import server/scenarios { checkpoint, kill, send_sigterm, start, udp_connect_to, write_bytes }
-import ./client { Announcement, Answer, Wish }
+import time
+import server/scenarios {
+  checkpoint, kill, move_clock, send_sigterm, start, udp_connect_to, wait, write_bytes,
+}
+import ./client { Announcement, Answer, Resets, Wish }
 
 with scenarios
 
@@ -35,7 +38,7 @@ fn long_name(number: Int) -> Text { "world {number.zero_pad(2)}".pad_end(64, '.'
 
 fn announce_many(count: Int) {
   for number in 0..count {
-    expect announce(Announcement { name: long_name(number) }) == :accepted
+    expect announce(Announcement { name: long_name(number) }) is :accepted(..)
   }
 }
 
@@ -44,7 +47,7 @@ test "an announcement is accepted only with the cookie that was sent to its addr
     announcement = Announcement { cookie: cookie_for("host"), name: "Älvdalen" }
     expect send("stranger", announcement.bytes()) is :challenge(_)
     expect find(Wish {}).results().rows.is_empty()
-    expect send("host", announcement.bytes()) == :accepted
+    expect send("host", announcement.bytes()) is :accepted(..)
     expect find(Wish {}).results().names() == ["Älvdalen"]
   })
 }
@@ -95,6 +98,58 @@ test "a player chooses by season and mods" {
   })
 }
 
+fn seconds_at(text: Str) -> u64 {
+  u64((time.parse(text) else panic("not a timestamp")).seconds())
+}
+
+test "a player isn't shown a world that resets before their date" {
+  with_server(() => {
+    move_clock(Moment.from_seconds(Int(seconds_at("2027-01-07T17:59:00Z"))) - Clock.now())
+    tonight = seconds_at("2027-01-07T18:00:00Z")
+    next_week = seconds_at("2027-01-14T18:00:00Z")
+    weekly = Announcement { name: "weekly", resets: Resets { repeat: 2, date: (2026, 7, 2) } }
+    expect announce(weekly) is :accepted(reset, ..) and reset == tonight
+    _ = announce(Announcement { name: "endless" })
+
+    expect find(Wish { until: tonight }).results().rows.map(row => row.next_reset) == [tonight, 0]
+    expect find(Wish { until: tonight + 1 }).results().names() == ["endless"]
+
+    wait(61s)  // The host doesn't announce again.
+    expect find(Wish { until: next_week }).results().rows.map(row => row.next_reset)
+      == [next_week, 0]
+    expect find(Wish { until: next_week + 1 }).results().names() == ["endless"]
+    expect find(Wish { until: u64.max_value() }) == :refused(1)
+  })
+}
+
+test "each kind of schedule gives its own next reset" {
+  with_server(() => {
+    move_clock(Moment.from_seconds(Int(seconds_at("2027-04-01T00:00:00Z"))) - Clock.now())
+    for (repeat, day) in [(1, 0), (2, 1), (3, 28), (4, 22), (5, 29)] {
+      resets = Resets { repeat: u8(repeat), date: (2027, 1, 28), time: (6, 30), zone: "UTC" }
+      expected = if day == 0 { 0 } else { seconds_at("2027-04-{day.zero_pad(2)}T06:30:00Z") }
+      expect announce(Announcement { resets }) is :accepted(reset, ..) and reset == expected
+    }
+  })
+}
+
+test "a schedule that makes no sense is refused" {
+  with_server(() => {
+    weekly = Resets { repeat: 2, date: (2027, 1, 7) }
+    expect announce(Announcement { resets: Resets { ..weekly, zone: "Asgard" } }) == :refused(4)
+    wrong = [
+      Resets { ..weekly, days: 0 },
+      Resets { ..weekly, repeat: 5 },
+      Resets { ..weekly, repeat: 6 },
+      Resets { ..weekly, date: (2027, 2, 29) },
+      Resets { ..weekly, date: (1970, 1, 1) },
+      Resets { ..weekly, time: (24, 0) },
+    ]
+    for resets in wrong { expect announce(Announcement { resets }) == :refused(1) }
+    expect find(Wish {}).results().rows.is_empty()
+  })
+}
+
 test "a player pages through, and more padding buys a longer page" {
   with_server(() => {
     announce_many(20)
@@ -112,7 +167,7 @@ test "players who page at once, while a host announces, each see every world onc
     announce_many(20)
     simulate(only: [], () => tasks.map_index(4, i => {
       if i == 0 {
-        expect announce(Announcement { name: long_name(3), population: 1 }) == :accepted
+        expect announce(Announcement { name: long_name(3), population: 1 }) is :accepted(..)
       } else {
         first = send("player {i}", Wish {}.bytes()).results()
         second = send("player {i}", Wish { marker: first.marker }.bytes()).results()

@@ -8,15 +8,23 @@ pub type OtherMods = anything_but(Mods) | nothing_but(Mods)
 
 pub data Query {
   party: Party,
+  until: Moment = Moment.epoch(),  // A world has to stand until then.
   seasons: List<Season> = [:spring, :summer, :autumn, :winter],
   required_mods: Mods = Mods.of([]),
   other_mods: OtherMods = :anything_but(Mods.of([])),
 }
 
-pub fn Query.matches(self, world: World) -> Bool {
+pub fn Query.matches(self, world: World, next_reset: Moment?, now: Moment) -> Bool {
   Int(world.population) + @party <= world.capacity
+    and @is_outlasted_by(next_reset, now)
     and @seasons.has(world.season)
     and @accepts_mods(world.mods)
+}
+
+// A next reset that's in the past is out of date, and the real one could be at any time.
+fn Query.is_outlasted_by(self, next_reset: Moment?, now: Moment) -> Bool {
+  reset = next_reset else return true
+  reset >= @until and reset >= now
 }
 
 fn Query.accepts_mods(self, installed: Mods) -> Bool {

@@ -2,22 +2,26 @@ fn world_of(population: u16, capacity: u16) -> World {
   World { name: "Norrland", population, capacity }
 }
 
+const today = Moment.from_seconds(1_800_000_000)
+
+fn Query.matches_world(self, world: World) -> Bool { @matches(world, none, today) }
+
 test "the whole party has to fit" {
-  expect Query { party: 4 }.matches(world_of(6, 10))
-  expect not Query { party: 4 }.matches(world_of(7, 10))
-  expect not Query { party: 1 }.matches(world_of(12, 10))
-  expect not Query { party: 65535 }.matches(world_of(65535, 65535))
+  expect Query { party: 4 }.matches_world(world_of(6, 10))
+  expect not Query { party: 4 }.matches_world(world_of(7, 10))
+  expect not Query { party: 1 }.matches_world(world_of(12, 10))
+  expect not Query { party: 65535 }.matches_world(world_of(65535, 65535))
 }
 
 test "only the chosen seasons match" {
   season = each(Season.all)
   query = Query { party: 1, seasons: [:summer, :winter] }
-  expect query.matches(World { ..world_of(0, 10), season }) == (season is :summer | :winter)
+  expect query.matches_world(World { ..world_of(0, 10), season }) == (season is :summer | :winter)
 }
 
 fn accepts(required: [u32], other_mods: OtherMods, installed: [u32]) -> Bool {
   query = Query { party: 1, required_mods: Mods.of(required), other_mods }
-  query.matches(World { ..world_of(0, 10), mods: Mods.of(installed) })
+  query.matches_world(World { ..world_of(0, 10), mods: Mods.of(installed) })
 }
 
 test "a world needs every required mod, and none that's banned" {
@@ -33,4 +37,14 @@ test "a player can rule out all the mods that they haven't named" {
   expect not accepts([], :nothing_but(Mods.of([])), [1])
   expect accepts([1], :nothing_but(Mods.of([2, 3])), [1, 3])
   expect not accepts([1], :nothing_but(Mods.of([2, 3])), [1, 3, 4])
+}
+
+test "a world may reset at the requested moment, but not before it" {
+  query = Query { party: 1, until: today + 24h }
+  expect query.matches(world_of(0, 10), each(today + 24h, today + 9000h), today)
+  expect not query.matches(world_of(0, 10), each(today + 24h - 1s, today), today)
+}
+
+test "a world whose next reset is out of date matches nobody" {
+  expect not Query { party: 1 }.matches(world_of(0, 10), today - 1s, today)
 }

@@ -69,3 +69,19 @@ pub fn Schedule.next_from(self, clocks: Zone, start: Moment) -> Moment? {
     number += 1
   }
 }
+
+// A listing's next two resets, so that a query needs no calendar. Two are enough, since resets are
+// about a day apart at least, and hosts announce far more often.
+pub data Upcoming { first: Moment? = none, second: Moment? = none }
+
+pub fn Schedule.upcoming(self, clocks: Zone, now: Moment) -> Upcoming {
+  first = @next_from(clocks, now) else return Upcoming {}
+  Upcoming { first, second: @next_from(clocks, first + 1us) }
+}
+
+// If the server's clock has leapt past both, this is in the past. That's safer than none, which
+// would promise that the world is never erased.
+pub fn Upcoming.next(self, now: Moment) -> Moment? {
+  first = try @first
+  if first >= now { first } else { @second }
+}

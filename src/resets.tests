@@ -107,3 +107,12 @@ test "the next reset agrees with a walk through the calendar, on both sides of t
     }
   }
 }
+
+test "once the announced reset has passed, the one after it is next" {
+  now = moment("2027-01-07T17:59:00Z")
+  stockholm = zone_named("Europe/Stockholm")
+  weekly = schedule("2027-01-07", "19:00", :every_days(7)).upcoming(stockholm, now)
+  expect weekly.next(now + 1m) == moment("2027-01-07T18:00:00Z")
+  expect weekly.next(now + 2m) == moment("2027-01-14T18:00:00Z")
+  expect schedule("2027-01-07", "19:00", :once).upcoming(stockholm, now).next(now + 2m) is none
+}

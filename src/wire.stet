@@ -1,7 +1,9 @@
 // Reads requests and writes replies, as PROTOCOL.md lays them out.
 import cursor { Cursor }
+import time { Date, TimeOfDay }
 import ./paging { Match, Place }
 import ./query { OtherMods, Party, Query }
+import ./resets { Days, Repeat, Schedule }
 import ./seals { Marker }
 import ./world { Mods, Name, Season, World }
 
@@ -24,16 +26,20 @@ pub const page_overhead = header_size + 1 + marker_size + 1
 // `terms` is the query as it was sent, for a marker's seal to cover.
 pub data Search { query: Query, terms: List<u8>, marker: Marker? }
 
-pub type Request = announce(cookie: u64, world: World) | search(Search)
+pub data ZonedSchedule { schedule: Schedule, zone_name: Text }
+pub data Announcement { world: World, resets: ZonedSchedule? }
+
+pub type Request = announce(cookie: u64, announcement: Announcement) | search(Search)
 
 pub table Refusal | code: u8 {
   malformed       | 1
   unpadded        | 2
   bad_marker      | 3
+  unknown_zone    | 4
 }
 
 pub type Reply =
-  | accepted
+  | accepted(next_reset: Moment?)
   | challenge(cookie: u64)
   | page(matches: List<Match>, marker: Marker?)
   | refused(Refusal)
@@ -57,10 +63,15 @@ pub fn read_request(kind: u8, body: [u8]) -> Request fails Refusal {
 
 fn read_fields(kind: u8, edit input: Cursor) -> Request {
   match kind {
-    1 => :announce(input.be64(), read_world(edit input))
+    1 => :announce(input.be64(), read_announcement(edit input))
     3 => :search(read_search(edit input))
     else => fail Refusal.malformed
   }
+}
+
+fn read_announcement(edit input: Cursor) -> Announcement {
+  world = read_world(edit input)
+  Announcement { world, resets: read_schedule(edit input) }
 }
 
 fn read_world(edit input: Cursor) -> World {
@@ -69,6 +80,24 @@ fn read_world(edit input: Cursor) -> World {
   capacity = input.be16()
   season = Season.all.get(input.u8()) else fail Refusal.malformed
   World { name, population, capacity, season, mods: read_mods(edit input) }
+}
+
+fn read_schedule(edit input: Cursor) -> ZonedSchedule? {
+  repeat: Repeat = match input.u8() {
+    0 => return none
+    1 => :once
+    2 => :every_days(Days.of(input.be16()) else fail Refusal.malformed)
+    3 => :monthly_on_date
+    4 => :monthly_on_weekday
+    5 => :monthly_on_last_weekday
+    else => fail Refusal.malformed
+  }
+
+  first = Date.of(input.be16(), input.u8(), input.u8()) else fail Refusal.malformed
+  time_of_day = TimeOfDay.of(input.u8(), input.u8(), 0) else fail Refusal.malformed
+  schedule = Schedule { first, time: time_of_day, repeat }
+  if not 1971 <= first.year <= 9998 or not schedule.is_consistent() { fail Refusal.malformed }
+  ZonedSchedule { schedule, zone_name: read_text(edit input) }
 }
 
 fn read_search(edit input: Cursor) -> Search {
@@ -80,6 +109,7 @@ fn read_search(edit input: Cursor) -> Search {
 
 fn read_query(edit input: Cursor) -> Query {
   party = Party.of(input.be16()) else fail Refusal.malformed
+  until = read_time(edit input)
   season_bits = input.u8()
   if not 1 <= season_bits <= 15 { fail Refusal.malformed }
   seasons = Season.all.filter(season => ((season_bits >> Int(season)) & 1) == 1)
@@ -90,7 +120,7 @@ fn read_query(edit input: Cursor) -> Query {
     else => fail Refusal.malformed
   }
 
-  Query { party, seasons, required_mods, other_mods }
+  Query { party, until, seasons, required_mods, other_mods }
 }
 
 fn read_mods(edit input: Cursor) -> Mods {
@@ -107,6 +137,11 @@ fn read_marker(edit input: Cursor) -> Marker? {
   Marker { from: Place { serial }, seal: input.be64() }
 }
 
+fn read_time(edit input: Cursor) -> Moment {
+  seconds = Int.of(input.be64()) else fail Refusal.malformed
+  Moment.checked_from_seconds(seconds) else fail Refusal.malformed
+}
+
 fn read_text(edit input: Cursor) -> Text {
   size = input.u8()
   copy (input.bytes(size).utf8() else fail Refusal.malformed)
@@ -117,7 +152,7 @@ fn read_text(edit input: Cursor) -> Text {
 // Returns how many bytes of a page a match takes.
 pub fn match_size(found: Match) -> Int {
   address_size = if found.address.address is :v4(_) { 4 } else { 16 }
-  10 + address_size + found.world.name.size + 4 * found.world.mods.ids.size
+  18 + address_size + found.world.name.size + 4 * found.world.mods.ids.size
 }
 
 pub fn write_reply(id: u32, reply: Reply) -> List<u8> {
@@ -125,7 +160,7 @@ pub fn write_reply(id: u32, reply: Reply) -> List<u8> {
   out.push(kind_of(reply))
   out.put_be32(id)
   match reply {
-    :accepted => {}
+    :accepted(next_reset) => put_reset(edit out, next_reset)
     :challenge(cookie) => out.put_be64(cookie)
     :page(matches, marker) => {
       put_marker(edit out, marker)
@@ -146,7 +181,7 @@ fn put_marker(edit out: List<u8>, marker: Marker?) {
 }
 
 fn put_match(edit out: List<u8>, found: Match) {
-  Match { address, world } = found
+  Match { address, world, next_reset } = found
   match address.address {
     :v4(bits) => {
       out.push(4)
@@ -167,10 +202,16 @@ fn put_match(edit out: List<u8>, found: Match) {
   out.push(u8(Int(world.season)))
   out.push(u8(world.mods.ids.size))
   for id in world.mods.ids { out.put_be32(id) }
+  put_reset(edit out, next_reset)
+}
+
+fn put_reset(edit out: List<u8>, reset: Moment?) {
+  seconds = reset?.seconds() else 0
+  out.put_be64(u64.of(seconds) else panic("no schedule begins before 1971"))
 }
 
 table kind_of(reply: Reply) -> u8 {
-  :accepted     => 129
+  :accepted(_)  => 129
   :challenge(_) => 130
   :page(..)     => 131
   :refused(_)   => 255
