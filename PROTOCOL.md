@@ -16,13 +16,14 @@ Bytes after a request's last field are padding, and are ignored. **A reply is ne
 
 ## Hosts
 
-A world is known by the address and port that it announces from, and players are sent there. So announce from the game's own socket.
+A world is known by the address and port that it announces from, and players are sent there. So announce from the game's own socket. It's shown for three minutes after each announcement, so send one about every 30 seconds, and when the population changes.
 
 ### Announce (kind 1)
 
 | Field | Type | |
 |-|-|-|
 | cookie | u64 | from the latest challenge, or 0 at first |
+| sequence | u64 | higher in each new request, so that a late one can be told apart. The time in milliseconds will do |
 | name | text | 1 to 64 bytes, with no control characters or direction marks |
 | population | u16 | may be over the capacity |
 | capacity | u16 | |
@@ -44,6 +45,10 @@ A world is known by the address and port that it announces from, and players are
 | 5 | monthly on the last such weekday. The date has to be one |
 
 A reset keeps its local time through summer time. As in iCalendar, a 02:30 that the clocks skip means 03:30, and one that they repeat means the first.
+
+### Withdraw (kind 2)
+
+It has a cookie and a sequence, as above, and hides the world at once. The reply is Withdrawn (kind 132), with no fields, even if the world wasn't listed.
 
 ### Accepted (kind 129)
 
@@ -105,3 +110,4 @@ It has one u8:
 | 2 | The query isn't padded to 1,200 bytes |
 | 3 | The marker is damaged, is for another query, or is from before the server restarted. Start over |
 | 4 | The time zone is unknown |
+| 5 | A higher sequence was accepted from this host in the last three minutes |

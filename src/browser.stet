@@ -1,12 +1,12 @@
 // Answers one datagram at a time. Nothing here waits, or uses the network or the clock.
 import addr { Endpoint }
 import tzdata
-import ./directory { Directory }
+import ./directory { Directory, Rejection, Stamp }
 import ./now { Now }
 import ./paging
 import ./resets { Upcoming }
 import ./seals { Sealer }
-import ./wire { Announcement, Refusal, Reply, Search, ZonedSchedule }
+import ./wire { Change, Refusal, Reply, Search, ZonedSchedule }
 
 pub type Browser { directory: Directory, sealer: Sealer }
 
@@ -29,23 +29,33 @@ fn Browser.handle(edit self, sender: Endpoint, kind: u8, datagram: [u8], now: No
   require datagram.size >= wire.header_size
 
   match wire.read_request(kind, datagram[wire.header_size..]) {
-    :announce(cookie, announcement) => {
+    :from_host(cookie, sequence, change) => {
       if not @sealer.accepts_cookie(cookie, sender, now.uptime) {
         return :challenge(@sealer.cookie(sender, now.uptime))
       }
 
-      @announce(sender, announcement, now)
+      @apply(sender, sequence, change, now) catch Rejection(why) { fail refusal_for(why) }
     }
     :search(search) => @search(search, datagram.size, now)
   }
 }
 
-fn Browser.announce(edit self, sender: Endpoint, announcement: Announcement, now: Now) -> Reply
-    fails Refusal {
-  resets = upcoming_resets(announcement.resets, now.calendar)
-  @directory.announce(sender, announcement.world, resets)
-  :accepted(resets.next(now.calendar))
+fn Browser.apply(edit self, host: Endpoint, sequence: u64, change: Change, now: Now) -> Reply {
+  stamp = Stamp { heard: now.uptime, sequence }
+  match change {
+    :announce(announcement) => {
+      resets = upcoming_resets(announcement.resets, now.calendar)
+      @directory.announce(host, announcement.world, resets, stamp)
+      :accepted(resets.next(now.calendar))
+    }
+    :withdraw => {
+      @directory.withdraw(host, stamp)
+      :withdrawn
+    }
+  }
 }
+
+table refusal_for(rejection: Rejection) -> Refusal { :overtaken => :overtaken }
 
 fn upcoming_resets(announced: ZonedSchedule?, now: Moment) -> Upcoming fails Refusal {
   ZonedSchedule { schedule, zone_name } = announced else return Upcoming {}

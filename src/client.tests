@@ -35,6 +35,7 @@ fn put_resets(edit out: List<u8>, resets: Resets?) {
 
 pub data Announcement {
   cookie: u64 = 0,
+  sequence: u64 = 0,
   name: Text = "Norrland",
   population: u16 = 0,
   capacity: u16 = 100,
@@ -46,6 +47,7 @@ pub data Announcement {
 pub fn Announcement.bytes(self) -> List<u8> {
   var out = header(1)
   out.put_be64(@cookie)
+  out.put_be64(@sequence)
   put_text(edit out, @name)
   out.put_be16(@population)
   out.put_be16(@capacity)
@@ -53,6 +55,10 @@ pub fn Announcement.bytes(self) -> List<u8> {
   put_mods(edit out, @mods)
   put_resets(edit out, @resets)
   out
+}
+
+pub fn withdrawal(cookie: u64, sequence: u64) -> List<u8> {
+  concat([header(2), cookie.be_bytes(), sequence.be_bytes()])
 }
 
 pub data Wish {
@@ -126,7 +132,13 @@ fn read_results(edit input: Cursor) -> Results {
   results
 }
 
-pub type Answer = silence | accepted(next_reset: u64) | challenge(u64) | page(Results) | refused(u8)
+pub type Answer =
+  | silence
+  | accepted(next_reset: u64)
+  | withdrawn
+  | challenge(u64)
+  | page(Results)
+  | refused(u8)
 
 pub fn Answer.results(self) -> Results {
   :page(results) = self else panic("expected a page, but got {self}")
@@ -143,6 +155,7 @@ pub fn read_answer(datagram: [u8]) -> Answer {
     129 => :accepted(input.be64())
     130 => :challenge(input.be64())
     131 => :page(read_results(edit input))
+    132 => :withdrawn
     255 => :refused(input.u8())
     else => panic("an unknown kind of reply")
   }

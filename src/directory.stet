@@ -3,8 +3,32 @@ import addr { Endpoint }
 import ./resets { Upcoming }
 import ./world { World }
 
-// Serials count up, and are never used again.
-pub data Listing { serial: u64, address: Endpoint, world: World, resets: Upcoming }
+// How long a world is shown after its latest announcement.
+pub const listing_lifetime = 3m
+
+// When the server heard a host's message, and the number that the host gave it.
+pub data Stamp { heard: Duration, sequence: u64 }
+
+pub data Listing {
+  serial: u64,  // These count up, and are never used again.
+  address: Endpoint,
+  world: World,
+  resets: Upcoming,
+  latest: Stamp,
+  is_withdrawn: Bool = false,
+}
+
+pub fn Listing.is_shown(self, uptime: Duration) -> Bool {
+  not @is_withdrawn and uptime < @latest.heard + listing_lifetime
+}
+
+// A message that was overtaken on its way would bring back free slots that are gone. A host that
+// has lost count is believed again once its listing has lapsed.
+fn Listing.has_newer_than(self, stamp: Stamp) -> Bool {
+  stamp.sequence < @latest.sequence and stamp.heard < @latest.heard + listing_lifetime
+}
+
+pub type Rejection = overtaken
 
 pub type Directory {
   pub readonly listings: List<Listing> = [],
@@ -14,13 +38,35 @@ pub type Directory {
 
 pub fn Directory.new() -> Directory { Directory {} }
 
-pub fn Directory.announce(edit self, address: Endpoint, take world: World, resets: Upcoming) {
+pub fn Directory.announce(
+  edit self,
+  address: Endpoint,
+  take world: World,
+  resets: Upcoming,
+  stamp: Stamp,
+) fails Rejection {
   if @positions.get(address) is some(at) {
-    @listings[at].world = world
-    @listings[at].resets = resets
+    @listings[at].update(world, resets, stamp)
   } else {
     @positions[address] = @listings.size
-    @listings.push(Listing { serial: @next_serial, address, world, resets })
+    @listings.push(Listing { serial: @next_serial, address, world, resets, latest: stamp })
     @next_serial += 1
   }
+}
+
+fn Listing.update(edit self, take world: World, resets: Upcoming, stamp: Stamp) fails Rejection {
+  if @has_newer_than(stamp) { fail :overtaken }
+  @world = world
+  @resets = resets
+  @latest = stamp
+  @is_withdrawn = false
+}
+
+// The listing is only hidden, so a world that comes back has the same place as before.
+pub fn Directory.withdraw(edit self, address: Endpoint, stamp: Stamp) fails Rejection {
+  at = @positions.get(address) else return
+  edit listing = @listings[at]
+  if listing.has_newer_than(stamp) { fail :overtaken }
+  listing.latest = stamp
+  listing.is_withdrawn = true
 }

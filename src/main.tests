@@ -52,6 +52,31 @@ test "an announcement is accepted only with the cookie that was sent to its addr
   })
 }
 
+test "only its own host can withdraw a world, and a late announcement doesn't bring it back" {
+  with_server(() => {
+    _ = announce(Announcement { name: "host", sequence: 1 })
+    cookie = cookie_for("host")
+    expect send("stranger", client.withdrawal(cookie, 3)) is :challenge(_)
+    expect send("stranger", client.withdrawal(cookie_for("stranger"), 3)) == :withdrawn
+    expect find(Wish {}).results().names() == ["host"]
+
+    expect send("host", client.withdrawal(cookie, 3)) == :withdrawn
+    expect announce(Announcement { name: "host", sequence: 2 }) == :refused(5)
+    expect find(Wish {}).results().rows.is_empty()
+  })
+}
+
+test "a silent host's world lapses by the time that has passed, whatever the calendar says" {
+  with_server(() => {
+    _ = announce(Announcement {})
+    move_clock(each(-24h, 24h))
+    wait(179s)
+    expect find(Wish {}).results().rows.size == 1
+    wait(1s)
+    expect find(Wish {}).results().rows.is_empty()
+  })
+}
+
 test "an announcement that's cut short, or has a bad name, is refused" {
   with_server(() => {
     whole = Announcement {}.bytes()

@@ -25,6 +25,7 @@ pub fn find_page(directory: Directory, query: Query, from: Place, room: Size, no
   var matches = List<Match>(), room_left = room
   for at in listings.partition_point(each => each.serial < from.serial)..listings.size {
     listing = listings[at]
+    if not listing.is_shown(now.uptime) { continue }
     next_reset = listing.resets.next(now.calendar)
     if not query.matches(listing.world, next_reset, now.calendar) { continue }
     found = Match { address: listing.address, world: listing.world, next_reset }

@@ -1,3 +1,4 @@
+import ./directory { Stamp }
 import ./resets { Upcoming }
 
 const start = Now { uptime: 0s, calendar: Moment.epoch() }
@@ -8,7 +9,8 @@ const pair = Query { party: 2 }
 
 fn announce(edit directory: Directory, port: u16, population: u16 = 0) {
   address = Endpoint { address: :v4(0x0a00_0001), port }
-  directory.announce(address, World { name: "w", population, capacity: 10 }, Upcoming {})
+  stamp = Stamp { heard: 0s, sequence: 0 }
+  _ = directory.announce(address, World { name: "w", population, capacity: 10 }, Upcoming {}, stamp)
 }
 
 fn ports(page: Page) -> List<u16> { page.matches.map(found => found.address.port) }

@@ -29,17 +29,21 @@ pub data Search { query: Query, terms: List<u8>, marker: Marker? }
 pub data ZonedSchedule { schedule: Schedule, zone_name: Text }
 pub data Announcement { world: World, resets: ZonedSchedule? }
 
-pub type Request = announce(cookie: u64, announcement: Announcement) | search(Search)
+pub type Change = announce(Announcement) | withdraw
+
+pub type Request = from_host(cookie: u64, sequence: u64, change: Change) | search(Search)
 
 pub table Refusal | code: u8 {
   malformed       | 1
   unpadded        | 2
   bad_marker      | 3
   unknown_zone    | 4
+  overtaken       | 5
 }
 
 pub type Reply =
   | accepted(next_reset: Moment?)
+  | withdrawn
   | challenge(cookie: u64)
   | page(matches: List<Match>, marker: Marker?)
   | refused(Refusal)
@@ -63,7 +67,8 @@ pub fn read_request(kind: u8, body: [u8]) -> Request fails Refusal {
 
 fn read_fields(kind: u8, edit input: Cursor) -> Request {
   match kind {
-    1 => :announce(input.be64(), read_announcement(edit input))
+    1 => :from_host(input.be64(), input.be64(), :announce(read_announcement(edit input)))
+    2 => :from_host(input.be64(), input.be64(), :withdraw)
     3 => :search(read_search(edit input))
     else => fail Refusal.malformed
   }
@@ -161,6 +166,7 @@ pub fn write_reply(id: u32, reply: Reply) -> List<u8> {
   out.put_be32(id)
   match reply {
     :accepted(next_reset) => put_reset(edit out, next_reset)
+    :withdrawn => {}
     :challenge(cookie) => out.put_be64(cookie)
     :page(matches, marker) => {
       put_marker(edit out, marker)
@@ -214,5 +220,6 @@ table kind_of(reply: Reply) -> u8 {
   :accepted(_)  => 129
   :challenge(_) => 130
   :page(..)     => 131
+  :withdrawn    => 132
   :refused(_)   => 255
 }
