@@ -55,6 +55,9 @@ It has a cookie and a sequence, as above, and hides the world at once. The reply
 | Field | Type | |
 |-|-|-|
 | next reset | time | as the server calculated it, or 0 if there's none |
+| demoted | u8 | 1 if the world is now demoted, and else 0 |
+
+Between any two announcements, the population may change by 20, and by one more for every two seconds. Any more demotes the world for 30 minutes. It may fall freely for five minutes from a withdrawal, or from the first announcement after a scheduled reset.
 
 ### Challenge (kind 130)
 
@@ -95,10 +98,11 @@ Pad it to between 1,200 and 1,472 bytes. The larger it is, the more matches fit 
 | season | u8 | |
 | mods | mods | in ascending order |
 | next reset | time | or 0 if there's none |
+| demoted | u8 | 1 if the world was demoted when the search began, and else 0 |
 
-For the next page, send the same query with this page's marker. The padding and the id may differ. A marker can be used again, and from any address.
+For the next page, send the same query with this page's marker. The padding and the id may differ. A marker can be used again, and from any address, until an hour after the search's first page.
 
-Worlds come in the order that they were first announced.
+Worlds come in the order that they were first announced, except that those which were demoted when the search began come after all the others.
 
 ## Refused (kind 255)
 
@@ -108,6 +112,6 @@ It has one u8:
 |-|-|
 | 1 | The request is cut short, has a value out of range, or is of an unknown kind |
 | 2 | The query isn't padded to 1,200 bytes |
-| 3 | The marker is damaged, is for another query, or is from before the server restarted. Start over |
+| 3 | The marker is damaged, has expired, is for another query, or is from before the server restarted. Start over |
 | 4 | The time zone is unknown |
 | 5 | A higher sequence was accepted from this host in the last three minutes |

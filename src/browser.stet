@@ -1,9 +1,10 @@
 // Answers one datagram at a time. Nothing here waits, or uses the network or the clock.
 import addr { Endpoint }
 import tzdata
+import ./demotions
 import ./directory { Directory, Rejection, Stamp }
 import ./now { Now }
-import ./paging
+import ./paging { Progress }
 import ./resets { Upcoming }
 import ./seals { Sealer }
 import ./wire { Change, Refusal, Reply, Search, ZonedSchedule }
@@ -41,12 +42,12 @@ fn Browser.handle(edit self, sender: Endpoint, kind: u8, datagram: [u8], now: No
 }
 
 fn Browser.apply(edit self, host: Endpoint, sequence: u64, change: Change, now: Now) -> Reply {
-  stamp = Stamp { heard: now.uptime, sequence }
+  stamp = Stamp { heard: now, sequence }
   match change {
     :announce(announcement) => {
       resets = upcoming_resets(announcement.resets, now.calendar)
-      @directory.announce(host, announcement.world, resets, stamp)
-      :accepted(resets.next(now.calendar))
+      is_demoted = @directory.announce(host, announcement.world, resets, stamp)
+      :accepted(resets.next(now.calendar), is_demoted)
     }
     :withdraw => {
       @directory.withdraw(host, stamp)
@@ -65,12 +66,16 @@ fn upcoming_resets(announced: ZonedSchedule?, now: Moment) -> Upcoming fails Ref
 // This can't edit the list, so it keeps nothing about the player.
 fn Browser.search(self, search: Search, request_size: Size, now: Now) -> Reply fails Refusal {
   if request_size < wire.min_query_size { fail :unpadded }
-  from = match search.marker {
-    none => paging.first_place
-    some(marker) if @sealer.accepts_marker(marker, search.terms) => marker.from
-    some(_) => fail :bad_marker
-  }
+  progress = @progress_of(search, now.uptime) else fail :bad_marker
+  room = request_size - wire.page_overhead
+  page = paging.find_page(@directory, search.query, progress, room, now)
+  marker = page.next.map(from => @sealer.marker(Progress { ..progress, from }, search.terms))
+  :page(page.matches, marker)
+}
 
-  page = paging.find_page(@directory, search.query, from, request_size - wire.page_overhead, now)
-  :page(page.matches, page.next.map(next => @sealer.marker(next, search.terms)))
+fn Browser.progress_of(self, search: Search, uptime: Duration) -> Progress? {
+  marker = search.marker else return paging.begin(uptime)
+  is_good = @sealer.accepts_marker(marker, search.terms)
+    and demotions.is_live(marker.progress.began, uptime)
+  if is_good { marker.progress } else { none }
 }

@@ -94,6 +94,7 @@ pub data Row {
   season: u8,
   mods: List<u32>,
   next_reset: u64,
+  demoted: u8,
 }
 
 pub data Results { marker: List<u8>, rows: List<Row> }
@@ -123,6 +124,7 @@ fn read_row(edit input: Cursor) -> Row {
     season: input.u8(),
     mods: read_mods(edit input),
     next_reset: input.be64(),
+    demoted: input.u8(),
   }
 }
 
@@ -134,7 +136,7 @@ fn read_results(edit input: Cursor) -> Results {
 
 pub type Answer =
   | silence
-  | accepted(next_reset: u64)
+  | accepted(next_reset: u64, demoted: u8)
   | withdrawn
   | challenge(u64)
   | page(Results)
@@ -152,7 +154,7 @@ pub fn read_answer(datagram: [u8]) -> Answer {
   kind = input.u8()
   expect input.be32() == request_id
   answer: Answer = match kind {
-    129 => :accepted(input.be64())
+    129 => :accepted(input.be64(), input.u8())
     130 => :challenge(input.be64())
     131 => :page(read_results(edit input))
     132 => :withdrawn

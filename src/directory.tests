@@ -1,5 +1,9 @@
 fn host(port: u16) -> Endpoint { Endpoint { address: :v4(0x0a00_0001), port } }
 
+fn stamp_at(uptime: Duration, sequence: u64 = 0) -> Stamp {
+  Stamp { heard: Now { uptime, calendar: Moment.epoch() + uptime }, sequence }
+}
+
 fn Directory.hear(
   edit self,
   address: Endpoint,
@@ -8,7 +12,7 @@ fn Directory.hear(
   population: u16 = 0,
 ) {
   world = World { name: "Norrland", population, capacity: 100 }
-  _ = @announce(address, world, Upcoming {}, Stamp { heard, sequence })
+  _ = @announce(address, world, Upcoming {}, stamp_at(heard, sequence))
 }
 
 // Returns the port and population of each world that's shown.
@@ -41,10 +45,10 @@ test "a message that was overtaken changes nothing, but a repeated one is accept
   directory.hear(host(1), 0s, sequence: 8, population: 9)
   directory.hear(host(1), 0s, sequence: 8, population: 9)
   expect directory.hear(host(1), 1s, sequence: 7, population: 3) fails :overtaken
-  expect directory.withdraw(host(1), Stamp { heard: 1s, sequence: 7 }) fails :overtaken
+  expect directory.withdraw(host(1), stamp_at(1s, 7)) fails :overtaken
   expect directory.shown(1s) == [(1, 9)]
 
-  directory.withdraw(host(1), Stamp { heard: 2s, sequence: 10 })
+  directory.withdraw(host(1), stamp_at(2s, 10))
   expect directory.hear(host(1), 3s, sequence: 9) fails :overtaken
   expect directory.shown(3s).is_empty()
 }
@@ -55,4 +59,26 @@ test "a host that has lost count is believed once its listing has lapsed" {
   expect directory.hear(host(1), 3m - 1us, sequence: 1) fails :overtaken
   directory.hear(host(1), 3m, sequence: 2, population: 4)
   expect directory.shown(3m) == [(1, 4)]
+}
+
+fn world_of(population: u16) -> World { World { name: "Norrland", population, capacity: 100 } }
+
+test "withdrawing excuses a fall, but neither hides a rise nor ends a demotion" {
+  var directory = Directory()
+  directory.hear(host(1), 0s, population: 90)
+  directory.withdraw(host(1), stamp_at(1s))
+  expect not directory.announce(host(1), world_of(0), Upcoming {}, stamp_at(2s))
+  directory.withdraw(host(1), stamp_at(3s))
+  expect directory.announce(host(1), world_of(90), Upcoming {}, stamp_at(4s))
+  directory.withdraw(host(1), stamp_at(5s))
+  expect directory.announce(host(1), world_of(90), Upcoming {}, stamp_at(20m))
+}
+
+test "a reset excuses a fall once it's due, even if the players leave a little late" {
+  reset = each(10s, 1h)
+  var directory = Directory()
+  resets = Upcoming { first: Moment.epoch() + reset }
+  _ = directory.announce(host(1), world_of(90), resets, stamp_at(0s))
+  directory.hear(host(1), 11s, population: 90)
+  expect directory.announce(host(1), world_of(0), Upcoming {}, stamp_at(41s)) == (reset == 1h)
 }

@@ -222,6 +222,35 @@ test "a marker is refused if it's damaged, for another query, or from before a r
   })
 }
 
+test "a host whose population jumps is told so, and comes last for half an hour" {
+  with_server(() => {
+    liar = Announcement { name: "liar", population: 90 }
+    expect announce(Announcement { ..liar, population: 2 }) == :accepted(0, 0)
+    _ = announce(Announcement { name: "honest" })
+    expect announce(liar) == :accepted(0, 1)
+
+    wait(29m)
+    expect announce(liar) == :accepted(0, 1)
+    _ = announce(Announcement { name: "honest", population: 90 })
+    expect find(Wish {}).results().rows.map(row => (row.name, row.demoted))
+      == [("honest", 0), ("liar", 1)]
+
+    wait(61s)
+    expect find(Wish {}).results().names() == ["liar", "honest"]
+  })
+}
+
+test "a search can be continued for an hour after its first page" {
+  with_server(() => {
+    announce_many(20)
+    marker = find(Wish {}).results().marker
+    wait(59m)
+    expect find(Wish { marker }) is :page(_)
+    wait(61s)
+    expect find(Wish { marker }) == :refused(3)
+  })
+}
+
 test "a shutdown is prompt and clean" {
   with_server(() => {
     since = checkpoint()

@@ -10,33 +10,59 @@ import ./query { Query }
 import ./wire
 import ./world { World }
 
-pub data Place { serial: u64 }
+// Demoted worlds come after all the others. Within each group, the longest listed come first.
+pub data Place { is_demoted: Bool, serial: u64 }
 
-pub const first_place = Place { serial: 0 }
+// How far a search has come. `began` is the uptime at its first page.
+pub data Progress { began: Duration, from: Place }
 
-pub data Match { address: Endpoint, world: World, next_reset: Moment? }
+pub fn begin(uptime: Duration) -> Progress {
+  Progress { began: uptime, from: Place { is_demoted: false, serial: 0 } }
+}
+
+pub data Match { address: Endpoint, world: World, next_reset: Moment?, is_demoted: Bool }
 
 // `next` is none on the last page.
 pub data Page { matches: List<Match>, next: Place? }
 
-// Returns as many matches as fit in `room` bytes, starting at `from`.
-pub fn find_page(directory: Directory, query: Query, from: Place, room: Size, now: Now) -> Page {
+// Returns the next matches, as many as fit in `room` bytes.
+pub fn find_page(
+  directory: Directory,
+  query: Query,
+  progress: Progress,
+  room: Size,
+  now: Now,
+) -> Page {
+  Progress { began, from } = progress
   listings = directory.listings
   var matches = List<Match>(), room_left = room
-  for at in listings.partition_point(each => each.serial < from.serial)..listings.size {
-    listing = listings[at]
-    if not listing.is_shown(now.uptime) { continue }
-    next_reset = listing.resets.next(now.calendar)
-    if not query.matches(listing.world, next_reset, now.calendar) { continue }
-    found = Match { address: listing.address, world: listing.world, next_reset }
-    size = wire.match_size(found)
-    if size > room_left {
-      return Page { matches, next: Place { serial: listing.serial } }
+
+  // It goes through the listings twice, and takes the demoted ones the second time.
+  var is_demoted = from.is_demoted
+  var at = listings.partition_point(each => each.serial < from.serial)
+  loop {
+    if at == listings.size {
+      if is_demoted { return Page { matches, next: none } }
+      is_demoted = true
+      at = 0
+      continue
     }
 
-    room_left -= size
-    matches.push(found)
-  }
+    listing = listings[at]
+    next_reset = listing.resets.next(now.calendar)
+    if listing.demotions.covers(began) == is_demoted
+        and listing.is_shown(now.uptime)
+        and query.matches(listing.world, next_reset, now.calendar) {
+      found = Match { address: listing.address, world: listing.world, next_reset, is_demoted }
+      size = wire.match_size(found)
+      if size > room_left {
+        return Page { matches, next: Place { is_demoted, serial: listing.serial } }
+      }
 
-  Page { matches, next: none }
+      room_left -= size
+      matches.push(found)
+    }
+
+    at += 1
+  }
 }

@@ -1,42 +1,69 @@
 import ./directory { Stamp }
 import ./resets { Upcoming }
 
-const start = Now { uptime: 0s, calendar: Moment.epoch() }
-
 // Each of these worlds takes this many bytes of a page.
-const match_size = 23
+const match_size = 24
 const pair = Query { party: 2 }
 
-fn announce(edit directory: Directory, port: u16, population: u16 = 0) {
+fn at(uptime: Duration) -> Now { Now { uptime, calendar: Moment.epoch() + uptime } }
+
+fn announce(edit directory: Directory, port: u16, population: u16 = 0, uptime: Duration = 0s) {
   address = Endpoint { address: :v4(0x0a00_0001), port }
-  stamp = Stamp { heard: 0s, sequence: 0 }
-  _ = directory.announce(address, World { name: "w", population, capacity: 10 }, Upcoming {}, stamp)
+  world = World { name: "w", population, capacity: 100 }
+  _ = directory.announce(address, world, Upcoming {}, Stamp { heard: at(uptime), sequence: 0 })
 }
 
 fn ports(page: Page) -> List<u16> { page.matches.map(found => found.address.port) }
 
-fn after(page: Page) -> Place { page.next else panic("that was the last page") }
+fn after(page: Page, began: Duration = 0s) -> Progress {
+  Progress { began, from: page.next else panic("that was the last page") }
+}
 
 test "an empty list has one empty page" {
-  expect find_page(Directory(), pair, first_place, 100, start) == Page { matches: [], next: none }
+  expect find_page(Directory(), pair, begin(0s), 100, at(0s)) == Page { matches: [], next: none }
 }
 
 test "a page holds what fits, and the last one has no next even if it's full" {
   var directory = Directory()
   for port in 1..=4 { announce(edit directory, u16(port)) }
-  announce(edit directory, 5, population: 9)
+  announce(edit directory, 5, population: 99)
 
-  first = find_page(directory, pair, first_place, 3 * match_size - 1, start)
-  second = find_page(directory, pair, after(first), 2 * match_size, start)
+  first = find_page(directory, pair, begin(0s), 3 * match_size - 1, at(0s))
+  second = find_page(directory, pair, after(first), 2 * match_size, at(0s))
   expect ports(first) == [1, 2] and ports(second) == [3, 4] and second.next is none
 }
 
 test "worlds that fill up or arrive between pages don't shift the others" {
   var directory = Directory()
-  for port in 1..=5 { announce(edit directory, u16(port)) }
-  first = find_page(directory, pair, first_place, 2 * match_size, start)
+  for port in 1..=5 { announce(edit directory, u16(port), population: 90) }
+  first = find_page(directory, pair, begin(0s), 2 * match_size, at(0s))
 
-  for port in 1..=3 { announce(edit directory, u16(port), population: 10) }
+  for port in 1..=3 { announce(edit directory, u16(port), population: 100) }
   announce(edit directory, 0)
-  expect ports(find_page(directory, pair, after(first), 1000, start)) == [4, 5, 0]
+  expect ports(find_page(directory, pair, after(first), 1000, at(0s))) == [4, 5, 0]
+}
+
+test "a world that's demoted between pages isn't shown again, but comes last in a new search" {
+  var directory = Directory()
+  for port in 1..=3 { announce(edit directory, u16(port)) }
+  first = find_page(directory, pair, begin(0s), match_size, at(0s))
+
+  announce(edit directory, 1, population: 90)  // In the same microsecond as the search began.
+  expect ports(first) + ports(find_page(directory, pair, after(first), 1000, at(1s))) == [1, 2, 3]
+  expect ports(find_page(directory, pair, begin(1s), 1000, at(1s))) == [2, 3, 1]
+}
+
+test "a world that's forgiven between pages isn't missed" {
+  var directory = Directory()
+  announce(edit directory, 1)
+  announce(edit directory, 1, population: 90)
+  for port in 1..=3 {
+    announce(edit directory, u16(port), population: 90, uptime: 29m)
+  }
+
+  first = find_page(directory, pair, begin(29m), match_size, at(29m))
+
+  second = find_page(directory, pair, after(first, 29m), 1000, at(31m))
+  expect ports(first) + ports(second) == [2, 3, 1]
+  expect ports(find_page(directory, pair, begin(31m), 1000, at(31m))) == [1, 2, 3]
 }

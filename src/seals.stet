@@ -2,7 +2,7 @@
 // can trust what it covers without having stored anything.
 import addr { Endpoint }
 import siphash
-import ./paging { Place }
+import ./paging { Progress }
 
 const cookie_period = 10m
 
@@ -22,14 +22,16 @@ pub fn Sealer.accepts_cookie(self, cookie: u64, address: Endpoint, uptime: Durat
 }
 
 // All that the server needs in order to continue a search. The player keeps it.
-pub data Marker { from: Place, seal: u64 }
+pub data Marker { progress: Progress, seal: u64 }
 
-// The seal covers the query's terms, since another query would silently miss the worlds before
-// `from`. It also shuts out an earlier run's markers, whose places mean nothing now.
-pub fn Sealer.marker(self, from: Place, terms: [u8]) -> Marker {
-  Marker { from, seal: siphash.siphash(@key, concat(["marker {from.serial} ", terms])) }
+// The seal covers the query's terms, since another query would silently miss the worlds that it
+// has passed. It also shuts out an earlier run's markers, whose places mean nothing now.
+pub fn Sealer.marker(self, progress: Progress, terms: [u8]) -> Marker {
+  Progress { began, from } = progress
+  sealed = concat(["marker {began.micros()} {from.is_demoted} {from.serial} ", terms])
+  Marker { progress, seal: siphash.siphash(@key, sealed) }
 }
 
 pub fn Sealer.accepts_marker(self, marker: Marker, terms: [u8]) -> Bool {
-  marker == @marker(marker.from, terms)
+  marker == @marker(marker.progress, terms)
 }

@@ -1,7 +1,7 @@
 // Reads requests and writes replies, as PROTOCOL.md lays them out.
 import cursor { Cursor }
 import time { Date, TimeOfDay }
-import ./paging { Match, Place }
+import ./paging { Match, Place, Progress }
 import ./query { OtherMods, Party, Query }
 import ./resets { Days, Repeat, Schedule }
 import ./seals { Marker }
@@ -18,7 +18,7 @@ const first_reply_kind = 128
 pub data Header { kind: u8, id: u32 }
 pub const header_size = 9
 
-const marker_size = 16
+const marker_size = 25
 
 // The most that a page takes, apart from its matches.
 pub const page_overhead = header_size + 1 + marker_size + 1
@@ -42,7 +42,7 @@ pub table Refusal | code: u8 {
 }
 
 pub type Reply =
-  | accepted(next_reset: Moment?)
+  | accepted(next_reset: Moment?, is_demoted: Bool)
   | withdrawn
   | challenge(cookie: u64)
   | page(matches: List<Match>, marker: Marker?)
@@ -138,8 +138,11 @@ fn read_marker(edit input: Cursor) -> Marker? {
   size = input.u8()
   if size == 0 { return none }
   if size != marker_size { fail Refusal.bad_marker }
-  serial = input.be64()
-  Marker { from: Place { serial }, seal: input.be64() }
+  began = Duration.checked_from_micros(Int.wrap(input.be64())) else fail Refusal.bad_marker
+  group = input.u8()
+  if group > 1 { fail Refusal.bad_marker }
+  from = Place { is_demoted: group == 1, serial: input.be64() }
+  Marker { progress: Progress { began, from }, seal: input.be64() }
 }
 
 fn read_time(edit input: Cursor) -> Moment {
@@ -157,7 +160,7 @@ fn read_text(edit input: Cursor) -> Text {
 // Returns how many bytes of a page a match takes.
 pub fn match_size(found: Match) -> Int {
   address_size = if found.address.address is :v4(_) { 4 } else { 16 }
-  18 + address_size + found.world.name.size + 4 * found.world.mods.ids.size
+  19 + address_size + found.world.name.size + 4 * found.world.mods.ids.size
 }
 
 pub fn write_reply(id: u32, reply: Reply) -> List<u8> {
@@ -165,7 +168,10 @@ pub fn write_reply(id: u32, reply: Reply) -> List<u8> {
   out.push(kind_of(reply))
   out.put_be32(id)
   match reply {
-    :accepted(next_reset) => put_reset(edit out, next_reset)
+    :accepted(next_reset, is_demoted) => {
+      put_reset(edit out, next_reset)
+      put_flag(edit out, is_demoted)
+    }
     :withdrawn => {}
     :challenge(cookie) => out.put_be64(cookie)
     :page(matches, marker) => {
@@ -180,14 +186,16 @@ pub fn write_reply(id: u32, reply: Reply) -> List<u8> {
 }
 
 fn put_marker(edit out: List<u8>, marker: Marker?) {
-  Marker { from, seal } = marker else return out.push(0)
+  Marker { progress, seal } = marker else return out.push(0)
   out.push(marker_size)
-  out.put_be64(from.serial)
+  out.put_be64(u64.wrap(progress.began.micros()))
+  put_flag(edit out, progress.from.is_demoted)
+  out.put_be64(progress.from.serial)
   out.put_be64(seal)
 }
 
 fn put_match(edit out: List<u8>, found: Match) {
-  Match { address, world, next_reset } = found
+  Match { address, world, next_reset, is_demoted } = found
   match address.address {
     :v4(bits) => {
       out.push(4)
@@ -209,6 +217,11 @@ fn put_match(edit out: List<u8>, found: Match) {
   out.push(u8(world.mods.ids.size))
   for id in world.mods.ids { out.put_be32(id) }
   put_reset(edit out, next_reset)
+  put_flag(edit out, is_demoted)
+}
+
+fn put_flag(edit out: List<u8>, flag: Bool) {
+  out.push(if flag { 1 } else { 0 })
 }
 
 fn put_reset(edit out: List<u8>, reset: Moment?) {
@@ -217,7 +230,7 @@ fn put_reset(edit out: List<u8>, reset: Moment?) {
 }
 
 table kind_of(reply: Reply) -> u8 {
-  :accepted(_)  => 129
+  :accepted(..) => 129
   :challenge(_) => 130
   :page(..)     => 131
   :withdrawn    => 132
