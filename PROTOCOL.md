@@ -102,6 +102,8 @@ Pad it to between 1,200 and 1,472 bytes. The larger it is, the more matches fit 
 
 For the next page, send the same query with this page's marker. The padding and the id may differ. A marker can be used again, and from any address, until an hour after the search's first page.
 
+**Only an empty marker means that the search is over.** The work for one page is limited, so in a large list a page can be short, or have no matches at all.
+
 Worlds come in the order that they were first announced, except that those which were demoted when the search began come after all the others.
 
 ## Refused (kind 255)
@@ -115,3 +117,6 @@ It has one u8:
 | 3 | The marker is damaged, has expired, is for another query, or is from before the server restarted. Start over |
 | 4 | The time zone is unknown |
 | 5 | A higher sequence was accepted from this host in the last three minutes |
+| 6 | The list is full |
+| 7 | This IPv4 address, or IPv6 /48, has as many worlds as it may |
+| 8 | This IPv4 address, or IPv6 /48, is sending too many queries. Wait a second, and send the same one again |

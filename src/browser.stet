@@ -1,17 +1,26 @@
-// Answers one datagram at a time. Nothing here waits, or uses the network or the clock.
+// Answers one datagram at a time. Nothing here waits or uses the network.
 import addr { Endpoint }
 import tzdata
+import server/rate
 import ./demotions
-import ./directory { Directory, Rejection, Stamp }
+import ./directory { Directory, Quotas, Rejection, Stamp }
 import ./now { Now }
 import ./paging { Progress }
 import ./resets { Upcoming }
 import ./seals { Sealer }
+import ./sites { site_of }
 import ./wire { Change, Refusal, Reply, Search, ZonedSchedule }
 
-pub type Browser { directory: Directory, sealer: Sealer }
+// Hosts don't count toward it, so forged queries can't push a world off the list.
+const query_rate = rate.Rate { name: "queries", n: 100, per: 1s, burst: 200 }
 
-pub fn Browser.new(sealer: Sealer) -> Browser { Browser { directory: Directory(), sealer } }
+const sweep_interval = 1m
+
+pub type Browser { directory: Directory, sealer: Sealer, next_sweep: Duration = 0s }
+
+pub fn Browser.new(sealer: Sealer, quotas: Quotas) -> Browser {
+  Browser { directory: Directory(quotas), sealer }
+}
 
 // Returns the datagram to send back, if any.
 pub fn Browser.answer(edit self, sender: Endpoint, datagram: [u8], now: Now) -> List<u8>? {
@@ -37,11 +46,19 @@ fn Browser.handle(edit self, sender: Endpoint, kind: u8, datagram: [u8], now: No
 
       @apply(sender, sequence, change, now) catch Rejection(why) { fail refusal_for(why) }
     }
-    :search(search) => @search(search, datagram.size, now)
+    :search(search) => {
+      if not rate.spend(query_rate, "{site_of(sender.address)}", 1) { fail :too_fast }
+      @search(search, datagram.size, now)
+    }
   }
 }
 
 fn Browser.apply(edit self, host: Endpoint, sequence: u64, change: Change, now: Now) -> Reply {
+  if now.uptime >= @next_sweep {
+    @directory.forget_silent(now.uptime)
+    @next_sweep = now.uptime + sweep_interval
+  }
+
   stamp = Stamp { heard: now, sequence }
   match change {
     :announce(announcement) => {
@@ -56,7 +73,11 @@ fn Browser.apply(edit self, host: Endpoint, sequence: u64, change: Change, now: 
   }
 }
 
-table refusal_for(rejection: Rejection) -> Refusal { :overtaken => :overtaken }
+table refusal_for(rejection: Rejection) -> Refusal {
+  :overtaken => :overtaken
+  :list_full => :list_full
+  :site_full => :site_full
+}
 
 fn upcoming_resets(announced: ZonedSchedule?, now: Moment) -> Upcoming fails Refusal {
   ZonedSchedule { schedule, zone_name } = announced else return Upcoming {}
@@ -67,8 +88,8 @@ fn upcoming_resets(announced: ZonedSchedule?, now: Moment) -> Upcoming fails Ref
 fn Browser.search(self, search: Search, request_size: Size, now: Now) -> Reply fails Refusal {
   if request_size < wire.min_query_size { fail :unpadded }
   progress = @progress_of(search, now.uptime) else fail :bad_marker
-  room = request_size - wire.page_overhead
-  page = paging.find_page(@directory, search.query, progress, room, now)
+  budget = paging.Budget { bytes: request_size - wire.page_overhead }
+  page = paging.find_page(@directory, search.query, progress, budget, now)
   marker = page.next.map(from => @sealer.marker(Progress { ..progress, from }, search.terms))
   :page(page.matches, marker)
 }

@@ -1,9 +1,10 @@
 // The worlds that have been announced, in the order that they were first heard from.
-import addr { Endpoint }
-import ./demotions { Demotions }
+import addr { Addr, Endpoint }
+import ./demotions { Demotions, search_lifetime }
 import ./jumps { Trend }
 import ./now { Now }
 import ./resets { Upcoming }
+import ./sites { site_of }
 import ./world { World }
 
 // How long a world is shown after its latest announcement.
@@ -33,15 +34,26 @@ fn Listing.has_newer_than(self, stamp: Stamp) -> Bool {
   stamp.sequence < @latest.sequence and stamp.heard.uptime < @latest.heard.uptime + listing_lifetime
 }
 
-pub type Rejection = overtaken
+// A listing is kept until every search that could have shown it is over. A world that came back
+// with a new serial could otherwise appear twice.
+fn Listing.is_needed(self, uptime: Duration) -> Bool {
+  uptime <= @latest.heard.uptime + listing_lifetime + search_lifetime
+}
+
+// These count the listings that are hidden too.
+pub data Quotas { worlds: Size, worlds_per_site: Size }
+
+pub type Rejection = overtaken | list_full | site_full
 
 pub type Directory {
   pub readonly listings: List<Listing> = [],
   positions: Map<Endpoint, Size> = Map(),
+  site_counts: Map<Addr, Int> = Map(),
   next_serial: u64 = 0,
+  quotas: Quotas,
 }
 
-pub fn Directory.new() -> Directory { Directory {} }
+pub fn Directory.new(quotas: Quotas) -> Directory { Directory { quotas } }
 
 // Returns true if the world is demoted from now on.
 pub fn Directory.announce(
@@ -55,6 +67,10 @@ pub fn Directory.announce(
     @listings[at].update(world, resets, stamp)
     @listings[at].demotions.covers(stamp.heard.uptime + 1us)
   } else {
+    site = site_of(address.address)
+    if @listings.size >= @quotas.worlds { fail :list_full }
+    if (@site_counts.get(site) else 0) >= @quotas.worlds_per_site { fail :site_full }
+    @site_counts.increment(site)
     trend = Trend(world.population, stamp.heard.uptime)
     @positions[address] = @listings.size
     @listings.push(Listing { serial: @next_serial, address, world, resets, latest: stamp, trend })
@@ -84,4 +100,16 @@ pub fn Directory.withdraw(edit self, address: Endpoint, stamp: Stamp) fails Reje
   listing.trend.expect_exodus(stamp.heard.uptime)
   listing.latest = stamp
   listing.is_withdrawn = true
+}
+
+// Drops the listings whose hosts have been silent for long enough.
+pub fn Directory.forget_silent(edit self, uptime: Duration) {
+  if @listings.all(listing => listing.is_needed(uptime)) { return }
+  @listings.retain(listing => listing.is_needed(uptime))
+  @positions.clear()
+  @site_counts.clear()
+  for at, listing in @listings {
+    @positions[listing.address] = at
+    @site_counts.increment(site_of(listing.address.address))
+  }
 }

@@ -1,3 +1,5 @@
+const roomy = Quotas { worlds: 100, worlds_per_site: 100 }
+
 fn host(port: u16) -> Endpoint { Endpoint { address: :v4(0x0a00_0001), port } }
 
 fn stamp_at(uptime: Duration, sequence: u64 = 0) -> Stamp {
@@ -23,7 +25,7 @@ fn Directory.shown(self, uptime: Duration) -> List<(u16, u16)> {
 }
 
 test "a later announcement replaces the earlier one, and the world keeps its turn" {
-  var directory = Directory()
+  var directory = Directory(roomy)
   directory.hear(host(2), 0s, population: 5)
   directory.hear(host(1), 0s, population: 6)
   directory.hear(host(2), 0s, population: 7)
@@ -31,7 +33,7 @@ test "a later announcement replaces the earlier one, and the world keeps its tur
 }
 
 test "a world lapses after three minutes of silence, and comes back to its turn" {
-  var directory = Directory()
+  var directory = Directory(roomy)
   directory.hear(host(1), 0s)
   directory.hear(host(2), 1m)
   expect directory.shown(3m - 1us) == [(1, 0), (2, 0)]
@@ -41,7 +43,7 @@ test "a world lapses after three minutes of silence, and comes back to its turn"
 }
 
 test "a message that was overtaken changes nothing, but a repeated one is accepted" {
-  var directory = Directory()
+  var directory = Directory(roomy)
   directory.hear(host(1), 0s, sequence: 8, population: 9)
   directory.hear(host(1), 0s, sequence: 8, population: 9)
   expect directory.hear(host(1), 1s, sequence: 7, population: 3) fails :overtaken
@@ -54,7 +56,7 @@ test "a message that was overtaken changes nothing, but a repeated one is accept
 }
 
 test "a host that has lost count is believed once its listing has lapsed" {
-  var directory = Directory()
+  var directory = Directory(roomy)
   directory.hear(host(1), 0s, sequence: 500)
   expect directory.hear(host(1), 3m - 1us, sequence: 1) fails :overtaken
   directory.hear(host(1), 3m, sequence: 2, population: 4)
@@ -64,7 +66,7 @@ test "a host that has lost count is believed once its listing has lapsed" {
 fn world_of(population: u16) -> World { World { name: "Norrland", population, capacity: 100 } }
 
 test "withdrawing excuses a fall, but neither hides a rise nor ends a demotion" {
-  var directory = Directory()
+  var directory = Directory(roomy)
   directory.hear(host(1), 0s, population: 90)
   directory.withdraw(host(1), stamp_at(1s))
   expect not directory.announce(host(1), world_of(0), Upcoming {}, stamp_at(2s))
@@ -76,9 +78,32 @@ test "withdrawing excuses a fall, but neither hides a rise nor ends a demotion" 
 
 test "a reset excuses a fall once it's due, even if the players leave a little late" {
   reset = each(10s, 1h)
-  var directory = Directory()
+  var directory = Directory(roomy)
   resets = Upcoming { first: Moment.epoch() + reset }
   _ = directory.announce(host(1), world_of(90), resets, stamp_at(0s))
   directory.hear(host(1), 11s, population: 90)
   expect directory.announce(host(1), world_of(0), Upcoming {}, stamp_at(41s)) == (reset == 1h)
+}
+
+test "a full list or site refuses new worlds, and still hears from those that it has" {
+  var directory = Directory(Quotas { worlds: 3, worlds_per_site: 2 })
+  for port in 1..=2 { directory.hear(host(u16(port)), 0s) }
+  expect directory.hear(host(3), 0s) fails :site_full
+  directory.hear(Endpoint { address: :v4(2), port: 4 }, 0s)
+  expect directory.hear(Endpoint { address: :v4(3), port: 5 }, 0s) fails :list_full
+  directory.hear(host(1), 0s, population: 7)
+  expect directory.shown(0s) == [(1, 7), (2, 0), (4, 0)]
+}
+
+test "a world is forgotten an hour after it lapses, which frees its share of the quotas" {
+  var directory = Directory(Quotas { worlds: 2, worlds_per_site: 2 })
+  directory.hear(host(1), 0s)
+  directory.hear(host(2), 1m)
+  directory.forget_silent(63m)
+  expect directory.hear(host(3), 63m) fails :list_full
+
+  directory.forget_silent(64m)
+  directory.hear(host(1), 64m)
+  directory.hear(host(2), 64m, population: 7)
+  expect directory.shown(64m) == [(2, 7), (1, 0)]
 }

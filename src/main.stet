@@ -1,4 +1,4 @@
-// world-browser --listen HOST:PORT
+// world-browser --listen HOST:PORT [--max-worlds N] [--max-worlds-per-site N]
 //
 // A UDP server list for a survival game. One task owns the list and answers each datagram in turn,
 // so every reply shows the list as it was at one moment.
@@ -9,20 +9,23 @@ import net
 import serving
 import tasks
 import ./browser { Browser }
+import ./directory { Quotas }
 import ./now { Now }
 import ./seals { Sealer }
 import ./wire
 
 data Options is cli.Cli {
-  listen: net.Address,  // where hosts and players send their packets
+  listen: net.Address,              // where hosts and players send their packets
+  max_worlds: Size = 100_000,       // how many worlds to remember
+  max_worlds_per_site: Size = 500,  // how many of them for one IPv4 address or IPv6 /48
 }
 
 // Returns true if it was canceled, and false if the socket failed.
-fn serve(socket: net.Socket) -> Bool {
+fn serve(socket: net.Socket, quotas: Quotas) -> Bool {
   started = Clock.monotonic()
   var key = [u8(0); 16]
   key.copy_from(Random.bytes(16))
-  var browser = Browser(Sealer(key))
+  var browser = Browser(Sealer(key), quotas)
   loop {
     var datagram = List<u8>()
     match Udp.receive(socket, edit datagram, wire.max_datagram_size) {
@@ -40,10 +43,12 @@ fn serve(socket: net.Socket) -> Bool {
 
 // The exit code is 2 for a bad option, and 1 for any other failure.
 fn main() -> u8 {
-  Options { listen } = cli.read<Options>("world-browser") catch e { return cli.report(e) }
+  options = cli.read<Options>("world-browser") catch e { return cli.report(e) }
+  quotas = Quotas { worlds: options.max_worlds, worlds_per_site: options.max_worlds_per_site }
   _serving = serving.begin()
-  socket = net.listen_udp(listen.host, listen.port)
-  Console.line("listening on {listen}")
-  was_told_to_stop = tasks.cancel_when(() => serve(socket), () => { _ = Signal.wait_for_term() })
+  socket = net.listen_udp(options.listen.host, options.listen.port)
+  Console.line("listening on {options.listen}")
+  was_told_to_stop =
+    tasks.cancel_when(() => serve(socket, quotas), () => { _ = Signal.wait_for_term() })
   if was_told_to_stop { 0 } else { io.report(1, "world-browser: the socket failed") }
 }

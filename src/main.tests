@@ -251,6 +251,30 @@ test "a search can be continued for an hour after its first page" {
   })
 }
 
+test "a site that floods the server with queries has to wait, but can still announce" {
+  with_server(() => {
+    udp_connect_to("flood", 8090)
+    answers = List.filled_by(
+      300,
+      _ => client.read_answer(write_bytes("flood", Wish {}.bytes(), 1ms).bytes()),
+    )
+    expect answers[..200].all(answer => answer is :page(_)) and answers.has(:refused(8))
+    expect announce(Announcement {}) is :accepted(..)
+    wait(1s)
+    expect find(Wish {}) is :page(_)
+  })
+}
+
+test "the quotas refuse a new world until a silent one has been forgotten" {
+  (flag, code) = each(("--max-worlds", 6), ("--max-worlds-per-site", 7))
+  scenarios.run(main, settings: ["--listen", "127.0.0.1:8090", flag, "1"], () => {
+    _ = announce(Announcement { name: "old" })
+    expect announce(Announcement { name: "new" }) == :refused(u8(code))
+    wait(64m)
+    expect announce(Announcement { name: "new" }) is :accepted(..)
+  })
+}
+
 test "a shutdown is prompt and clean" {
   with_server(() => {
     since = checkpoint()

@@ -25,17 +25,21 @@ pub data Match { address: Endpoint, world: World, next_reset: Moment?, is_demote
 // `next` is none on the last page.
 pub data Page { matches: List<Match>, next: Place? }
 
-// Returns the next matches, as many as fit in `room` bytes.
+// What one page may take. `work` counts the listings that are looked at and the mods that they
+// have, so that no query can keep the server from the others for long.
+pub data Budget { bytes: Size, work: Size = 20_000 }
+
+// Returns the next matches, as many as the budget allows.
 pub fn find_page(
   directory: Directory,
   query: Query,
   progress: Progress,
-  room: Size,
+  budget: Budget,
   now: Now,
 ) -> Page {
   Progress { began, from } = progress
   listings = directory.listings
-  var matches = List<Match>(), room_left = room
+  var matches = List<Match>(), bytes_left: Int = budget.bytes, work_left: Int = budget.work
 
   // It goes through the listings twice, and takes the demoted ones the second time.
   var is_demoted = from.is_demoted
@@ -49,18 +53,19 @@ pub fn find_page(
     }
 
     listing = listings[at]
-    next_reset = listing.resets.next(now.calendar)
-    if listing.demotions.covers(began) == is_demoted
-        and listing.is_shown(now.uptime)
-        and query.matches(listing.world, next_reset, now.calendar) {
-      found = Match { address: listing.address, world: listing.world, next_reset, is_demoted }
-      size = wire.match_size(found)
-      if size > room_left {
-        return Page { matches, next: Place { is_demoted, serial: listing.serial } }
+    place = Place { is_demoted, serial: listing.serial }
+    if work_left <= 0 { return Page { matches, next: place } }
+    work_left -= 1
+    if listing.demotions.covers(began) == is_demoted and listing.is_shown(now.uptime) {
+      work_left -= listing.world.mods.ids.size
+      next_reset = listing.resets.next(now.calendar)
+      if query.matches(listing.world, next_reset, now.calendar) {
+        found = Match { address: listing.address, world: listing.world, next_reset, is_demoted }
+        size = wire.match_size(found)
+        if size > bytes_left { return Page { matches, next: place } }
+        bytes_left -= size
+        matches.push(found)
       }
-
-      room_left -= size
-      matches.push(found)
     }
 
     at += 1

@@ -1,5 +1,7 @@
-import ./directory { Stamp }
+import ./directory { Quotas, Stamp }
 import ./resets { Upcoming }
+
+const roomy = Quotas { worlds: 100, worlds_per_site: 100 }
 
 // Each of these worlds takes this many bytes of a page.
 const match_size = 24
@@ -13,6 +15,8 @@ fn announce(edit directory: Directory, port: u16, population: u16 = 0, uptime: D
   _ = directory.announce(address, world, Upcoming {}, Stamp { heard: at(uptime), sequence: 0 })
 }
 
+fn room(bytes: Size) -> Budget { Budget { bytes } }
+
 fn ports(page: Page) -> List<u16> { page.matches.map(found => found.address.port) }
 
 fn after(page: Page, began: Duration = 0s) -> Progress {
@@ -20,50 +24,67 @@ fn after(page: Page, began: Duration = 0s) -> Progress {
 }
 
 test "an empty list has one empty page" {
-  expect find_page(Directory(), pair, begin(0s), 100, at(0s)) == Page { matches: [], next: none }
+  expect find_page(Directory(roomy), pair, begin(0s), room(100), at(0s))
+    == Page { matches: [], next: none }
 }
 
 test "a page holds what fits, and the last one has no next even if it's full" {
-  var directory = Directory()
+  var directory = Directory(roomy)
   for port in 1..=4 { announce(edit directory, u16(port)) }
   announce(edit directory, 5, population: 99)
 
-  first = find_page(directory, pair, begin(0s), 3 * match_size - 1, at(0s))
-  second = find_page(directory, pair, after(first), 2 * match_size, at(0s))
+  first = find_page(directory, pair, begin(0s), room(3 * match_size - 1), at(0s))
+  second = find_page(directory, pair, after(first), room(2 * match_size), at(0s))
   expect ports(first) == [1, 2] and ports(second) == [3, 4] and second.next is none
 }
 
 test "worlds that fill up or arrive between pages don't shift the others" {
-  var directory = Directory()
+  var directory = Directory(roomy)
   for port in 1..=5 { announce(edit directory, u16(port), population: 90) }
-  first = find_page(directory, pair, begin(0s), 2 * match_size, at(0s))
+  first = find_page(directory, pair, begin(0s), room(2 * match_size), at(0s))
 
   for port in 1..=3 { announce(edit directory, u16(port), population: 100) }
   announce(edit directory, 0)
-  expect ports(find_page(directory, pair, after(first), 1000, at(0s))) == [4, 5, 0]
+  expect ports(find_page(directory, pair, after(first), room(1000), at(0s))) == [4, 5, 0]
 }
 
 test "a world that's demoted between pages isn't shown again, but comes last in a new search" {
-  var directory = Directory()
+  var directory = Directory(roomy)
   for port in 1..=3 { announce(edit directory, u16(port)) }
-  first = find_page(directory, pair, begin(0s), match_size, at(0s))
+  first = find_page(directory, pair, begin(0s), room(match_size), at(0s))
 
   announce(edit directory, 1, population: 90)  // In the same microsecond as the search began.
-  expect ports(first) + ports(find_page(directory, pair, after(first), 1000, at(1s))) == [1, 2, 3]
-  expect ports(find_page(directory, pair, begin(1s), 1000, at(1s))) == [2, 3, 1]
+  expect ports(first) + ports(find_page(directory, pair, after(first), room(1000), at(1s)))
+    == [1, 2, 3]
+  expect ports(find_page(directory, pair, begin(1s), room(1000), at(1s))) == [2, 3, 1]
 }
 
 test "a world that's forgiven between pages isn't missed" {
-  var directory = Directory()
+  var directory = Directory(roomy)
   announce(edit directory, 1)
   announce(edit directory, 1, population: 90)
   for port in 1..=3 {
     announce(edit directory, u16(port), population: 90, uptime: 29m)
   }
 
-  first = find_page(directory, pair, begin(29m), match_size, at(29m))
+  first = find_page(directory, pair, begin(29m), room(match_size), at(29m))
 
-  second = find_page(directory, pair, after(first, 29m), 1000, at(31m))
+  second = find_page(directory, pair, after(first, 29m), room(1000), at(31m))
   expect ports(first) + ports(second) == [2, 3, 1]
-  expect ports(find_page(directory, pair, begin(31m), 1000, at(31m))) == [1, 2, 3]
+  expect ports(find_page(directory, pair, begin(31m), room(1000), at(31m))) == [1, 2, 3]
+}
+
+test "a page ends when its work is spent, and the search still finds a rare match" {
+  var directory = Directory(roomy)
+  for port in 1..=5 {
+    announce(edit directory, u16(port), population: if port == 4 { 0 } else { 100 })
+  }
+
+  budget = Budget { bytes: 1000, work: 3 }
+  var pages = [find_page(directory, pair, begin(0s), budget, at(0s))].list()
+  while pages.last() is some(last) and last.next is not none {
+    pages.push(find_page(directory, pair, after(last), budget, at(0s)))
+  }
+
+  expect pages.map(ports) == [[], [4], [], []]
 }

@@ -39,6 +39,9 @@ pub table Refusal | code: u8 {
   bad_marker      | 3
   unknown_zone    | 4
   overtaken       | 5
+  list_full       | 6
+  site_full       | 7
+  too_fast        | 8
 }
 
 pub type Reply =
