@@ -1,6 +1,6 @@
 // The worlds that have been announced, in the order that they were first heard from.
 import addr { Addr, Endpoint }
-import ./demotions { Demotions, search_lifetime }
+import ./demotions { Demotions, is_live, search_lifetime }
 import ./jumps { Trend }
 import ./now { Now }
 import ./resets { Upcoming }
@@ -52,6 +52,44 @@ pub type Directory {
   next_serial: u64 = 0,
   quotas: Quotas,
 }
+  claim is_in_order(@listings)
+  claim every listing in @listings { listing.serial < @next_serial }
+  claim every at, listing in @listings { @positions.get(listing.address) == at }
+  claim every address, at in @positions { at < @listings.size and @listings[at].address == address }
+  claim @listings.size <= @quotas.worlds
+
+// The serials rise, and no address is listed twice.
+pub spec fn is_in_order(listings: [Listing]) -> Bool {
+  every j in 0..listings.size {
+    every i in 0..j {
+      listings[i].serial < listings[j].serial and listings[i].address != listings[j].address
+    }
+  }
+}
+
+// Whether every search that's under way ranks the two listings alike.
+pub spec fn ranks_alike(a: Listing, b: Listing, uptime: Duration) -> Bool {
+  a.serial == b.serial and every began: Duration {
+    if is_live(began, uptime) { a.demotions.covers(began) == b.demotions.covers(began) }
+  }
+}
+
+// Whether each world that's in both lists has kept its rank.
+pub spec fn keeps_ranks(before: [Listing], after: [Listing], uptime: Duration) -> Bool {
+  every a in before {
+    every b in after {
+      if a.address == b.address { ranks_alike(a, b, uptime) }
+    }
+  }
+}
+
+// Whether all the worlds but the one at `address` are as they were.
+pub spec fn spares_others(before: [Listing], after: [Listing], address: Endpoint) -> Bool {
+  before.size <= after.size and every at, listing in after {
+    listing.address == address and (at >= before.size or before[at].address == address)
+      or at < before.size and listing == before[at]
+  }
+}
 
 pub fn Directory.new(quotas: Quotas) -> Directory { Directory { quotas } }
 
@@ -63,6 +101,14 @@ pub fn Directory.announce(
   resets: Upcoming,
   stamp: Stamp,
 ) -> Bool fails Rejection {
+  claim keeps_ranks(old @listings, @listings, stamp.heard.uptime)
+  claim spares_others(old @listings, @listings, address)
+  claim if succeeds {
+    any listing in @listings {
+      listing.address == address and listing.world == old world and listing.resets == resets
+    }
+  }
+
   if @positions.get(address) is some(at) {
     @listings[at].update(world, resets, stamp)
     @listings[at].demotions.covers(stamp.heard.uptime + 1us)
@@ -80,6 +126,9 @@ pub fn Directory.announce(
 }
 
 fn Listing.update(edit self, take world: World, resets: Upcoming, stamp: Stamp) fails Rejection {
+  claim @address == old @address and ranks_alike(old self, self, stamp.heard.uptime)
+  claim if succeeds { @world == old world and @resets == resets }
+
   if @has_newer_than(stamp) { fail :overtaken }
   Now { uptime, calendar } = stamp.heard
   if @resets.first is some(reset) and reset <= calendar { @trend.expect_exodus(uptime) }
@@ -94,6 +143,9 @@ fn Listing.update(edit self, take world: World, resets: Upcoming, stamp: Stamp) 
 // The listing is only hidden, so a world that comes back has the same place as before, and can't
 // shed a demotion or hide a jump that way.
 pub fn Directory.withdraw(edit self, address: Endpoint, stamp: Stamp) fails Rejection {
+  claim keeps_ranks(old @listings, @listings, stamp.heard.uptime)
+  claim spares_others(old @listings, @listings, address)
+
   at = @positions.get(address) else return
   edit listing = @listings[at]
   if listing.has_newer_than(stamp) { fail :overtaken }
@@ -104,11 +156,19 @@ pub fn Directory.withdraw(edit self, address: Endpoint, stamp: Stamp) fails Reje
 
 // Drops the listings whose hosts have been silent for long enough.
 pub fn Directory.forget_silent(edit self, uptime: Duration) {
+  claim keeps_ranks(old @listings, @listings, uptime)
+  claim every listing in old @listings {
+    if listing.is_shown(uptime) { @listings.has(listing) }
+  }
+
   if @listings.all(listing => listing.is_needed(uptime)) { return }
   @listings.retain(listing => listing.is_needed(uptime))
   @positions.clear()
   @site_counts.clear()
   for at, listing in @listings {
+    invariant every i in 0..at { @positions.get(@listings[i].address) == i }
+    invariant every address, i in @positions { i < at and @listings[i].address == address }
+
     @positions[listing.address] = at
     @site_counts.increment(site_of(listing.address.address))
   }
