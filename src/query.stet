@@ -15,6 +15,18 @@ pub data Query {
 }
 
 pub fn Query.matches(self, world: World, next_reset: Moment?, now: Moment) -> Bool {
+  claim result
+    == (world.capacity - world.population >= @party
+      and (next_reset is not some(reset) or reset >= max(@until, now))
+      and @seasons.has(world.season)
+      and (every id in @required_mods.ids { world.mods.ids.has(id) })
+      and every id in world.mods.ids {
+        @required_mods.ids.has(id) or match @other_mods {
+          :anything_but(banned) => not banned.ids.has(id)
+          :nothing_but(allowed) => allowed.ids.has(id)
+        }
+      })
+
   Int(world.population) + @party <= world.capacity
     and @is_outlasted_by(next_reset, now)
     and @seasons.has(world.season)

@@ -160,8 +160,12 @@ fn read_text(edit input: Cursor) -> Text {
 
 // ## Replies
 
+pub const max_match_size = 1119
+
 // Returns how many bytes of a page a match takes.
 pub fn match_size(found: Match) -> Int {
+  claim 24 <= result <= max_match_size
+
   address_size = if found.address.address is :v4(_) { 4 } else { 16 }
   19 + address_size + found.world.name.size + 4 * found.world.mods.ids.size
 }
