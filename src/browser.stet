@@ -38,6 +38,13 @@ fn Browser.handle(edit self, sender: Endpoint, kind: u8, datagram: [u8], now: No
     fails Refusal {
   require datagram.size >= wire.header_size
 
+  // The list changes only for a sender whose cookie is good, and only at that sender's address.
+  claim before Browser.apply(_, host, _, _, _) {
+    host == sender and Sealer.accepts_cookie(address: sender) returned true
+  }
+
+  claim Browser.apply called or identical(self, old self)
+
   match wire.read_request(kind, datagram[wire.header_size..]) {
     :from_host(cookie, sequence, change) => {
       if not @sealer.accepts_cookie(cookie, sender, now.uptime) {
@@ -86,6 +93,11 @@ fn upcoming_resets(announced: ZonedSchedule?, now: Moment) -> Upcoming fails Ref
 
 // This can't edit the list, so it keeps nothing about the player.
 fn Browser.search(self, search: Search, request_size: Size, now: Now) -> Reply fails Refusal {
+  // A page always fits, so `answer` never has to hold one back.
+  claim if succeeds and result is :page(matches, _) {
+    wire.page_overhead + matches.sum(found => wire.match_size(found)) <= request_size
+  }
+
   if request_size < wire.min_query_size { fail :unpadded }
   progress = @progress_of(search, now.uptime) else fail :bad_marker
   budget = paging.Budget { bytes: request_size - wire.page_overhead }

@@ -3,6 +3,9 @@
 // A UDP server list for a survival game. One task owns the list and answers each datagram in turn,
 // so every reply shows the list as it was at one moment.
 
+// One task holds the whole list, so a panic would end the server.
+must only panic explicitly
+
 import cli
 import io
 import net
@@ -13,6 +16,13 @@ import ./directory { Quotas }
 import ./now { Now }
 import ./seals { Sealer }
 import ./wire
+
+// Nothing is sent but a reply to the latest datagram, and it's never the larger of the two.
+claim before Udp.reply(_, to, bytes) {
+  last Udp.receive returned :ok(size, sender) and to == sender and bytes.size <= size
+}
+
+claim never uses network except [net.listen_udp, Udp.receive, Udp.reply]
 
 data Options is cli.Cli {
   listen: net.Address,              // where hosts and players send their packets
@@ -27,9 +37,10 @@ fn serve(socket: net.Socket, quotas: Quotas) -> Bool {
   key.copy_from(Random.bytes(16))
   var browser = Browser(Sealer(key), quotas)
   loop {
-    var datagram = List<u8>()
-    match Udp.receive(socket, edit datagram, wire.max_datagram_size) {
-      :ok(_, peer) => {
+    var buffer = List<u8>()
+    match Udp.receive(socket, edit buffer, wire.max_datagram_size) {
+      :ok(size, peer) => {
+        datagram = buffer.slice(0, size) else panic("receive appends the bytes that it counts")
         sender = peer.endpoint() else continue  // A Unix socket's sender can't be answered.
         now = Now { uptime: Clock.monotonic() - started, calendar: Clock.now() }
         reply = browser.answer(sender, datagram, now) else continue

@@ -171,6 +171,10 @@ pub fn match_size(found: Match) -> Int {
 }
 
 pub fn write_reply(id: u32, reply: Reply) -> List<u8> {
+  claim if reply is :page(matches, _) {
+    result.size <= page_overhead + matches.sum(found => match_size(found))
+  }
+
   var out = copy magic.bytes
   out.push(kind_of(reply))
   out.put_be32(id)
@@ -184,7 +188,11 @@ pub fn write_reply(id: u32, reply: Reply) -> List<u8> {
     :page(matches, marker) => {
       put_marker(edit out, marker)
       out.push(u8.of(matches.size) else panic("a datagram can't hold that many matches"))
-      for found in matches { put_match(edit out, found) }
+      for at, found in matches {
+        invariant out.size <= page_overhead + matches[..at].sum(each => match_size(each))
+
+        put_match(edit out, found)
+      }
     }
     :refused(refusal) => out.push(refusal.code)
   }
@@ -202,6 +210,8 @@ fn put_marker(edit out: List<u8>, marker: Marker?) {
 }
 
 fn put_match(edit out: List<u8>, found: Match) {
+  claim out.size == old out.size + match_size(found)
+
   Match { address, world, next_reset, is_demoted } = found
   match address.address {
     :v4(bits) => {
