@@ -1,0 +1,163 @@
+// These tests send real packets straight to a Browser, so they can choose any address and time.
+import random
+import ./client { Announcement, Answer, Resets, Wish }
+
+const new_year = Moment.from_seconds(1_798_761_600)  // 2027-01-01T00:00:00Z
+
+type Rig { browser: Browser, uptime: Duration = 0s, players: u32 = 0 }
+
+fn Rig.new() -> Rig {
+  Rig { browser: Browser(Sealer([7; 16]), Quotas { worlds: 100, worlds_per_site: 100 }) }
+}
+
+fn Rig.send(edit self, sender: Endpoint, datagram: [u8]) -> Answer {
+  now = Now { uptime: @uptime, calendar: new_year + @uptime }
+  reply = @browser.answer(sender, datagram, now) else []
+  expect reply.size <= datagram.size
+  client.read_answer(reply)
+}
+
+fn Rig.cookie(self, host: Endpoint) -> u64 { @browser.sealer.cookie(host, @uptime) }
+
+fn Rig.announce(edit self, host: Endpoint, announcement: Announcement) {
+  expect @send(host, Announcement { ..announcement, cookie: @cookie(host) }.bytes())
+    is :accepted(..)
+}
+
+// Each page is asked for from a new address, which a server without sessions can't mind.
+fn Rig.find(edit self, wish: Wish) -> client.Results {
+  @players += 1
+  @send(Endpoint { address: :v4(@players), port: 1 }, wish.bytes()).results()
+}
+
+fn host(number: Int) -> Endpoint {
+  address = if number % 2 == 0 { addr.Addr.v6(0x2001_0db8 << 32, 5) } else { :v4(0x0a00_0001) }
+  Endpoint { address, port: u16(7000 + number) }
+}
+
+fn first_mods(count: Int) -> List<u32> { List.filled_by(count, id => u32(id)) }
+
+test "the largest world fits in the reply to the smallest query" {
+  var rig = Rig()
+  largest = Announcement { name: "å".repeat(32), mods: first_mods(255) }
+  for number in [0, 2] { rig.announce(host(number), largest) }
+  first = rig.find(Wish {})
+  second = rig.find(Wish { marker: first.marker })
+  expect (first.rows + second.rows).map(row => row.address) == [host(0), host(2)]
+  expect first.rows[0].mods == largest.mods
+}
+
+test "every size of padding gets a page that fits, and is nearly full" {
+  var rig = Rig()
+  for number in 0..70 {
+    rig.announce(host(2 * number + 1), Announcement { name: "w" })
+  }
+
+  for padded_size in 1200..=1472 {
+    expect rig.find(Wish { padded_size }).rows.size == (padded_size - 36) / 24
+  }
+}
+
+test "a damaged request gets a well-formed reply or none" (edits: List<(u8, u8)>, cut: u8?) {
+  var rig = Rig()
+  resets = Resets { repeat: 2, date: (2027, 1, 7) }
+  announcement = Announcement { cookie: rig.cookie(host(1)), mods: [1, 2], resets }
+  for request in [announcement.bytes(), Wish { required: [1], others: [3] }.bytes()] {
+    var damaged = copy request
+    for (at, byte) in edits { damaged[9 + at % 60] = byte }
+    if cut is some(size) { damaged.truncate(size) }
+    _ = rig.send(host(1), damaged)
+  }
+
+  _ = rig.find(Wish {})
+}
+
+// ## A model, written from the spec's words
+
+data Heard { announcement: Announcement, at: Duration }
+
+// Every resetting host here resets daily in UTC.
+fn model_reset(announcement: Announcement, uptime: Duration) -> Int {
+  (hour, minute) = announcement.resets?.time else return 0
+  var reset = new_year + 1h * hour + 1m * minute
+  while reset < new_year + uptime { reset += 24h }
+  reset.seconds()
+}
+
+fn model_matches(heard: Heard, wish: Wish, uptime: Duration) -> Bool {
+  world = heard.announcement
+  reset = model_reset(world, uptime)
+  uptime - heard.at < 3m
+    and Int(world.capacity) - world.population >= wish.party
+    and (reset == 0 or reset >= Int(wish.until))
+    and ((wish.seasons >> world.season) & 1) == 1
+    and wish.required.all(id => world.mods.has(id))
+}
+
+// Populations swing widely enough to get hosts demoted, and a page holds only a few such worlds.
+fn random_announcement(edit rng: random.Rng) -> Announcement {
+  daily = Resets {
+    repeat: 2,
+    days: 1,
+    date: (2026, 5, 1),
+    time: (u8(rng.below(4)), u8(rng.below(60))),
+    zone: "UTC",
+  }
+
+  Announcement {
+    population: u16(if rng.below(8) == 0 { rng.below(104) } else { 50 }),
+    season: u8(rng.below(4)),
+    mods: first_mods(rng.below(200)),
+    resets: if rng.below(4) == 0 { daily } else { none },
+  }
+}
+
+test "through hours of comings and goings, each search shows what the model says" {
+  var rng = random.new(each(0..8)), rig = Rig(), model = Map<Endpoint, Heard>()
+  var steady_worlds = 0, demoted_rows = 0
+  for _ in 0..25 {
+    var wish = Wish {
+      party: u16(1 + rng.below(30)),
+      until: u64((new_year + rig.uptime + 1m * rng.below(90)).seconds()),
+      seasons: if rng.below(3) == 0 { u8(1 + rng.below(15)) } else { 15 },
+      required: first_mods(rng.below(20)),
+    }
+
+    var seen = List<client.Row>(), steady = List.filled_by(16, host)
+    loop {
+      for _ in 0..8 {
+        rig.uptime += 1s * rng.below(if rng.below(20) == 0 { 120 } else { 8 })
+        address = host(rng.below(16))
+        if rng.below(12) == 0 {
+          expect rig.send(address, client.withdrawal(rig.cookie(address), 0)) == :withdrawn
+          _ = model.swap_remove(address)
+        } else {
+          announcement = random_announcement(edit rng)
+          rig.announce(address, announcement)
+          model[address] = Heard { announcement, at: rig.uptime }
+        }
+      }
+
+      matching = model.keys().filter(address => model_matches(model[address], wish, rig.uptime))
+      steady.retain(address => matching.has(address))
+      page = rig.find(wish)
+      for row in page.rows {
+        expect matching.has(row.address) and not seen.any(earlier => earlier.address == row.address)
+        world = model[row.address].announcement
+        expect (row.population, row.season) == (world.population, world.season)
+        expect row.mods == world.mods and Int(row.next_reset) == model_reset(world, rig.uptime)
+        seen.push(row)
+      }
+
+      if page.marker.is_empty() { break }
+      wish.marker = page.marker
+    }
+
+    expect steady.all(address => seen.any(row => row.address == address))
+    expect seen.map(row => row.demoted).is_sorted()
+    steady_worlds += steady.size
+    demoted_rows += seen.count(row => row.demoted == 1)
+  }
+
+  expect steady_worlds > 20 and demoted_rows > 5  // Or else the checks above showed little.
+}
