@@ -1,0 +1,116 @@
+#!/usr/bin/env python3
+"""Fills the built server to its default limit over real sockets, and pages through it all."""
+import collections
+import datetime
+import os
+import pathlib
+import socket
+import subprocess
+import sys
+import time
+
+sys.dont_write_bytecode = True
+sys.path.insert(0, str(pathlib.Path(__file__).resolve().parent.parent / "demo"))
+import client
+
+SITES, WORLDS_PER_SITE = 200, 500
+SERVER = ("127.0.0.1", int(os.environ["PORT"]))
+WEEKLY = client.every(7, datetime.datetime(1971, 1, 7, 19), "Europe/Stockholm")
+LARGEST = client.announcement("å" * 32, 10, 100, mods=range(255), schedule=WEEKLY)
+USUAL = client.announcement("Norrland", 10, 100, mods=[1, 2], schedule=WEEKLY)
+BATCH = [LARGEST] + [USUAL] * 49
+
+
+def socket_at(site):
+    sock = socket.socket(socket.AF_INET, socket.SOCK_DGRAM)
+    sock.bind((f"127.1.{site // 250}.{1 + site % 250}", 0))
+    sock.connect(SERVER)
+    sock.settimeout(10)
+    return sock
+
+
+def refusal_for_new_world(site):
+    try:
+        client.announce(socket_at(site), client.announcement("one too many", 0, 100))
+    except client.Refused as refusal:
+        return refusal.args[0]
+
+
+def announce_batch(sockets):
+    """The hosts all send before any of them waits, which is several times as fast."""
+    cookies = [bytes(8)] * len(sockets)
+    for expected in client.CHALLENGE, client.ACCEPTED:
+        for sock, cookie, body in zip(sockets, cookies, BATCH):
+            sock.send(b"SWB1\x01...." + cookie + body)
+        replies = [sock.recv(2000) for sock in sockets]
+        assert all(reply[4] == expected for reply in replies)
+        cookies = [reply[9:] for reply in replies]
+
+
+def fill():
+    """Returns every world's address, and the sockets of the first site."""
+    addresses = []
+    for site in range(SITES):
+        sockets = [socket_at(site) for _ in range(WORLDS_PER_SITE)]
+        for start in range(0, WORLDS_PER_SITE, len(BATCH)):
+            announce_batch(sockets[start:start + len(BATCH)])
+        addresses += [sock.getsockname() for sock in sockets]
+        if site == 0:
+            assert refusal_for_new_world(0) == 7
+            first_site = sockets
+    assert refusal_for_new_world(SITES) == 6
+    return addresses, first_site
+
+
+def search(between_pages=lambda: None, **wishes):
+    # Many addresses share the queries, to stay under each one's rate.
+    players = collections.deque(socket_at(site) for site in range(200))
+    started, found, marker, pages = time.monotonic(), [], b"", 0
+    while marker or pages == 0:
+        players.rotate()
+        worlds, marker = client.find_page(players[0], marker, party=4, **wishes)
+        found += [(world.address, world.port) for world in worlds]
+        pages += 1
+        between_pages()
+    print(f"{len(found)} worlds in {pages} pages, {time.monotonic() - started:.2f} s")
+    return found
+
+
+def check(server):
+    assert server.stdout.readline().startswith(b"listening on")
+    started = time.monotonic()
+    addresses, first_site = fill()
+    print(f"announced {len(addresses)} worlds, {time.monotonic() - started:.2f} s")
+
+    def demote_one():
+        if first_site:
+            _, is_demoted = client.announce(
+                first_site.pop(), client.announcement("liar", 90, 100, mods=[2]))
+            assert is_demoted
+
+    # Demotions leave a search that's under way alone, and reorder the next. Nobody can jump
+    # quickly any more if filling the list was slow, so the liars first announce again.
+    liars = set(addresses[:WORLDS_PER_SITE])
+    for sock in first_site:
+        client.announce(sock, client.announcement("liar", 10, 100, mods=[2]))
+    found = search(demote_one)
+    assert sorted(found) == sorted(addresses) and set(found[:WORLDS_PER_SITE]) == liars
+    assert search() == found[WORLDS_PER_SITE:] + found[:WORLDS_PER_SITE]
+
+    # A costly query, which has to look at every world's mods and matches none.
+    assert search(required=[1], banned=[2, *range(1000, 1254)]) == []
+
+    server.terminate()
+    assert server.wait(10) == 0
+
+
+if sys.platform != "linux":
+    pathlib.Path(os.environ["SKIP_FILE"]).write_text("it needs all of 127.0.0.0/8")
+    sys.exit()
+
+process = subprocess.Popen(
+    [os.environ["PROGRAM"], "--listen", "%s:%d" % SERVER], stdout=subprocess.PIPE)
+try:
+    check(process)
+finally:
+    process.kill()
