@@ -42,7 +42,19 @@ pub spec fn spans(from: Place, next: Place?, place: Place) -> Bool {
   not precedes(place, from) and (next is not some(end) or precedes(place, end))
 }
 
+pub spec fn describes(found: Match, listing: Listing, began: Duration, now: Now) -> Bool {
+  found.address == listing.address
+    and found.world == listing.world
+    and found.next_reset == listing.resets.next(now.calendar)
+    and found.is_demoted == place_of(listing, began).is_demoted
+}
+
 pub fn is_wanted(listing: Listing, query: Query, now: Now) -> Bool {
+  claim result
+    == (not listing.is_withdrawn
+      and now.uptime < listing.latest.heard.uptime + 3m
+      and query.matches(listing.world, listing.resets.next(now.calendar), now.calendar))
+
   listing.is_shown(now.uptime)
     and query.matches(listing.world, listing.resets.next(now.calendar), now.calendar)
 }
@@ -76,7 +88,7 @@ pub fn find_page(
   }
 
   claim every found in result.matches {
-    any listing in directory.listings { found == match_for(listing, progress.began, now) }
+    any listing in directory.listings { describes(found, listing, progress.began, now) }
   }
 
   // No result lacks room for the party, or resets before its date.
@@ -128,7 +140,7 @@ pub fn find_page(
     }
 
     invariant every found in matches {
-      any listing in listings { found == match_for(listing, began, now) }
+      any listing in listings { describes(found, listing, began, now) }
     }
 
     invariant every found in matches { is_demoted or not found.is_demoted }

@@ -82,6 +82,10 @@ pub fn Schedule.upcoming(self, clocks: Zone, now: Moment) -> Upcoming {
 // If the server's clock has leapt past both, this is in the past. That's safer than none, which
 // would promise that the world is never erased.
 pub fn Upcoming.next(self, now: Moment) -> Moment? {
+  // It never passes over a reset that's still to come.
+  claim if @first is some(reset) and reset >= now { result == reset }
+  claim if @first is some(reset) and reset < now { result == @second }
+
   first = try @first
   if first >= now { first } else { @second }
 }
