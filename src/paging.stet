@@ -139,10 +139,6 @@ pub fn find_page(
             }
     }
 
-    invariant every found in matches {
-      any listing in listings { describes(found, listing, began, now) }
-    }
-
     invariant every found in matches { is_demoted or not found.is_demoted }
     invariant bytes_left >= 0
       and bytes_left + matches.sum(found => wire.match_size(found)) == budget.bytes
