@@ -4,6 +4,8 @@
 - **What is a season?** It's taken to be the game's spring, summer, autumn or winter, and not a numbered content season.
 - **Do preferences filter or rank?** They filter. A world that misses one isn't shown.
 - **Can a fall in population be an implausible jump?** Yes, unless a reset or a withdrawal explains it. So a host that crashes with many players on it is demoted for a while.
+- **Is the rush after a reset a jump?** It is if it's faster than PROTOCOL.md allows, which is about 50 players in a minute. A host sets its own resets, so excusing rises after one would excuse any liar. The studio should check that pace, in src/jumps.stet, against its real worlds.
+- **Who may host?** Anyone who can receive at their address. A world's first announcement is believed, so a demoted host can start afresh on another port, at the back of the honest worlds. Stopping that would take accounts.
 - **Must paging survive a restart of the list?** It's taken not to. Nothing is saved, hosts announce again, and an old marker is refused so that the player knows to start over.
 
 ## Rules that must always hold
@@ -14,3 +16,11 @@
 5. A host whose population jumps implausibly comes after the honest ones.
 6. Nobody else can list, change or withdraw my world.
 7. The server keeps no session for a player: a query changes nothing in the list.
+
+## Other rules
+- A silent or withdrawn world keeps its place, its demotions and its share of the quotas until about 63 minutes after its host was last heard from.
+- A world may reset exactly at the requested time. One whose only reset has passed counts as never resetting.
+- If the server's calendar leaps past both of a world's next two resets, the world is hidden until it announces again.
+- A mod that a query both requires and bans is required.
+- Each IPv4 address or IPv6 /48 gets 100 queries a second, in bursts of 200. Queries have no cookie, so a forger can spend someone else's allowance.
+- Time zones come from the copy of the tz database that's built in, so a change in the law needs a new build.
