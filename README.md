@@ -25,13 +25,13 @@ Every world has a serial number, and the server remembers when it was demoted. A
 
 ## What's proved
 
-- A world that keeps matching is in the pages of a finished search exactly once, whatever is announced, withdrawn, demoted or forgotten between them (src/exactly_once.stet). Each page moves the search forward. Carrying the search's place through a marker's bytes is only tested.
+- A world that keeps matching is in the pages of a finished search exactly once, whatever is announced, withdrawn, demoted or forgotten between them (src/exactly_once.stet). Each page with room for the largest world moves the search forward, and it's tested that the smallest query leaves that room. Carrying the search's place through a marker's bytes is only tested.
 - Every result has room for the party, by its host's latest accepted announcement, and has the seasons and mods that were asked for.
 - No result's next reset is before the requested date. Calculating that reset from a schedule is only tested.
 - Worlds that were demoted when a search began come after all the others. Deciding whom to demote is only tested.
 - The server sends nothing but replies to the latest datagram's sender, and none is larger than that datagram. Pages are proved to fit, and the size of every reply is also checked before it's sent.
 - The list changes only on a request whose cookie was accepted for its sender, so a query changes nothing in it. An announcement or a withdrawal alters no other host's listing. That cookies and markers can't be forged rests on SipHash.
-- No index, conversion or sum in the server's own code can fail, apart from counters that would have to reach about 2^63. Three stated assumptions, each a `panic`, are checked at run time. The libraries aren't covered.
+- No index, conversion or sum in the server's own code can fail, apart from adding one to a counter, which is checked at run time. So are three stated assumptions, each a `panic`. The libraries aren't covered.
 
 ## What's only tested
 
