@@ -1,6 +1,8 @@
 // Reads requests and writes replies, as PROTOCOL.md lays them out.
+import addr { Addr }
 import cursor { Cursor }
 import time { Date, TimeOfDay }
+import ./layout
 import ./paging { Match, Place, Progress }
 import ./query { OtherMods, Party, Query }
 import ./resets { Days, Repeat, Schedule }
@@ -171,6 +173,7 @@ pub fn match_size(found: Match) -> Int {
 }
 
 pub fn write_reply(id: u32, reply: Reply) -> List<u8> {
+  claim result == layout.reply_bytes(id, reply)
   claim if reply is :page(matches, _) {
     result.size <= page_overhead + matches.sum(found => match_size(found))
   }
@@ -188,7 +191,9 @@ pub fn write_reply(id: u32, reply: Reply) -> List<u8> {
     :page(matches, marker) => {
       put_marker(edit out, marker)
       out.push(u8.of(matches.size) else panic("a datagram can't hold that many matches"))
+      spec start = out
       for at, found in matches {
+        invariant out == start + matches[..at].flat_map(layout.match_bytes)
         invariant out.size <= page_overhead + matches[..at].sum(each => match_size(each))
 
         put_match(edit out, found)
@@ -201,6 +206,8 @@ pub fn write_reply(id: u32, reply: Reply) -> List<u8> {
 }
 
 fn put_marker(edit out: List<u8>, marker: Marker?) {
+  claim out == old out + layout.marker_bytes(marker)
+
   Marker { progress, seal } = marker else return out.push(0)
   out.push(marker_size)
   out.put_be64(u64.wrap(progress.began.micros()))
@@ -210,10 +217,21 @@ fn put_marker(edit out: List<u8>, marker: Marker?) {
 }
 
 fn put_match(edit out: List<u8>, found: Match) {
+  claim out == old out + layout.match_bytes(found)
   claim out.size == old out.size + match_size(found)
 
   Match { address, world, next_reset, is_demoted } = found
-  match address.address {
+  put_address(edit out, address.address)
+  out.put_be16(address.port)
+  put_world(edit out, world)
+  put_reset(edit out, next_reset)
+  put_flag(edit out, is_demoted)
+}
+
+fn put_address(edit out: List<u8>, address: Addr) {
+  claim out == old out + layout.address_bytes(address)
+
+  match address {
     :v4(bits) => {
       out.push(4)
       out.put_be32(bits)
@@ -224,24 +242,37 @@ fn put_match(edit out: List<u8>, found: Match) {
       out.put_be64(low)
     }
   }
+}
 
-  out.put_be16(address.port)
+fn put_world(edit out: List<u8>, world: World) {
+  claim out == old out + layout.world_bytes(world)
+  claim out.size == old out.size + 7 + world.name.size + 4 * world.mods.ids.size
+
   out.push(u8(world.name.size))
   out.extend(world.name)
   out.put_be16(world.population)
   out.put_be16(world.capacity)
   out.push(u8(Int(world.season)))
-  out.push(u8(world.mods.ids.size))
-  for id in world.mods.ids { out.put_be32(id) }
-  put_reset(edit out, next_reset)
-  put_flag(edit out, is_demoted)
+  put_mods(edit out, world.mods)
+}
+
+fn put_mods(edit out: List<u8>, mods: Mods) {
+  claim out == old out + layout.mods_bytes(mods)
+  claim out.size == old out.size + 1 + 4 * mods.ids.size
+
+  out.push(u8(mods.ids.size))
+  for id in mods.ids { out.put_be32(id) }
 }
 
 fn put_flag(edit out: List<u8>, flag: Bool) {
+  claim out == old out + layout.flag_bytes(flag)
+
   out.push(if flag { 1 } else { 0 })
 }
 
 fn put_reset(edit out: List<u8>, reset: Moment?) {
+  claim out == old out + layout.reset_bytes(reset)
+
   seconds = reset?.seconds() else 0
   out.put_be64(u64.of(seconds) else panic("no schedule begins before 1971"))
 }
