@@ -2,8 +2,10 @@
 // must use none of that module's functions or constants, or one slip would change both.
 import addr { Addr }
 import ./paging { Match }
+import ./query { Query }
+import ./resets { Repeat }
 import ./seals { Marker }
-import ./wire { Refusal, Reply }
+import ./wire { Announcement, Refusal, Reply, Request, Search, ZonedSchedule }
 import ./world { Mods, Season, World }
 
 spec fn season_number(season: Season) -> Int {
@@ -14,6 +16,136 @@ spec fn season_number(season: Season) -> Int {
     :winter => 3
   }
 }
+
+// ## Requests
+// Each `says_` function tells whether a value is what's written at the start of `bytes`.
+
+// The number in the `size` bytes at `at`.
+pub spec fn field(bytes: [u8], at: Int, size: Size) -> Int {
+  claim result >= 0
+
+  if 0 <= at and at + size <= bytes.size { big_endian(bytes[at..at + size]) } else { 0 }
+}
+
+pub spec fn after(bytes: [u8], size: Int) -> [u8] {
+  if 0 <= size <= bytes.size { bytes[size..] } else { [] }
+}
+
+pub spec fn has_request_header(datagram: [u8]) -> Bool {
+  datagram.size >= 9 and datagram.starts_with("SWB1") and datagram[4] < 128
+}
+
+pub spec fn says_request(kind: u8, body: [u8], request: Request) -> Bool {
+  match request {
+    :from_host(cookie, sequence, change) => cookie == field(body, 0, 8)
+      and sequence == field(body, 8, 8)
+      and match change {
+        :announce(announcement) => kind == 1 and says_announcement(after(body, 16), announcement)
+        :withdraw => kind == 2
+      }
+    :search(search) => kind == 3 and says_search(body, search)
+  }
+}
+
+pub spec fn says_announcement(bytes: [u8], announcement: Announcement) -> Bool {
+  says_world(bytes, announcement.world)
+    and says_resets(after(bytes, world_size(bytes)), announcement.resets)
+}
+
+pub spec fn says_world(bytes: [u8], world: World) -> Bool {
+  rest = after(bytes, text_size(bytes))
+  says_text(bytes, world.name)
+    and world.population == field(rest, 0, 2)
+    and world.capacity == field(rest, 2, 2)
+    and season_number(world.season) == field(rest, 4, 1)
+    and says_mods(after(rest, 5), world.mods)
+}
+
+pub spec fn world_size(bytes: [u8]) -> Int {
+  text_size(bytes) + 5 + mods_size(after(after(bytes, text_size(bytes)), 5))
+}
+
+pub spec fn says_resets(bytes: [u8], resets: ZonedSchedule?) -> Bool {
+  ZonedSchedule { schedule, zone_name } = resets else return field(bytes, 0, 1) == 0
+  rest = after(bytes, if schedule.repeat is :every_days(_) { 3 } else { 1 })
+  says_repeat(bytes, schedule.repeat)
+    and schedule.first.year == field(rest, 0, 2)
+    and schedule.first.month == field(rest, 2, 1)
+    and schedule.first.day == field(rest, 3, 1)
+    and schedule.time.hour == field(rest, 4, 1)
+    and schedule.time.minute == field(rest, 5, 1)
+    and schedule.time.second == 0
+    and says_text(after(rest, 6), zone_name)
+}
+
+spec fn says_repeat(bytes: [u8], repeat: Repeat) -> Bool {
+  match repeat {
+    :once => field(bytes, 0, 1) == 1
+    :every_days(days) => field(bytes, 0, 1) == 2 and days == field(bytes, 1, 2)
+    :monthly_on_date => field(bytes, 0, 1) == 3
+    :monthly_on_weekday => field(bytes, 0, 1) == 4
+    :monthly_on_last_weekday => field(bytes, 0, 1) == 5
+  }
+}
+
+pub spec fn says_search(bytes: [u8], search: Search) -> Bool {
+  says_query(bytes, search.query)
+    and search.terms.size == query_size(bytes)
+    and bytes.starts_with(search.terms)
+    and after(bytes, query_size(bytes)).starts_with(marker_bytes(search.marker))
+}
+
+pub spec fn says_query(bytes: [u8], query: Query) -> Bool {
+  rest = after(bytes, 11 + mods_size(after(bytes, 11)))
+  query.party == field(bytes, 0, 2)
+    and query.until.micros() == field(bytes, 2, 8) * 1_000_000
+    and says_seasons(field(bytes, 10, 1), query.seasons)
+    and says_mods(after(bytes, 11), query.required_mods)
+    and match query.other_mods {
+      :anything_but(mods) => field(rest, 0, 1) == 0 and says_mods(after(rest, 1), mods)
+      :nothing_but(mods) => field(rest, 0, 1) == 1 and says_mods(after(rest, 1), mods)
+    }
+}
+
+// Whether `bytes` starts with a query that has to be understood. Its date is before the year 10000.
+pub spec fn has_query(bytes: [u8]) -> Bool {
+  query_size(bytes) <= bytes.size
+    and field(bytes, 0, 2) >= 1
+    and field(bytes, 2, 8) < 253_402_300_800
+    and 1 <= field(bytes, 10, 1) <= 15
+    and field(after(bytes, 11 + mods_size(after(bytes, 11))), 0, 1) <= 1
+}
+
+pub spec fn has_search(bytes: [u8], marker: Marker?) -> Bool {
+  has_query(bytes) and after(bytes, query_size(bytes)).starts_with(marker_bytes(marker))
+}
+
+pub spec fn query_size(bytes: [u8]) -> Int {
+  rule_at = 11 + mods_size(after(bytes, 11))
+  rule_at + 1 + mods_size(after(after(bytes, rule_at), 1))
+}
+
+pub spec fn says_seasons(sum: Int, seasons: [Season]) -> Bool {
+  sum
+    == (if seasons.has(:spring) { 1 } else { 0 })
+      + (if seasons.has(:summer) { 2 } else { 0 })
+      + (if seasons.has(:autumn) { 4 } else { 0 })
+      + (if seasons.has(:winter) { 8 } else { 0 })
+}
+
+pub spec fn says_mods(bytes: [u8], mods: Mods) -> Bool {
+  every id: u32 {
+    mods.ids.has(id) == any i in 0..field(bytes, 0, 1) { id == field(bytes, 1 + 4 * i, 4) }
+  }
+}
+
+pub spec fn mods_size(bytes: [u8]) -> Int { 1 + 4 * field(bytes, 0, 1) }
+
+pub spec fn says_text(bytes: [u8], text: Str) -> Bool {
+  text.size == field(bytes, 0, 1) and after(bytes, 1).starts_with(text.bytes)
+}
+
+pub spec fn text_size(bytes: [u8]) -> Int { 1 + field(bytes, 0, 1) }
 
 // ## Replies
 

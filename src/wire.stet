@@ -59,6 +59,10 @@ pub type Reply =
 // never stop.
 pub fn read_header(datagram: [u8]) -> Header? {
   claim if result is not none { datagram.size >= header_size }
+  claim (result is not none) == layout.has_request_header(datagram)
+  claim if result is some(header) {
+    header.kind == datagram[4] and header.id == layout.field(datagram, 5, 4)
+  }
 
   if not datagram.starts_with(magic) { return none }
   header = Header { kind: try datagram.get(4), id: try datagram.be32(5) }
@@ -66,11 +70,31 @@ pub fn read_header(datagram: [u8]) -> Header? {
 }
 
 pub fn read_request(kind: u8, body: [u8]) -> Request fails Refusal {
+  claim if succeeds { layout.says_request(kind, body, result) }
+
+  // A valid query is always read, and its marker comes back just as it was written.
+  claim every marker: Marker? {
+    if kind == 3 and layout.has_search(body, marker) {
+      succeeds and result is :search(search) and search.marker == marker
+    }
+  }
+
   var input = cursor.new(body)
   read_fields(kind, edit input) catch cursor.Error(_) { fail Refusal.malformed }
 }
 
+spec fn has_read(before: [u8], rest: [u8], size: Int) -> Bool {
+  0 <= size <= before.size and rest == before[size..]
+}
+
 fn read_fields(kind: u8, edit input: Cursor) -> Request {
+  claim if succeeds { layout.says_request(kind, old input.rest, result) }
+  claim every marker: Marker? {
+    if kind == 3 and layout.has_search(old input.rest, marker) {
+      succeeds and result is :search(search) and search.marker == marker
+    }
+  }
+
   match kind {
     1 => :from_host(input.be64(), input.be64(), :announce(read_announcement(edit input)))
     2 => :from_host(input.be64(), input.be64(), :withdraw)
@@ -80,11 +104,18 @@ fn read_fields(kind: u8, edit input: Cursor) -> Request {
 }
 
 fn read_announcement(edit input: Cursor) -> Announcement {
+  claim if succeeds { layout.says_announcement(old input.rest, result) }
+
   world = read_world(edit input)
   Announcement { world, resets: read_schedule(edit input) }
 }
 
 fn read_world(edit input: Cursor) -> World {
+  claim if succeeds { layout.says_world(old input.rest, result) }
+  claim if succeeds {
+    has_read(old input.rest, input.rest, layout.world_size(old input.rest))
+  }
+
   name = Name.of(read_text(edit input)) else fail Refusal.malformed
   population = input.be16()
   capacity = input.be16()
@@ -93,6 +124,8 @@ fn read_world(edit input: Cursor) -> World {
 }
 
 fn read_schedule(edit input: Cursor) -> ZonedSchedule? {
+  claim if succeeds { layout.says_resets(old input.rest, result) }
+
   repeat: Repeat = match input.u8() {
     0 => return none
     1 => :once
@@ -111,6 +144,11 @@ fn read_schedule(edit input: Cursor) -> ZonedSchedule? {
 }
 
 fn read_search(edit input: Cursor) -> Search {
+  claim if succeeds { layout.says_search(old input.rest, result) }
+  claim every marker: Marker? {
+    if layout.has_search(old input.rest, marker) { succeeds and result.marker == marker }
+  }
+
   body = input.rest
   query = read_query(edit input)
   terms = copy body[..body.size - input.remaining()]
@@ -118,6 +156,12 @@ fn read_search(edit input: Cursor) -> Search {
 }
 
 fn read_query(edit input: Cursor) -> Query {
+  claim if layout.has_query(old input.rest) { succeeds }
+  claim if succeeds { layout.says_query(old input.rest, result) }
+  claim if succeeds {
+    has_read(old input.rest, input.rest, layout.query_size(old input.rest))
+  }
+
   party = Party.of(input.be16()) else fail Refusal.malformed
   until = read_time(edit input)
   season_bits = input.u8()
@@ -134,12 +178,30 @@ fn read_query(edit input: Cursor) -> Query {
 }
 
 fn read_mods(edit input: Cursor) -> Mods {
+  claim succeeds == (layout.mods_size(old input.rest) <= old input.rest.size)
+  claim if succeeds { layout.says_mods(old input.rest, result) }
+  claim if succeeds {
+    has_read(old input.rest, input.rest, layout.mods_size(old input.rest))
+  }
+
   var ids = List<u32>()
-  for _ in 0..input.u8() { ids.push(input.be32()) }
+  count = input.u8()
+  for done in 0..count {
+    invariant ids.size == done and has_read(old input.rest, input.rest, 1 + 4 * done)
+    invariant every i in 0..ids.size { ids[i] == layout.field(old input.rest, 1 + 4 * i, 4) }
+
+    ids.push(input.be32())
+  }
+
   Mods.of(ids)
 }
 
 fn read_marker(edit input: Cursor) -> Marker? {
+  claim if succeeds { (old input.rest).starts_with(layout.marker_bytes(result)) }
+  claim every marker: Marker? {
+    if (old input.rest).starts_with(layout.marker_bytes(marker)) { succeeds and result == marker }
+  }
+
   size = input.u8()
   if size == 0 { return none }
   if size != marker_size { fail Refusal.bad_marker }
@@ -156,6 +218,11 @@ fn read_time(edit input: Cursor) -> Moment {
 }
 
 fn read_text(edit input: Cursor) -> Text {
+  claim if succeeds { layout.says_text(old input.rest, result) }
+  claim if succeeds {
+    has_read(old input.rest, input.rest, layout.text_size(old input.rest))
+  }
+
   size = input.u8()
   copy (input.bytes(size).utf8() else fail Refusal.malformed)
 }
