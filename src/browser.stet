@@ -45,6 +45,11 @@ fn Browser.handle(edit self, sender: Endpoint, kind: u8, datagram: [u8], now: No
 
   claim Browser.apply called or identical(self, old self)
 
+  // Each search is paid for by the sender's site, whatever its port, and nothing else is.
+  claim before rate.spend(_, key, cost) { key == "{site_of(sender.address)}" and cost == 1 }
+  claim before Browser.search(_, _, _, _) { rate.spend returned true }
+  claim rate.spend.calls.size + Browser.apply.calls.size <= 1
+
   match wire.read_request(kind, datagram[wire.header_size..]) {
     :from_host(cookie, sequence, change) => {
       if not @sealer.accepts_cookie(cookie, sender, now.uptime) {

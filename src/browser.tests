@@ -1,13 +1,14 @@
 // These tests send real packets straight to a Browser, so they can choose any address and time.
 import random
+import tasks
 import ./client { Announcement, Answer, Resets, Wish }
 
 const new_year = Moment.from_seconds(1_798_761_600)  // 2027-01-01T00:00:00Z
 
 type Rig { browser: Browser, uptime: Duration = 0s, players: u32 = 0 }
 
-fn Rig.new() -> Rig {
-  Rig { browser: Browser(Sealer([7; 16]), Quotas { worlds: 100, worlds_per_site: 100 }) }
+fn Rig.new(quotas: Quotas = Quotas { worlds: 100, worlds_per_site: 100 }) -> Rig {
+  Rig { browser: Browser(Sealer([7; 16]), quotas) }
 }
 
 fn Rig.send(edit self, sender: Endpoint, datagram: [u8]) -> Answer {
@@ -154,6 +155,46 @@ test "a marker still works after years of uptime, and is refused with any bit ch
     damaged[bit / 8] ^= 1 << (bit % 8)
     expect rig.ask(Wish { marker: damaged }) == :refused(3)
   }
+}
+
+// ## The limits for a site
+
+const office: u64 = 0x2001_0db8_0001_0000
+
+// Each of these has a port of its own, and on IPv6 a subnet and an address of its own too.
+fn at_site(is_v6: Bool, site: Int, number: Int) -> Endpoint {
+  subnet = office + u64(site * 0x1_0000 + number * 257 % 0x1_0000)
+  address = if is_v6 { addr.Addr.v6(subnet, u64(number)) } else { :v4(u32(0x0a00_0001 + site)) }
+  Endpoint { address, port: u16(1000 + number) }
+}
+
+test "a site has one allowance of queries, whatever ports and addresses it uses" {
+  is_v6 = each(false, true)
+  var rig = Rig()
+  for number in 0..200 {
+    expect rig.send(at_site(is_v6, 0, number), Wish {}.bytes()) is :page(_)
+  }
+
+  expect rig.send(at_site(is_v6, 0, 200), Wish {}.bytes()) == :refused(8)
+  expect rig.send(at_site(is_v6, 1, 200), Wish {}.bytes()) is :page(_)
+
+  _ = tasks.sleep(1s)
+  answers = List.filled_by(150, number => rig.send(at_site(is_v6, 0, number), Wish {}.bytes()))
+  expect answers.count(answer => answer is :page(_)) == 100
+}
+
+test "a site's quota of worlds is still exact after others have been forgotten" {
+  is_v6 = each(false, true)
+  var rig = Rig(Quotas { worlds: 100, worlds_per_site: 3 })
+  rig.announce(at_site(is_v6, 0, 0), Announcement {})
+  rig.uptime = 30m
+  for number in 1..3 { rig.announce(at_site(is_v6, 0, number), Announcement {}) }
+
+  rig.uptime = 64m  // The first is forgotten, which makes room for just one more.
+  rig.announce(at_site(is_v6, 0, 3), Announcement {})
+  extra = at_site(is_v6, 0, 4)
+  expect rig.send(extra, Announcement { cookie: rig.cookie(extra) }.bytes()) == :refused(7)
+  rig.announce(at_site(is_v6, 1, 4), Announcement {})
 }
 
 // ## A model, written from the spec's words

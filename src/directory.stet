@@ -50,13 +50,21 @@ pub type Directory {
   positions: Map<Endpoint, Size> = Map(),
   site_counts: Map<Addr, Int> = Map(),
   next_serial: u64 = 0,
-  quotas: Quotas,
+  pub readonly quotas: Quotas,
 }
   claim is_in_order(@listings)
   claim every listing in @listings { listing.serial < @next_serial }
   claim every at, listing in @listings { @positions.get(listing.address) == at }
   claim every address, at in @positions { at < @listings.size and @listings[at].address == address }
   claim @listings.size <= @quotas.worlds
+  claim every site: Addr { worlds_at(@listings, site) <= @quotas.worlds_per_site }
+  claim every site: Addr {
+    (@site_counts.get(site) else 0) == worlds_at(@listings, site)
+  }
+
+pub spec fn worlds_at(listings: [Listing], site: Addr) -> Int {
+  listings.count(listing => site_of(listing.address.address) == site)
+}
 
 // The serials rise, and no address is listed twice.
 pub spec fn is_in_order(listings: [Listing]) -> Bool {
@@ -107,6 +115,13 @@ pub fn Directory.announce(
     any listing in @listings {
       listing.address == address and listing.world == old world and listing.resets == resets
     }
+  }
+
+  // Only a new world is refused for a quota, and only if that's really used up.
+  spec is_new = not (old @listings).any(listing => listing.address == address)
+  claim (fails :list_full) == (is_new and old @listings.size >= @quotas.worlds)
+  claim if fails :site_full {
+    is_new and worlds_at(old @listings, site_of(address.address)) >= @quotas.worlds_per_site
   }
 
   if @positions.get(address) is some(at) {
@@ -168,6 +183,9 @@ pub fn Directory.forget_silent(edit self, uptime: Duration) {
   for at, listing in @listings {
     invariant every i in 0..at { @positions.get(@listings[i].address) == i }
     invariant every address, i in @positions { i < at and @listings[i].address == address }
+    invariant every site: Addr {
+      (@site_counts.get(site) else 0) == worlds_at(@listings[..at], site)
+    }
 
     @positions[listing.address] = at
     @site_counts.increment(site_of(listing.address.address))

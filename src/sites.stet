@@ -3,6 +3,11 @@ import addr { Addr }
 
 // One IPv4 address, or an IPv6 /48, since one customer is often given a whole /48.
 pub fn site_of(address: Addr) -> Addr {
+  claim match address {
+    :v4(_) => result == address
+    :v6(high, _) => result is :v6(prefix, 0) and prefix == high - high % 0x1_0000
+  }
+
   match address {
     :v4(_) => address
     :v6(high, _) => :v6(high & 0xffff_ffff_ffff_0000, 0)
