@@ -23,6 +23,14 @@ pub fn Demotions.covers(self, uptime: Duration) -> Bool {
   @spells.any(spell => spell.after < uptime <= spell.until)
 }
 
+// Whether these cover the 30 minutes after `uptime`, and nothing later that `earlier` didn't.
+pub spec fn Demotions.starts_spell(self, earlier: Demotions, uptime: Duration) -> Bool {
+  every later: Duration {
+    (if uptime < later <= uptime + 30m { @covers(later) })
+      and if later > uptime + 30m and @covers(later) { earlier.covers(later) }
+  }
+}
+
 // Spells that overlap are joined, so there are never more than a few.
 pub fn Demotions.demote(edit self, uptime: Duration) {
   // It changes nothing for the searches that are under way.
@@ -30,9 +38,7 @@ pub fn Demotions.demote(edit self, uptime: Duration) {
     if is_live(began, uptime) { @covers(began) == (old self).covers(began) }
   }
 
-  claim every began: Duration {
-    if uptime < began <= uptime + demotion_time { @covers(began) }
-  }
+  claim @starts_spell(old self, uptime)
 
   @spells.retain(spell => uptime <= spell.until + search_lifetime)
   until = uptime + demotion_time

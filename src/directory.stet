@@ -1,8 +1,9 @@
 // The worlds that have been announced, in the order that they were first heard from.
 import addr { Addr, Endpoint }
+import ./changes
 import ./demotions { Demotions, is_live, search_lifetime }
 import ./jumps { Trend }
-import ./now { Now }
+import ./now { Now, is_real_uptime }
 import ./resets { Upcoming }
 import ./sites { site_of }
 import ./world { World }
@@ -62,6 +63,15 @@ pub type Directory {
     (@site_counts.get(site) else 0) == worlds_at(@listings, site)
   }
 
+pub spec fn Directory.listing_at(self, address: Endpoint) -> Listing? {
+  claim if result is some(listing) { listing.address == address and @listings.has(listing) }
+  claim every listing in @listings {
+    if listing.address == address { result == listing }
+  }
+
+  @listings[try @positions.get(address)]
+}
+
 pub spec fn worlds_at(listings: [Listing], site: Addr) -> Int {
   listings.count(listing => site_of(listing.address.address) == site)
 }
@@ -111,14 +121,22 @@ pub fn Directory.announce(
 ) -> Bool fails Rejection {
   claim keeps_ranks(old @listings, @listings, stamp.heard.uptime)
   claim spares_others(old @listings, @listings, address)
-  claim if succeeds {
-    any listing in @listings {
-      listing.address == address and listing.world == old world and listing.resets == resets
-    }
+  claim every other: Endpoint {
+    if other != address or fails { @listing_at(other) == (old self).listing_at(other) }
   }
 
+  spec before = (old self).listing_at(address)
+  claim if succeeds {
+    changes.is_announced(@listing_at(address), old world, resets, stamp)
+      and changes.is_judged_fairly(before, @listing_at(address), stamp.heard.uptime)
+      and @listing_at(address) is some(listing)
+      and result == listing.demotions.covers(stamp.heard.uptime + 1us)
+  }
+
+  claim (fails :overtaken) == changes.is_overtaken(before, stamp)
+
   // Only a new world is refused for a quota, and only if that's really used up.
-  spec is_new = not (old @listings).any(listing => listing.address == address)
+  spec is_new = before is none
   claim (fails :list_full) == (is_new and old @listings.size >= @quotas.worlds)
   claim if fails :site_full {
     is_new and worlds_at(old @listings, site_of(address.address)) >= @quotas.worlds_per_site
@@ -142,7 +160,13 @@ pub fn Directory.announce(
 
 fn Listing.update(edit self, take world: World, resets: Upcoming, stamp: Stamp) fails Rejection {
   claim @address == old @address and ranks_alike(old self, self, stamp.heard.uptime)
-  claim if succeeds { @world == old world and @resets == resets }
+  claim if succeeds { changes.is_announced(self, old world, resets, stamp) }
+  claim if succeeds and is_real_uptime(stamp.heard.uptime) { changes.is_judged(old self, self) }
+  claim if changes.is_overtaken(old self, stamp) {
+    fails :overtaken and self == old self
+  } else {
+    succeeds
+  }
 
   if @has_newer_than(stamp) { fail :overtaken }
   Now { uptime, calendar } = stamp.heard
@@ -160,6 +184,16 @@ fn Listing.update(edit self, take world: World, resets: Upcoming, stamp: Stamp) 
 pub fn Directory.withdraw(edit self, address: Endpoint, stamp: Stamp) fails Rejection {
   claim keeps_ranks(old @listings, @listings, stamp.heard.uptime)
   claim spares_others(old @listings, @listings, address)
+  claim every other: Endpoint {
+    if other != address or fails { @listing_at(other) == (old self).listing_at(other) }
+  }
+
+  spec before = (old self).listing_at(address)
+  claim if changes.is_overtaken(before, stamp) {
+    fails :overtaken
+  } else {
+    succeeds and changes.is_withdrawn(before, @listing_at(address), stamp)
+  }
 
   at = @positions.get(address) else return
   edit listing = @listings[at]
@@ -175,6 +209,12 @@ pub fn Directory.forget_silent(edit self, uptime: Duration) {
   claim every listing in old @listings {
     if listing.is_shown(uptime) { @listings.has(listing) }
   }
+
+  claim every address: Endpoint {
+    changes.is_left_alone((old self).listing_at(address), @listing_at(address), uptime)
+  }
+
+  claim every listing in @listings { not changes.is_stale(listing, uptime) }
 
   if @listings.all(listing => listing.is_needed(uptime)) { return }
   @listings.retain(listing => listing.is_needed(uptime))

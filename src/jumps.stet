@@ -46,6 +46,25 @@ pub spec fn is_too_fast(players: Int, gap: Duration) -> Bool {
   (players - 20) * 2_000_000 > gap.micros()
 }
 
+pub spec fn Trend.expecting_exodus(self, uptime: Duration) -> Trend {
+  Trend { ..self, exodus_until: uptime + 5m }
+}
+
+// Whether this is `earlier` with one more announcement.
+pub spec fn Trend.follows(
+  self,
+  earlier: Trend,
+  population: u16,
+  uptime: Duration,
+  is_jump: Bool,
+) -> Bool {
+  sample = Sample { population, uptime }
+  may_fall = uptime < earlier.exodus_until
+  @exodus_until == earlier.exodus_until
+    and @before_rise == (if is_jump { [sample] } else { earlier.before_rise + [sample] })
+    and @before_fall == if is_jump or may_fall { [sample] } else { earlier.before_fall + [sample] }
+}
+
 pub fn Trend.new(population: u16, uptime: Duration) -> Trend {
   claim result.before_rise == [Sample { population, uptime }]
   claim result.before_fall == result.before_rise and result.exodus_until == 0s
@@ -61,7 +80,7 @@ pub fn Trend.new(population: u16, uptime: Duration) -> Trend {
 
 // Makes any fall plausible for a while.
 pub fn Trend.expect_exodus(edit self, uptime: Duration) {
-  claim identical(self, Trend { ..old self, exodus_until: uptime + 5m })
+  claim self == (old self).expecting_exodus(uptime)
 
   @exodus_until = uptime + exodus_time
 }
@@ -70,12 +89,7 @@ pub fn Trend.expect_exodus(edit self, uptime: Duration) {
 // so that it counts only once.
 pub fn Trend.observe(edit self, population: u16, uptime: Duration) -> Bool {
   claim if is_real_uptime(uptime) { result == (old self).is_jump(population, uptime) }
-
-  spec sample = Sample { population, uptime }
-  claim @before_rise == if result { [sample] } else { old @before_rise + [sample] }
-  claim @before_fall
-    == if result or uptime < @exodus_until { [sample] } else { old @before_fall + [sample] }
-  claim @exodus_until == old @exodus_until
+  claim @follows(old self, population, uptime, result)
 
   latest = Trend(population, uptime)
   if uptime < @exodus_until { @empty_by = latest.empty_by }
@@ -85,6 +99,7 @@ pub fn Trend.observe(edit self, population: u16, uptime: Duration) -> Bool {
   if is_jump or latest.filling_since > @filling_since { @filling_since = latest.filling_since }
   if is_jump or latest.empty_by > @empty_by { @empty_by = latest.empty_by }
 
+  spec sample = Sample { population, uptime }
   @before_rise = proof_only(if is_jump { [sample] } else { @before_rise + [sample] })
   @before_fall =
     proof_only(if is_jump or uptime < @exodus_until { [sample] } else { @before_fall + [sample] })
