@@ -5,9 +5,9 @@ import server/rate
 import ./demotions
 import ./directory { Directory, Quotas, Rejection, Stamp }
 import ./now { Now }
-import ./paging { Progress }
+import ./paging { Match, Place, Progress, describes, is_wanted, place_of, precedes, spans }
 import ./resets { Upcoming }
-import ./seals { Sealer }
+import ./seals { Marker, Sealer }
 import ./sites { site_of }
 import ./wire { Change, Refusal, Reply, Search, ZonedSchedule }
 
@@ -103,6 +103,22 @@ fn Browser.search(self, search: Search, request_size: Size, now: Now) -> Reply f
     wire.page_overhead + matches.sum(found => wire.match_size(found)) <= request_size
   }
 
+  claim if request_size < 1200 {
+    fails :unpadded
+  } else if not @may_continue(search, now.uptime) {
+    fails :bad_marker
+  } else {
+    succeeds and result is :page(matches, marker) and @is_page(search, now, matches, marker)
+  }
+
+  // No result lacks room for the party, or resets before its date.
+  claim if succeeds and result is :page(matches, _) {
+    every found in matches {
+      found.world.population + search.query.party <= found.world.capacity
+        and (found.next_reset is not some(reset) or reset >= search.query.until)
+    }
+  }
+
   if request_size < wire.min_query_size { fail :unpadded }
   progress = @progress_of(search, now.uptime) else fail :bad_marker
   budget = paging.Budget { bytes: request_size - wire.page_overhead }
@@ -116,4 +132,43 @@ fn Browser.progress_of(self, search: Search, uptime: Duration) -> Progress? {
   is_good = @sealer.accepts_marker(marker, search.terms)
     and demotions.is_live(marker.progress.began, uptime)
   if is_good { marker.progress } else { none }
+}
+
+// ## What the reply to a query has to be
+
+// A marker is good if this server sealed it for the same query, in a search under an hour old.
+pub spec fn Browser.may_continue(self, search: Search, uptime: Duration) -> Bool {
+  marker = search.marker else return true
+  @sealer.accepts_marker(marker, search.terms)
+    and marker.progress.began <= uptime <= marker.progress.began + 1h
+}
+
+pub spec fn Browser.is_page(
+  self,
+  search: Search,
+  now: Now,
+  matches: [Match],
+  marker: Marker?,
+) -> Bool {
+  start = Progress { began: now.uptime, from: Place { is_demoted: false, serial: 0 } }
+  Progress { began, from } = (search.marker?.progress else start)
+  next = marker?.progress.from
+
+  // It has each wanted world between the two markers once, and nothing else.
+  is_complete = every listing in @directory.listings {
+    is_due = is_wanted(listing, search.query, now) and spans(from, next, place_of(listing, began))
+    matches.count(found => found.address == listing.address) == if is_due { 1 } else { 0 }
+  }
+
+  is_truthful = every found in matches {
+    any listing in @directory.listings { describes(found, listing, began, now) }
+  }
+
+  // The new marker is further on in the same search, and will be accepted.
+  leads_on = marker is not some(given)
+    or given.progress.began == began
+      and precedes(from, given.progress.from)
+      and @sealer.accepts_marker(given, search.terms)
+
+  is_complete and is_truthful and leads_on and paging.has_demoted_last(matches)
 }

@@ -49,6 +49,12 @@ pub spec fn describes(found: Match, listing: Listing, began: Duration, now: Now)
     and found.is_demoted == place_of(listing, began).is_demoted
 }
 
+pub spec fn has_demoted_last(matches: [Match]) -> Bool {
+  every j in 0..matches.size {
+    every i in 0..j { matches[j].is_demoted or not matches[i].is_demoted }
+  }
+}
+
 pub fn is_wanted(listing: Listing, query: Query, now: Now) -> Bool {
   claim result
     == (not listing.is_withdrawn
@@ -98,12 +104,7 @@ pub fn find_page(
   }
 
   // No demoted world comes before one that isn't, on this page or a later one.
-  claim every j in 0..result.matches.size {
-    every i in 0..j {
-      result.matches[j].is_demoted or not result.matches[i].is_demoted
-    }
-  }
-
+  claim has_demoted_last(result.matches)
   claim if result.next is some(next) and not next.is_demoted {
     every found in result.matches { not found.is_demoted }
   }
