@@ -2,9 +2,10 @@
 import addr { Endpoint }
 import tzdata
 import server/rate
+import ./changes
 import ./demotions
 import ./directory { Directory, Quotas, Rejection, Stamp }
-import ./now { Now }
+import ./now { Now, is_real_uptime }
 import ./paging { Match, Place, Progress, describes, is_wanted, place_of, precedes, spans }
 import ./resets { Upcoming }
 import ./seals { Marker, Sealer }
@@ -66,6 +67,31 @@ fn Browser.handle(edit self, sender: Endpoint, kind: u8, datagram: [u8], now: No
 }
 
 fn Browser.apply(edit self, host: Endpoint, sequence: u64, change: Change, now: Now) -> Reply {
+  spec before = old @directory
+  spec message = Stamp { heard: now, sequence }
+  claim changes.changes_only(before, @directory, if succeeds { host } else { none }, now.uptime)
+  claim changes.keeps_places(before, @directory, now.uptime)
+  claim if changes.is_acceptable(before, host, change, message) { succeeds }
+  claim if succeeds {
+    changes.is_applied(
+      before.listing_at(host),
+      @directory.listing_at(host),
+      change,
+      message,
+      result,
+    )
+  }
+
+  // No world can leap from the population that players were just shown and keep its standing.
+  claim if succeeds and is_real_uptime(now.uptime) and before.listing_at(host) is some(was) {
+    gap = now.uptime - was.latest.heard.uptime
+    if was.is_shown(now.uptime)
+        and change is :announce(announcement)
+        and announcement.world.population > was.world.population + 20 + max(gap.seconds(), 0) / 2 {
+      result is :accepted(_, true)
+    }
+  }
+
   if now.uptime >= @next_sweep {
     @directory.forget_silent(now.uptime)
     @next_sweep = now.uptime + sweep_interval
@@ -92,6 +118,9 @@ table refusal_for(rejection: Rejection) -> Refusal {
 }
 
 fn upcoming_resets(announced: ZonedSchedule?, now: Moment) -> Upcoming fails Refusal {
+  claim succeeds == (announced is not some(resets) or tzdata.load(resets.zone_name) is not none)
+  claim if succeeds { changes.are_upcoming(result, announced, now) }
+
   ZonedSchedule { schedule, zone_name } = announced else return Upcoming {}
   schedule.upcoming(tzdata.load(zone_name) else fail :unknown_zone, now)
 }

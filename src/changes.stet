@@ -1,10 +1,16 @@
 // What a host's message does to the list, as definitions for claims. None of this runs. The times
 // are written out from PROTOCOL.md and NOTES.md, so that a slip in a constant is caught.
-import ./directory { Listing, Stamp }
+import addr { Endpoint }
+import tzdata
+import ./directory { Directory, Listing, Stamp, ranks_alike, worlds_at }
 import ./jumps { Trend }
 import ./now { Now, is_real_uptime }
 import ./resets { Upcoming }
+import ./sites { site_of }
+import ./wire { Change, Reply, ZonedSchedule }
 import ./world { World }
+
+// ## One listing
 
 // Whether a listing is old enough to be forgotten.
 pub spec fn is_stale(listing: Listing, uptime: Duration) -> Bool {
@@ -65,4 +71,67 @@ pub spec fn is_judged_fairly(before: Listing?, after: Listing?, uptime: Duration
   not is_real_uptime(uptime)
     or is_judged(earlier, listing)
     or is_stale(earlier, uptime) and is_believed(listing)
+}
+
+// ## The whole list
+
+// Whether no world but the one at `host`, if that's given, has been listed, changed or withdrawn.
+pub spec fn changes_only(
+  before: Directory,
+  after: Directory,
+  host: Endpoint?,
+  uptime: Duration,
+) -> Bool {
+  every address: Endpoint {
+    address == host or is_left_alone(before.listing_at(address), after.listing_at(address), uptime)
+  }
+}
+
+// Whether each world that isn't stale is still listed, in the same place for every live search.
+pub spec fn keeps_places(before: Directory, after: Directory, uptime: Duration) -> Bool {
+  every address: Endpoint {
+    if before.listing_at(address) is some(was) and not is_stale(was, uptime) {
+      after.listing_at(address) is some(listing)
+        and ranks_alike(was, listing, uptime)
+        and (listing.latest == was.latest or listing.latest.heard.uptime == uptime)
+    }
+  }
+}
+
+// Whether a message from a host that has shown its cookie has to be accepted.
+pub spec fn is_acceptable(list: Directory, host: Endpoint, change: Change, stamp: Stamp) -> Bool {
+  if is_overtaken(list.listing_at(host), stamp) { return false }
+  :announce(announcement) = change else return true
+  has_place = list.listing_at(host) is some(listing) and not is_stale(listing, stamp.heard.uptime)
+  has_room = list.listings.size < list.quotas.worlds
+    and worlds_at(list.listings, site_of(host.address)) < list.quotas.worlds_per_site
+  (has_place or has_room)
+    and (announcement.resets is not some(resets) or tzdata.load(resets.zone_name) is not none)
+}
+
+// Whether a host's listing has taken in its message, and the reply tells it so.
+pub spec fn is_applied(
+  before: Listing?,
+  after: Listing?,
+  change: Change,
+  stamp: Stamp,
+  reply: Reply,
+) -> Bool {
+  Now { uptime, calendar } = stamp.heard
+  not is_overtaken(before, stamp) and match change {
+    :announce(announcement) => after is some(listing)
+      and is_announced(after, announcement.world, listing.resets, stamp)
+      and are_upcoming(listing.resets, announcement.resets, calendar)
+      and is_judged_fairly(before, after, uptime)
+      and reply == :accepted(listing.resets.next(calendar), listing.demotions.covers(uptime + 1us))
+    :withdraw => reply == :withdrawn
+      and (is_withdrawn(before, after, stamp)
+        or after is none and is_left_alone(before, after, uptime))
+  }
+}
+
+// Whether these are the next two resets of the schedule that was announced, in its own zone.
+pub spec fn are_upcoming(resets: Upcoming, announced: ZonedSchedule?, now: Moment) -> Bool {
+  ZonedSchedule { schedule, zone_name } = announced else return resets == Upcoming {}
+  tzdata.load(zone_name) is some(clocks) and resets == schedule.upcoming(clocks, now)
 }

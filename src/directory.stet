@@ -2,7 +2,7 @@
 import addr { Addr, Endpoint }
 import ./changes
 import ./demotions { Demotions, is_live, search_lifetime }
-import ./jumps { Trend }
+import ./jumps { Sample, Trend }
 import ./now { Now, is_real_uptime }
 import ./resets { Upcoming }
 import ./sites { site_of }
@@ -41,6 +41,11 @@ fn Listing.is_needed(self, uptime: Duration) -> Bool {
   uptime <= @latest.heard.uptime + listing_lifetime + search_lifetime
 }
 
+// Whether the next rise will be measured from the population that's shown.
+spec fn Listing.is_measured(self) -> Bool {
+  @trend.before_rise.has(Sample { population: @world.population, uptime: @latest.heard.uptime })
+}
+
 // These count the listings that are hidden too.
 pub data Quotas { worlds: Size, worlds_per_site: Size }
 
@@ -57,6 +62,7 @@ pub type Directory {
   claim every listing in @listings { listing.serial < @next_serial }
   claim every at, listing in @listings { @positions.get(listing.address) == at }
   claim every address, at in @positions { at < @listings.size and @listings[at].address == address }
+  claim every listing in @listings { listing.is_withdrawn or listing.is_measured() }
   claim @listings.size <= @quotas.worlds
   claim every site: Addr { worlds_at(@listings, site) <= @quotas.worlds_per_site }
   claim every site: Addr {
@@ -160,7 +166,10 @@ pub fn Directory.announce(
 
 fn Listing.update(edit self, take world: World, resets: Upcoming, stamp: Stamp) fails Rejection {
   claim @address == old @address and ranks_alike(old self, self, stamp.heard.uptime)
-  claim if succeeds { changes.is_announced(self, old world, resets, stamp) }
+  claim if succeeds {
+    changes.is_announced(self, old world, resets, stamp) and @is_measured()
+  }
+
   claim if succeeds and is_real_uptime(stamp.heard.uptime) { changes.is_judged(old self, self) }
   claim if changes.is_overtaken(old self, stamp) {
     fails :overtaken and self == old self
@@ -215,6 +224,8 @@ pub fn Directory.forget_silent(edit self, uptime: Duration) {
   }
 
   claim every listing in @listings { not changes.is_stale(listing, uptime) }
+  claim @quotas == old @quotas and @listings.size <= old @listings.size
+  claim every site: Addr { worlds_at(@listings, site) <= worlds_at(old @listings, site) }
 
   if @listings.all(listing => listing.is_needed(uptime)) { return }
   @listings.retain(listing => listing.is_needed(uptime))

@@ -75,6 +75,10 @@ pub fn Schedule.next_from(self, clocks: Zone, start: Moment) -> Moment? {
 pub data Upcoming { first: Moment? = none, second: Moment? = none }
 
 pub fn Schedule.upcoming(self, clocks: Zone, now: Moment) -> Upcoming {
+  claim result.first == @next_from(clocks, now)
+  claim result.second
+    == if result.first is some(reset) { @next_from(clocks, reset + 1us) } else { none }
+
   first = @next_from(clocks, now) else return Upcoming {}
   Upcoming { first, second: @next_from(clocks, first + 1us) }
 }
