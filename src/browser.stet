@@ -5,6 +5,7 @@ import server/rate
 import ./changes
 import ./demotions
 import ./directory { Directory, Quotas, Rejection, Stamp }
+import ./layout { field }
 import ./now { Now, is_real_uptime }
 import ./paging { Match, Place, Progress, describes, is_wanted, place_of, precedes, spans }
 import ./resets { Upcoming }
@@ -18,6 +19,7 @@ const query_rate = rate.Rate { name: "queries", n: 100, per: 1s, burst: 200 }
 const sweep_interval = 1m
 
 pub type Browser { directory: Directory, sealer: Sealer, next_sweep: Duration = 0s }
+  claim every method { @sealer == old @sealer }
 
 pub fn Browser.new(sealer: Sealer, quotas: Quotas) -> Browser {
   Browser { directory: Directory(quotas), sealer }
@@ -27,6 +29,30 @@ pub fn Browser.new(sealer: Sealer, quotas: Quotas) -> Browser {
 pub fn Browser.answer(edit self, sender: Endpoint, datagram: [u8], now: Now) -> List<u8>? {
   // A sender's address can be forged, so a larger reply would help to flood someone else.
   claim if result is some(bytes) { bytes.size <= datagram.size }
+
+  // Each request is handled once, just as it came, and nothing else changes the list.
+  claim Browser.handle.calls.size == if layout.has_request_header(datagram) { 1 } else { 0 }
+  claim before Browser.handle(browser, from, kind, request, time) {
+    identical(browser, old self)
+      and from == sender
+      and time == now
+      and request == datagram
+      and datagram.get(4) == kind
+  }
+
+  claim changes.changes_only(old @directory, @directory, sender, now.uptime)
+  claim changes.keeps_places(old @directory, @directory, now.uptime)
+
+  // The bytes say what came of it, and only a refusal is ever held back.
+  spec id = field(datagram, 5, 4)
+  claim every Browser.handle(_, _, _, _, _) returned reply {
+    result is some(bytes) and bytes == layout.reply_bytes(id, reply)
+  }
+
+  claim if result is some(bytes) {
+    Browser.handle returned _
+      or any refusal: Refusal { bytes == layout.reply_bytes(id, :refused(refusal)) }
+  }
 
   header = try wire.read_header(datagram)
   reply = @handle(sender, header.kind, datagram, now) catch refusal { Reply.refused(refusal) }
@@ -50,6 +76,54 @@ fn Browser.handle(edit self, sender: Endpoint, kind: u8, datagram: [u8], now: No
   claim before rate.spend(_, key, cost) { key == "{site_of(sender.address)}" and cost == 1 }
   claim before Browser.search(_, _, _, _) { rate.spend returned true }
   claim rate.spend.calls.size + Browser.apply.calls.size <= 1
+
+  spec before = old @directory
+  claim changes.changes_only(before, @directory, if succeeds { sender } else { none }, now.uptime)
+  claim changes.keeps_places(before, @directory, now.uptime)
+
+  spec body = datagram[9..]
+  claim if succeeds { wire.read_request(kind, body) succeeds }
+  claim if wire.read_request(kind, body) returns :from_host(cookie, sequence, change) {
+    stamp = Stamp { heard: now, sequence }
+    if not @sealer.accepts_cookie(cookie, sender, now.uptime) {
+      succeeds
+        and result == :challenge(@sealer.cookie(sender, now.uptime))
+        and identical(self, old self)
+    } else if succeeds {
+      changes.is_applied(
+        before.listing_at(sender),
+        @directory.listing_at(sender),
+        change,
+        stamp,
+        result,
+      )
+    } else {
+      not changes.is_acceptable(before, sender, change, stamp)
+    }
+  }
+
+  claim if wire.read_request(kind, body) returns :search(search) {
+    identical(self, old self)
+      and if succeeds {
+        result is :page(matches, marker)
+          and @is_page(search, now, matches, marker)
+          and @may_continue(search, now.uptime)
+      } else {
+        (fails :too_fast and rate.spend returned false)
+          or (fails :unpadded and datagram.size < 1200)
+          or (fails :bad_marker and not @may_continue(search, now.uptime))
+      }
+  }
+
+  // No result lacks room for the party, or resets before the date, that are in the query's bytes.
+  claim if succeeds and result is :page(matches, _) {
+    every found in matches {
+      found.world.population + field(body, 0, 2) <= found.world.capacity
+        and (found.next_reset is not some(reset) or reset.seconds() >= field(body, 2, 8))
+    }
+  }
+
+  claim if succeeds { wire.reply_size(result) <= datagram.size }
 
   match wire.read_request(kind, datagram[wire.header_size..]) {
     :from_host(cookie, sequence, change) => {

@@ -22,6 +22,13 @@ claim before Udp.reply(_, to, bytes) {
   last Udp.receive returned :ok(size, sender) and to == sender and bytes.size <= size
 }
 
+// The reply is the browser's answer, and the browser is told who really sent the datagram.
+claim before Udp.reply(_, _, bytes) { last Browser.answer returned some(reply) and reply == bytes }
+
+claim before Browser.answer(_, sender, datagram, _) {
+  last Udp.receive returned :ok(size, peer) and peer.endpoint() == sender and datagram.size == size
+}
+
 claim never uses network except [net.listen_udp, Udp.receive, Udp.reply]
 
 data Options is cli.Cli {

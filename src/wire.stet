@@ -71,6 +71,7 @@ pub fn read_header(datagram: [u8]) -> Header? {
 
 pub fn read_request(kind: u8, body: [u8]) -> Request fails Refusal {
   claim if succeeds { layout.says_request(kind, body, result) }
+  claim if succeeds and result is :from_host(..) { body.size >= 16 }
 
   // A valid query is always read, and its marker comes back just as it was written.
   claim every marker: Marker? {
@@ -89,6 +90,7 @@ spec fn has_read(before: [u8], rest: [u8], size: Int) -> Bool {
 
 fn read_fields(kind: u8, edit input: Cursor) -> Request {
   claim if succeeds { layout.says_request(kind, old input.rest, result) }
+  claim if succeeds and result is :from_host(..) { old input.rest.size >= 16 }
   claim every marker: Marker? {
     if kind == 3 and layout.has_search(old input.rest, marker) {
       succeeds and result is :search(search) and search.marker == marker
@@ -239,11 +241,15 @@ pub fn match_size(found: Match) -> Int {
   19 + address_size + found.world.name.size + 4 * found.world.mods.ids.size
 }
 
+// The most that a reply takes.
+pub spec fn reply_size(reply: Reply) -> Int {
+  :page(matches, _) = reply else return header_size + 9
+  page_overhead + matches.sum(found => match_size(found))
+}
+
 pub fn write_reply(id: u32, reply: Reply) -> List<u8> {
   claim result == layout.reply_bytes(id, reply)
-  claim if reply is :page(matches, _) {
-    result.size <= page_overhead + matches.sum(found => match_size(found))
-  }
+  claim result.size <= reply_size(reply)
 
   var out = copy magic.bytes
   out.push(kind_of(reply))
