@@ -18,7 +18,11 @@ const query_rate = rate.Rate { name: "queries", n: 100, per: 1s, burst: 200 }
 
 const sweep_interval = 1m
 
-pub type Browser { directory: Directory, sealer: Sealer, next_sweep: Duration = 0s }
+pub type Browser {
+  pub readonly directory: Directory,
+  pub readonly sealer: Sealer,
+  next_sweep: Duration = 0s,
+}
   claim every method { @sealer == old @sealer }
 
 pub fn Browser.new(sealer: Sealer, quotas: Quotas) -> Browser {
@@ -61,7 +65,7 @@ pub fn Browser.answer(edit self, sender: Endpoint, datagram: [u8], now: Now) -> 
   if bytes.size <= datagram.size { bytes } else { none }
 }
 
-fn Browser.handle(edit self, sender: Endpoint, kind: u8, datagram: [u8], now: Now) -> Reply
+pub fn Browser.handle(edit self, sender: Endpoint, kind: u8, datagram: [u8], now: Now) -> Reply
     fails Refusal {
   require datagram.size >= wire.header_size
 
@@ -258,13 +262,17 @@ pub spec fn Browser.is_page(
   next = marker?.progress.from
 
   // It has each wanted world between the two markers once, and nothing else.
-  is_complete = every listing in @directory.listings {
-    is_due = is_wanted(listing, search.query, now) and spans(from, next, place_of(listing, began))
-    matches.count(found => found.address == listing.address) == if is_due { 1 } else { 0 }
+  is_complete = every address: Endpoint {
+    is_due = @directory.listing_at(address) is some(listing)
+      and is_wanted(listing, search.query, now)
+      and spans(from, next, place_of(listing, began))
+    matches.count(found => found.address == address) == if is_due { 1 } else { 0 }
   }
 
   is_truthful = every found in matches {
-    any listing in @directory.listings { describes(found, listing, began, now) }
+    @directory.listing_at(found.address) is some(listing)
+      and describes(found, listing, began, now)
+      and spans(from, next, place_of(listing, began))
   }
 
   // The new marker is further on in the same search, and will be accepted.

@@ -1,78 +1,144 @@
 // The proof that a world which keeps matching appears exactly once.
 //
-// `times_shown` plays a whole search, with any changes to the list between its pages, and its claim
-// covers every such history. The server never calls it.
+// `page_through` plays a player's whole search against the server's own Browser, among any other
+// datagrams from anyone, and its claims cover every such history. It stands for the clients, so the
+// server never calls it.
 import addr { Endpoint }
-import ./demotions { is_live }
-import ./directory { Directory, Listing, Stamp }
-import ./now { Now }
-import ./paging { Budget, Progress, is_wanted, place_of, precedes }
+import ./browser { Browser }
+import ./changes
+import ./now { Now, is_real_uptime }
+import ./paging { Match, Progress, has_demoted_last, is_wanted, place_of, precedes }
 import ./query { Query }
-import ./resets { Upcoming }
-import ./world { World }
+import ./seals { Marker }
+import ./wire { Search }
 
-pub type Change =
-  | announce(host: Endpoint, world: World, resets: Upcoming, sequence: u64)
-  | withdraw(host: Endpoint, sequence: u64)
-  | sweep
+// `reaches_player` is false for someone else's datagram, and for one whose reply is lost.
+pub data Arrival { sender: Endpoint, datagram: List<u8>, now: Now, reaches_player: Bool }
 
-pub type Event = change(Change) | page(Budget)
+// `terms` is the query as it's sent, and `began` is the uptime at the first page.
+pub data Player { query: Query, terms: List<u8>, began: Duration, watched: Endpoint }
 
-// Returns how often the world at `address` is in the pages. Returns none if the rule doesn't apply,
-// because the world stops matching, or the search expires or never reaches its last page.
-pub fn times_shown(
-  take directory: Directory,
-  query: Query,
-  began: Duration,
-  address: Endpoint,
-  history: [(Now, Event)],
-) -> Int? {
-  claim result is none or result == 1
-
-  first = copy try listing_at(directory, address)
-  spec place = place_of(first, began)
-  var progress = paging.begin(began), count = 0
-  for (now, event) in history {
-    invariant progress.began == began
-    invariant any listing in directory.listings { listing.address == address }
-    invariant every listing in directory.listings {
-      if listing.address == address { place_of(listing, began) == place }
-    }
-
-    invariant count == if precedes(place, progress.from) { 1 } else { 0 }
-
-    if not is_live(began, now.uptime) { return none }
-    match event {
-      :change(change) => {
-        apply(edit directory, change, now)
-        if listing_at(directory, address) is none { return none }
-      }
-      :page(budget) => {
-        if not is_wanted(try listing_at(directory, address), query, now) { return none }
-        page = paging.find_page(directory, query, progress, budget, now)
-        count += page.matches.count(found => found.address == address)
-        progress = Progress { began, from: page.next else return count }
-      }
-    }
-  }
-
-  none
+// What the player has been shown, and what has become of the one world that's being watched.
+pub data Seen {
+  matches: List<Match> = [],
+  marker: Marker? = none,
+  kept_matching: Bool = true,  // whenever a page was made
 }
 
-fn listing_at(directory: Directory, address: Endpoint) -> read Listing? {
-  directory.listings.first_where(listing => listing.address == address)
+pub type Ending = last_page | unfinished | refused
+
+pub fn page_through(take browser: Browser, player: Player, history: [Arrival]) -> (Ending, Seen) {
+  proved require is_real_uptime(player.began)
+
+  // No world appears twice, even one that lapses, withdraws or is demoted, and then comes back.
+  claim times_in(result.1.matches, player.watched) <= 1
+
+  // A world that keeps matching isn't missed.
+  claim if result.0 == :last_page and result.1.kept_matching {
+    times_in(result.1.matches, player.watched) == 1
+  }
+
+  // For an hour, the server accepts each marker that it has given.
+  claim result.0 != :refused
+
+  claim has_demoted_last(result.1.matches)
+
+  var seen = Seen {}
+  for Arrival { sender, datagram, now, reaches_player } in history {
+    invariant is_on_track(browser, player, seen)
+
+    if not player.began <= now.uptime <= player.began + 1h { break }
+    spec before = browser
+    if not reaches_player or not player.asks_next(datagram, seen.marker, now) {
+      _ = browser.answer(sender, datagram, now)
+      proof others_keep_it_on_track(before, browser, player, seen, now)
+      continue
+    }
+
+    // This is the call that `answer` is proved to make, and whose reply it's proved to send.
+    reply = browser.handle(sender, 3, datagram, now) catch refusal {
+      if refusal == :too_fast { continue }
+      return (:refused, seen)
+    }
+
+    :page(matches, marker) = reply else return (:refused, seen)
+    seen.turn_page(browser, player, now, matches, marker)
+    if marker is none { return (:last_page, seen) }
+  }
+
+  (:unfinished, seen)
 }
 
-// A change that the list rejects is part of the history too.
-fn apply(edit list: Directory, change: Change, now: Now) {
-  claim directory.keeps_ranks(old list.listings, list.listings, now.uptime)
+pub spec fn times_in(matches: [Match], address: Endpoint) -> Int {
+  matches.count(found => found.address == address)
+}
 
-  match change {
-    :announce(host, world, resets, sequence) => _ = list.announce(host, world, resets, Stamp {
-      heard: now,
-      sequence,
-    }) catch _ {}
-    :withdraw(host, sequence) => list.withdraw(host, Stamp { heard: now, sequence }) catch _ {}
-    :sweep => list.forget_silent(now.uptime)
-  }
+fn Player.search(self, marker: Marker?) -> Search {
+  Search { query: @query, terms: @terms, marker }
+}
+
+// Whether this is the player's query, padded, and with the marker from their last page.
+fn Player.asks_next(self, datagram: [u8], marker: Marker?, now: Now) -> Bool {
+  if datagram.size < 1200 or wire.read_header(datagram)?.kind != 3 { return false }
+  request = wire.read_request(3, datagram[9..]) catch _ { return false }
+  request == :search(@search(marker)) and (marker is not none or now.uptime == @began)
+}
+
+// ## Why it holds
+
+spec fn is_on_track(browser: Browser, player: Player, seen: Seen) -> Bool {
+  marker = seen.marker else return seen.matches.is_empty()
+  Progress { began, from } = marker.progress
+  count = times_in(seen.matches, player.watched)
+  is_in_order = has_demoted_last(seen.matches)
+    and (from.is_demoted or every found in seen.matches { not found.is_demoted })
+
+  // Once the world has matched, it's too fresh to be forgotten before the search expires. It has
+  // appeared just if the marker has passed its place.
+  is_tracked = browser.directory.listing_at(player.watched) is some(listing)
+    and began < listing.latest.heard.uptime + 3m
+    and count == if precedes(place_of(listing, began), from) { 1 } else { 0 }
+
+  began == player.began
+    and browser.sealer.accepts_marker(marker, player.terms)
+    and is_in_order
+    and (is_tracked or count == 0 and not seen.kept_matching)
+}
+
+proof fn others_keep_it_on_track(
+  before: Browser,
+  after: Browser,
+  player: Player,
+  seen: Seen,
+  now: Now,
+) {
+  require is_real_uptime(player.began), player.began <= now.uptime <= player.began + 1h
+  require is_on_track(before, player, seen), after.sealer == before.sealer
+  require changes.keeps_places(before.directory, after.directory, now.uptime)
+
+  claim is_on_track(after, player, seen)
+}
+
+fn Seen.turn_page(
+  edit self,
+  browser: Browser,
+  player: Player,
+  now: Now,
+  matches: [Match],
+  marker: Marker?,
+) {
+  proved require is_on_track(browser, player, self)
+  proved require player.began == now.uptime or @marker is not none and player.began <= now.uptime
+  proved require browser.is_page(player.search(@marker), now, matches, marker)
+
+  claim @marker == marker and has_demoted_last(@matches) and times_in(@matches, player.watched) <= 1
+  claim if marker is not none { is_on_track(browser, player, self) }
+  claim if marker is none and @kept_matching { times_in(@matches, player.watched) == 1 }
+
+  @matches.extend(matches)
+  @marker = marker
+  @kept_matching = @kept_matching
+    and browser.directory.listings.any(
+      listing => listing.address == player.watched and is_wanted(listing, player.query, now)
+    )
 }

@@ -1,29 +1,58 @@
+import ./client { Announcement, Wish }
 import ./directory { Quotas }
+import ./seals { Sealer }
+
+const visitor = Endpoint { address: :v4(1), port: 1 }
 
 fn host(port: u16) -> Endpoint { Endpoint { address: :v4(0x0a00_0001), port } }
 
-fn at(uptime: Duration) -> Now { Now { uptime, calendar: Moment.epoch() + uptime } }
+// It writes down what it sends to a Browser, so that `page_through` can play that again.
+type Recorder { browser: Browser, history: List<Arrival> = [], uptime: Duration = 0s }
 
-fn announcement(port: u16, population: u16) -> Change {
-  :announce(host(port), World { name: "w", population, capacity: 100 }, Upcoming {}, 0)
+fn Recorder.send(
+  edit self,
+  sender: Endpoint,
+  datagram: [u8],
+  reaches_player: Bool = false,
+) -> client.Answer {
+  now = Now { uptime: @uptime, calendar: Moment.epoch() + @uptime }
+  @history.push(Arrival { sender, datagram, now, reaches_player })
+  client.read_answer(@browser.answer(sender, datagram, now) else [])
 }
 
-// The claim would also hold if `times_shown` always returned none.
-test "the proof covers a search in which worlds come, go and are demoted" {
-  var list = Directory(Quotas { worlds: 9, worlds_per_site: 9 })
-  for port in 1..=3 { apply(edit list, announcement(u16(port), 0), at(0s)) }
-  one_match = Event.page(Budget { bytes: 24 })
-  history: List<(Now, Event)> = [
-    (at(1s), one_match),
-    (at(2s), :change(announcement(1, 90))),
-    (at(3s), :change(:withdraw(host(2), 1))),
-    (at(4s), :change(announcement(4, 0))),
-    (at(5s), :change(:sweep)),
-    (at(6s), one_match),
-    (at(7s), one_match),
-  ]
+fn Recorder.cookie(self, port: u16) -> u64 { @browser.sealer.cookie(host(port), @uptime) }
 
-  counts =
-    [1, 2, 3].map(port => times_shown(list, Query { party: 1 }, 1s, host(u16(port)), history))
-  expect counts == [1, none, 1]
+// Each of these worlds fills a page.
+fn Recorder.announce(edit self, port: u16, population: u16 = 0) {
+  mods = List.filled_by(255, id => u32(id))
+  announcement = Announcement { cookie: @cookie(port), population, mods }
+  expect @send(host(port), announcement.bytes()) is :accepted(..)
+}
+
+fn Recorder.next_page(edit self, marker: [u8]) -> List<u8> {
+  @send(visitor, Wish { marker }.bytes(), reaches_player: true).results().marker
+}
+
+// The claims would also hold if `page_through` never finished a search.
+test "the proof covers a search in which worlds come, go, lapse and are demoted" {
+  empty = Browser(Sealer([7; 16]), Quotas { worlds: 9, worlds_per_site: 9 })
+  var recorder = Recorder { browser: copy empty }
+  for port in 1..=4 { recorder.announce(u16(port)) }
+  var marker = recorder.next_page([])
+
+  recorder.announce(1, population: 90)
+  _ = recorder.send(host(2), client.withdrawal(recorder.cookie(2), 1))
+  _ = recorder.send(visitor, Wish { marker }.bytes())  // The reply to this one is lost.
+  marker = recorder.next_page(marker)
+
+  recorder.uptime = 1h  // They have all lapsed, and a sweep is due.
+  for port in [5, 4, 3, 1] { recorder.announce(u16(port)) }
+  while not marker.is_empty() { marker = recorder.next_page(marker) }
+
+  port: u16 = each(1, 2, 3, 4, 5)
+  terms = Wish {}.bytes()[9..23]
+  player = Player { query: Query { party: 1 }, terms, began: 0s, watched: host(port) }
+  (ending, seen) = page_through(empty, player, recorder.history)
+  expect seen.matches.map(found => found.address.port) == [1, 3, 4, 5]
+  expect ending == :last_page and seen.kept_matching == (port is 1 | 3 | 4)
 }
