@@ -2,14 +2,15 @@
 import addr { Endpoint }
 import tzdata
 import server/rate
+import ./answers { is_page, may_continue }
 import ./changes
 import ./demotions
 import ./directory { Directory, Quotas, Rejection, Stamp }
 import ./layout { field }
 import ./now { Now, is_real_uptime }
-import ./paging { Match, Place, Progress, describes, is_wanted, place_of, precedes, spans }
+import ./paging { Progress }
 import ./resets { Upcoming }
-import ./seals { Marker, Sealer }
+import ./seals { Sealer }
 import ./sites { site_of }
 import ./wire { Change, Refusal, Reply, Search, ZonedSchedule }
 
@@ -34,7 +35,7 @@ pub fn Browser.answer(edit self, sender: Endpoint, datagram: [u8], now: Now) -> 
   // A sender's address can be forged, so a larger reply would help to flood someone else.
   claim if result is some(bytes) { bytes.size <= datagram.size }
 
-  // Each request is handled once, just as it came, and nothing else changes the list.
+  // Each request is handled once, just as it came.
   claim Browser.handle.calls.size == if layout.has_request_header(datagram) { 1 } else { 0 }
   claim before Browser.handle(browser, from, kind, request, time) {
     identical(browser, old self)
@@ -81,12 +82,15 @@ pub fn Browser.handle(edit self, sender: Endpoint, kind: u8, datagram: [u8], now
   claim before Browser.search(_, _, _, _) { rate.spend returned true }
   claim rate.spend.calls.size + Browser.apply.calls.size <= 1
 
+  // No other world is touched, and none moves in a search that's under way.
   spec before = old @directory
   claim changes.changes_only(before, @directory, if succeeds { sender } else { none }, now.uptime)
   claim changes.keeps_places(before, @directory, now.uptime)
 
   spec body = datagram[9..]
   claim if succeeds { wire.read_request(kind, body) succeeds }
+
+  // A host is challenged, or obeyed, or refused for a reason that PROTOCOL.md gives.
   claim if wire.read_request(kind, body) returns :from_host(cookie, sequence, change) {
     stamp = Stamp { heard: now, sequence }
     if not @sealer.accepts_cookie(cookie, sender, now.uptime) {
@@ -94,28 +98,23 @@ pub fn Browser.handle(edit self, sender: Endpoint, kind: u8, datagram: [u8], now
         and result == :challenge(@sealer.cookie(sender, now.uptime))
         and identical(self, old self)
     } else if succeeds {
-      changes.is_applied(
-        before.listing_at(sender),
-        @directory.listing_at(sender),
-        change,
-        stamp,
-        result,
-      )
+      changes.is_applied(before, @directory, sender, change, stamp, result)
     } else {
       not changes.is_acceptable(before, sender, change, stamp)
     }
   }
 
+  // A player gets the right page, or is refused for such a reason.
   claim if wire.read_request(kind, body) returns :search(search) {
     identical(self, old self)
       and if succeeds {
         result is :page(matches, marker)
-          and @is_page(search, now, matches, marker)
-          and @may_continue(search, now.uptime)
+          and is_page(self, search, now, matches, marker)
+          and may_continue(@sealer, search, now.uptime)
       } else {
         (fails :too_fast and rate.spend returned false)
           or (fails :unpadded and datagram.size < 1200)
-          or (fails :bad_marker and not @may_continue(search, now.uptime))
+          or (fails :bad_marker and not may_continue(@sealer, search, now.uptime))
       }
   }
 
@@ -151,13 +150,7 @@ fn Browser.apply(edit self, host: Endpoint, sequence: u64, change: Change, now: 
   claim changes.keeps_places(before, @directory, now.uptime)
   claim if changes.is_acceptable(before, host, change, message) { succeeds }
   claim if succeeds {
-    changes.is_applied(
-      before.listing_at(host),
-      @directory.listing_at(host),
-      change,
-      message,
-      result,
-    )
+    changes.is_applied(before, @directory, host, change, message, result)
   }
 
   // No world can leap from the population that players were just shown and keep its standing.
@@ -212,10 +205,10 @@ fn Browser.search(self, search: Search, request_size: Size, now: Now) -> Reply f
 
   claim if request_size < 1200 {
     fails :unpadded
-  } else if not @may_continue(search, now.uptime) {
+  } else if not may_continue(@sealer, search, now.uptime) {
     fails :bad_marker
   } else {
-    succeeds and result is :page(matches, marker) and @is_page(search, now, matches, marker)
+    succeeds and result is :page(matches, marker) and is_page(self, search, now, matches, marker)
   }
 
   // No result lacks room for the party, or resets before its date.
@@ -239,47 +232,4 @@ fn Browser.progress_of(self, search: Search, uptime: Duration) -> Progress? {
   is_good = @sealer.accepts_marker(marker, search.terms)
     and demotions.is_live(marker.progress.began, uptime)
   if is_good { marker.progress } else { none }
-}
-
-// ## What the reply to a query has to be
-
-// A marker is good if this server sealed it for the same query, in a search under an hour old.
-pub spec fn Browser.may_continue(self, search: Search, uptime: Duration) -> Bool {
-  marker = search.marker else return true
-  @sealer.accepts_marker(marker, search.terms)
-    and marker.progress.began <= uptime <= marker.progress.began + 1h
-}
-
-pub spec fn Browser.is_page(
-  self,
-  search: Search,
-  now: Now,
-  matches: [Match],
-  marker: Marker?,
-) -> Bool {
-  start = Progress { began: now.uptime, from: Place { is_demoted: false, serial: 0 } }
-  Progress { began, from } = (search.marker?.progress else start)
-  next = marker?.progress.from
-
-  // It has each wanted world between the two markers once, and nothing else.
-  is_complete = every address: Endpoint {
-    is_due = @directory.listing_at(address) is some(listing)
-      and is_wanted(listing, search.query, now)
-      and spans(from, next, place_of(listing, began))
-    matches.count(found => found.address == address) == if is_due { 1 } else { 0 }
-  }
-
-  is_truthful = every found in matches {
-    @directory.listing_at(found.address) is some(listing)
-      and describes(found, listing, began, now)
-      and spans(from, next, place_of(listing, began))
-  }
-
-  // The new marker is further on in the same search, and will be accepted.
-  leads_on = marker is not some(given)
-    or given.progress.began == began
-      and precedes(from, given.progress.from)
-      and @sealer.accepts_marker(given, search.terms)
-
-  is_complete and is_truthful and leads_on and paging.has_demoted_last(matches)
 }

@@ -111,12 +111,15 @@ pub spec fn is_acceptable(list: Directory, host: Endpoint, change: Change, stamp
 
 // Whether a host's listing has taken in its message, and the reply tells it so.
 pub spec fn is_applied(
-  before: Listing?,
-  after: Listing?,
+  old_list: Directory,
+  new_list: Directory,
+  host: Endpoint,
   change: Change,
   stamp: Stamp,
   reply: Reply,
 ) -> Bool {
+  before = old_list.listing_at(host)
+  after = new_list.listing_at(host)
   Now { uptime, calendar } = stamp.heard
   not is_overtaken(before, stamp) and match change {
     :announce(announcement) => after is some(listing)

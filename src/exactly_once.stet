@@ -4,6 +4,7 @@
 // datagrams from anyone, and its claims cover every such history. It stands for the clients, so the
 // server never calls it.
 import addr { Endpoint }
+import ./answers
 import ./browser { Browser }
 import ./changes
 import ./now { Now, is_real_uptime }
@@ -129,7 +130,7 @@ fn Seen.turn_page(
 ) {
   proved require is_on_track(browser, player, self)
   proved require player.began == now.uptime or @marker is not none and player.began <= now.uptime
-  proved require browser.is_page(player.search(@marker), now, matches, marker)
+  proved require answers.is_page(browser, player.search(@marker), now, matches, marker)
 
   claim @marker == marker and has_demoted_last(@matches) and times_in(@matches, player.watched) <= 1
   claim if marker is not none { is_on_track(browser, player, self) }

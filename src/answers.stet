@@ -1,0 +1,48 @@
+// What the reply to a query has to be, as definitions for claims. None of this runs.
+import addr { Endpoint }
+import ./browser { Browser }
+import ./now { Now }
+import ./paging { Match, Place, Progress, describes, is_wanted, place_of, precedes, spans }
+import ./seals { Marker, Sealer }
+import ./wire { Search }
+
+// A marker is good if this server sealed it for the same query, in a search under an hour old.
+pub spec fn may_continue(sealer: Sealer, search: Search, uptime: Duration) -> Bool {
+  marker = search.marker else return true
+  sealer.accepts_marker(marker, search.terms)
+    and marker.progress.began <= uptime <= marker.progress.began + 1h
+}
+
+pub spec fn is_page(
+  browser: Browser,
+  search: Search,
+  now: Now,
+  matches: [Match],
+  marker: Marker?,
+) -> Bool {
+  start = Progress { began: now.uptime, from: Place { is_demoted: false, serial: 0 } }
+  Progress { began, from } = (search.marker?.progress else start)
+  next = marker?.progress.from
+
+  // It has each wanted world between the two markers once, and nothing else.
+  is_complete = every address: Endpoint {
+    is_due = browser.directory.listing_at(address) is some(listing)
+      and is_wanted(listing, search.query, now)
+      and spans(from, next, place_of(listing, began))
+    matches.count(found => found.address == address) == if is_due { 1 } else { 0 }
+  }
+
+  is_truthful = every found in matches {
+    browser.directory.listing_at(found.address) is some(listing)
+      and describes(found, listing, began, now)
+      and spans(from, next, place_of(listing, began))
+  }
+
+  // The new marker is further on in the same search, and will be accepted.
+  leads_on = marker is not some(given)
+    or given.progress.began == began
+      and precedes(from, given.progress.from)
+      and browser.sealer.accepts_marker(given, search.terms)
+
+  is_complete and is_truthful and leads_on and paging.has_demoted_last(matches)
+}
