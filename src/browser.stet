@@ -1,4 +1,6 @@
 // Answers one datagram at a time. Nothing here waits or uses the network.
+part secrecy
+
 import addr { Endpoint }
 import tzdata
 import server/rate
@@ -76,6 +78,9 @@ pub fn Browser.handle(edit self, sender: Endpoint, kind: u8, datagram: [u8], now
   }
 
   claim Browser.apply called or identical(self, old self)
+
+  // Nobody else's cookie is even worked out.
+  claim before Sealer.cookie(_, address, _) { address == sender }
 
   // Each search is paid for by the sender's site, whatever its port, and nothing else is.
   claim before rate.spend(_, key, cost) { key == "{site_of(sender.address)}" and cost == 1 }

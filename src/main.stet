@@ -12,7 +12,7 @@ import net
 import serving
 import tasks
 import ./browser { Browser }
-import ./directory { Quotas }
+import ./directory { Directory, Quotas }
 import ./now { Now }
 import ./seals { Sealer }
 import ./wire
@@ -28,6 +28,13 @@ claim before Udp.reply(_, _, bytes) { last Browser.answer returned some(reply) a
 claim before Browser.answer(_, sender, datagram, _) {
   last Udp.receive returned :ok(size, peer) and peer.endpoint() == sender and datagram.size == size
 }
+
+// The key is random, and the list changes only by the way that checks cookies.
+claim before Sealer.new(key) { last Random.bytes returned bytes and key[..] == bytes }
+claim never uses Browser.handle except [Browser.answer]
+claim never uses Browser.apply except [Browser.handle]
+claim never uses Directory.announce except [Browser.apply]
+claim never uses Directory.withdraw except [Browser.apply]
 
 claim never uses network except [net.listen_udp, Udp.receive, Udp.reply]
 

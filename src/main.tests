@@ -66,6 +66,15 @@ test "only its own host can withdraw a world, and a late announcement doesn't br
   })
 }
 
+test "a cookie is no good after a restart, which makes a new key" {
+  with_server(() => {
+    cookie = cookie_for("host")
+    kill()
+    start([])
+    expect send("host", Announcement { cookie }.bytes()) is :challenge(fresh) and fresh != cookie
+  })
+}
+
 test "a silent host's world lapses by the time that has passed, whatever the calendar says" {
   with_server(() => {
     _ = announce(Announcement {})
@@ -214,6 +223,8 @@ test "a marker is refused if it's damaged, for another query, or from before a r
 
     expect find(Wish { marker: marker[1..] }) == :refused(3)
     expect find(Wish { party: 2, marker }) == :refused(3)
+    others = [Wish { until: 1 }, Wish { seasons: 1 }, Wish { required: [1] }, Wish { others: [1] }]
+    for wish in others { expect find(Wish { ..wish, marker }) == :refused(3) }
 
     kill()
     start([])

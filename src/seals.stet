@@ -11,13 +11,19 @@ pub type Sealer { key: [u8; 16] }
 // The key has to be random and secret.
 pub fn Sealer.new(key: [u8; 16]) -> Sealer { Sealer { key } }
 
+fn Sealer.hash(self, text: [u8]) -> u64 { siphash.siphash(@key, text) }
+
 // A cookie is sent to an address, so whoever hands it back can receive there and hasn't forged it.
 pub fn Sealer.cookie(self, address: Endpoint, uptime: Duration) -> u64 {
-  siphash.siphash(@key, "cookie {address} {uptime.round_down(cookie_period).seconds()}")
+  claim before Sealer.hash(_, text) { text.starts_with("cookie {address} ") }
+
+  @hash("cookie {address} {uptime.round_down(cookie_period).seconds()}")
 }
 
 // A cookie is good until the end of the period after its own.
 pub fn Sealer.accepts_cookie(self, cookie: u64, address: Endpoint, uptime: Duration) -> Bool {
+  claim result == (cookie == @cookie(address, uptime) or cookie == @cookie(address, uptime - 10m))
+
   cookie == @cookie(address, uptime) or cookie == @cookie(address, uptime - cookie_period)
 }
 
@@ -27,9 +33,12 @@ pub data Marker { progress: Progress, seal: u64 }
 // The seal covers the query's terms, since another query would silently miss the worlds that it
 // has passed. It also shuts out an earlier run's markers, whose places mean nothing now.
 pub fn Sealer.marker(self, progress: Progress, terms: [u8]) -> Marker {
+  // A player chooses the terms, but can't make a seal that's also someone's cookie.
+  claim before Sealer.hash(_, text) { text.starts_with("marker ") and text.ends_with(terms) }
+
   Progress { began, from } = progress
   sealed = concat(["marker {began.micros()} {from.is_demoted} {from.serial} ", terms])
-  Marker { progress, seal: siphash.siphash(@key, sealed) }
+  Marker { progress, seal: @hash(sealed) }
 }
 
 pub fn Sealer.accepts_marker(self, marker: Marker, terms: [u8]) -> Bool {
