@@ -69,6 +69,7 @@ pub spec fn says_resets(bytes: [u8], resets: ZonedSchedule?) -> Bool {
   ZonedSchedule { schedule, zone_name } = resets else return field(bytes, 0, 1) == 0
   rest = after(bytes, if schedule.repeat is :every_days(_) { 3 } else { 1 })
   says_repeat(bytes, schedule.repeat)
+    and schedule.is_consistent()
     and schedule.first.year == field(rest, 0, 2)
     and schedule.first.month == field(rest, 2, 1)
     and schedule.first.day == field(rest, 3, 1)

@@ -26,6 +26,15 @@ pub fn Schedule.is_consistent(self) -> Bool {
 
 // The first reset is number 0. Returns none if there's no such reset before the year 10000.
 fn Schedule.date_of(self, number: u32) -> Date? {
+  // A recurring reset only stops with the calendar, whose last day is number 2,932,896.
+  claim if result is none {
+    match @repeat {
+      :once => number > 0
+      :every_days(days) => @first.day_number() + number * days > 2_932_896
+      else => 12 * @first.year + @first.month + number >= 12 * 10_000
+    }
+  }
+
   match @repeat {
     :once => if number == 0 { @first } else { none }
     :every_days(days) => @first.plus_days(Int(number) * days)
@@ -41,9 +50,20 @@ fn Schedule.date_of(self, number: u32) -> Date? {
   }
 }
 
+// A time that the clocks repeat or skip is read as in iCalendar (RFC 5545).
+fn Schedule.reset(self, clocks: Zone, number: u32) -> Moment? {
+  match clocks.to_moment(LocalTime { date: try @date_of(number), time: @time }) {
+    :unique(moment) | :ambiguous(moment, _) | :skipped(_, moment) => moment
+  }
+}
+
 // Returns how many resets are surely over by `today`, a date in UTC, so that a schedule that began
 // long ago costs no more than a new one. No zone is as much as a day behind UTC.
 fn Schedule.surely_past(self, today: Date) -> u32 {
+  claim every number: u32 {
+    if number < result and @date_of(number) is some(date) { time.days_between(date, today) >= 2 }
+  }
+
   count = match @repeat {
     :once => 0
     :every_days(days) => (time.days_between(@first, today) - 1) / days
@@ -58,13 +78,30 @@ fn Schedule.surely_past(self, today: Date) -> u32 {
 pub fn Schedule.next_from(self, clocks: Zone, start: Moment) -> Moment? {
   claim if result is some(reset) { reset >= start }
 
+  spec is_ordinary = start >= Moment.epoch() and @lags_under_a_day(clocks)
+
+  // It's one of the schedule's resets, and every one before it is over.
+  claim if result is some(reset) and is_ordinary {
+    any number: u32 {
+      @reset(clocks, number) == reset and @are_over(clocks, number, start)
+    }
+  }
+
+  claim if result is none and is_ordinary {
+    every number: u32 { @reset(clocks, number) is not some(reset) or reset < start }
+  }
+
   var number = @surely_past(time.date(start))
   loop {
-    // A time that the clocks repeat or skip is read as in iCalendar (RFC 5545).
-    reset = match clocks.to_moment(LocalTime { date: try @date_of(number), time: @time }) {
-      :unique(moment) | :ambiguous(moment, _) | :skipped(_, moment) => moment
+    invariant not is_ordinary or @are_over(clocks, number, start)
+
+    prove every later: u32 {
+      if @date_of(number) is none and later >= number { @date_of(later) is none }
+    } by {
+      stays_over(self, number, later)
     }
 
+    reset = try @reset(clocks, number)
     if reset >= start { return reset }
     number += 1
   }
@@ -92,4 +129,80 @@ pub fn Upcoming.next(self, now: Moment) -> Moment? {
 
   first = try @first
   if first >= now { first } else { @second }
+}
+
+// ## Proofs
+
+// A Zone can be a week behind UTC, but it's tested that none in the tz database is a day behind.
+spec fn Schedule.lags_under_a_day(self, clocks: Zone) -> Bool {
+  every number: u32 {
+    if @date_of(number) is some(date) and @reset(clocks, number) is some(reset) {
+      reset < date.at(@time) + 24h
+    }
+  }
+}
+
+// Whether the first `count` resets are all before `start`.
+spec fn Schedule.are_over(self, clocks: Zone, count: u32, start: Moment) -> Bool {
+  every number: u32 {
+    if number < count and @reset(clocks, number) is some(reset) { reset < start }
+  }
+}
+
+// Each date is the one that PROTOCOL.md's table gives.
+pub proof fn dates_follow_the_protocol(schedule: Schedule, number: u32, date: Date) {
+  require schedule.is_consistent(), schedule.date_of(number) == date
+
+  spec first = schedule.first
+  spec repeat = schedule.repeat
+  spec is_in_month = 12 * (date.year - first.year) + date.month - first.month == number
+  spec month_size = time.days_in_month(date.year, date.month)
+  claim if repeat == :once { number == 0 and date == first }
+  claim if repeat is :every_days(days) { time.days_between(first, date) == number * days }
+  claim if repeat == :monthly_on_date { is_in_month and date.day == min(first.day, month_size) }
+  claim if repeat is :monthly_on_weekday | :monthly_on_last_weekday {
+    date.weekday() == first.weekday()
+  }
+
+  claim if repeat == :monthly_on_weekday {
+    is_in_month and (date.day + 6) / 7 == (first.day + 6) / 7
+  }
+
+  claim if repeat == :monthly_on_last_weekday { is_in_month and date.day + 7 > month_size }
+
+  if first.plus_months(number) is some(month) {
+    week_start = month.with_day(1 + (first.day - 1) / 7 * 7)
+    month_end = month.year_month().last_day()
+    in_the_same_month(week_start, date)
+    in_the_same_month(month_end, date)
+    lands_on(week_start, first.weekday(), date)
+    lands_on(month_end, first.weekday(), date)
+  }
+}
+
+proof fn lands_on(from: Date, weekday: Int, to: Date) {
+  require 1 <= weekday <= 7
+
+  claim if from.plus_days((weekday - from.weekday()).floor_mod(7)) == to { to.weekday() == weekday }
+  claim if from.plus_days(-(from.weekday() - weekday).floor_mod(7)) == to {
+    to.weekday() == weekday
+  }
+}
+
+proof fn in_the_same_month(from: Date, to: Date) {
+  spec day = from.day + time.days_between(from, to)
+  claim if 1 <= day <= time.days_in_month(from.year, from.month) {
+    to.year == from.year and to.month == from.month and to.day == day
+  }
+
+  prove time.days_between(from.with_day(day), to) == 0
+    or not 1 <= day <= time.days_in_month(from.year, from.month)
+  time.epoch_day_round_trip(to)
+  time.epoch_day_round_trip(from.with_day(day))
+}
+
+proof fn stays_over(schedule: Schedule, number: u32, later: u32) {
+  require schedule.date_of(number) is none, later >= number
+
+  claim schedule.date_of(later) is none by { cases schedule.repeat }
 }

@@ -108,6 +108,16 @@ test "the next reset agrees with a walk through the calendar, on both sides of t
   }
 }
 
+// The proof that no reset is passed over assumes this.
+test "no zone is as much as a day behind UTC" {
+  for name in tzdata.names() {
+    clocks = zone_named(name)
+    for quarter in 0..4 * 70 {
+      expect clocks.offset_at(moment("1970-12-31T00:00:00Z") + 24h * 91 * quarter).seconds > -86_400
+    }
+  }
+}
+
 test "once the announced reset has passed, the one after it is next" {
   now = moment("2027-01-07T17:59:00Z")
   stockholm = zone_named("Europe/Stockholm")
