@@ -220,6 +220,7 @@ fn replies_under(key: [u8; 16]) -> List<Answer> {
 
   expect rig.send(host(3), client.withdrawal(rig.cookie(host(1)), 2))
     == :challenge(rig.cookie(host(3)))
+  for wish in [Wish { party: 0 }, Wish { padded_size: 1199 }] { answers.push(rig.ask(wish)) }
   var first = rig.find(Wish {})
   answers.push(rig.ask(Wish { marker: first.marker }))
   first.marker.truncate(17)

@@ -105,6 +105,14 @@ test "there's no reply to a stranger's packet, to a reply, or where even a refus
   })
 }
 
+test "a datagram that's empty or too large is dropped, and the server carries on" {
+  with_server(() => {
+    expect send("a", []) == :silence
+    expect find(Wish { padded_size: each(1473, 60_000) }) == :silence
+    expect find(Wish { padded_size: 1472 }) is :page(_)
+  })
+}
+
 test "a party is shown only the worlds with room for all of it" {
   with_server(() => {
     _ = announce(Announcement { name: "tight", population: 7, capacity: 10 })
