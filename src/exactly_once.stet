@@ -52,6 +52,8 @@ pub fn page_through(take browser: Browser, player: Player, history: [Arrival]) -
     spec before = browser
     if not reaches_player or not player.asks_next(datagram, seen.marker, now) {
       _ = browser.answer(sender, datagram, now)
+
+      // No datagram can move the world, or have it forgotten, while the search is live.
       proof others_keep_it_on_track(before, browser, player, seen, now)
       continue
     }

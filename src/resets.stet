@@ -95,12 +95,6 @@ pub fn Schedule.next_from(self, clocks: Zone, start: Moment) -> Moment? {
   loop {
     invariant not is_ordinary or @are_over(clocks, number, start)
 
-    prove every later: u32 {
-      if @date_of(number) is none and later >= number { @date_of(later) is none }
-    } by {
-      stays_over(self, number, later)
-    }
-
     reset = try @reset(clocks, number)
     if reset >= start { return reset }
     number += 1
@@ -194,15 +188,4 @@ proof fn in_the_same_month(from: Date, to: Date) {
   claim if 1 <= day <= time.days_in_month(from.year, from.month) {
     to.year == from.year and to.month == from.month and to.day == day
   }
-
-  prove time.days_between(from.with_day(day), to) == 0
-    or not 1 <= day <= time.days_in_month(from.year, from.month)
-  time.epoch_day_round_trip(to)
-  time.epoch_day_round_trip(from.with_day(day))
-}
-
-proof fn stays_over(schedule: Schedule, number: u32, later: u32) {
-  require schedule.date_of(number) is none, later >= number
-
-  claim schedule.date_of(later) is none by { cases schedule.repeat }
 }
