@@ -120,6 +120,7 @@ pub fn Upcoming.next(self, now: Moment) -> Moment? {
   // It never passes over a reset that's still to come.
   claim if @first is some(reset) and reset >= now { result == reset }
   claim if @first is some(reset) and reset < now { result == @second }
+  claim if @first is none { result is none }
 
   first = try @first
   if first >= now { first } else { @second }

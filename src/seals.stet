@@ -42,5 +42,7 @@ pub fn Sealer.marker(self, progress: Progress, terms: [u8]) -> Marker {
 }
 
 pub fn Sealer.accepts_marker(self, marker: Marker, terms: [u8]) -> Bool {
+  claim result == (marker.seal == @marker(marker.progress, terms).seal)
+
   marker == @marker(marker.progress, terms)
 }
