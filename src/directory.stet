@@ -63,6 +63,7 @@ pub type Directory {
   claim every at, listing in @listings { @positions.get(listing.address) == at }
   claim every address, at in @positions { at < @listings.size and @listings[at].address == address }
   claim every listing in @listings { listing.is_withdrawn or listing.is_measured() }
+  claim every method { @quotas == old @quotas }
   claim @listings.size <= @quotas.worlds
   claim every site: Addr { worlds_at(@listings, site) <= @quotas.worlds_per_site }
   claim every site: Addr {
@@ -224,7 +225,7 @@ pub fn Directory.forget_silent(edit self, uptime: Duration) {
   }
 
   claim every listing in @listings { not changes.is_stale(listing, uptime) }
-  claim @quotas == old @quotas and @listings.size <= old @listings.size
+  claim @listings.size <= old @listings.size
   claim every site: Addr { worlds_at(@listings, site) <= worlds_at(old @listings, site) }
 
   if @listings.all(listing => listing.is_needed(uptime)) { return }

@@ -35,6 +35,7 @@ claim never uses Browser.handle except [Browser.answer]
 claim never uses Browser.apply except [Browser.handle]
 claim never uses Directory.announce except [Browser.apply]
 claim never uses Directory.withdraw except [Browser.apply]
+claim never uses Directory.forget_silent except [Browser.apply]
 
 claim never uses network except [net.listen_udp, Udp.receive, Udp.reply]
 

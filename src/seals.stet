@@ -9,7 +9,11 @@ const cookie_period = 10m
 pub type Sealer { key: [u8; 16] }
 
 // The key has to be random and secret.
-pub fn Sealer.new(key: [u8; 16]) -> Sealer { Sealer { key } }
+pub fn Sealer.new(key: [u8; 16]) -> Sealer {
+  claim result.key == key
+
+  Sealer { key }
+}
 
 fn Sealer.hash(self, text: [u8]) -> u64 { siphash.siphash(@key, text) }
 
