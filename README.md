@@ -25,14 +25,36 @@ Every world has a serial number, and the server remembers when it was demoted. A
 
 ## What's proved
 
-- A world that keeps matching is in the pages of a finished search exactly once, whatever is announced, withdrawn, demoted or forgotten between them (src/exactly_once.stet). Each page with room for the largest world moves the search forward, and it's tested that the smallest query leaves that room. Carrying the search's place through a marker's bytes is only tested.
-- Every result has room for the party, by its host's latest accepted announcement, and has the seasons and mods that were asked for.
-- No result's next reset is before the requested date. Calculating that reset from a schedule is only tested.
-- Worlds that were demoted when a search began come after all the others. Deciding whom to demote is only tested.
-- The server sends nothing but replies to the latest datagram's sender, and none is larger than that datagram. Pages are proved to fit, and the size of every reply is also checked before it's sent.
-- The list changes only on a request whose cookie was accepted for its sender, so a query changes nothing in it. An announcement or a withdrawal alters no other host's listing. That cookies and markers can't be forged rests on SipHash.
-- No index, conversion or sum in the server's own code can fail, apart from adding one to a counter, which is checked at run time. So are three stated assumptions, each a `panic`. The libraries aren't covered.
+The claims on `Browser.answer` and `Browser.handle`, in src/browser.stet, follow a request from its bytes to those of its reply. `stet prove --list-claims` lists them all.
+
+**Paging**
+- No world appears twice in a search, and one that matches at every page is in a finished search exactly once. That holds whatever datagrams anyone sends between the pages, and if replies are lost. src/exactly_once.stet plays a player against the server's own `Browser`, for the hour that a search may last. The player has to send the same query with the latest marker.
+- A marker reads back as it was written, and is accepted until that hour is up. Each page moves the search forward. That a search ends is only tested.
+- Worlds that were demoted when a search began come after all the others.
+
+**Results**
+- Every result has room for the party, by its host's latest accepted announcement, and has the seasons and mods that were asked for. A valid, padded query gets its page unless its marker is bad or the rate limiter refuses it.
+- No result's next reset is before the requested date. That reset is from the schedule and zone that the host announced, its date follows PROTOCOL.md's table, and no earlier one that's still to come is passed over. This assumes that no zone is a day behind UTC, and that the server's calendar hasn't been set back since the announcement. Turning a local date and time into a moment is only tested.
+
+**Hosts**
+- An accepted announcement shows the world as it was announced, for three minutes. A withdrawal hides it. Neither is accepted if it was overtaken, and a listing is only forgotten after 63 minutes of silence.
+- A world is demoted for 30 minutes by a jump, as PROTOCOL.md defines one, and by nothing else.
+- A message that was read, and has a good cookie, is accepted unless it was overtaken, names an unknown zone, or is for a new world when a quota is used up. Neither the list nor a site ever has more worlds than its quota.
+- A datagram can list, change or withdraw only the world at its sender's address, and only with that address's cookie. A query changes nothing in the list.
+- Each search is charged to the sender's site, whatever its port. The rate and the burst are only tested.
+
+**Packets**
+- Every field that's read from a request is the one that PROTOCOL.md puts there, and every reply is laid out as it says. src/layout.stet is that page, written for the prover.
+- The server sends nothing but replies to the latest datagram's sender, and none is larger than that datagram. All but refusals are proved to fit, and a refusal's size is checked before it's sent.
+- The key is random. Once a request's cookie or marker has been judged, the key affects only a new marker's seal, or the cookie in a challenge, which is the sender's own (src/secrecy.stet). That cookies and markers can't be forged rests on SipHash, and timing isn't covered.
+
+No index, conversion or sum in the server's own code can fail, apart from adding one to a counter, which is checked at run time. So are three stated assumptions, each a `panic`. The libraries' own claims are assumed, and their code isn't covered. The claims about paging and jumps are for an uptime of up to 1,000 years.
 
 ## What's only tested
 
-The proofs are about decoded values, so the packets' layout is tested, with a separate client and with damaged requests. Reset dates are compared with a walk through the calendar, jumps with a comparison of every pair of announcements, and whole searches with a model. Overtaken announcements, each site's quota, the rate limit, restarts and shutdown have example tests, and test/full_list.py pages through 100,000 worlds on the built server.
+- That a valid announcement or withdrawal is read, that a malformed request is refused, and which code a refusal has. A separate client sends those, with large values and with damage.
+- That main hands `Browser` the bytes that arrived, the right times and the quotas from its flags, and sends each reply. Restarts and shutdown are tested too.
+- That a cookie expires, that a seal covers every bit of its marker, and that stale listings are swept away in time to free their share of the quotas.
+- That no zone in the tz database is a day behind UTC, on four days of each year from 1971 to 2040.
+
+Beside the proofs, reset dates are compared with a walk through the calendar, jumps with a comparison of every pair of announcements, and whole searches with a model. test/full_list.py pages through 100,000 worlds on the built server.
