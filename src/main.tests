@@ -164,6 +164,30 @@ test "a player isn't shown a world that resets before their date" {
   })
 }
 
+test "a reset counts again once the server's calendar is set back past it" {
+  repeat: u8 = each(1, 2)
+  with_server(() => {
+    move_clock(Moment.from_seconds(Int(seconds_at("2027-01-07T18:30:00Z"))) - Clock.now())
+    _ = announce(Announcement { resets: Resets { repeat, date: (2027, 1, 7) } })
+
+    move_clock(-1h)
+    tonight = seconds_at("2027-01-07T18:00:00Z")
+    expect find(Wish { until: tonight + 1 }).results().rows.is_empty()
+    expect find(Wish { until: tonight }).results().rows.map(row => row.next_reset) == [tonight]
+  })
+}
+
+test "a world is still shown once the server's calendar has leapt past several resets" {
+  with_server(() => {
+    move_clock(Moment.from_seconds(Int(seconds_at("2027-01-07T12:00:00Z"))) - Clock.now())
+    _ = announce(Announcement { resets: Resets { repeat: 2, days: 1, date: (2027, 1, 7) } })
+
+    move_clock(48h)
+    expect find(Wish {}).results().rows.map(row => row.next_reset)
+      == [seconds_at("2027-01-09T18:00:00Z")]
+  })
+}
+
 test "each kind of schedule gives its own next reset" {
   with_server(() => {
     move_clock(Moment.from_seconds(Int(seconds_at("2027-04-01T00:00:00Z"))) - Clock.now())
