@@ -5,14 +5,15 @@ import ./client { Announcement, Answer, Resets, Wish }
 
 const new_year = Moment.from_seconds(1_798_761_600)  // 2027-01-01T00:00:00Z
 
-type Rig { browser: Browser, uptime: Duration = 0s, players: u32 = 0 }
+// `booted` is what the calendar would have shown at an uptime of 0.
+type Rig { browser: Browser, uptime: Duration = 0s, booted: Moment = new_year, players: u32 = 0 }
 
 fn Rig.new(quotas: Quotas = Quotas { worlds: 100, worlds_per_site: 100 }) -> Rig {
   Rig { browser: Browser(Sealer([7; 16]), quotas) }
 }
 
 fn Rig.send(edit self, sender: Endpoint, datagram: [u8]) -> Answer {
-  now = Now { uptime: @uptime, calendar: new_year + @uptime }
+  now = Now { uptime: @uptime, calendar: @booted + @uptime }
   reply = @browser.answer(sender, datagram, now) else []
   expect reply.size <= datagram.size
   client.read_answer(reply)
@@ -195,6 +196,25 @@ test "a site's quota of worlds is still exact after others have been forgotten" 
   extra = at_site(is_v6, 0, 4)
   expect rig.send(extra, Announcement { cookie: rig.cookie(extra) }.bytes()) == :refused(7)
   rig.announce(at_site(is_v6, 1, 4), Announcement {})
+}
+
+// ## The server's calendar
+
+test "wherever the calendar is moved, a world is shown as it would be if it had just announced" (
+  moves_in_hours: List<i16>,
+) {
+  repeat: u8 = each(1, 2, 3, 4, 5)
+  stay = each(0s, 12h)
+  announcement = Announcement { resets: Resets { repeat, days: 1, date: (2026, 12, 25) } }
+  var rig = Rig()
+  rig.announce(host(1), announcement)
+  for hours in moves_in_hours {
+    rig.booted = new_year + 1h * hours
+    var fresh = Rig { ..Rig(), booted: rig.booted }
+    fresh.announce(host(1), announcement)
+    wish = Wish { until: u64((rig.booted + stay).seconds()) }
+    expect rig.find(wish).rows == fresh.find(wish).rows
+  }
 }
 
 // ## The key

@@ -133,8 +133,14 @@ pub spec fn is_applied(
   }
 }
 
-// Whether these are the next two resets of the schedule that was announced, in its own zone.
+// Whether these give the next reset of the schedule that was announced, in its own zone: now, and
+// whatever the calendar shows afterward, since it can be set back or forward.
 pub spec fn are_upcoming(resets: Upcoming, announced: ZonedSchedule?, now: Moment) -> Bool {
   ZonedSchedule { schedule, zone_name } = announced else return resets == Upcoming {}
-  tzdata.load(zone_name) is some(clocks) and resets == schedule.upcoming(clocks, now)
+  clocks = tzdata.load(zone_name) else return false
+  resets.first == schedule.next_from(clocks, now) and every calendar: Moment {
+    if schedule.is_ordinary(clocks, now) {
+      resets.next(calendar) == schedule.next_from(clocks, calendar)
+    }
+  }
 }

@@ -78,7 +78,7 @@ fn Schedule.surely_past(self, today: Date) -> u32 {
 pub fn Schedule.next_from(self, clocks: Zone, start: Moment) -> Moment? {
   claim if result is some(reset) { reset >= start }
 
-  spec is_ordinary = start >= Moment.epoch() and @lags_under_a_day(clocks)
+  spec is_ordinary = @is_ordinary(clocks, start)
 
   // It's one of the schedule's resets, and every one before it is over.
   claim if result is some(reset) and is_ordinary {
@@ -127,6 +127,11 @@ pub fn Upcoming.next(self, now: Moment) -> Moment? {
 }
 
 // ## Proofs
+
+// What the claims about passing over no reset assume.
+pub spec fn Schedule.is_ordinary(self, clocks: Zone, start: Moment) -> Bool {
+  start >= Moment.epoch() and @lags_under_a_day(clocks)
+}
 
 // A Zone can be a week behind UTC, but it's tested that none in the tz database is a day behind.
 spec fn Schedule.lags_under_a_day(self, clocks: Zone) -> Bool {
