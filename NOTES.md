@@ -20,8 +20,7 @@
 ## Other rules
 - A silent or withdrawn world keeps its place, its demotions and its share of the quotas until about 63 minutes after its host was last heard from.
 - A world may reset exactly at the requested time. One whose only reset has passed counts as never resetting.
-- If the server's calendar leaps past both of a world's next two resets, the world is hidden until it announces again.
-- If the calendar is set back past a world's reset, that reset is missed until the world announces again.
+- Resets go by the server's calendar as it is at each query, even if it has been set back or forward. Pages may then be short until the hosts announce again.
 - A withdrawal of a world that isn't listed leaves no record, so a first announcement that arrives after it is accepted.
 - A mod that a query both requires and bans is required.
 - Each IPv4 address or IPv6 /48 gets 100 queries a second, in bursts of 200. Queries have no cookie, so a forger can spend someone else's allowance.

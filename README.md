@@ -34,7 +34,7 @@ The claims on `Browser.answer` and `Browser.handle`, in src/browser.stet, follow
 
 **Results**
 - Every result has room for the party, by its host's latest accepted announcement, and has the seasons and mods that were asked for. A valid, padded query gets its page unless its marker is bad or the rate limiter refuses it.
-- No result's next reset is before the requested date. That reset is from the schedule and zone that the host announced, its date follows PROTOCOL.md's table, and no earlier one that's still to come is passed over. This assumes that no zone is a day behind UTC, and that the server's calendar hasn't been set back since the announcement. Turning a local date and time into a moment is only tested.
+- No result's next reset is before the requested date. That reset is from the schedule and zone that the host announced, its date follows PROTOCOL.md's table, and no earlier one that's still to come is passed over. That holds even if the server's calendar has been moved since the announcement. It assumes that no zone is a day behind UTC, and that the calendar shows 1970 or later. Turning a local date and time into a moment is only tested.
 
 **Hosts**
 - An accepted announcement shows the world as it was announced, for three minutes. A withdrawal hides it. Neither is accepted if it was overtaken, and a listing is only forgotten after 63 minutes of silence.
@@ -48,7 +48,7 @@ The claims on `Browser.answer` and `Browser.handle`, in src/browser.stet, follow
 - The server sends nothing but replies to the latest datagram's sender, and none is larger than that datagram. All but refusals are proved to fit, and a refusal's size is checked before it's sent.
 - The key is random. Once a request's cookie or marker has been judged, the key affects only a new marker's seal, or the cookie in a challenge, which is the sender's own (src/secrecy.stet). That cookies and markers can't be forged rests on SipHash, and timing isn't covered.
 
-No index, conversion or sum in the server's own code can fail, apart from adding one to a counter, which is checked at run time. So are three stated assumptions, each a `panic`. The libraries' own claims are assumed, and their code isn't covered. The claims about paging and jumps are for an uptime of up to 1,000 years.
+No index, conversion or sum in the server's own code can fail, apart from adding one to a counter, which is checked at run time. So are four stated assumptions, each a `panic`. The libraries' own claims are assumed, and their code isn't covered. The claims about paging and jumps are for an uptime of up to 1,000 years.
 
 ## What's only tested
 

@@ -11,10 +11,10 @@ import ./directory { Directory, Quotas, Rejection, Stamp }
 import ./layout { field }
 import ./now { Now, is_real_uptime }
 import ./paging { Progress }
-import ./resets { Upcoming }
+import ./resets { Upcoming, ZonedSchedule }
 import ./seals { Sealer }
 import ./sites { site_of }
-import ./wire { Change, Refusal, Reply, Search, ZonedSchedule }
+import ./wire { Change, Refusal, Reply, Search }
 
 // Hosts don't count toward it, so forged queries can't push a world off the list.
 const query_rate = rate.Rate { name: "queries", n: 100, per: 1s, burst: 200 }
@@ -197,8 +197,8 @@ fn upcoming_resets(announced: ZonedSchedule?, now: Moment) -> Upcoming fails Ref
   claim succeeds == (announced is not some(resets) or tzdata.load(resets.zone_name) is not none)
   claim if succeeds { changes.are_upcoming(result, announced, now) }
 
-  ZonedSchedule { schedule, zone_name } = announced else return Upcoming {}
-  schedule.upcoming(tzdata.load(zone_name) else fail :unknown_zone, now)
+  schedule = announced else return Upcoming {}
+  schedule.upcoming(now) else fail :unknown_zone
 }
 
 // This can't edit the list, so it keeps nothing about the player.

@@ -210,11 +210,25 @@ test "wherever the calendar is moved, a world is shown as it would be if it had 
   rig.announce(host(1), announcement)
   for hours in moves_in_hours {
     rig.booted = new_year + 1h * hours
-    var fresh = Rig { ..Rig(), booted: rig.booted }
+    var fresh = Rig { ..Rig(), booted: rig.booted, players: rig.players }
     fresh.announce(host(1), announcement)
     wish = Wish { until: u64((rig.booted + stay).seconds()) }
     expect rig.find(wish).rows == fresh.find(wish).rows
   }
+}
+
+test "after the calendar is set back, a page works out only a few resets, and misses no world" {
+  var rig = Rig()
+  resets = Resets { repeat: 2, date: (2027, 1, 7) }
+  for number in 0..30 {
+    rig.announce(host(number), Announcement { name: "w", resets })
+  }
+
+  expect rig.count(Wish {}) == 30
+
+  rig.booted -= 1h
+  first = rig.find(Wish {})
+  expect (first.rows.size, rig.count(Wish { marker: first.marker })) == (20, 10)
 }
 
 // ## The key

@@ -5,9 +5,9 @@ import tzdata
 import ./directory { Directory, Listing, Stamp, ranks_alike, worlds_at }
 import ./jumps { Trend }
 import ./now { Now, is_real_uptime }
-import ./resets { Upcoming }
+import ./resets { Upcoming, ZonedSchedule }
 import ./sites { site_of }
-import ./wire { Change, Reply, ZonedSchedule }
+import ./wire { Change, Reply }
 import ./world { World }
 
 // ## One listing

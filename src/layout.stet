@@ -3,9 +3,9 @@
 import addr { Addr }
 import ./paging { Match }
 import ./query { Query }
-import ./resets { Repeat }
+import ./resets { Repeat, ZonedSchedule }
 import ./seals { Marker }
-import ./wire { Announcement, Refusal, Reply, Request, Search, ZonedSchedule }
+import ./wire { Announcement, Refusal, Reply, Request, Search }
 import ./world { Mods, Season, World }
 
 spec fn season_number(season: Season) -> Int {

@@ -29,6 +29,9 @@ pub data Page { matches: List<Match>, next: Place? }
 // have, so that no query can keep the server from the others for long.
 pub data Budget { bytes: Size, work: Size = 20_000 }
 
+// What it takes to work a listing's next reset out again, in those units.
+const reset_work = 1000
+
 pub spec fn place_of(listing: Listing, began: Duration) -> Place {
   Place { is_demoted: listing.demotions.covers(began), serial: listing.serial }
 }
@@ -161,6 +164,10 @@ pub fn find_page(
     work_left -= 1
     if listing.demotions.covers(began) == is_demoted {
       work_left -= listing.world.mods.ids.size
+      if listing.is_shown(now.uptime) and not listing.resets.covers(now.calendar) {
+        work_left -= reset_work
+      }
+
       if is_wanted(listing, query, now) {
         found = match_for(listing, began, now)
         size = wire.match_size(found)

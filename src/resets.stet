@@ -1,5 +1,6 @@
 // Works out when a world is next erased.
 import time { Date, TimeOfDay }
+import tzdata
 import zone { LocalTime, Zone }
 
 pub type Days = u16 where it >= 1
@@ -101,26 +102,35 @@ pub fn Schedule.next_from(self, clocks: Zone, start: Moment) -> Moment? {
   }
 }
 
-// A listing's next two resets, so that a query needs no calendar. Two are enough, since resets are
-// about a day apart at least, and hosts announce far more often.
-pub data Upcoming { first: Moment? = none, second: Moment? = none }
+pub data ZonedSchedule { schedule: Schedule, zone_name: Text }
 
-pub fn Schedule.upcoming(self, clocks: Zone, now: Moment) -> Upcoming {
-  claim result.first == @next_from(clocks, now)
-  claim result.second
-    == if result.first is some(reset) { @next_from(clocks, reset + 1us) } else { none }
-
-  first = @next_from(clocks, now) else return Upcoming {}
-  Upcoming { first, second: @next_from(clocks, first + 1us) }
+// A listing's schedule, with its first two resets from `since` on, so that a query seldom has to
+// load a zone. Resets are about a day apart at least, and hosts announce far more often.
+pub data Upcoming {
+  announced: ZonedSchedule? = none,
+  since: Moment = Moment.epoch(),
+  first: Moment? = none,
+  second: Moment? = none,
 }
 
-// If the server's clock has leapt past both, this is in the past. That's safer than none, which
-// would promise that the world is never erased.
+// Returns none if the zone is unknown.
+pub fn ZonedSchedule.upcoming(self, now: Moment) -> Upcoming? {
+  clocks = try tzdata.load(@zone_name)
+  first = @schedule.next_from(clocks, now)
+  second = if first is some(reset) { @schedule.next_from(clocks, reset + 1us) } else { none }
+  Upcoming { announced: self, since: now, first, second }
+}
+
+// Whether the two resets settle which is next. They do unless the calendar was set back, or leapt.
+pub fn Upcoming.covers(self, now: Moment) -> Bool {
+  @announced is none or @since <= now <= (@second else now)
+}
+
 pub fn Upcoming.next(self, now: Moment) -> Moment? {
-  // It never passes over a reset that's still to come.
-  claim if @first is some(reset) and reset >= now { result == reset }
-  claim if @first is some(reset) and reset < now { result == @second }
-  claim if @first is none { result is none }
+  if not @covers(now) and @announced is some(announced) {
+    clocks = tzdata.load(announced.zone_name) else panic("an unknown zone is never listed")
+    return announced.schedule.next_from(clocks, now)
+  }
 
   first = try @first
   if first >= now { first } else { @second }

@@ -1,5 +1,3 @@
-import tzdata
-
 fn zone_named(name: Str) -> Zone { tzdata.load(name) else panic("no such zone") }
 
 fn moment(text: Str) -> Moment { time.parse(text) else panic("not a timestamp") }
@@ -118,11 +116,15 @@ test "no zone is as much as a day behind UTC" {
   }
 }
 
+fn upcoming_in_stockholm(resets: Schedule, now: Moment) -> Upcoming {
+  zoned = ZonedSchedule { schedule: resets, zone_name: "Europe/Stockholm" }
+  zoned.upcoming(now) else panic("no such zone")
+}
+
 test "once the announced reset has passed, the one after it is next" {
   now = moment("2027-01-07T17:59:00Z")
-  stockholm = zone_named("Europe/Stockholm")
-  weekly = schedule("2027-01-07", "19:00", :every_days(7)).upcoming(stockholm, now)
+  weekly = upcoming_in_stockholm(schedule("2027-01-07", "19:00", :every_days(7)), now)
   expect weekly.next(now + 1m) == moment("2027-01-07T18:00:00Z")
   expect weekly.next(now + 2m) == moment("2027-01-14T18:00:00Z")
-  expect schedule("2027-01-07", "19:00", :once).upcoming(stockholm, now).next(now + 2m) is none
+  expect upcoming_in_stockholm(schedule("2027-01-07", "19:00", :once), now).next(now + 2m) is none
 }

@@ -5,7 +5,7 @@ import time { Date, TimeOfDay }
 import ./layout
 import ./paging { Match, Place, Progress }
 import ./query { OtherMods, Party, Query }
-import ./resets { Days, Repeat, Schedule }
+import ./resets { Days, Repeat, Schedule, ZonedSchedule }
 import ./seals { Marker }
 import ./world { Mods, Name, Season, World }
 
@@ -28,7 +28,6 @@ pub const page_overhead = header_size + 1 + marker_size + 1
 // `terms` is the query as it was sent, for a marker's seal to cover.
 pub data Search { query: Query, terms: List<u8>, marker: Marker? }
 
-pub data ZonedSchedule { schedule: Schedule, zone_name: Text }
 pub data Announcement { world: World, resets: ZonedSchedule? }
 
 pub type Change = announce(Announcement) | withdraw
