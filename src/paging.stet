@@ -62,10 +62,9 @@ pub fn is_wanted(listing: Listing, query: Query, now: Now) -> Bool {
   claim result
     == (not listing.is_withdrawn
       and now.uptime < listing.latest.heard.uptime + 3m
-      and query.matches(listing.world, listing.resets.next(now.calendar), now.calendar))
+      and query.matches(listing.world, listing.resets.next(now.calendar)))
 
-  listing.is_shown(now.uptime)
-    and query.matches(listing.world, listing.resets.next(now.calendar), now.calendar)
+  listing.is_shown(now.uptime) and query.matches(listing.world, listing.resets.next(now.calendar))
 }
 
 fn match_for(listing: Listing, began: Duration, now: Now) -> Match {

@@ -14,10 +14,10 @@ pub data Query {
   other_mods: OtherMods = :anything_but(Mods.of([])),
 }
 
-pub fn Query.matches(self, world: World, next_reset: Moment?, now: Moment) -> Bool {
+pub fn Query.matches(self, world: World, next_reset: Moment?) -> Bool {
   claim result
     == (world.capacity - world.population >= @party
-      and (next_reset is not some(reset) or reset >= max(@until, now))
+      and (next_reset is not some(reset) or reset >= @until)
       and @seasons.has(world.season)
       and (every id in @required_mods.ids { world.mods.ids.has(id) })
       and every id in world.mods.ids {
@@ -28,15 +28,14 @@ pub fn Query.matches(self, world: World, next_reset: Moment?, now: Moment) -> Bo
       })
 
   Int(world.population) + @party <= world.capacity
-    and @is_outlasted_by(next_reset, now)
+    and @is_outlasted_by(next_reset)
     and @seasons.has(world.season)
     and @accepts_mods(world.mods)
 }
 
-// A next reset that's in the past is out of date, and the real one could be at any time.
-fn Query.is_outlasted_by(self, next_reset: Moment?, now: Moment) -> Bool {
+fn Query.is_outlasted_by(self, next_reset: Moment?) -> Bool {
   reset = next_reset else return true
-  reset >= @until and reset >= now
+  reset >= @until
 }
 
 fn Query.accepts_mods(self, installed: Mods) -> Bool {

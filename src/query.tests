@@ -4,7 +4,7 @@ fn world_of(population: u16, capacity: u16) -> World {
 
 const today = Moment.from_seconds(1_800_000_000)
 
-fn Query.matches_world(self, world: World) -> Bool { @matches(world, none, today) }
+fn Query.matches_world(self, world: World) -> Bool { @matches(world, none) }
 
 test "the whole party has to fit" {
   expect Query { party: 4 }.matches_world(world_of(6, 10))
@@ -41,10 +41,6 @@ test "a player can rule out all the mods that they haven't named" {
 
 test "a world may reset at the requested moment, but not before it" {
   query = Query { party: 1, until: today + 24h }
-  expect query.matches(world_of(0, 10), each(today + 24h, today + 9000h), today)
-  expect not query.matches(world_of(0, 10), each(today + 24h - 1s, today), today)
-}
-
-test "a world whose next reset is out of date matches nobody" {
-  expect not Query { party: 1 }.matches(world_of(0, 10), today - 1s, today)
+  expect query.matches(world_of(0, 10), each(today + 24h, today + 9000h))
+  expect not query.matches(world_of(0, 10), each(today + 24h - 1s, today))
 }
