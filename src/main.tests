@@ -228,6 +228,21 @@ test "a player pages through, and more padding buys a longer page" {
   })
 }
 
+test "the longest query can be paged through, and one that leaves no room for a marker is refused" {
+  with_server(() => {
+    required = List.filled_by(110, id => u32(id))
+    for name in ["a", "b", "c", "d"] { _ = announce(Announcement { name, mods: required }) }
+
+    longest = Wish { required, others: List.filled_by(245, id => u32(1000 + id)) }
+    first = find(longest).results()
+    second = find(Wish { ..longest, marker: first.marker }).results()
+    expect first.names() + second.names() == ["a", "b", "c", "d"] and second.marker.is_empty()
+
+    others = List.filled_by(each(246, 252), id => u32(1000 + id))
+    expect find(Wish { required, others }) == :refused(1)
+  })
+}
+
 test "players who page at once, while a host announces, each see every world once" {
   with_server(() => {
     announce_many(20)
