@@ -131,6 +131,11 @@ pub fn Browser.handle(edit self, sender: Endpoint, kind: u8, datagram: [u8], now
     }
   }
 
+  // A marker is never a dead end: the same query, with that marker, fits in a datagram.
+  claim if succeeds and result is :page(_, some(marker)) {
+    9 + layout.query_size(body) + layout.marker_bytes(marker).size <= wire.max_datagram_size
+  }
+
   claim if succeeds { wire.reply_size(result) <= datagram.size }
 
   match wire.read_request(kind, datagram[wire.header_size..]) {
