@@ -67,7 +67,7 @@ It has one u64, a cookie, and means that nothing was changed. Send the request a
 
 ### Query (kind 3)
 
-Pad it to between 1,200 and 1,472 bytes. The larger it is, the more matches fit in the reply.
+Pad it to between 1,200 and 1,472 bytes. The larger it is, the more matches fit in the reply. Its two lists of mods may have 355 ids between them, which leaves room for a marker.
 
 | Field | Type | |
 |-|-|-|

@@ -29,7 +29,7 @@ The claims on `Browser.answer` and `Browser.handle`, in src/browser.stet, follow
 
 **Paging**
 - No world appears twice in a search, and one that matches at every page is in a finished search exactly once. That holds whatever datagrams anyone sends between the pages, and if replies are lost. src/exactly_once.stet plays a player against the server's own `Browser`, for the hour that a search may last. The player has to send the same query with the latest marker.
-- A marker reads back as it was written, and is accepted until that hour is up. Each page moves the search forward. That a search ends is only tested.
+- A marker always fits in a datagram with its query, reads back as it was written, and is accepted until that hour is up. Each page moves the search forward. That a search ends is only tested.
 - Worlds that were demoted when a search began come after all the others.
 
 **Results**

@@ -89,9 +89,13 @@ spec fn says_repeat(bytes: [u8], repeat: Repeat) -> Bool {
   }
 }
 
+// The size of a query with 355 ids, without its marker.
+const longest_query = 14 + 4 * 355
+
 pub spec fn says_search(bytes: [u8], search: Search) -> Bool {
   says_query(bytes, search.query)
     and search.terms.size == query_size(bytes)
+    and query_size(bytes) <= longest_query
     and bytes.starts_with(search.terms)
     and after(bytes, query_size(bytes)).starts_with(marker_bytes(search.marker))
 }
@@ -108,9 +112,10 @@ pub spec fn says_query(bytes: [u8], query: Query) -> Bool {
     }
 }
 
-// Whether `bytes` starts with a query that has to be understood. Its date is before the year 10000.
+// Whether `bytes` starts with a query that has to be understood. Its date is before the year 10000,
+// and it has at most 355 ids.
 pub spec fn has_query(bytes: [u8]) -> Bool {
-  query_size(bytes) <= bytes.size
+  query_size(bytes) <= min(bytes.size, longest_query)
     and field(bytes, 0, 2) >= 1
     and field(bytes, 2, 8) < 253_402_300_800
     and 1 <= field(bytes, 10, 1) <= 15

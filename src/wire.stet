@@ -22,6 +22,9 @@ pub const header_size = 9
 
 const marker_size = 25
 
+// A query has to leave room for a marker, or its second page could never be asked for.
+const max_terms_size = max_datagram_size - header_size - 1 - marker_size
+
 // The most that a page takes, apart from its matches.
 pub const page_overhead = header_size + 1 + marker_size + 1
 
@@ -153,6 +156,7 @@ fn read_search(edit input: Cursor) -> Search {
   body = input.rest
   query = read_query(edit input)
   terms = copy body[..body.size - input.remaining()]
+  if terms.size > max_terms_size { fail Refusal.malformed }
   Search { query, terms, marker: read_marker(edit input) }
 }
 
