@@ -46,7 +46,7 @@ The claims on `Browser.answer` and `Browser.handle`, in src/browser.stet, follow
 **Packets**
 - Every field that's read from a request is the one that PROTOCOL.md puts there, and every reply is laid out as it says. src/layout.stet is that page, written for the prover.
 - The server sends nothing but replies to the latest datagram's sender, and none is larger than that datagram. All but refusals are proved to fit, and a refusal's size is checked before it's sent.
-- The key is random. Once a request's cookie or marker has been judged, the key affects only a new marker's seal, or the cookie in a challenge, which is the sender's own (src/secrecy.stet). That cookies and markers can't be forged rests on SipHash, and timing isn't covered.
+- The key is random. Once a request's cookie or marker has been judged, the key affects only a new marker's seal, or the cookie in a challenge, which is the sender's own (src/secrecy.stet). Each cookie and seal is a whole SipHash under that key. That they can't be forged rests on SipHash, and timing isn't covered.
 
 No index, conversion or sum in the server's own code can fail, apart from adding one to a counter, which is checked at run time. So are four stated assumptions, each a `panic`. The libraries' own claims are assumed, and their code isn't covered. The claims about paging and jumps are for an uptime of up to 1,000 years.
 

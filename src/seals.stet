@@ -15,11 +15,17 @@ pub fn Sealer.new(key: [u8; 16]) -> Sealer {
   Sealer { key }
 }
 
-fn Sealer.hash(self, text: [u8]) -> u64 { siphash.siphash(@key, text) }
+fn Sealer.hash(self, text: [u8]) -> u64 {
+  // Nothing makes it easier to guess: it's all 64 bits, under the whole key, of the whole text.
+  claim result == siphash.siphash(@key, text)
+
+  siphash.siphash(@key, text)
+}
 
 // A cookie is sent to an address, so whoever hands it back can receive there and hasn't forged it.
 pub fn Sealer.cookie(self, address: Endpoint, uptime: Duration) -> u64 {
   claim before Sealer.hash(_, text) { text.starts_with("cookie {address} ") }
+  claim last Sealer.hash(self, _) returned hash and result == hash
 
   @hash("cookie {address} {uptime.round_down(cookie_period).seconds()}")
 }
@@ -39,6 +45,7 @@ pub data Marker { progress: Progress, seal: u64 }
 pub fn Sealer.marker(self, progress: Progress, terms: [u8]) -> Marker {
   // A player chooses the terms, but can't make a seal that's also someone's cookie.
   claim before Sealer.hash(_, text) { text.starts_with("marker ") and text.ends_with(terms) }
+  claim last Sealer.hash(self, _) returned hash and result.seal == hash
 
   Progress { began, from } = progress
   sealed = concat(["marker {began.micros()} {from.is_demoted} {from.serial} ", terms])
