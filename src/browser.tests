@@ -62,6 +62,20 @@ test "every size of padding gets a page that fits, and is nearly full" {
   }
 }
 
+test "the work for a page counts each world's mods, even if none of the worlds matches" {
+  var rig = Rig()
+  for number in 0..99 {
+    rig.announce(host(number), Announcement { mods: first_mods(255) })
+  }
+
+  rig.announce(host(99), Announcement { name: "plain" })
+
+  wish = Wish { others: [254] }
+  first = rig.find(wish)
+  expect first.rows.is_empty()
+  expect rig.find(Wish { ..wish, marker: first.marker }).names() == ["plain"]
+}
+
 test "a damaged request gets a well-formed reply or none" (edits: List<(u8, u8)>, cut: u8?) {
   var rig = Rig()
   resets = Resets { repeat: 2, date: (2027, 1, 7) }
