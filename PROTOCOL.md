@@ -23,7 +23,7 @@ A world is known by the address and port that it announces from, and players are
 | Field | Type | |
 |-|-|-|
 | cookie | u64 | from the latest challenge, or 0 at first |
-| sequence | u64 | higher in each new request, so that a late one can be told apart. The time in milliseconds will do |
+| sequence | u64 | higher in each new request, so that a late one can be told apart. The time in milliseconds will do, raised to one more than the last if it isn't higher |
 | name | text | 1 to 64 bytes, with no control characters or direction marks |
 | population | u16 | may be over the capacity |
 | capacity | u16 | |
@@ -44,11 +44,13 @@ A world is known by the address and port that it announces from, and players are
 | 4 | monthly on that weekday, such as the first Thursday. The day has to be 28 or less |
 | 5 | monthly on the last such weekday. The date has to be one |
 
+A monthly reset takes its day from the date that's given. So for one on the 31st, give a 31st, and not the last day of a shorter month.
+
 A reset keeps its local time through summer time. As in iCalendar, a 02:30 that the clocks skip means 03:30, and one that they repeat means the first.
 
 ### Withdraw (kind 2)
 
-It has a cookie and a sequence, as above, and hides the world at once. The reply is Withdrawn (kind 132), with no fields, even if the world wasn't listed.
+It has a cookie and a sequence, as above, and hides the world at once. The reply is Withdrawn (kind 132), with no fields, even if the world wasn't listed. In that case its sequence isn't remembered.
 
 ### Accepted (kind 129)
 
@@ -57,7 +59,7 @@ It has a cookie and a sequence, as above, and hides the world at once. The reply
 | next reset | time | as the server calculated it, or 0 if there's none |
 | demoted | u8 | 1 if the world is now demoted, and else 0 |
 
-Between any two announcements, the population may change by 20, and by one more for every two seconds. Any more demotes the world for 30 minutes. It may fall freely for five minutes from a withdrawal, or from the first announcement after a scheduled reset.
+Between any two announcements, the population may change by 20, and by one more for every two seconds. Any more is a jump, which demotes the world for 30 minutes. A jump counts once: later announcements aren't compared with those before it. It may fall freely for five minutes from a withdrawal, or from the first announcement after a scheduled reset.
 
 ### Challenge (kind 130)
 
@@ -72,7 +74,7 @@ Pad it to between 1,200 and 1,472 bytes. The larger it is, the more matches fit 
 | Field | Type | |
 |-|-|-|
 | party | u16 | how many free slots a world needs, at least 1 |
-| until | time | a world mustn't reset before this. Send 0 if it doesn't matter |
+| until | time | a world mustn't reset before this. Send 0 if it doesn't matter. One after the year 9999 may be refused |
 | seasons | u8 | the sum of those that will do: 1 spring, 2 summer, 4 autumn, 8 winter. At least one |
 | required | mods | a world has to have all of these |
 | others rule | u8 | what else it may have: 0 for anything but the next list, 1 for nothing but the next list |
@@ -116,7 +118,7 @@ It has one u8:
 | 2 | The query isn't padded to 1,200 bytes |
 | 3 | The marker is damaged, has expired, is for another query, or is from before the server restarted. Start over |
 | 4 | The time zone is unknown |
-| 5 | A higher sequence was accepted from this host in the last three minutes |
+| 5 | A higher sequence was accepted for this listed world in the last three minutes |
 | 6 | The list is full |
 | 7 | This IPv4 address, or IPv6 /48, has as many worlds as it may |
 | 8 | This IPv4 address, or IPv6 /48, is sending too many queries. Wait a second, and send the same one again |
