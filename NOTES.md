@@ -5,7 +5,10 @@
 - **Do preferences filter or rank?** They filter. A world that misses one isn't shown.
 - **Can a fall in population be an implausible jump?** Yes, unless a reset or a withdrawal explains it. So a host that crashes with many players on it is demoted for a while.
 - **Is the rush after a reset a jump?** It is if it's faster than PROTOCOL.md allows, which is about 50 players in a minute. A host sets its own resets, so excusing rises after one would excuse any liar. The studio should check that pace, in src/jumps.stet, against its real worlds.
-- **Who may host?** Anyone who can receive at their address. A world's first announcement is believed, so a demoted host can start afresh on another port, at the back of the honest worlds. Stopping that would take accounts.
+- **May players leave just before a reset?** A fall is only excused once the reset is due by the server's calendar. So a host that empties a busy world a few seconds early is demoted. The excuse could start some minutes sooner, which would give a liar nothing that a withdrawal doesn't.
+- **Who may host?** Anyone who can receive at their address. A world's first announcement is believed, so a demoted host can start afresh on another port, at the back of the honest worlds. Anyone with 200 addresses can also fill the list, and keep new worlds out. Stopping either would take accounts.
+- **Should a query need a cookie?** It doesn't, so the first page takes one round trip. But a forger can spend a site's allowance with 100 tiny datagrams a second, which shuts its players out. And nothing limits all the sites together: about 2,000 of the costliest queries a second fill the server's time, and beyond that hosts' datagrams are lost too. A cookie would stop forgers, but would change every client, and wouldn't stop someone with 20 real addresses. That would take a limit for the whole server, which needs the studio's real peak.
+- **Should the withdrawal of an unlisted world be remembered?** It isn't, so a first announcement that it overtook still lists the world for three minutes, as if its host had crashed. The alternative is to keep a record of it, which would need a share of the quotas.
 - **Must paging survive a restart of the list?** It's taken not to. Nothing is saved, hosts announce again, and an old marker is refused so that the player knows to start over.
 
 ## Rules that must always hold
@@ -21,7 +24,6 @@
 - A silent or withdrawn world keeps its place, its demotions and its share of the quotas until about 63 minutes after its host was last heard from.
 - A world may reset exactly at the requested time. One whose only reset has passed counts as never resetting.
 - Resets go by the server's calendar as it is at each query, even if it has been set back or forward. Pages may then be short until the hosts announce again.
-- A withdrawal of a world that isn't listed leaves no record, so a first announcement that arrives after it is accepted.
 - A mod that a query both requires and bans is required.
-- Each IPv4 address or IPv6 /48 gets 100 queries a second, in bursts of 200. Queries have no cookie, so a forger can spend someone else's allowance.
+- Each IPv4 address or IPv6 /48 gets 100 queries a second, in bursts of 200.
 - Time zones come from the copy of the tz database that's built in, so a change in the law needs a new build.

@@ -17,7 +17,7 @@ In another terminal, with the Python demo client:
 
 That finds Norrland, since Gotland has no room for four. Add `--days 15` and it finds nothing, since Norrland resets before then.
 
-`--max-worlds` (100,000) and `--max-worlds-per-site` (500 for an IPv4 address or an IPv6 /48) limit the list. When it was full, it took about 30 MB, or 135 MB with the largest worlds, and the costliest pages tried took 0.3 ms. Nothing is saved: after a restart the list fills again as hosts announce. SIGTERM stops it.
+`--max-worlds` (100,000) and `--max-worlds-per-site` (500 for an IPv4 address or an IPv6 /48) limit the list. When it was full, it took about 45 MB, or 145 MB with the largest worlds. The costliest pages tried took about 0.5 ms, so some 2,000 of those a second keep the server busy. Nothing is saved: after a restart the list fills again as hosts announce. SIGTERM stops it.
 
 ## How paging works without sessions
 
@@ -37,7 +37,7 @@ The claims on `Browser.answer` and `Browser.handle`, in src/browser.stet, follow
 - No result's next reset is before the requested date. That reset is from the schedule and zone that the host announced, its date follows PROTOCOL.md's table, and no earlier one that's still to come is passed over. That holds even if the server's calendar has been moved since the announcement. It assumes that no zone is a day behind UTC, and that the calendar shows 1970 or later. Turning a local date and time into a moment is only tested.
 
 **Hosts**
-- An accepted announcement shows the world as it was announced, for three minutes. A withdrawal hides it. Neither is accepted if it was overtaken, and a listing is only forgotten after 63 minutes of silence.
+- An accepted announcement shows the world as it was announced, for three minutes. A withdrawal hides it. Once the world is listed, neither is accepted if it was overtaken, and a listing is only forgotten after 63 minutes of silence.
 - A world is demoted for 30 minutes by a jump, as PROTOCOL.md defines one, and by nothing else.
 - A message that was read, and has a good cookie, is accepted unless it was overtaken, names an unknown zone, or is for a new world when a quota is used up. Neither the list nor a site ever has more worlds than its quota.
 - A datagram can list, change or withdraw only the world at its sender's address, and only with that address's cookie. A query changes nothing in the list.
@@ -55,6 +55,7 @@ No index, conversion or sum in the server's own code can fail, apart from adding
 - That a valid announcement or withdrawal is read, that a malformed request is refused, and which code a refusal has. A separate client sends those, with large values and with damage.
 - That main hands `Browser` the bytes that arrived, the right times and the quotas from its flags, and sends each reply. Restarts and shutdown are tested too.
 - That a cookie expires, that a seal covers every bit of its marker, and that stale listings are swept away in time to free their share of the quotas.
+- That the work for one page is limited.
 - That no zone in the tz database is a day behind UTC, on four days of each year from 1971 to 2040.
 
 Beside the proofs, reset dates are compared with a walk through the calendar, jumps with a comparison of every pair of announcements, and whole searches with a model. test/full_list.py pages through 100,000 worlds on the built server.

@@ -16,7 +16,7 @@ import ./seals { Sealer }
 import ./sites { site_of }
 import ./wire { Change, Refusal, Reply, Search }
 
-// Hosts don't count toward it, so forged queries can't push a world off the list.
+// Hosts don't count toward it, so forged queries can't get a host's announcements refused.
 const query_rate = rate.Rate { name: "queries", n: 100, per: 1s, burst: 200 }
 
 const sweep_interval = 1m
