@@ -198,6 +198,16 @@ test "a site has one allowance of queries, whatever ports and addresses it uses"
   expect answers.count(answer => answer is :page(_)) == 100
 }
 
+test "a flood of forged queries doesn't shut a player out" {
+  var rig = Rig()
+  player = at_site(each(false, true), 0, 0)
+  for number in 0..1000 {
+    _ = rig.send(player, Wish { padded_size: 1200 * (number % 2) }.bytes())
+  }
+
+  for _ in 0..200 { expect rig.send(player, Wish {}.bytes()) is :page(_) }
+}
+
 test "a site's quota of worlds is still exact after others have been forgotten" {
   is_v6 = each(false, true)
   var rig = Rig(Quotas { worlds: 100, worlds_per_site: 3 })
