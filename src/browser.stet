@@ -87,6 +87,9 @@ pub fn Browser.handle(edit self, sender: Endpoint, kind: u8, datagram: [u8], now
   claim before Browser.search(_, _, _, _) { rate.spend returned true }
   claim rate.spend.calls.size + Browser.apply.calls.size <= 1
 
+  // Nobody who can't receive at a site can use up its allowance.
+  claim before rate.spend(_, _, _) { Sealer.accepts_cookie(address: sender) returned true }
+
   // No other world is touched, and none moves in a search that's under way.
   spec before = old @directory
   claim changes.changes_only(before, @directory, if succeeds { sender } else { none }, now.uptime)

@@ -11,6 +11,7 @@ import io
 import net
 import serving
 import tasks
+import server/rate
 import ./browser { Browser }
 import ./directory { Directory, Quotas }
 import ./now { Now }
@@ -29,9 +30,10 @@ claim before Browser.answer(_, sender, datagram, _) {
   last Udp.receive returned :ok(size, peer) and peer.endpoint() == sender and datagram.size == size
 }
 
-// The key is random, and the list changes only by the way that checks cookies.
+// The key is random, and the list and the allowances change only by the way that checks cookies.
 claim before Sealer.new(key) { last Random.bytes returned bytes and key[..] == bytes }
 claim never uses Browser.handle except [Browser.answer]
+claim never uses rate.Rates except [Browser.handle]
 claim never uses Browser.apply except [Browser.handle]
 claim never uses Directory.announce except [Browser.apply]
 claim never uses Directory.withdraw except [Browser.apply]
