@@ -7,7 +7,6 @@
 - **Is the rush after a reset a jump?** It is if it's faster than PROTOCOL.md allows, which is about 50 players in a minute. A host sets its own resets, so excusing rises after one would excuse any liar. The studio should check that pace, in src/jumps.stet, against its real worlds.
 - **May players leave just before a reset?** A fall is only excused once the reset is due by the server's calendar. So a host that empties a busy world a few seconds early is demoted. The excuse could start some minutes sooner, which would give a liar nothing that a withdrawal doesn't.
 - **Who may host?** Anyone who can receive at their address. A world's first announcement is believed, so a demoted host can start afresh on another port, at the back of the honest worlds. Anyone with 200 addresses can also fill the list, and keep new worlds out. Stopping either would take accounts.
-- **Should a query need a cookie?** It doesn't, so the first page takes one round trip. But a forger can spend a site's allowance with 100 tiny datagrams a second, which shuts its players out. And nothing limits all the sites together: about 2,000 of the costliest queries a second fill the server's time, and beyond that hosts' datagrams are lost too. A cookie would stop forgers, but would change every client, and wouldn't stop someone with 20 real addresses. That would take a limit for the whole server, which needs the studio's real peak.
 - **Should the withdrawal of an unlisted world be remembered?** It isn't, so a first announcement that it overtook still lists the world for three minutes, as if its host had crashed. The alternative is to keep a record of it, which would need a share of the quotas.
 - **Must paging survive a restart of the list?** It's taken not to. Nothing is saved, hosts announce again, and an old marker is refused so that the player knows to start over.
 
@@ -19,6 +18,7 @@
 5. A host whose population jumps implausibly comes after the honest ones.
 6. Nobody else can list, change or withdraw my world.
 7. The server keeps no session for a player: a query changes nothing in the list.
+8. Nobody who can't receive at my site can use up its allowance of queries.
 
 ## Other rules
 - A silent or withdrawn world keeps its place, its demotions and its share of the quotas until about 63 minutes after its host was last heard from.

@@ -14,6 +14,12 @@ Every packet begins with this header:
 
 Bytes after a request's last field are padding, and are ignored. **A reply is never larger than its request,** and one that would be isn't sent. A datagram without this header, or whose kind is 128 or more, gets no reply.
 
+## Challenge (kind 130)
+
+Every request's first field is a cookie, which shows that the address and port are really yours. A malformed request is refused with code 1, and any other without a good cookie gets a Challenge.
+
+It has one u64, a cookie, and means that nothing was changed, searched or counted against you. Send the request again with that cookie. It's good for any kind of request, for 10 to 20 minutes.
+
 ## Hosts
 
 A world is known by the address and port that it announces from, and players are sent there. So announce from the game's own socket. It's shown for three minutes after each announcement, so send one about every 30 seconds, and when the population changes.
@@ -61,18 +67,15 @@ It has a cookie and a sequence, as above, and hides the world at once. The reply
 
 Between any two announcements, the population may change by 20, and by one more for every two seconds. Any more is a jump, which demotes the world for 30 minutes. A jump counts once: later announcements aren't compared with those before it. It may fall freely for five minutes from a withdrawal, or from the first announcement after a scheduled reset.
 
-### Challenge (kind 130)
-
-It has one u64, a cookie, and means that nothing was changed. Send the request again with that cookie, which shows that the address is really yours. It's good for 10 to 20 minutes.
-
 ## Players
 
 ### Query (kind 3)
 
-Pad it to between 1,200 and 1,472 bytes. The larger it is, the more matches fit in the reply. Its two lists of mods may have 355 ids between them, which leaves room for a marker.
+Pad it to between 1,200 and 1,472 bytes. The larger it is, the more matches fit in the reply. Its two lists of mods may have 353 ids between them, which leaves room for a marker.
 
 | Field | Type | |
 |-|-|-|
+| cookie | u64 | from the latest challenge, or 0 at first |
 | party | u16 | how many free slots a world needs, at least 1 |
 | until | time | a world mustn't reset before this. Send 0 if it doesn't matter. One after the year 9999 may be refused |
 | seasons | u8 | the sum of those that will do: 1 spring, 2 summer, 4 autumn, 8 winter. At least one |
@@ -102,7 +105,7 @@ Pad it to between 1,200 and 1,472 bytes. The larger it is, the more matches fit 
 | next reset | time | or 0 if there's none |
 | demoted | u8 | 1 if the world was demoted when the search began, and else 0 |
 
-For the next page, send the same query with this page's marker. The padding and the id may differ. A marker can be used again, and from any address, until an hour after the search's first page.
+For the next page, send the same query with this page's marker. The cookie, the padding and the id may differ. A marker can be used again, and from any address with that address's cookie, until an hour after the search's first page.
 
 **Only an empty marker means that the search is over.** The work for one page is limited, so in a large list a page can be short, or have no matches at all.
 

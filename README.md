@@ -28,12 +28,12 @@ Every world has a serial number, and the server remembers when it was demoted. A
 The claims on `Browser.answer` and `Browser.handle`, in src/browser.stet, follow a request from its bytes to those of its reply. `stet prove --list-claims` lists them all.
 
 **Paging**
-- No world appears twice in a search, and one that matches at every page is in a finished search exactly once. That holds whatever datagrams anyone sends between the pages, and if replies are lost. src/exactly_once.stet plays a player against the server's own `Browser`, for the hour that a search may last. The player has to send the same query with the latest marker.
+- No world appears twice in a search, and one that matches at every page is in a finished search exactly once. That holds whatever datagrams anyone sends between the pages, and if replies are lost or the player is challenged. src/exactly_once.stet plays a player against the server's own `Browser`, for the hour that a search may last. The player has to send the same query with the latest marker.
 - A marker always fits in a datagram with its query, reads back as it was written, and is accepted until that hour is up. Each page moves the search forward. That a search ends is only tested.
 - Worlds that were demoted when a search began come after all the others.
 
 **Results**
-- Every result has room for the party, by its host's latest accepted announcement, and has the seasons and mods that were asked for. A valid, padded query gets its page unless its marker is bad or the rate limiter refuses it.
+- Every result has room for the party, by its host's latest accepted announcement, and has the seasons and mods that were asked for. A valid, padded query gets its page unless its cookie or its marker is bad, or the rate limiter refuses it.
 - No result's next reset is before the requested date. That reset is from the schedule and zone that the host announced, its date follows PROTOCOL.md's table, and no earlier one that's still to come is passed over. That holds even if the server's calendar has been moved since the announcement. It assumes that no zone is a day behind UTC, and that the calendar shows 1970 or later. Turning a local date and time into a moment is only tested.
 
 **Hosts**
@@ -41,7 +41,7 @@ The claims on `Browser.answer` and `Browser.handle`, in src/browser.stet, follow
 - A world is demoted for 30 minutes by a jump, as PROTOCOL.md defines one, and by nothing else.
 - A message that was read, and has a good cookie, is accepted unless it was overtaken, names an unknown zone, or is for a new world when a quota is used up. Neither the list nor a site ever has more worlds than its quota.
 - A datagram can list, change or withdraw only the world at its sender's address, and only with that address's cookie. A query changes nothing in the list.
-- Each search is charged to the sender's site, whatever its port. The rate and the burst are only tested.
+- A request that was read, and lacks a good cookie, gets a challenge, searches nothing and costs its site nothing. Each search is charged to the sender's site, whatever its port. The rate and the burst are only tested.
 
 **Packets**
 - Every field that's read from a request is the one that PROTOCOL.md puts there, and every reply is laid out as it says. src/layout.stet is that page, written for the prover.

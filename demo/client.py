@@ -7,6 +7,7 @@ import os
 import socket
 import struct
 import time
+import weakref
 
 SEASONS = ["spring", "summer", "autumn", "winter"]
 ACCEPTED, CHALLENGE, PAGE, REFUSED = 129, 130, 131, 255
@@ -14,6 +15,9 @@ TOO_FAST = 8
 
 World = collections.namedtuple(
     "World", "address port name population capacity season mods next_reset demoted")
+
+# The latest cookie that each socket was given.
+cookies = weakref.WeakKeyDictionary()
 
 
 class Refused(Exception):
@@ -35,10 +39,11 @@ def every(days, first, zone):
 
 
 def ask(sock, kind, body, padded_size=0):
-    """Sends a request on a connected socket, and returns the reply's kind and fields."""
-    request = (b"SWB1" + bytes([kind]) + os.urandom(4) + body).ljust(padded_size, b"\0")
+    """Sends a connected socket's cookie and then `body`, and returns the reply's fields."""
+    header = b"SWB1" + bytes([kind]) + os.urandom(4)
     sock.settimeout(1)
     for _ in range(10):
+        request = (header + cookies.get(sock, bytes(8)) + body).ljust(padded_size, b"\0")
         sock.send(request)
         try:
             while (reply := sock.recv(65536))[5:9] != request[5:9]:
@@ -46,11 +51,14 @@ def ask(sock, kind, body, padded_size=0):
         except socket.timeout:
             continue
         assert len(reply) <= len(request)
-        if reply[4] != REFUSED:
-            return reply[4], reply[9:]
-        if reply[9] != TOO_FAST:
+        if reply[4] == CHALLENGE:
+            cookies[sock] = reply[9:]
+        elif reply[4] != REFUSED:
+            return reply[9:]
+        elif reply[9] == TOO_FAST:
+            time.sleep(1)
+        else:
             raise Refused(reply[9])
-        time.sleep(1)
     raise TimeoutError("the server didn't answer")
 
 
@@ -63,10 +71,7 @@ def announcement(name, population, capacity, season="spring", mods=(), schedule=
 
 def announce(sock, body):
     """Returns the next reset, and whether the world is demoted."""
-    kind, fields = ask(sock, 1, bytes(8) + body)
-    while kind == CHALLENGE:
-        kind, fields = ask(sock, 1, fields + body)
-    return struct.unpack(">Q?", fields)
+    return struct.unpack(">Q?", ask(sock, 1, body))
 
 
 def find_page(sock, marker, party, until=0, seasons=SEASONS, required=(), banned=()):
@@ -74,7 +79,7 @@ def find_page(sock, marker, party, until=0, seasons=SEASONS, required=(), banned
     season_bits = sum(1 << SEASONS.index(season) for season in set(seasons))
     terms = struct.pack(">HQB", party, until, season_bits) + mod_list(required)
     terms += b"\0" + mod_list(banned)
-    _, fields = ask(sock, 3, terms + bytes([len(marker)]) + marker, padded_size=1472)
+    fields = ask(sock, 3, terms + bytes([len(marker)]) + marker, padded_size=1472)
     at = 0
 
     def take(layout):

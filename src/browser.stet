@@ -16,7 +16,7 @@ import ./seals { Sealer }
 import ./sites { site_of }
 import ./wire { Change, Refusal, Reply, Search }
 
-// Hosts don't count toward it, so forged queries can't get a host's announcements refused.
+// Hosts don't count toward it, so a site's players can't get its announcements refused.
 const query_rate = rate.Rate { name: "queries", n: 100, per: 1s, burst: 200 }
 
 const sweep_interval = 1m
@@ -98,14 +98,18 @@ pub fn Browser.handle(edit self, sender: Endpoint, kind: u8, datagram: [u8], now
   spec body = datagram[9..]
   claim if succeeds { wire.read_request(kind, body) succeeds }
 
-  // A host is challenged, or obeyed, or refused for a reason that PROTOCOL.md gives.
-  claim if wire.read_request(kind, body) returns :from_host(cookie, sequence, change) {
+  // Whoever lacks a good cookie is challenged.
+  spec has_cookie = (old @sealer).accepts_cookie(u64(field(body, 0, 8)), sender, now.uptime)
+  claim if not has_cookie and wire.read_request(kind, body) succeeds {
+    succeeds
+      and result == :challenge(@sealer.cookie(sender, now.uptime))
+      and identical(self, old self)
+  }
+
+  // Otherwise a host is obeyed, or refused for a reason that PROTOCOL.md gives.
+  claim if has_cookie and wire.read_request(kind, body) returns :from_host(_, sequence, change) {
     stamp = Stamp { heard: now, sequence }
-    if not @sealer.accepts_cookie(cookie, sender, now.uptime) {
-      succeeds
-        and result == :challenge(@sealer.cookie(sender, now.uptime))
-        and identical(self, old self)
-    } else if succeeds {
+    if succeeds {
       changes.is_applied(before, @directory, sender, change, stamp, result)
     } else {
       not changes.is_acceptable(before, sender, change, stamp)
@@ -113,7 +117,11 @@ pub fn Browser.handle(edit self, sender: Endpoint, kind: u8, datagram: [u8], now
   }
 
   // A player gets the right page, or is refused for such a reason.
-  claim if wire.read_request(kind, body) returns :search(search) {
+  claim if has_cookie and wire.read_request(kind, body) returns :from_player(_, none) {
+    fails :bad_marker and identical(self, old self)
+  }
+
+  claim if has_cookie and wire.read_request(kind, body) returns :from_player(_, some(search)) {
     identical(self, old self)
       and if succeeds {
         result is :page(matches, marker)
@@ -127,29 +135,32 @@ pub fn Browser.handle(edit self, sender: Endpoint, kind: u8, datagram: [u8], now
   }
 
   // No result lacks room for the party, or resets before the date, that are in the query's bytes.
+  spec query = layout.after(body, 8)
   claim if succeeds and result is :page(matches, _) {
     every found in matches {
-      found.world.population + field(body, 0, 2) <= found.world.capacity
-        and (found.next_reset is not some(reset) or reset.seconds() >= field(body, 2, 8))
+      found.world.population + field(query, 0, 2) <= found.world.capacity
+        and (found.next_reset is not some(reset) or reset.seconds() >= field(query, 2, 8))
     }
   }
 
   // A marker is never a dead end: the same query, with that marker, fits in a datagram.
   claim if succeeds and result is :page(_, some(marker)) {
-    9 + layout.query_size(body) + layout.marker_bytes(marker).size <= wire.max_datagram_size
+    9 + 8 + layout.query_size(query) + layout.marker_bytes(marker).size <= wire.max_datagram_size
   }
 
   claim if succeeds { wire.reply_size(result) <= datagram.size }
 
-  match wire.read_request(kind, datagram[wire.header_size..]) {
-    :from_host(cookie, sequence, change) => {
-      if not @sealer.accepts_cookie(cookie, sender, now.uptime) {
-        return :challenge(@sealer.cookie(sender, now.uptime))
-      }
+  request = wire.read_request(kind, datagram[wire.header_size..])
+  if not @sealer.accepts_cookie(request.cookie(), sender, now.uptime) {
+    return :challenge(@sealer.cookie(sender, now.uptime))
+  }
 
+  match request {
+    :from_host(_, sequence, change) => {
       @apply(sender, sequence, change, now) catch Rejection(why) { fail refusal_for(why) }
     }
-    :search(search) => {
+    :from_player(_, none) => fail :bad_marker
+    :from_player(_, some(search)) => {
       if not rate.spend(query_rate, "{site_of(sender.address)}", 1) { fail :too_fast }
       @search(search, datagram.size, now)
     }

@@ -26,10 +26,14 @@ fn Rig.announce(edit self, host: Endpoint, announcement: Announcement) {
     is :accepted(..)
 }
 
+fn Rig.ask_from(edit self, player: Endpoint, wish: Wish) -> Answer {
+  @send(player, Wish { ..wish, cookie: @cookie(player) }.bytes())
+}
+
 // Each page is asked for from a new address, which a server without sessions can't mind.
 fn Rig.ask(edit self, wish: Wish) -> Answer {
   @players += 1
-  @send(Endpoint { address: :v4(@players), port: 1 }, wish.bytes())
+  @ask_from(Endpoint { address: :v4(@players), port: 1 }, wish)
 }
 
 fn Rig.find(edit self, wish: Wish) -> client.Results { @ask(wish).results() }
@@ -79,8 +83,9 @@ test "the work for a page counts each world's mods, even if none of the worlds m
 test "a damaged request gets a well-formed reply or none" (edits: List<(u8, u8)>, cut: u8?) {
   var rig = Rig()
   resets = Resets { repeat: 2, date: (2027, 1, 7) }
-  announcement = Announcement { cookie: rig.cookie(host(1)), mods: [1, 2], resets }
-  for request in [announcement.bytes(), Wish { required: [1], others: [3] }.bytes()] {
+  cookie = rig.cookie(host(1))
+  announcement = Announcement { cookie, mods: [1, 2], resets }
+  for request in [announcement.bytes(), Wish { cookie, required: [1], others: [3] }.bytes()] {
     var damaged = copy request
     for (at, byte) in edits { damaged[9 + at % 60] = byte }
     if cut is some(size) { damaged.truncate(size) }
@@ -88,6 +93,25 @@ test "a damaged request gets a well-formed reply or none" (edits: List<(u8, u8)>
   }
 
   _ = rig.find(Wish {})
+}
+
+test "a search goes on after a challenge, at another address or once its cookie has expired" {
+  (player, pause) = each((host(201), 0s), (host(200), 20m))
+  var rig = Rig()
+  for number in 0..100 { rig.announce(host(number), Announcement {}) }
+  var page = rig.ask_from(host(200), Wish {}).results()
+  var rows = copy page.rows
+  outdated = Wish { cookie: each(0, rig.cookie(host(200))), marker: page.marker }
+
+  rig.uptime += pause
+  for number in 0..100 { rig.announce(host(number), Announcement {}) }
+  :challenge(cookie) = rig.send(player, outdated.bytes()) else panic("there was no challenge")
+  while not page.marker.is_empty() {
+    page = rig.send(player, Wish { cookie, marker: page.marker }.bytes()).results()
+    rows.extend(page.rows)
+  }
+
+  expect rows.map(row => row.address) == List.filled_by(100, host)
 }
 
 // ## Large values
@@ -187,14 +211,14 @@ test "a site has one allowance of queries, whatever ports and addresses it uses"
   is_v6 = each(false, true)
   var rig = Rig()
   for number in 0..200 {
-    expect rig.send(at_site(is_v6, 0, number), Wish {}.bytes()) is :page(_)
+    expect rig.ask_from(at_site(is_v6, 0, number), Wish {}) is :page(_)
   }
 
-  expect rig.send(at_site(is_v6, 0, 200), Wish {}.bytes()) == :refused(8)
-  expect rig.send(at_site(is_v6, 1, 200), Wish {}.bytes()) is :page(_)
+  expect rig.ask_from(at_site(is_v6, 0, 200), Wish {}) == :refused(8)
+  expect rig.ask_from(at_site(is_v6, 1, 200), Wish {}) is :page(_)
 
   _ = tasks.sleep(1s)
-  answers = List.filled_by(150, number => rig.send(at_site(is_v6, 0, number), Wish {}.bytes()))
+  answers = List.filled_by(150, number => rig.ask_from(at_site(is_v6, 0, number), Wish {}))
   expect answers.count(answer => answer is :page(_)) == 100
 }
 
@@ -202,10 +226,11 @@ test "a flood of forged queries doesn't shut a player out" {
   var rig = Rig()
   player = at_site(each(false, true), 0, 0)
   for number in 0..1000 {
-    _ = rig.send(player, Wish { padded_size: 1200 * (number % 2) }.bytes())
+    forged = Wish { cookie: u64(number), padded_size: 1200 * (number % 2) }
+    expect rig.send(player, forged.bytes()) == :challenge(rig.cookie(player))
   }
 
-  for _ in 0..200 { expect rig.send(player, Wish {}.bytes()) is :page(_) }
+  for _ in 0..200 { expect rig.ask_from(player, Wish {}) is :page(_) }
 }
 
 test "a site's quota of worlds is still exact after others have been forgotten" {
@@ -278,6 +303,7 @@ fn replies_under(key: [u8; 16]) -> List<Answer> {
 
   expect rig.send(host(3), client.withdrawal(rig.cookie(host(1)), 2))
     == :challenge(rig.cookie(host(3)))
+  expect rig.send(host(3), Wish {}.bytes()) == :challenge(rig.cookie(host(3)))
   for wish in [Wish { party: 0 }, Wish { padded_size: 1199 }] { answers.push(rig.ask(wish)) }
   var first = rig.find(Wish {})
   answers.push(rig.ask(Wish { marker: first.marker }))

@@ -62,6 +62,7 @@ pub fn withdrawal(cookie: u64, sequence: u64) -> List<u8> {
 }
 
 pub data Wish {
+  cookie: u64 = 0,
   party: u16 = 1,
   until: u64 = 0,
   seasons: u8 = 15,
@@ -74,6 +75,7 @@ pub data Wish {
 
 pub fn Wish.bytes(self) -> List<u8> {
   var out = header(3)
+  out.put_be64(@cookie)
   out.put_be16(@party)
   out.put_be64(@until)
   out.push(@seasons)

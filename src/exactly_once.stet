@@ -64,6 +64,7 @@ pub fn page_through(take browser: Browser, player: Player, history: [Arrival]) -
       return (:refused, seen)
     }
 
+    if reply is :challenge(_) { continue }
     :page(matches, marker) = reply else return (:refused, seen)
     seen.turn_page(browser, player, now, matches, marker)
     if marker is none { return (:last_page, seen) }
@@ -80,11 +81,12 @@ fn Player.search(self, marker: Marker?) -> Search {
   Search { query: @query, terms: @terms, marker }
 }
 
-// Whether this is the player's query, padded, and with the marker from their last page.
+// Whether this is the player's query, padded, with any cookie and the marker from their last page.
 fn Player.asks_next(self, datagram: [u8], marker: Marker?, now: Now) -> Bool {
   if datagram.size < 1200 or wire.read_header(datagram)?.kind != 3 { return false }
   request = wire.read_request(3, datagram[9..]) catch _ { return false }
-  request == :search(@search(marker)) and (marker is not none or now.uptime == @began)
+  :from_player(_, search) = request else return false
+  search == @search(marker) and (marker is not none or now.uptime == @began)
 }
 
 // ## Why it holds

@@ -29,8 +29,11 @@ fn Recorder.announce(edit self, port: u16, population: u16 = 0) {
   expect @send(host(port), announcement.bytes()) is :accepted(..)
 }
 
-fn Recorder.next_page(edit self, marker: [u8]) -> List<u8> {
-  @send(visitor, Wish { marker }.bytes(), reaches_player: true).results().marker
+// The player is challenged before every page.
+fn Recorder.next_page(edit self, marker: [u8], reaches_player: Bool = true) -> List<u8> {
+  answer = @send(visitor, Wish { marker }.bytes(), reaches_player: true)
+  :challenge(cookie) = answer else panic("there was no challenge")
+  @send(visitor, Wish { cookie, marker }.bytes(), reaches_player).results().marker
 }
 
 // The claims would also hold if `page_through` never finished a search.
@@ -42,7 +45,7 @@ test "the proof covers a search in which worlds come, go, lapse and are demoted"
 
   recorder.announce(1, population: 90)
   _ = recorder.send(host(2), client.withdrawal(recorder.cookie(2), 1))
-  _ = recorder.send(visitor, Wish { marker }.bytes())  // The reply to this one is lost.
+  _ = recorder.next_page(marker, reaches_player: false)  // The reply to this one is lost.
   marker = recorder.next_page(marker)
 
   recorder.uptime = 1h  // They have all lapsed, and a sweep is due.
@@ -50,7 +53,7 @@ test "the proof covers a search in which worlds come, go, lapse and are demoted"
   while not marker.is_empty() { marker = recorder.next_page(marker) }
 
   port: u16 = each(1, 2, 3, 4, 5)
-  terms = Wish {}.bytes()[9..23]
+  terms = Wish {}.bytes()[17..31]
   player = Player { query: Query { party: 1 }, terms, began: 0s, watched: host(port) }
   (ending, seen) = page_through(empty, player, recorder.history)
   expect seen.matches.map(found => found.address.port) == [1, 3, 4, 5]

@@ -43,7 +43,9 @@ pub spec fn says_request(kind: u8, body: [u8], request: Request) -> Bool {
         :announce(announcement) => kind == 1 and says_announcement(after(body, 16), announcement)
         :withdraw => kind == 2
       }
-    :search(search) => kind == 3 and says_search(body, search)
+    :from_player(cookie, search) => kind == 3
+      and cookie == field(body, 0, 8)
+      and (search is not some(asked) or says_search(after(body, 8), asked))
   }
 }
 
@@ -89,8 +91,8 @@ spec fn says_repeat(bytes: [u8], repeat: Repeat) -> Bool {
   }
 }
 
-// The size of a query with 355 ids, without its marker.
-const longest_query = 14 + 4 * 355
+// The size of a query with 353 ids, without its cookie or its marker.
+const longest_query = 14 + 4 * 353
 
 pub spec fn says_search(bytes: [u8], search: Search) -> Bool {
   says_query(bytes, search.query)
@@ -113,7 +115,7 @@ pub spec fn says_query(bytes: [u8], query: Query) -> Bool {
 }
 
 // Whether `bytes` starts with a query that has to be understood. Its date is before the year 10000,
-// and it has at most 355 ids.
+// and it has at most 353 ids.
 pub spec fn has_query(bytes: [u8]) -> Bool {
   query_size(bytes) <= min(bytes.size, longest_query)
     and field(bytes, 0, 2) >= 1

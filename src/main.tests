@@ -20,8 +20,9 @@ fn send(name: Str, datagram: [u8]) -> Answer {
   client.read_answer(reply)
 }
 
-fn cookie_for(host: Str) -> u64 {
-  :challenge(cookie) = send(host, Announcement {}.bytes()) else panic("there was no challenge")
+// Hosts and players have the same cookies.
+fn cookie_for(name: Str) -> u64 {
+  :challenge(cookie) = send(name, Announcement {}.bytes()) else panic("there was no challenge")
   cookie
 }
 
@@ -31,7 +32,9 @@ fn announce(announcement: Announcement) -> Answer {
   send(announcement.name, Announcement { ..announcement, cookie }.bytes())
 }
 
-fn find(wish: Wish) -> Answer { send("player", wish.bytes()) }
+fn find(wish: Wish, player: Str = "player") -> Answer {
+  send(player, Wish { ..wish, cookie: cookie_for(player) }.bytes())
+}
 
 // About fifteen of these fit on a page.
 fn long_name(number: Int) -> Text { "world {number.zero_pad(2)}".pad_end(64, '.') }
@@ -49,6 +52,31 @@ test "an announcement is accepted only with the cookie that was sent to its addr
     expect find(Wish {}).results().rows.is_empty()
     expect send("host", announcement.bytes()) is :accepted(..)
     expect find(Wish {}).results().names() == ["Älvdalen"]
+  })
+}
+
+test "a query is answered only with the cookie that was sent to its address" {
+  with_server(() => {
+    _ = announce(Announcement {})
+    :challenge(cookie) = send("player", Wish {}.bytes()) else panic("there was no challenge")
+    expect send("player", Wish { cookie }.bytes()).results().names() == ["Norrland"]
+    expect send("stranger", Wish { cookie }.bytes()) is :challenge(_)
+    expect send("player", Wish { cookie, padded_size: 0 }.bytes()) == :refused(2)
+  })
+}
+
+test "without a cookie, a malformed query is refused, and one with a bad marker is challenged" {
+  with_server(() => {
+    whole = Wish { marker: List.filled(25, u8(0)), padded_size: 0 }.bytes()
+    for size in 10..whole.size { expect send("player", whole[..size]) == :refused(1) }
+    too_long = Wish { required: List.filled(99, u32(1)), others: List.filled(255, u32(2)) }
+    for wish in [Wish { party: 0 }, too_long] { expect send("player", wish.bytes()) == :refused(1) }
+
+    for (size, byte) in [(24, 0), (25, 0), (25, 1), (25, 0x7f), (25, 0xff)] {
+      wish = Wish { marker: List.filled(size, u8(byte)) }
+      expect send("player", wish.bytes()) is :challenge(_)
+      expect find(wish) == :refused(3)
+    }
   })
 }
 
@@ -233,12 +261,12 @@ test "the longest query can be paged through, and one that leaves no room for a 
     required = List.filled_by(110, id => u32(id))
     for name in ["a", "b", "c", "d"] { _ = announce(Announcement { name, mods: required }) }
 
-    longest = Wish { required, others: List.filled_by(245, id => u32(1000 + id)) }
+    longest = Wish { required, others: List.filled_by(243, id => u32(1000 + id)) }
     first = find(longest).results()
     second = find(Wish { ..longest, marker: first.marker }).results()
     expect first.names() + second.names() == ["a", "b", "c", "d"] and second.marker.is_empty()
 
-    others = List.filled_by(each(246, 252), id => u32(1000 + id))
+    others = List.filled_by(each(244, 250), id => u32(1000 + id))
     expect find(Wish { required, others }) == :refused(1)
   })
 }
@@ -250,8 +278,8 @@ test "players who page at once, while a host announces, each see every world onc
       if i == 0 {
         expect announce(Announcement { name: long_name(3), population: 1 }) is :accepted(..)
       } else {
-        first = send("player {i}", Wish {}.bytes()).results()
-        second = send("player {i}", Wish { marker: first.marker }.bytes()).results()
+        first = find(Wish {}, "player {i}").results()
+        second = find(Wish { marker: first.marker }, "player {i}").results()
         expect first.names() + second.names() == List.filled_by(20, long_name)
       }
     }))
@@ -311,11 +339,8 @@ test "a search can be continued for an hour after its first page" {
 
 test "a site that floods the server with queries has to wait, but can still announce" {
   with_server(() => {
-    udp_connect_to("flood", 8090)
-    answers = List.filled_by(
-      300,
-      _ => client.read_answer(write_bytes("flood", Wish {}.bytes(), 1ms).bytes()),
-    )
+    query = Wish { cookie: cookie_for("flood") }.bytes()
+    answers = List.filled_by(300, _ => client.read_answer(write_bytes("flood", query, 1ms).bytes()))
     expect answers[..200].all(answer => answer is :page(_)) and answers.has(:refused(8))
     expect announce(Announcement {}) is :accepted(..)
     wait(1s)

@@ -20,22 +20,33 @@ const first_reply_kind = 128
 pub data Header { kind: u8, id: u32 }
 pub const header_size = 9
 
+const cookie_size = 8
 const marker_size = 25
 
 // A query has to leave room for a marker, or its second page could never be asked for.
-const max_terms_size = max_datagram_size - header_size - 1 - marker_size
+const max_terms_size = max_datagram_size - header_size - cookie_size - 1 - marker_size
 
 // The most that a page takes, apart from its matches.
 pub const page_overhead = header_size + 1 + marker_size + 1
 
-// `terms` is the query as it was sent, for a marker's seal to cover.
+// `terms` is the query as it was sent, for a marker's seal to cover. It leaves out the cookie, so
+// that a search can go on with a new one.
 pub data Search { query: Query, terms: List<u8>, marker: Marker? }
 
 pub data Announcement { world: World, resets: ZonedSchedule? }
 
 pub type Change = announce(Announcement) | withdraw
 
-pub type Request = from_host(cookie: u64, sequence: u64, change: Change) | search(Search)
+// `search` is none if the marker can't be read, which is only refused once the cookie is good.
+pub type Request =
+  | from_host(cookie: u64, sequence: u64, change: Change)
+  | from_player(cookie: u64, search: Search?)
+
+pub fn Request.cookie(self) -> u64 {
+  match self {
+    :from_host(cookie, _, _) | :from_player(cookie, _) => cookie
+  }
+}
 
 pub table Refusal | code: u8 {
   malformed       | 1
@@ -73,12 +84,12 @@ pub fn read_header(datagram: [u8]) -> Header? {
 
 pub fn read_request(kind: u8, body: [u8]) -> Request fails Refusal {
   claim if succeeds { layout.says_request(kind, body, result) }
-  claim if succeeds and result is :from_host(..) { body.size >= 16 }
+  claim if succeeds { body.size >= 16 }
 
   // A valid query is always read, and its marker comes back just as it was written.
   claim every marker: Marker? {
-    if kind == 3 and layout.has_search(body, marker) {
-      succeeds and result is :search(search) and search.marker == marker
+    if kind == 3 and layout.has_search(layout.after(body, 8), marker) {
+      succeeds and result is :from_player(_, some(search)) and search.marker == marker
     }
   }
 
@@ -92,17 +103,17 @@ spec fn has_read(before: [u8], rest: [u8], size: Int) -> Bool {
 
 fn read_fields(kind: u8, edit input: Cursor) -> Request {
   claim if succeeds { layout.says_request(kind, old input.rest, result) }
-  claim if succeeds and result is :from_host(..) { old input.rest.size >= 16 }
+  claim if succeeds { old input.rest.size >= 16 }
   claim every marker: Marker? {
-    if kind == 3 and layout.has_search(old input.rest, marker) {
-      succeeds and result is :search(search) and search.marker == marker
+    if kind == 3 and layout.has_search(layout.after(old input.rest, 8), marker) {
+      succeeds and result is :from_player(_, some(search)) and search.marker == marker
     }
   }
 
   match kind {
     1 => :from_host(input.be64(), input.be64(), :announce(read_announcement(edit input)))
     2 => :from_host(input.be64(), input.be64(), :withdraw)
-    3 => :search(read_search(edit input))
+    3 => :from_player(input.be64(), read_search(edit input))
     else => fail Refusal.malformed
   }
 }
@@ -147,17 +158,20 @@ fn read_schedule(edit input: Cursor) -> ZonedSchedule? {
   ZonedSchedule { schedule, zone_name: read_text(edit input) }
 }
 
-fn read_search(edit input: Cursor) -> Search {
-  claim if succeeds { layout.says_search(old input.rest, result) }
+fn read_search(edit input: Cursor) -> Search? {
+  claim if succeeds and result is some(search) { layout.says_search(old input.rest, search) }
   claim every marker: Marker? {
-    if layout.has_search(old input.rest, marker) { succeeds and result.marker == marker }
+    if layout.has_search(old input.rest, marker) {
+      succeeds and result is some(search) and search.marker == marker
+    }
   }
 
   body = input.rest
   query = read_query(edit input)
   terms = copy body[..body.size - input.remaining()]
   if terms.size > max_terms_size { fail Refusal.malformed }
-  Search { query, terms, marker: read_marker(edit input) }
+  marker = read_marker(edit input) catch Refusal.bad_marker { return none }
+  Search { query, terms, marker }
 }
 
 fn read_query(edit input: Cursor) -> Query {
