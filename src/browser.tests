@@ -280,6 +280,49 @@ test "after the calendar is set back, a page works out only a few resets, and mi
   expect (first.rows.size, rig.count(Wish { marker: first.marker })) == (20, 10)
 }
 
+// ## Reset day
+// A rig starts at midnight, so its uptime is also the time of day.
+
+fn tonight() -> Resets {
+  Resets { repeat: 2, date: (2027, 1, 1), time: (19, 0), zone: "UTC" }
+}
+
+fn next_week() -> Resets { Resets { ..tonight(), date: (2027, 1, 8) } }
+
+// Announces the one world at that uptime, and returns whether it's then demoted.
+fn Rig.report(edit self, uptime: Duration, population: Int, resets: Resets? = tonight()) -> Bool {
+  @uptime = uptime
+  announcement = Announcement { cookie: @cookie(host(1)), population: u16(population), resets }
+  :accepted(_, demoted) = @send(host(1), announcement.bytes()) else panic("it wasn't accepted")
+  demoted == 1
+}
+
+test "a world can empty before its reset and fill after it, and is then measured from there" {
+  last = each(70, 71)
+  var rig = Rig()
+  for step in 0..28 { expect not rig.report(18h + 45m + 30s * step, 60) }
+  for step in 0..2 { expect not rig.report(18h + 59m + 30s * step, 0) }
+  for step in 0..20 { expect not rig.report(19h + 30s * step, min(45 * step, 90)) }
+  expect not rig.report(19h + 9m + 50s, 40)
+  expect rig.report(19h + 10m + 10s, last) == (last == 71)
+}
+
+test "a reset earns a grace only with ten minutes' notice" {
+  notice = each(8m, 10m - 1us, 10m)
+  var rig = Rig()
+  expect not rig.report(19h - notice, 0) and not rig.report(19h, 0)
+  expect rig.report(19h + 10s, 60) == (notice < 10m)
+}
+
+test "a reset that's put off or called off keeps its grace only if that has begun" {
+  changed = each(18h + 53m, 18h + 55m - 1us, 18h + 55m, 18h + 58m)
+  resets: Resets? = if each(true, false) { next_week() } else { none }
+  var rig = Rig()
+  expect not rig.report(18h + 45m, 0)
+  expect not rig.report(changed, 0, resets) and not rig.report(19h + 1m, 0, resets)
+  expect rig.report(19h + 1m + 10s, 60, resets) == (changed < 18h + 55m)
+}
+
 // ## The key
 
 // Returns the replies to one request of each sort, without their cookies and seals.
