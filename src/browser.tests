@@ -452,3 +452,81 @@ test "through hours of comings and goings, each search shows what the model says
 
   expect steady_worlds > 20 and demoted_rows > 5  // Or else the checks above showed little.
 }
+
+// ## A model of demotions, which keeps all that a host has said
+
+data Report { at: Duration, population: Int, next_reset: Duration? }
+
+// The `from`s are the earliest reports that a rise and a fall are compared with.
+type Conduct {
+  reports: List<Report> = [],
+  excuses: List<Duration> = [],
+  jumps: List<Duration> = [],
+  rises_from: Size = 0,
+  falls_from: Size = 0,
+}
+
+fn Conduct.has_grace(self, at: Duration) -> Bool {
+  for number, notice in @reports {
+    reset = notice.next_reset else continue
+    is_kept = @reports[number..].all(later => later.next_reset == reset or later.at >= reset - 5m)
+    if notice.at <= reset - 10m and is_kept and reset - 5m <= at < reset + 10m { return true }
+  }
+
+  false
+}
+
+// Returns whether the world is then demoted.
+fn Conduct.hear(edit self, report: Report) -> Bool {
+  Report { at, population, .. } = report
+  if @reports.last() is some(last) and last.next_reset is some(reset) and reset <= at {
+    @excuses.push(at)
+  }
+
+  may_fall = @excuses.any(since => at < since + 5m)
+  rose = @reports[@rises_from..].any(was => 2s * (population - was.population - 20) > at - was.at)
+  fell = @reports[@falls_from..].any(was => 2s * (was.population - population - 20) > at - was.at)
+  has_grace = @has_grace(at)
+  is_jump = not has_grace and (rose or fell and not may_fall)
+  if is_jump { @jumps.push(at) }
+  if is_jump or has_grace { @rises_from = @reports.size }
+  if is_jump or has_grace or may_fall { @falls_from = @reports.size }
+  @reports.push(report)
+  @jumps.any(jump => at < jump + 30m)
+}
+
+test "however a host moves its resets, it's demoted by each jump outside a grace, and by no other" {
+  var rng = random.new(each(0..20)), rig = Rig(), conduct = Conduct {}
+  var at = 0s, population = 0, minute = 0, repeat: u8 = 0, in_grace = 0, demotions = 0
+  for _ in 0..400 {
+    at += [0s, 10s, 10s, 30s, 1m, 2m][rng.below(6)] * if rng.below(30) == 0 { 10 } else { 1 }
+    if rng.below(12) == 0 {
+      minute = at.seconds() / 60 + rng.below(20)
+      repeat = u8(rng.below(3))  // never, once or daily
+    }
+
+    if rng.below(30) == 0 and not conduct.reports.is_empty() {
+      rig.uptime = at
+      expect rig.send(host(1), client.withdrawal(rig.cookie(host(1)), 0)) == :withdrawn
+      conduct.excuses.push(at)
+    }
+
+    schedule = Resets { ..tonight(), repeat, days: 1, time: (u8(minute / 60), u8(minute % 60)) }
+    resets = if repeat == 0 { none } else { schedule }
+    next_reset =
+      List.filled_by(repeat, day => 1m * minute + 24h * day).filter(reset => reset >= at).min()
+
+    // A demotion would hide the next half hour's jumps, so most are only tried on copies.
+    swing = Report { at, population: rng.below(100), next_reset }
+    var trial_rig = copy rig, trial_conduct = copy conduct
+    is_demoted = trial_conduct.hear(swing)
+    expect trial_rig.report(at, swing.population, resets) == is_demoted
+    if not is_demoted or rng.below(100) == 0 { population = swing.population }
+    expect rig.report(at, population, resets) == conduct.hear(Report { ..swing, population })
+
+    if conduct.has_grace(at) { in_grace += 1 }
+    if is_demoted { demotions += 1 }
+  }
+
+  expect in_grace > 10 and demotions > 10  // Or else the checks above showed little.
+}
