@@ -67,6 +67,8 @@ It has a cookie and a sequence, as above, and hides the world at once. The reply
 
 Between any two announcements, the population may change by 20, and by one more for every two seconds. Any more is a jump, which demotes the world for 30 minutes. A jump counts once: later announcements aren't compared with those before it. It may fall freely for five minutes from a withdrawal, or from the first announcement after a scheduled reset.
 
+A world has a **grace** from five minutes before a scheduled reset until ten minutes after it. To earn it, announce that reset as your next at least ten minutes ahead, and no different one between then and the start of the grace. Once it has begun, neither a new schedule nor a withdrawal ends it. During it, no change of population is a jump, though a demotion that's already running goes on. Later announcements are compared with the last one made in the grace, and with none before that.
+
 ## Players
 
 ### Query (kind 3)

@@ -23,6 +23,10 @@ That finds Norrland, since Gotland has no room for four. Add `--days 15` and it 
 
 Every world has a serial number, and the server remembers when it was demoted. A marker holds the time when the search began and the place that it has reached, under a seal. Each page ranks the worlds as they stood at that time, so no world moves during a search, though its population and its reset are always the latest.
 
+## What it doesn't prevent
+
+- The list can't tell who's honest. A world has a grace around a reset that it announced in time, but a crash, or a rush after a restart with no reset, can still demote it.
+
 ## What's proved
 
 The claims on `Browser.answer` and `Browser.handle`, in src/browser.stet, follow a request from its bytes to those of its reply. `stet prove --list-claims` lists them all.
@@ -38,7 +42,7 @@ The claims on `Browser.answer` and `Browser.handle`, in src/browser.stet, follow
 
 **Hosts**
 - An accepted announcement shows the world as it was announced, for three minutes. A withdrawal hides it. Once the world is listed, neither is accepted if it was overtaken, and a listing is only forgotten after 63 minutes of silence.
-- A world is demoted for 30 minutes by a jump, as PROTOCOL.md defines one, and by nothing else.
+- A world is demoted for 30 minutes by every jump outside a grace, as PROTOCOL.md defines them, and by nothing else. Exactly when it has a grace is proved for a calendar that hasn't been set back since the world was listed. For any calendar, it only has one around a reset that it gave ten minutes ahead.
 - A message that was read, and has a good cookie, is accepted unless it was overtaken, names an unknown zone, or is for a new world when a quota is used up. Neither the list nor a site ever has more worlds than its quota.
 - A datagram can list, change or withdraw only the world at its sender's address, and only with that address's cookie. A query changes nothing in the list.
 - A request that was read, and lacks a good cookie, gets a challenge, searches nothing and costs its site nothing. Each search is charged to the sender's site, whatever its port. The rate and the burst are only tested.
@@ -58,4 +62,4 @@ No index, conversion or sum in the server's own code can fail, apart from adding
 - That the work for one page is limited.
 - That no zone in the tz database is a day behind UTC, on four days of each year from 1971 to 2040.
 
-Beside the proofs, reset dates are compared with a walk through the calendar, jumps with a comparison of every pair of announcements, and whole searches with a model. test/full_list.py pages through 100,000 worlds on the built server.
+Beside the proofs, reset dates are compared with a walk through the calendar, jumps and graces with a model that keeps every announcement, and whole searches with a model. test/full_list.py pages through 100,000 worlds on the built server.

@@ -177,13 +177,25 @@ fn Browser.apply(edit self, host: Endpoint, sequence: u64, change: Change, now: 
     changes.is_applied(before, @directory, host, change, message, result)
   }
 
-  // No world can leap from the population that players were just shown and keep its standing.
+  // Outside a grace, no world can leap from the population that was shown and keep its standing.
   claim if succeeds and is_real_uptime(now.uptime) and before.listing_at(host) is some(was) {
     gap = now.uptime - was.latest.heard.uptime
     if was.is_shown(now.uptime)
+        and not was.graces.covers(now.calendar)
         and change is :announce(announcement)
         and announcement.world.population > was.world.population + 20 + max(gap.seconds(), 0) / 2 {
       result is :accepted(_, true)
+    }
+  }
+
+  // During one, nothing that its host sends can demote it, or lengthen a demotion.
+  claim if is_real_uptime(now.uptime)
+      and before.listing_at(host) is some(was)
+      and was.graces.covers(now.calendar) {
+    every later: Duration {
+      if @directory.listing_at(host) is some(listing) and listing.demotions.covers(later) {
+        was.demotions.covers(later)
+      }
     }
   }
 

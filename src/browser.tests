@@ -297,6 +297,11 @@ fn Rig.report(edit self, uptime: Duration, population: Int, resets: Resets? = to
   demoted == 1
 }
 
+fn Rig.close_world(edit self, uptime: Duration) {
+  @uptime = uptime
+  expect @send(host(1), client.withdrawal(@cookie(host(1)), 0)) == :withdrawn
+}
+
 test "a world can empty before its reset and fill after it, and is then measured from there" {
   last = each(70, 71)
   var rig = Rig()
@@ -321,6 +326,41 @@ test "a reset that's put off or called off keeps its grace only if that has begu
   expect not rig.report(18h + 45m, 0)
   expect not rig.report(changed, 0, resets) and not rig.report(19h + 1m, 0, resets)
   expect rig.report(19h + 1m + 10s, 60, resets) == (changed < 18h + 55m)
+}
+
+test "a grace runs from five minutes before the reset until ten after, despite a withdrawal" {
+  offset = each(-5m - 1us, -5m, 10m - 1us, 10m)
+  var rig = Rig()
+  expect not rig.report(18h + 45m, 0) and not rig.report(19h + offset - 2s, 0)
+  if each(false, true) { rig.close_world(19h + offset - 1s) }
+  expect rig.report(19h + offset, 90) == (offset < -5m or offset >= 10m)
+}
+
+test "a demotion runs on through a grace, and ends on time" {
+  var rig = Rig()
+  expect not rig.report(18h + 35m, 0) and rig.report(18h + 35m, 90)
+  expect rig.report(19h + 4m, 0) and rig.report(19h + 4m, 90)
+  expect not rig.report(19h + 5m, 0)
+}
+
+test "an excuse for a fall outlasts the grace in which it began" {
+  var rig = Rig()
+  expect not rig.report(18h + 45m, 90)
+  if each(false, true) {
+    expect not rig.report(19h + 1m, 90)
+    rig.close_world(19h + 9m)
+  }
+
+  expect not rig.report(19h + 9m + 50s, 90) and not rig.report(19h + 10m, 0)
+  expect rig.report(19h + 10m, 90)
+}
+
+test "a grace is only around its reset, wherever the calendar is moved" {
+  move = each(-24h, -4m, -3m, 11m, 12m, 24h)
+  var rig = Rig()
+  expect not rig.report(18h + 45m, 0) and not rig.report(18h + 58m, 0)
+  rig.booted += move
+  expect rig.report(18h + 58m, 90) == (move < -3m or move > 11m)
 }
 
 // ## The key
@@ -498,7 +538,7 @@ fn Conduct.hear(edit self, report: Report) -> Bool {
 test "however a host moves its resets, it's demoted by each jump outside a grace, and by no other" {
   var rng = random.new(each(0..20)), rig = Rig(), conduct = Conduct {}
   var at = 0s, population = 0, minute = 0, repeat: u8 = 0, in_grace = 0, demotions = 0
-  for _ in 0..400 {
+  for _ in 0..1000 {
     at += [0s, 10s, 10s, 30s, 1m, 2m][rng.below(6)] * if rng.below(30) == 0 { 10 } else { 1 }
     if rng.below(12) == 0 {
       minute = at.seconds() / 60 + rng.below(20)
@@ -506,8 +546,7 @@ test "however a host moves its resets, it's demoted by each jump outside a grace
     }
 
     if rng.below(30) == 0 and not conduct.reports.is_empty() {
-      rig.uptime = at
-      expect rig.send(host(1), client.withdrawal(rig.cookie(host(1)), 0)) == :withdrawn
+      rig.close_world(at)
       conduct.excuses.push(at)
     }
 

@@ -3,6 +3,7 @@
 import addr { Endpoint }
 import tzdata
 import ./directory { Directory, Listing, Stamp, ranks_alike, worlds_at }
+import ./graces { Notice }
 import ./jumps { Trend }
 import ./now { Now, is_real_uptime }
 import ./resets { Upcoming, ZonedSchedule }
@@ -44,19 +45,26 @@ pub spec fn is_withdrawn(before: Listing?, after: Listing?, stamp: Stamp) -> Boo
   after == Listing { ..listing, is_withdrawn: true, latest: stamp, trend }
 }
 
+spec fn latest_notice(listing: Listing) -> Notice {
+  Notice { heard: listing.latest.heard.calendar, next_reset: listing.resets.first }
+}
+
 // A first announcement is believed.
 pub spec fn is_believed(listing: Listing) -> Bool {
   listing.trend == Trend(listing.world.population, listing.latest.heard.uptime)
+    and listing.graces.notices == [latest_notice(listing)]
     and every uptime: Duration { not listing.demotions.covers(uptime) }
 }
 
-// A later one demotes the world for 30 minutes if it's a jump, and not otherwise.
+// A later one demotes the world for 30 minutes if it's a jump outside a grace, and not otherwise.
 pub spec fn is_judged(before: Listing, after: Listing) -> Bool {
   Now { uptime, calendar } = after.latest.heard
   has_reset = before.resets.first is some(reset) and reset <= calendar
   trend = if has_reset { before.trend.expecting_exodus(uptime) } else { before.trend }
-  is_jump = trend.is_jump(after.world.population, uptime)
-  after.trend.follows(trend, after.world.population, uptime, is_jump)
+  has_grace = before.graces.covers(calendar)
+  is_jump = not has_grace and trend.is_jump(after.world.population, uptime)
+  after.trend.follows(trend, after.world.population, uptime, is_jump or has_grace)
+    and after.graces.notices == before.graces.notices + [latest_notice(after)]
     and if is_jump {
       after.demotions.starts_spell(before.demotions, uptime)
     } else {

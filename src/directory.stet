@@ -2,6 +2,7 @@
 import addr { Addr, Endpoint }
 import ./changes
 import ./demotions { Demotions, is_live, search_lifetime }
+import ./graces { Graces, Notice }
 import ./jumps { Sample, Trend }
 import ./now { Now, is_real_uptime }
 import ./resets { Upcoming }
@@ -22,6 +23,7 @@ pub data Listing {
   latest: Stamp,
   is_withdrawn: Bool = false,
   trend: Trend,
+  graces: Graces,
   demotions: Demotions = Demotions.new(),
 }
 
@@ -158,8 +160,18 @@ pub fn Directory.announce(
     if (@site_counts.get(site) else 0) >= @quotas.worlds_per_site { fail :site_full }
     @site_counts.increment(site)
     trend = Trend(world.population, stamp.heard.uptime)
+    graces = Graces(Notice { heard: stamp.heard.calendar, next_reset: resets.first })
     @positions[address] = @listings.size
-    @listings.push(Listing { serial: @next_serial, address, world, resets, latest: stamp, trend })
+    @listings.push(Listing {
+      serial: @next_serial,
+      address,
+      world,
+      resets,
+      latest: stamp,
+      trend,
+      graces,
+    })
+
     @next_serial += 1
     false
   }
@@ -181,8 +193,13 @@ fn Listing.update(edit self, take world: World, resets: Upcoming, stamp: Stamp) 
   if @has_newer_than(stamp) { fail :overtaken }
   Now { uptime, calendar } = stamp.heard
   if @resets.first is some(reset) and reset <= calendar { @trend.expect_exodus(uptime) }
-  if @trend.observe(world.population, uptime) { @demotions.demote(uptime) }
+  if @graces.covers(calendar) {
+    @trend.start_over(world.population, uptime)
+  } else if @trend.observe(world.population, uptime) {
+    @demotions.demote(uptime)
+  }
 
+  @graces.observe(Notice { heard: calendar, next_reset: resets.first })
   @world = world
   @resets = resets
   @latest = stamp

@@ -12,8 +12,8 @@ const exodus_time = 5m
 
 pub data Sample { population: u16, uptime: Duration }
 
-// Two times stand for all the announcements since the last jump. Going by those announcements and
-// the fastest plausible pace, the world can have started to fill no later than `filling_since`, and
+// Two times stand for all the announcements since the last jump or grace. Going by those and the
+// fastest plausible pace, the world can have started to fill no later than `filling_since`, and
 // can be empty no sooner than `empty_by`.
 pub type Trend {
   filling_since: Duration,
@@ -56,13 +56,14 @@ pub spec fn Trend.follows(
   earlier: Trend,
   population: u16,
   uptime: Duration,
-  is_jump: Bool,
+  starts_over: Bool,
 ) -> Bool {
   sample = Sample { population, uptime }
   may_fall = uptime < earlier.exodus_until
   @exodus_until == earlier.exodus_until
-    and @before_rise == (if is_jump { [sample] } else { earlier.before_rise + [sample] })
-    and @before_fall == if is_jump or may_fall { [sample] } else { earlier.before_fall + [sample] }
+    and @before_rise == (if starts_over { [sample] } else { earlier.before_rise + [sample] })
+    and @before_fall
+      == if starts_over or may_fall { [sample] } else { earlier.before_fall + [sample] }
 }
 
 pub fn Trend.new(population: u16, uptime: Duration) -> Trend {
@@ -83,6 +84,13 @@ pub fn Trend.expect_exodus(edit self, uptime: Duration) {
   claim self == (old self).expecting_exodus(uptime)
 
   @exodus_until = uptime + exodus_time
+}
+
+// Takes in an announcement without judging it. Later ones aren't compared with any before it.
+pub fn Trend.start_over(edit self, population: u16, uptime: Duration) {
+  claim @follows(old self, population, uptime, true)
+
+  self = Trend { ..Trend(population, uptime), exodus_until: @exodus_until }
 }
 
 // Takes in an announcement, and returns true if it's a jump. Later ones are measured from a jump,
