@@ -94,6 +94,18 @@ test "only its own host can withdraw a world, and a late announcement doesn't br
   })
 }
 
+test "a new host's withdrawal stops its late announcement, and leaves no mark on its next one" {
+  with_server(() => {
+    expect send("A", client.withdrawal(cookie_for("A"), 5)) == :withdrawn
+    expect announce(Announcement { name: "A", sequence: 4 }) == :refused(5)
+    expect find(Wish {}).results().rows.is_empty()
+
+    _ = announce(Announcement { name: "B" })
+    expect announce(Announcement { name: "A", sequence: 6, population: 80 }) == :accepted(0, 0)
+    expect find(Wish {}).results().names() == ["B", "A"]
+  })
+}
+
 test "a cookie is no good after a restart, which makes a new key" {
   with_server(() => {
     cookie = cookie_for("host")
