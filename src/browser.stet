@@ -49,6 +49,7 @@ pub fn Browser.answer(edit self, sender: Endpoint, datagram: [u8], now: Now) -> 
 
   claim changes.changes_only(old @directory, @directory, sender, now.uptime)
   claim changes.keeps_places(old @directory, @directory, now.uptime)
+  claim changes.keeps_sequences(old @directory, @directory, now.uptime)
 
   // The bytes say what came of it, and only a refusal is ever held back.
   spec id = field(datagram, 5, 4)
@@ -90,10 +91,11 @@ pub fn Browser.handle(edit self, sender: Endpoint, kind: u8, datagram: [u8], now
   // Nobody who can't receive at a site can use up its allowance.
   claim before rate.spend(_, _, _) { Sealer.accepts_cookie(address: sender) returned true }
 
-  // No other world is touched, and none moves in a search that's under way.
+  // No other world is touched, none moves in a search that's under way, and no sequence is lost.
   spec before = old @directory
   claim changes.changes_only(before, @directory, if succeeds { sender } else { none }, now.uptime)
   claim changes.keeps_places(before, @directory, now.uptime)
+  claim changes.keeps_sequences(before, @directory, now.uptime)
 
   spec body = datagram[9..]
   claim if succeeds { wire.read_request(kind, body) succeeds }
@@ -175,6 +177,16 @@ fn Browser.apply(edit self, host: Endpoint, sequence: u64, change: Change, now: 
   claim if changes.is_acceptable(before, host, change, message) { succeeds }
   claim if succeeds {
     changes.is_applied(before, @directory, host, change, message, result)
+  }
+
+  // Once a message is obeyed, no older one is for three minutes, if there was room to remember it.
+  claim changes.keeps_sequences(before, @directory, now.uptime)
+  claim if succeeds and changes.has_room_for(before, host, now.uptime) {
+    every late: Stamp {
+      if late.sequence < sequence and late.heard.uptime < now.uptime + 3m {
+        changes.is_overtaken(@directory.listing_at(host), late)
+      }
+    }
   }
 
   // Outside a grace, no world can leap from the population that was shown and keep its standing.

@@ -106,14 +106,29 @@ pub spec fn keeps_places(before: Directory, after: Directory, uptime: Duration) 
   }
 }
 
+// Whether each sequence from the last three minutes still counts, or one that's as high and as new.
+pub spec fn keeps_sequences(before: Directory, after: Directory, uptime: Duration) -> Bool {
+  every host: Endpoint {
+    if before.listing_at(host)?.latest is some(was)
+        and was.heard.uptime <= uptime < was.heard.uptime + 3m {
+      after.listing_at(host)?.latest is some(latest)
+        and (latest == was or latest.sequence >= was.sequence and latest.heard.uptime == uptime)
+    }
+  }
+}
+
+// Whether a host has a share of the quotas, or there's one to spare.
+pub spec fn has_room_for(list: Directory, host: Endpoint, uptime: Duration) -> Bool {
+  if list.listing_at(host) is some(listing) and not is_stale(listing, uptime) { return true }
+  list.listings.size < list.quotas.worlds
+    and worlds_at(list.listings, site_of(host.address)) < list.quotas.worlds_per_site
+}
+
 // Whether a message from a host that has shown its cookie has to be accepted.
 pub spec fn is_acceptable(list: Directory, host: Endpoint, change: Change, stamp: Stamp) -> Bool {
   if is_overtaken(list.listing_at(host), stamp) { return false }
   :announce(announcement) = change else return true
-  has_place = list.listing_at(host) is some(listing) and not is_stale(listing, stamp.heard.uptime)
-  has_room = list.listings.size < list.quotas.worlds
-    and worlds_at(list.listings, site_of(host.address)) < list.quotas.worlds_per_site
-  (has_place or has_room)
+  has_room_for(list, host, stamp.heard.uptime)
     and (announcement.resets is not some(resets) or tzdata.load(resets.zone_name) is not none)
 }
 
