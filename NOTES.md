@@ -4,7 +4,6 @@
 - **What is a season?** It's taken to be the game's spring, summer, autumn or winter, and not a numbered content season.
 - **Do preferences filter or rank?** They filter. A world that misses one isn't shown.
 - **Who may host?** Anyone who can receive at their address. A world's first announcement is believed, so a demoted host can start afresh on another port, at the back of the honest worlds. Anyone with 200 addresses can also fill the list, and keep new worlds out. Stopping either would take accounts.
-- **Should the withdrawal of an unlisted world be remembered?** It isn't, so a first announcement that it overtook still lists the world for three minutes, as if its host had crashed. The alternative is to keep a record of it, which would need a share of the quotas.
 - **Must paging survive a restart of the list?** It's taken not to. Nothing is saved, hosts announce again, and an old marker is refused so that the player knows to start over.
 
 ## Rules that must always hold
@@ -16,9 +15,11 @@
 6. Nobody else can list, change or withdraw my world.
 7. The server keeps no session for a player: a query changes nothing in the list.
 8. Nobody who can't receive at my site can use up its allowance of queries.
+9. For three minutes after a withdrawal that was remembered, no older announcement lists my world.
 
 ## Other rules
 - A silent or withdrawn world keeps its place, its demotions and its share of the quotas until about 63 minutes after its host was last heard from.
+- The withdrawal of an unlisted world keeps its share of the quotas for three to four minutes. If its host announces meanwhile, the world takes that share over.
 - A world may reset exactly at the requested time. One whose only reset has passed counts as never resetting.
 - Resets go by the server's calendar as it is at each query, even if it has been set back or forward. Pages may then be short until the hosts announce again.
 - Announcing that there's no next reset counts as announcing a different one. A withdrawal or a silence before a grace doesn't lose it, unless the world is forgotten, after those 63 minutes.

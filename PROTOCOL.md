@@ -56,7 +56,7 @@ A reset keeps its local time through summer time. As in iCalendar, a 02:30 that 
 
 ### Withdraw (kind 2)
 
-It has a cookie and a sequence, as above, and hides the world at once. The reply is Withdrawn (kind 132), with no fields, even if the world wasn't listed. In that case its sequence isn't remembered.
+It has a cookie and a sequence, as above, and hides the world at once. The reply is Withdrawn (kind 132), with no fields, even if the world wasn't listed. Either way, its sequence counts for three minutes. For an unlisted world that takes a share of the quotas behind codes 6 and 7. If there's none to spare, the reply is the same, and the sequence isn't remembered.
 
 ### Accepted (kind 129)
 
@@ -123,7 +123,7 @@ It has one u8:
 | 2 | The query isn't padded to 1,200 bytes |
 | 3 | The marker is damaged, has expired, is for another query, or is from before the server restarted. Start over |
 | 4 | The time zone is unknown |
-| 5 | A higher sequence was accepted for this listed world in the last three minutes |
+| 5 | A higher sequence was accepted for this world in the last three minutes |
 | 6 | The list is full |
 | 7 | This IPv4 address, or IPv6 /48, has as many worlds as it may |
 | 8 | This IPv4 address, or IPv6 /48, is sending too many queries. Wait a second, and send the same one again |

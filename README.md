@@ -41,9 +41,10 @@ The claims on `Browser.answer` and `Browser.handle`, in src/browser.stet, follow
 - No result's next reset is before the requested date. That reset is from the schedule and zone that the host announced, its date follows PROTOCOL.md's table, and no earlier one that's still to come is passed over. That holds even if the server's calendar has been moved since the announcement. It assumes that no zone is a day behind UTC, and that the calendar shows 1970 or later. Turning a local date and time into a moment is only tested.
 
 **Hosts**
-- An accepted announcement shows the world as it was announced, for three minutes. A withdrawal hides it. Once the world is listed, neither is accepted if it was overtaken, and a listing is only forgotten after 63 minutes of silence.
+- An accepted announcement shows the world as it was announced, for three minutes. A withdrawal hides it. A listing is only forgotten after 63 minutes of silence.
+- For three minutes after either, no message with a lower sequence is accepted for that world, whatever else arrives. The one exception is the withdrawal of an unlisted world when a quota is used up. A world's first accepted announcement is believed, even after a withdrawal.
 - A world is demoted for 30 minutes by every jump outside a grace, as PROTOCOL.md defines them, and by nothing else. Exactly when it has a grace is proved for a calendar that hasn't been set back since the world was listed. For any calendar, it only has one around a reset that it gave ten minutes ahead.
-- A message that was read, and has a good cookie, is accepted unless it was overtaken, names an unknown zone, or is for a new world when a quota is used up. Neither the list nor a site ever has more worlds than its quota.
+- A message that was read, and has a good cookie, is accepted unless it was overtaken, names an unknown zone, or is for a new world when a quota is used up. Neither the list nor a site ever has more worlds than its quota, counting the remembered withdrawals of unlisted ones.
 - A datagram can list, change or withdraw only the world at its sender's address, and only with that address's cookie. A query changes nothing in the list.
 - A request that was read, and lacks a good cookie, gets a challenge, searches nothing and costs its site nothing. Each search is charged to the sender's site, whatever its port. The rate and the burst are only tested.
 
@@ -58,7 +59,8 @@ No index, conversion or sum in the server's own code can fail, apart from adding
 
 - That a valid announcement or withdrawal is read, that a malformed request is refused, and which code a refusal has. A separate client sends those, with large values and with damage.
 - That main hands `Browser` the bytes that arrived, the right times and the quotas from its flags, and sends each reply. Restarts and shutdown are tested too.
-- That a cookie expires, that a seal covers every bit of its marker, and that stale listings are swept away in time to free their share of the quotas.
+- That a cookie expires, that a seal covers every bit of its marker, and that stale listings and withdrawals are swept away in time to free their share of the quotas.
+- That worlds come in the order of their first accepted announcements.
 - That the work for one page is limited.
 - That no zone in the tz database is a day behind UTC, on four days of each year from 1971 to 2040.
 

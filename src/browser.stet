@@ -184,7 +184,7 @@ fn Browser.apply(edit self, host: Endpoint, sequence: u64, change: Change, now: 
   claim if succeeds and changes.has_room_for(before, host, now.uptime) {
     every late: Stamp {
       if late.sequence < sequence and late.heard.uptime < now.uptime + 3m {
-        changes.is_overtaken(@directory.listing_at(host), late)
+        changes.is_overtaken(@directory.latest_from(host), late)
       }
     }
   }

@@ -2,7 +2,7 @@
 // are written out from PROTOCOL.md and NOTES.md, so that a slip in a constant is caught.
 import addr { Endpoint }
 import tzdata
-import ./directory { Directory, Listing, Stamp, ranks_alike, worlds_at }
+import ./directory { Directory, Listing, Stamp, ranks_alike }
 import ./graces { Notice }
 import ./jumps { Trend }
 import ./now { Now, is_real_uptime }
@@ -23,10 +23,14 @@ pub spec fn is_left_alone(before: Listing?, after: Listing?, uptime: Duration) -
   after == before or after is none and before is some(listing) and is_stale(listing, uptime)
 }
 
-pub spec fn is_overtaken(before: Listing?, stamp: Stamp) -> Bool {
-  before is some(listing)
-    and stamp.sequence < listing.latest.sequence
-    and stamp.heard.uptime < listing.latest.heard.uptime + 3m
+pub spec fn is_recent(message: Stamp?, uptime: Duration) -> Bool {
+  message is some(stamp) and uptime < stamp.heard.uptime + 3m
+}
+
+pub spec fn is_overtaken(before: Stamp?, stamp: Stamp) -> Bool {
+  is_recent(before, stamp.heard.uptime)
+    and before is some(latest)
+    and stamp.sequence < latest.sequence
 }
 
 // An accepted announcement shows the world just as it was announced.
@@ -83,7 +87,8 @@ pub spec fn is_judged_fairly(before: Listing?, after: Listing?, uptime: Duration
 
 // ## The whole list
 
-// Whether no world but the one at `host`, if that's given, has been listed, changed or withdrawn.
+// Whether no world but the one at `host`, if that's given, has been listed, changed or withdrawn,
+// or has lost a recent withdrawal.
 pub spec fn changes_only(
   before: Directory,
   after: Directory,
@@ -91,7 +96,12 @@ pub spec fn changes_only(
   uptime: Duration,
 ) -> Bool {
   every address: Endpoint {
-    address == host or is_left_alone(before.listing_at(address), after.listing_at(address), uptime)
+    was = before.withdrawals.get(address)
+    kept = after.withdrawals.get(address)
+    if address != host {
+      is_left_alone(before.listing_at(address), after.listing_at(address), uptime)
+        and (kept == was or kept is none and not is_recent(was, uptime))
+    }
   }
 }
 
@@ -109,9 +119,9 @@ pub spec fn keeps_places(before: Directory, after: Directory, uptime: Duration) 
 // Whether each sequence from the last three minutes still counts, or one that's as high and as new.
 pub spec fn keeps_sequences(before: Directory, after: Directory, uptime: Duration) -> Bool {
   every host: Endpoint {
-    if before.listing_at(host)?.latest is some(was)
+    if before.latest_from(host) is some(was)
         and was.heard.uptime <= uptime < was.heard.uptime + 3m {
-      after.listing_at(host)?.latest is some(latest)
+      after.latest_from(host) is some(latest)
         and (latest == was or latest.sequence >= was.sequence and latest.heard.uptime == uptime)
     }
   }
@@ -120,13 +130,25 @@ pub spec fn keeps_sequences(before: Directory, after: Directory, uptime: Duratio
 // Whether a host has a share of the quotas, or there's one to spare.
 pub spec fn has_room_for(list: Directory, host: Endpoint, uptime: Duration) -> Bool {
   if list.listing_at(host) is some(listing) and not is_stale(listing, uptime) { return true }
-  list.listings.size < list.quotas.worlds
-    and worlds_at(list.listings, site_of(host.address)) < list.quotas.worlds_per_site
+  if is_recent(list.withdrawals.get(host), uptime) { return true }
+  list.shares() < list.quotas.worlds
+    and list.shares_at(site_of(host.address)) < list.quotas.worlds_per_site
+}
+
+// Whether a message is now its host's latest, as it has to be if there was room for it.
+pub spec fn is_remembered(
+  before: Directory,
+  after: Directory,
+  host: Endpoint,
+  stamp: Stamp,
+) -> Bool {
+  latest = after.latest_from(host)
+  latest == stamp or latest is none and not has_room_for(before, host, stamp.heard.uptime)
 }
 
 // Whether a message from a host that has shown its cookie has to be accepted.
 pub spec fn is_acceptable(list: Directory, host: Endpoint, change: Change, stamp: Stamp) -> Bool {
-  if is_overtaken(list.listing_at(host), stamp) { return false }
+  if is_overtaken(list.latest_from(host), stamp) { return false }
   :announce(announcement) = change else return true
   has_room_for(list, host, stamp.heard.uptime)
     and (announcement.resets is not some(resets) or tzdata.load(resets.zone_name) is not none)
@@ -144,13 +166,14 @@ pub spec fn is_applied(
   before = old_list.listing_at(host)
   after = new_list.listing_at(host)
   Now { uptime, calendar } = stamp.heard
-  not is_overtaken(before, stamp) and match change {
+  not is_overtaken(old_list.latest_from(host), stamp) and match change {
     :announce(announcement) => after is some(listing)
       and is_announced(after, announcement.world, listing.resets, stamp)
       and are_upcoming(listing.resets, announcement.resets, calendar)
       and is_judged_fairly(before, after, uptime)
       and reply == :accepted(listing.resets.next(calendar), listing.demotions.covers(uptime + 1us))
     :withdraw => reply == :withdrawn
+      and is_remembered(old_list, new_list, host, stamp)
       and (is_withdrawn(before, after, stamp)
         or after is none and is_left_alone(before, after, uptime))
   }

@@ -15,6 +15,14 @@ pub const listing_lifetime = 3m
 // When the server heard a host's message, and the number that the host gave it.
 pub data Stamp { heard: Now, sequence: u64 }
 
+// A host that has lost count is believed again once its listing would have lapsed.
+fn Stamp.still_counts(self, uptime: Duration) -> Bool { uptime < @heard.uptime + listing_lifetime }
+
+// A message that was overtaken on its way would bring back free slots that are gone.
+fn Stamp.overtook(self, late: Stamp) -> Bool {
+  late.sequence < @sequence and @still_counts(late.heard.uptime)
+}
+
 pub data Listing {
   serial: u64,  // These count up, and are never used again.
   address: Endpoint,
@@ -31,12 +39,6 @@ pub fn Listing.is_shown(self, uptime: Duration) -> Bool {
   not @is_withdrawn and uptime < @latest.heard.uptime + listing_lifetime
 }
 
-// A message that was overtaken on its way would bring back free slots that are gone. A host that
-// has lost count is believed again once its listing has lapsed.
-fn Listing.has_newer_than(self, stamp: Stamp) -> Bool {
-  stamp.sequence < @latest.sequence and stamp.heard.uptime < @latest.heard.uptime + listing_lifetime
-}
-
 // A listing is kept until every search that could have shown it is over. A world that came back
 // with a new serial could otherwise appear twice.
 fn Listing.is_needed(self, uptime: Duration) -> Bool {
@@ -48,13 +50,14 @@ spec fn Listing.is_measured(self) -> Bool {
   @trend.before_rise.has(Sample { population: @world.population, uptime: @latest.heard.uptime })
 }
 
-// These count the listings that are hidden too.
+// These count the listings that are hidden too, and the withdrawals of unlisted worlds.
 pub data Quotas { worlds: Size, worlds_per_site: Size }
 
 pub type Rejection = overtaken | list_full | site_full
 
 pub type Directory {
   pub readonly listings: List<Listing> = [],
+  pub readonly withdrawals: Map<Endpoint, Stamp> = Map(),  // Only those of unlisted worlds.
   positions: Map<Endpoint, Size> = Map(),
   site_counts: Map<Addr, Int> = Map(),
   next_serial: u64 = 0,
@@ -66,10 +69,14 @@ pub type Directory {
   claim every address, at in @positions { at < @listings.size and @listings[at].address == address }
   claim every listing in @listings { listing.is_withdrawn or listing.is_measured() }
   claim every method { @quotas == old @quotas }
-  claim @listings.size <= @quotas.worlds
-  claim every site: Addr { worlds_at(@listings, site) <= @quotas.worlds_per_site }
+  claim every address, _ in @withdrawals { not @positions.has(address) }
+  claim @listings.size + @withdrawals.size <= @quotas.worlds
   claim every site: Addr {
-    (@site_counts.get(site) else 0) == worlds_at(@listings, site)
+    worlds_at(@listings, site) + withdrawals_at(@withdrawals, site) <= @quotas.worlds_per_site
+  }
+  claim every site: Addr {
+    (@site_counts.get(site) else 0)
+      == worlds_at(@listings, site) + withdrawals_at(@withdrawals, site)
   }
 
 pub spec fn Directory.listing_at(self, address: Endpoint) -> Listing? {
@@ -81,7 +88,23 @@ pub spec fn Directory.listing_at(self, address: Endpoint) -> Listing? {
   @listings[try @positions.get(address)]
 }
 
-pub spec fn worlds_at(listings: [Listing], site: Addr) -> Int {
+// A host's latest message, whether or not its world is listed.
+pub spec fn Directory.latest_from(self, address: Endpoint) -> Stamp? {
+  @listing_at(address)?.latest else @withdrawals.get(address)
+}
+
+// How much of each quota is used.
+pub spec fn Directory.shares(self) -> Int { @listings.size + @withdrawals.size }
+
+pub spec fn Directory.shares_at(self, site: Addr) -> Int {
+  worlds_at(@listings, site) + withdrawals_at(@withdrawals, site)
+}
+
+spec fn withdrawals_at(withdrawals: Map<Endpoint, Stamp>, site: Addr) -> Int {
+  withdrawals.entry_list().count(entry => site_of(entry.key.address) == site)
+}
+
+spec fn worlds_at(listings: [Listing], site: Addr) -> Int {
   listings.count(listing => site_of(listing.address.address) == site)
 }
 
@@ -120,6 +143,12 @@ pub spec fn spares_others(before: [Listing], after: [Listing], address: Endpoint
 
 pub fn Directory.new(quotas: Quotas) -> Directory { Directory { quotas } }
 
+// Returns none if both quotas have a share to spare.
+fn Directory.lack_of_room(self, site: Addr) -> Rejection? {
+  if @listings.size + @withdrawals.size >= @quotas.worlds { return :list_full }
+  if (@site_counts.get(site) else 0) >= @quotas.worlds_per_site { :site_full } else { none }
+}
+
 // Returns true if the world is demoted from now on.
 pub fn Directory.announce(
   edit self,
@@ -134,6 +163,10 @@ pub fn Directory.announce(
     if other != address or fails { @listing_at(other) == (old self).listing_at(other) }
   }
 
+  claim every other: Endpoint {
+    if other != address or fails { @withdrawals.get(other) == (old @withdrawals).get(other) }
+  }
+
   spec before = (old self).listing_at(address)
   claim if succeeds {
     changes.is_announced(@listing_at(address), old world, resets, stamp)
@@ -142,23 +175,28 @@ pub fn Directory.announce(
       and result == listing.demotions.covers(stamp.heard.uptime + 1us)
   }
 
-  claim (fails :overtaken) == changes.is_overtaken(before, stamp)
+  claim (fails :overtaken) == changes.is_overtaken((old self).latest_from(address), stamp)
 
   // Only a new world is refused for a quota, and only if that's really used up.
-  spec is_new = before is none
-  claim (fails :list_full) == (is_new and old @listings.size >= @quotas.worlds)
+  spec is_new = (old self).latest_from(address) is none
+  claim (fails :list_full) == (is_new and (old self).shares() >= @quotas.worlds)
   claim if fails :site_full {
-    is_new and worlds_at(old @listings, site_of(address.address)) >= @quotas.worlds_per_site
+    is_new and (old self).shares_at(site_of(address.address)) >= @quotas.worlds_per_site
   }
 
   if @positions.get(address) is some(at) {
     @listings[at].update(world, resets, stamp)
     @listings[at].demotions.covers(stamp.heard.uptime + 1us)
   } else {
-    site = site_of(address.address)
-    if @listings.size >= @quotas.worlds { fail :list_full }
-    if (@site_counts.get(site) else 0) >= @quotas.worlds_per_site { fail :site_full }
-    @site_counts.increment(site)
+    if @withdrawals.get(address) is some(withdrawal) {
+      if withdrawal.overtook(stamp) { fail :overtaken }
+      @withdrawals.swap_remove(address)  // The listing takes over its share of the quotas.
+    } else {
+      site = site_of(address.address)
+      if @lack_of_room(site) is some(rejection) { fail rejection }
+      @site_counts.increment(site)
+    }
+
     trend = Trend(world.population, stamp.heard.uptime)
     graces = Graces(Notice { heard: stamp.heard.calendar, next_reset: resets.first })
     @positions[address] = @listings.size
@@ -184,13 +222,13 @@ fn Listing.update(edit self, take world: World, resets: Upcoming, stamp: Stamp) 
   }
 
   claim if succeeds and is_real_uptime(stamp.heard.uptime) { changes.is_judged(old self, self) }
-  claim if changes.is_overtaken(old self, stamp) {
+  claim if changes.is_overtaken(old @latest, stamp) {
     fails :overtaken and self == old self
   } else {
     succeeds
   }
 
-  if @has_newer_than(stamp) { fail :overtaken }
+  if @latest.overtook(stamp) { fail :overtaken }
   Now { uptime, calendar } = stamp.heard
   if @resets.first is some(reset) and reset <= calendar { @trend.expect_exodus(uptime) }
   if @graces.covers(calendar) {
@@ -215,22 +253,43 @@ pub fn Directory.withdraw(edit self, address: Endpoint, stamp: Stamp) fails Reje
     if other != address or fails { @listing_at(other) == (old self).listing_at(other) }
   }
 
-  spec before = (old self).listing_at(address)
-  claim if changes.is_overtaken(before, stamp) {
-    fails :overtaken
-  } else {
-    succeeds and changes.is_withdrawn(before, @listing_at(address), stamp)
+  claim every other: Endpoint {
+    if other != address or fails { @withdrawals.get(other) == (old @withdrawals).get(other) }
   }
 
-  at = @positions.get(address) else return
+  spec before = (old self).listing_at(address)
+  claim if changes.is_overtaken((old self).latest_from(address), stamp) {
+    fails :overtaken
+  } else {
+    succeeds
+      and changes.is_withdrawn(before, @listing_at(address), stamp)
+      and changes.is_remembered(old self, self, address, stamp)
+  }
+
+  at = @positions.get(address) else return @withdraw_unlisted(address, stamp)
   edit listing = @listings[at]
-  if listing.has_newer_than(stamp) { fail :overtaken }
+  if listing.latest.overtook(stamp) { fail :overtaken }
   listing.trend.expect_exodus(stamp.heard.uptime)
   listing.latest = stamp
   listing.is_withdrawn = true
 }
 
-// Drops the listings whose hosts have been silent for long enough.
+// This makes no listing, since it's the first announcement that gives a world its place.
+fn Directory.withdraw_unlisted(edit self, address: Endpoint, stamp: Stamp) fails Rejection {
+  proved require not @positions.has(address)
+
+  if @withdrawals.get(address) is some(earlier) {
+    if earlier.overtook(stamp) { fail :overtaken }
+  } else {
+    site = site_of(address.address)
+    if @lack_of_room(site) is not none { return }
+    @site_counts.increment(site)
+  }
+
+  @withdrawals[address] = stamp
+}
+
+// Drops the listings and the withdrawals whose hosts have been silent for long enough.
 pub fn Directory.forget_silent(edit self, uptime: Duration) {
   claim keeps_ranks(old @listings, @listings, uptime)
   claim every listing in old @listings {
@@ -242,18 +301,30 @@ pub fn Directory.forget_silent(edit self, uptime: Duration) {
   }
 
   claim every listing in @listings { not changes.is_stale(listing, uptime) }
-  claim @listings.size <= old @listings.size
-  claim every site: Addr { worlds_at(@listings, site) <= worlds_at(old @listings, site) }
+  claim every address: Endpoint {
+    was = (old @withdrawals).get(address)
+    @withdrawals.get(address) == if changes.is_recent(was, uptime) { was } else { none }
+  }
 
-  if @listings.all(listing => listing.is_needed(uptime)) { return }
+  claim @shares() <= (old self).shares()
+  claim every site: Addr { @shares_at(site) <= (old self).shares_at(site) }
+
+  if @listings.all(listing => listing.is_needed(uptime))
+      and @withdrawals.all((_, stamp) => stamp.still_counts(uptime)) {
+    return
+  }
+
   @listings.retain(listing => listing.is_needed(uptime))
+  @withdrawals.retain((_, stamp) => stamp.still_counts(uptime))
   @positions.clear()
   @site_counts.clear()
+  for host, _ in @withdrawals { @site_counts.increment(site_of(host.address)) }
   for at, listing in @listings {
     invariant every i in 0..at { @positions.get(@listings[i].address) == i }
     invariant every address, i in @positions { i < at and @listings[i].address == address }
     invariant every site: Addr {
-      (@site_counts.get(site) else 0) == worlds_at(@listings[..at], site)
+      (@site_counts.get(site) else 0)
+        == worlds_at(@listings[..at], site) + withdrawals_at(@withdrawals, site)
     }
 
     @positions[listing.address] = at

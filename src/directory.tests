@@ -107,3 +107,25 @@ test "a world is forgotten an hour after it lapses, which frees its share of the
   directory.hear(host(2), 64m, population: 7)
   expect directory.shown(64m) == [(2, 7), (1, 0)]
 }
+
+test "an unlisted world's highest withdrawal counts for three minutes, on one share of the quotas" {
+  var directory = Directory(Quotas { worlds: 1, worlds_per_site: 1 })
+  directory.withdraw(host(1), stamp_at(0s, 5))
+  directory.withdraw(host(1), stamp_at(1m, each(5, 8)))
+  expect directory.withdraw(host(1), stamp_at(2m, 3)) fails :overtaken
+
+  directory.forget_silent(4m - 1us)
+  expect directory.hear(host(1), 4m - 1us, sequence: 4) fails :overtaken
+  directory.hear(host(1), 4m, sequence: 4)
+  expect directory.shown(4m) == [(1, 0)]
+}
+
+test "a sweep frees the share of an old withdrawal, and not that of a recent one" {
+  var directory = Directory(Quotas { worlds: 100, worlds_per_site: 3 })
+  directory.hear(host(1), 0s)
+  directory.withdraw(host(2), stamp_at(0s))
+  directory.withdraw(host(3), stamp_at(1m))
+  directory.forget_silent(3m)
+  directory.hear(host(4), 3m)
+  expect directory.hear(host(5), 3m) fails :site_full
+}

@@ -370,6 +370,27 @@ test "the quotas refuse a new world until a silent one has been forgotten" {
   })
 }
 
+test "a withdrawal that there's no room to remember is still answered, and displaces nothing" {
+  (flag, code) = each(("--max-worlds", 6), ("--max-worlds-per-site", 7))
+  scenarios.run(main, settings: ["--listen", "127.0.0.1:8090", flag, "1"], () => {
+    _ = announce(Announcement { name: "old" })
+    expect send("new", client.withdrawal(cookie_for("new"), 5)) == :withdrawn
+    expect announce(Announcement { name: "new", sequence: 4 }) == :refused(u8(code))
+    expect find(Wish {}).results().names() == ["old"]
+  })
+}
+
+test "a remembered withdrawal holds a share of the quotas for three minutes, and not for four" {
+  (flag, code) = each(("--max-worlds", 6), ("--max-worlds-per-site", 7))
+  scenarios.run(main, settings: ["--listen", "127.0.0.1:8090", flag, "1"], () => {
+    expect send("old", client.withdrawal(cookie_for("old"), 5)) == :withdrawn
+    wait(179s)
+    expect announce(Announcement { name: "new" }) == :refused(u8(code))
+    wait(60s)
+    expect announce(Announcement { name: "new" }) is :accepted(..)
+  })
+}
+
 test "a shutdown is prompt and clean" {
   with_server(() => {
     since = checkpoint()
