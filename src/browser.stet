@@ -100,12 +100,13 @@ pub fn Browser.handle(edit self, sender: Endpoint, kind: u8, datagram: [u8], now
   spec body = datagram[9..]
   claim if succeeds { wire.read_request(kind, body) succeeds }
 
-  // Whoever lacks a good cookie is challenged.
+  // Whoever lacks a good cookie is challenged, at no cost to the site.
   spec has_cookie = (old @sealer).accepts_cookie(u64(field(body, 0, 8)), sender, now.uptime)
   claim if not has_cookie and wire.read_request(kind, body) succeeds {
     succeeds
       and result == :challenge(@sealer.cookie(sender, now.uptime))
       and identical(self, old self)
+      and rate.spend never called
   }
 
   // Otherwise a host is obeyed, or refused for a reason that PROTOCOL.md gives.

@@ -336,6 +336,19 @@ test "a grace runs from five minutes before the reset until ten after, despite a
   expect rig.report(19h + offset, 90) == (offset < -5m or offset >= 10m)
 }
 
+test "a host can earn each grace during the one before, and so always have one" {
+  var rig = Rig()
+  expect not rig.report(18h + 50m, 0)
+  for minute in 5..60 by 15 {
+    resets = Resets { ..tonight(), time: (19, u8(minute)) }
+    for step in 0..15 {
+      at = 18h + 50m + 1m * (minute + step)
+      announced = if step < 5 { resets } else { none }
+      expect not rig.report(at, 100, announced) and not rig.report(at, 0, announced)
+    }
+  }
+}
+
 test "a demotion runs on through a grace, and ends on time" {
   var rig = Rig()
   expect not rig.report(18h + 35m, 0) and rig.report(18h + 35m, 90)

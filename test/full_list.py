@@ -97,8 +97,9 @@ def check(server):
     assert sorted(found) == sorted(addresses) and set(found[:WORLDS_PER_SITE]) == liars
     assert search() == found[WORLDS_PER_SITE:] + found[:WORLDS_PER_SITE]
 
-    # A costly query, which has to look at every world's mods and matches none.
+    # Costly queries, which have to look at every world's mods and match none.
     assert search(required=[1], banned=[2, *range(1000, 1254)]) == []
+    assert search(required=range(98), banned=range(254, 509)) == []  # It has all 353 ids.
 
     server.terminate()
     assert server.wait(10) == 0
