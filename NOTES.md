@@ -1,10 +1,7 @@
 # Notes
 
 ## Open questions about the spec
-- **What is a season?** It's taken to be the game's spring, summer, autumn or winter, and not a numbered content season.
-- **Do preferences filter or rank?** They filter. A world that misses one isn't shown.
-- **Who may host?** Anyone who can receive at their address. A world's first announcement is believed, so a demoted host can start afresh on another port, at the back of the honest worlds. Anyone with 200 addresses can also fill the list, and keep new worlds out. Stopping either would take accounts.
-- **Must paging survive a restart of the list?** It's taken not to. Nothing is saved, hosts announce again, and an old marker is refused so that the player knows to start over.
+- **Should there be a least time between a world's graces?** There's none, and a host can earn one during another. So a liar who gives a new reset every 15 minutes is never demoted, and can say that the world never resets for ten minutes of each 15. A limit would stop that, but could cost an honest host the grace for a reset that was put off at the last minute.
 
 ## Rules that must always hold
 1. A world that keeps matching appears exactly once as I page through, even while others come and go, and even if it's demoted or forgiven meanwhile.
@@ -18,6 +15,7 @@
 9. For three minutes after a withdrawal that was remembered, no older announcement lists my world.
 
 ## Other rules
+- Preferences filter: a world that misses one isn't shown.
 - A silent or withdrawn world keeps its place, its demotions and its share of the quotas until about 63 minutes after its host was last heard from.
 - The withdrawal of an unlisted world keeps its share of the quotas for three to four minutes. If its host announces meanwhile, the world takes that share over.
 - A world may reset exactly at the requested time. One whose only reset has passed counts as never resetting.

@@ -17,7 +17,7 @@ In another terminal, with the Python demo client:
 
 That finds Norrland, since Gotland has no room for four. Add `--days 15` and it finds nothing, since Norrland resets before then.
 
-`--max-worlds` (100,000) and `--max-worlds-per-site` (500 for an IPv4 address or an IPv6 /48) limit the list. When it was full, it took about 45 MB, or 145 MB with the largest worlds. The costliest pages tried took about 0.5 ms, so some 2,000 of those a second keep the server busy. Nothing is saved: after a restart the list fills again as hosts announce. SIGTERM stops it.
+`--max-worlds` (100,000) and `--max-worlds-per-site` (500 for an IPv4 address or an IPv6 /48) limit the list. When it was full, it took about 45 MB, or 150 MB with the largest worlds. The costliest pages tried took about 0.5 ms, so some 2,000 of those a second keep the server busy. Nothing is saved: after a restart the list fills again as hosts announce. SIGTERM stops it.
 
 ## How paging works without sessions
 
@@ -25,7 +25,9 @@ Every world has a serial number, and the server remembers when it was demoted. A
 
 ## What it doesn't prevent
 
-- The list can't tell who's honest. A world has a grace around a reset that it announced in time, but a crash, or a rush after a restart with no reset, can still demote it.
+- The list can't tell who's honest. A world has a grace around a reset that it announced in time, but a crash, or a rush after a restart with no reset, can still demote it. A liar who keeps announcing new resets can stay in a grace.
+- Anyone who can receive at their address may host, without an account. So a demoted host can start afresh on another port, at the back of the honest worlds, and anyone with 200 addresses can fill the list.
+- Each site's queries are limited, but there's no limit for the whole server, and a flood from many sites can crowd out hosts' datagrams. Only a real address can make the server search, so block those at the firewall.
 
 ## What's proved
 
