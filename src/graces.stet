@@ -14,6 +14,7 @@ pub type Graces {
   begun: Moment? = none,   // The latest reset whose grace the host can no longer lose.
   pub readonly notices: ProofOnly<List<Notice>> = proof_only([]),
 }
+  // Both were really earned.
   claim if @earned is some(reset) { earns(@notices, reset) }
   claim if @begun is some(reset) {
     any notice in @notices { notice.is_in_time_for(reset) }
@@ -23,6 +24,7 @@ pub type Graces {
       and reset <= (@earned else reset)
       and any notice in @notices { reset - notice.heard <= 5m }
   }
+  // Any other grace that was earned ends no later than the one that has begun, so isn't needed.
   claim every reset: Moment {
     if runs_forward(@notices) and earns(@notices, reset) {
       @earned == reset or @begun is some(latest) and reset <= latest

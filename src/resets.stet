@@ -183,7 +183,7 @@ pub proof fn dates_follow_the_protocol(schedule: Schedule, number: u32, date: Da
   if first.plus_months(number) is some(month) {
     week_start = month.with_day(1 + (first.day - 1) / 7 * 7)
     month_end = month.year_month().last_day()
-    in_the_same_month(week_start, date)
+    in_the_same_month(week_start, date)  // The first four weeks fit in every month.
     in_the_same_month(month_end, date)
     lands_on(week_start, first.weekday(), date)
     lands_on(month_end, first.weekday(), date)
