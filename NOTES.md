@@ -1,10 +1,10 @@
 # Notes
 
 ## Open questions about the spec
-- **Should there be a least time between a world's graces?** There's none, and a host can earn one during another. So a liar who gives a new reset every 15 minutes is never demoted, and can say that the world never resets for ten minutes of each 15. A limit would stop that, but could cost an honest host the grace for a reset that was put off at the last minute.
+None.
 
 ## Rules that must always hold
-1. A world that keeps matching appears exactly once as I page through, even while others come and go, and even if it's demoted or forgiven meanwhile.
+1. In every order, a world that keeps matching appears exactly once as I page through, even while others come and go, however populations and resets change, and even if it's demoted or forgiven meanwhile.
 2. I'm never shown a world that lacks room for my whole party.
 3. I'm never shown a world that resets before the date that I asked for.
 4. No reply is larger than the request that it answers.
@@ -13,15 +13,21 @@
 7. The server keeps no session for a player: a query changes nothing in the list.
 8. Nobody who can't receive at my site can use up its allowance of queries.
 9. For three minutes after a withdrawal that was remembered, no older announcement lists my world.
+10. Worlds come in the order that I asked for, with the demoted ones last.
+11. I'm never shown a world with fewer players than I asked for, or one that hasn't been reset since my date.
 
 ## Other rules
 - Preferences filter: a world that misses one isn't shown.
-- A silent or withdrawn world keeps its place, its demotions and its share of the quotas until about 63 minutes after its host was last heard from.
+- A silent or withdrawn world keeps its place, its demotions, its last reset and its share of the quotas until about 63 minutes after its host was last heard from.
 - The withdrawal of an unlisted world keeps its share of the quotas for three to four minutes. If its host announces meanwhile, the world takes that share over.
 - A world may reset exactly at the requested time. One whose only reset has passed counts as never resetting.
 - Resets go by the server's calendar as it is at each query, even if it has been set back or forward. Pages may then be short until the hosts announce again.
+- A last reset is never ahead of that calendar. Of the resets that are no longer in a world's schedule, only the one that came most recently is remembered, so none counts while the calendar is set back before it.
+- A reset that's moved or cancelled at its very instant is still the next one then, so it doesn't become the last.
+- Every world's population and last reset are recorded once a minute, and a search ranks by the latest record at its first page. So a change can take a minute to reach the order.
 - Announcing that there's no next reset counts as announcing a different one. A withdrawal or a silence before a grace doesn't lose it, unless the world is forgotten, after those 63 minutes.
 - A grace includes its first instant and not its last. It goes by the server's calendar, as its reset does.
+- There's no least time between a world's graces.
 - A mod that a query both requires and bans is required.
 - Each IPv4 address or IPv6 /48 gets 100 queries a second, in bursts of 200.
 - Time zones come from the copy of the tz database that's built in, so a change in the law needs a new build.
