@@ -1,4 +1,4 @@
-// Works out when a world is next erased.
+// Works out when a world is next erased, and when it last was.
 import time { Date, TimeOfDay }
 import tzdata
 import zone { LocalTime, Zone }
@@ -92,23 +92,36 @@ pub fn Schedule.next_from(self, clocks: Zone, start: Moment) -> Moment? {
     every number: u32 { @reset(clocks, number) is not some(reset) or reset < start }
   }
 
+  @reset(clocks, @count_past(clocks, start))
+}
+
+// Returns the latest reset before `start`, or none if the first is still to come.
+pub fn Schedule.last_before(self, clocks: Zone, start: Moment) -> Moment? {
+  count = @count_past(clocks, start)
+  if count == 0 { none } else { @reset(clocks, count - 1) }
+}
+
+// Returns how many resets are before `start`, which is also the number of the next.
+fn Schedule.count_past(self, clocks: Zone, start: Moment) -> u32 {
   var number = @surely_past(time.date(start))
   loop {
-    invariant not is_ordinary or @are_over(clocks, number, start)
+    invariant not @is_ordinary(clocks, start) or @are_over(clocks, number, start)
 
-    reset = try @reset(clocks, number)
-    if reset >= start { return reset }
+    reset = @reset(clocks, number) else return number
+    if reset >= start { return number }
     number += 1
   }
 }
 
 pub data ZonedSchedule { schedule: Schedule, zone_name: Text }
 
-// A listing's schedule, with its first two resets from `since` on, so that a query seldom has to
-// load a zone. Resets are about a day apart at least, and hosts announce far more often.
+// A listing's schedule, with its last reset before `since` and its first two from then on, so that
+// a query seldom has to load a zone. Resets are about a day apart at least, and hosts announce far
+// more often.
 pub data Upcoming {
   announced: ZonedSchedule? = none,
   since: Moment = Moment.epoch(),
+  previous: Moment? = none,
   first: Moment? = none,
   second: Moment? = none,
 }
@@ -116,24 +129,36 @@ pub data Upcoming {
 // Returns none if the zone is unknown.
 pub fn ZonedSchedule.upcoming(self, now: Moment) -> Upcoming? {
   clocks = try tzdata.load(@zone_name)
+  previous = @schedule.last_before(clocks, now)
   first = @schedule.next_from(clocks, now)
   second = if first is some(reset) { @schedule.next_from(clocks, reset + 1us) } else { none }
-  Upcoming { announced: self, since: now, first, second }
+  Upcoming { announced: self, since: now, previous, first, second }
 }
 
-// Whether the two resets settle which is next. They do unless the calendar was set back, or leapt.
+// Whether these settle the last reset and the next. They do unless the calendar has been moved.
 pub fn Upcoming.covers(self, now: Moment) -> Bool {
   @announced is none or @since <= now <= (@second else now)
 }
 
 pub fn Upcoming.next(self, now: Moment) -> Moment? {
   if not @covers(now) and @announced is some(announced) {
-    clocks = tzdata.load(announced.zone_name) else panic("an unknown zone is never listed")
-    return announced.schedule.next_from(clocks, now)
+    return announced.schedule.next_from(load_listed(announced.zone_name), now)
   }
 
   first = try @first
   if first >= now { first } else { @second }
+}
+
+pub fn Upcoming.last(self, now: Moment) -> Moment? {
+  if not @covers(now) and @announced is some(announced) {
+    return announced.schedule.last_before(load_listed(announced.zone_name), now)
+  }
+
+  if @first is some(first) and first < now { first } else { @previous }
+}
+
+fn load_listed(zone_name: Str) -> Zone {
+  tzdata.load(zone_name) else panic("an unknown zone is never listed")
 }
 
 // ## Proofs

@@ -14,6 +14,17 @@ fn in_stockholm(resets: Schedule, start: Str) -> Moment? {
   resets.next_from(zone_named("Europe/Stockholm"), moment(start))
 }
 
+fn last_in_stockholm(resets: Schedule, start: Str) -> Moment? {
+  resets.last_before(zone_named("Europe/Stockholm"), moment(start))
+}
+
+test "a single reset is the last one once it has passed, and ever after" {
+  resets = schedule("2027-01-07", "19:00", :once)
+  expect last_in_stockholm(resets, each("2020-01-01T00:00:00Z", "2027-01-07T18:00:00Z")) is none
+  expect last_in_stockholm(resets, each("2027-01-07T18:00:01Z", "9000-01-01T00:00:00Z"))
+    == moment("2027-01-07T18:00:00Z")
+}
+
 test "a single reset is next until it has passed" {
   resets = schedule("2027-01-07", "19:00", :once)
   expect in_stockholm(resets, "2020-01-01T00:00:00Z") == moment("2027-01-07T18:00:00Z")
@@ -54,6 +65,7 @@ test "a schedule can begin long ago, and ends with the calendar" {
   daily = schedule("1971-01-01", "12:00", :every_days(1))
   expect in_stockholm(daily, "9000-01-01T00:00:00Z") == moment("9000-01-01T11:00:00Z")
   expect in_stockholm(daily, "9999-12-31T12:00:00Z") is none
+  expect last_in_stockholm(daily, "9999-12-31T12:00:00Z") == moment("9999-12-31T11:00:00Z")
 }
 
 // The model tests each day of the calendar in turn.
@@ -79,7 +91,7 @@ fn model_resets(resets: Schedule, clocks: Zone, days: Int) -> List<Moment> {
     })
 }
 
-test "the next reset agrees with a walk through the calendar, on both sides of the date line" {
+test "both resets agree with a walk through the calendar, on both sides of the date line" {
   clocks = zone_named(each("Europe/Stockholm", "Pacific/Kiritimati", "Pacific/Pago_Pago"))
   repeat: Repeat = each(
     :once,
@@ -97,10 +109,12 @@ test "the next reset agrees with a walk through the calendar, on both sides of t
       if not resets.is_consistent() { continue }
 
       // Each reset is the next one from just after the one before it, up to its own moment.
-      var start = moment("2026-01-01T00:00:00Z")
+      var start = moment("2026-01-01T00:00:00Z"), last: Moment? = none
       for reset in model_resets(resets, clocks, 430) {
         expect resets.next_from(clocks, start) == reset and resets.next_from(clocks, reset) == reset
+        expect [start, reset].all(now => resets.last_before(clocks, now) == last)
         start = reset + 1us
+        last = reset
       }
     }
   }
@@ -127,4 +141,20 @@ test "once the announced reset has passed, the one after it is next" {
   expect weekly.next(now + 1m) == moment("2027-01-07T18:00:00Z")
   expect weekly.next(now + 2m) == moment("2027-01-14T18:00:00Z")
   expect upcoming_in_stockholm(schedule("2027-01-07", "19:00", :once), now).next(now + 2m) is none
+}
+
+test "a listing's last reset is its schedule's, whenever that was announced" (minutes: i16) {
+  resets = schedule("2027-01-07", "19:00", each(Repeat.once, :every_days(1), :every_days(7)))
+  first = moment("2027-01-07T18:00:00Z")
+  upcoming = upcoming_in_stockholm(resets, first + each(-1m, 0s, 1m, 100h))
+  for now in [first, first + 1us, first + 24h, first + 24h + 1us, first + 1m * minutes] {
+    expect upcoming.last(now) == resets.last_before(zone_named("Europe/Stockholm"), now)
+  }
+}
+
+test "on the day that Samoa skipped, two resets fell together" {
+  resets = schedule("2011-12-01", "12:00", :every_days(1))
+  (clocks, both) = (zone_named("Pacific/Apia"), moment("2011-12-30T22:00:00Z"))
+  expect resets.last_before(clocks, both) == both - 24h
+  expect resets.last_before(clocks, both + each(1us, 24h)) == both
 }
