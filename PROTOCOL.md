@@ -105,7 +105,10 @@ Pad it to between 1,200 and 1,472 bytes. The larger it is, the more matches fit 
 | season | u8 | |
 | mods | mods | in ascending order |
 | next reset | time | or 0 if there's none |
+| last reset | time | or 0 if there's none |
 | demoted | u8 | 1 if the world was demoted when the search began, and else 0 |
+
+A world's **last reset** is the latest one that has passed, out of those in its current schedule, counting from the date that was given, and those that were in its schedule when their time came, even if its host was silent or had withdrawn then. So announcing the next date doesn't lose it, but a reset that was moved or cancelled beforehand doesn't count. A reset at this very instant is still the next one. A world that's forgotten starts over.
 
 For the next page, send the same query with this page's marker. The cookie, the padding and the id may differ. A marker can be used again, and from any address with that address's cookie, until an hour after the search's first page.
 

@@ -14,7 +14,7 @@ ACCEPTED, CHALLENGE, PAGE, REFUSED = 129, 130, 131, 255
 TOO_FAST = 8
 
 World = collections.namedtuple(
-    "World", "address port name population capacity season mods next_reset demoted")
+    "World", "address port name population capacity season mods next_reset last_reset demoted")
 
 # The latest cookie that each socket was given.
 cookies = weakref.WeakKeyDictionary()
@@ -98,14 +98,14 @@ def find_page(sock, marker, party, until=0, seasons=SEASONS, required=(), banned
         name = take_sized().decode()
         population, capacity, season, mod_count = take("HHBB")
         worlds.append(World(socket.inet_ntop(family, address), port, name, population, capacity,
-                            SEASONS[season], take(f"{mod_count}I"), *take("Q?")))
+                            SEASONS[season], take(f"{mod_count}I"), *take("QQ?")))
     return worlds, marker
 
 
-def describe_reset(seconds):
+def describe_reset(seconds, verb="resets"):
     if seconds == 0:
-        return "never resets"
-    return time.strftime("resets %Y-%m-%d %H:%M UTC", time.gmtime(seconds))
+        return f"never {verb}"
+    return time.strftime(f"{verb} %Y-%m-%d %H:%M UTC", time.gmtime(seconds))
 
 
 def main():
@@ -148,6 +148,7 @@ def main():
         for world in worlds:
             print(f"{world.name}: {world.address} port {world.port},",
                   f"{world.population}/{world.capacity}, {world.season}, mods {list(world.mods)},",
+                  describe_reset(world.last_reset, "was reset") + ",",
                   describe_reset(world.next_reset) + (", demoted" if world.demoted else ""))
         if not marker:
             return

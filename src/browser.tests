@@ -62,7 +62,7 @@ test "every size of padding gets a page that fits, and is nearly full" {
   }
 
   for padded_size in 1200..=1472 {
-    expect rig.find(Wish { padded_size }).rows.size == (padded_size - 36) / 24
+    expect rig.find(Wish { padded_size }).rows.size == (padded_size - 36) / 32
   }
 }
 
@@ -374,6 +374,69 @@ test "a grace is only around its reset, wherever the calendar is moved" {
   expect not rig.report(18h + 45m, 0) and not rig.report(18h + 58m, 0)
   rig.booted += move
   expect rig.report(18h + 58m, 90) == (move < -3m or move > 11m)
+}
+
+// ## The last reset
+
+fn once(day: u8, hour: u8, minute: u8 = 0) -> Resets {
+  Resets { repeat: 1, date: (2027, 1, day), time: (hour, minute), zone: "UTC" }
+}
+
+// The time in a packet, for that long after the new year.
+fn on_wire(offset: Duration) -> u64 { u64((new_year + offset).seconds()) }
+
+fn Rig.last_resets(edit self) -> List<u64> { @find(Wish {}).rows.map(row => row.last_reset) }
+
+test "a reset counts if its host had withdrawn, and not if it was moved beforehand" {
+  var rig = Rig()
+  for step in 0..=40 {
+    rig.uptime = 18h + 45m + 30s * step
+    if step < 28 { rig.announce(host(1), Announcement { resets: once(1, 19) }) }
+    if step == 28 { rig.close_world(18h + 59m) }
+    if step >= 36 { rig.announce(host(1), Announcement { resets: once(8, 19) }) }
+    rig.announce(host(2), Announcement { resets: once(if step < 26 { 1 } else { 8 }, 19) })
+  }
+
+  expect rig.last_resets() == [on_wire(19h), 0]
+}
+
+test "a reset is the next one at its very instant, and the last one just after" {
+  var rig = Rig()
+  _ = rig.report(19h - each(1m, 0s), 0, Resets { ..tonight(), date: (2026, 12, 25) })
+  for (uptime, last) in [(19h, 19h - 24h * 7), (19h + 1us, 19h)] {
+    rig.uptime = uptime
+    expect rig.find(Wish {}).rows.map(row => (row.last_reset, row.next_reset))
+      == [(on_wire(last), on_wire(last + 24h * 7))]
+  }
+}
+
+test "a reset that came outlasts any new schedule, until the world is forgotten" {
+  changed = each(19h - 1us, 19h, 19h + 1us, 20h + 2m, 20h + 2m + 1us)
+  resets: Resets? = if each(true, false) { next_week() } else { none }
+  var rig = Rig()
+  _ = rig.report(18h + 59m, 0)
+  _ = rig.report(changed, 0, resets)
+  _ = rig.report(changed + 1m, 0, resets)
+  expect rig.last_resets() == [if 19h < changed <= 20h + 2m { on_wire(19h) } else { 0 }]
+}
+
+test "a date that was already past when it was given counts only while it's in the schedule" {
+  var rig = Rig()
+  _ = rig.report(9h, 0, once(1, 9, 30))
+  for (hour, last) in [(8, 9h + 30m), (10, 10h), (10, 10h), (20, 9h + 30m)] {
+    _ = rig.report(10h + 1m, 0, once(1, u8(hour)))
+    expect rig.last_resets() == [on_wire(last)]
+  }
+}
+
+test "a reset that came isn't the last while the calendar is set back before it" {
+  var rig = Rig()
+  _ = rig.report(18h + 59m, 0)
+  _ = rig.report(19h + 1m, 0, next_week())
+  rig.booted -= 1m
+  expect rig.last_resets() == [0]
+  rig.uptime += 1us
+  expect rig.last_resets() == [on_wire(19h)]
 }
 
 // ## The key

@@ -96,6 +96,7 @@ pub data Row {
   season: u8,
   mods: List<u32>,
   next_reset: u64,
+  last_reset: u64,
   demoted: u8,
 }
 
@@ -126,6 +127,7 @@ fn read_row(edit input: Cursor) -> Row {
     season: input.u8(),
     mods: read_mods(edit input),
     next_reset: input.be64(),
+    last_reset: input.be64(),
     demoted: input.u8(),
   }
 }

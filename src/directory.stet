@@ -28,6 +28,7 @@ pub data Listing {
   address: Endpoint,
   world: World,
   resets: Upcoming,
+  witnessed: Moment? = none,  // The last reset whose time came under an earlier announcement.
   latest: Stamp,
   is_withdrawn: Bool = false,
   trend: Trend,
@@ -37,6 +38,16 @@ pub data Listing {
 
 pub fn Listing.is_shown(self, uptime: Duration) -> Bool {
   not @is_withdrawn and uptime < @latest.heard.uptime + listing_lifetime
+}
+
+pub fn Listing.last_reset(self, calendar: Moment) -> Moment? {
+  latest_passed(@resets.last(calendar), @witnessed, calendar)
+}
+
+// A reset that was witnessed can be ahead again, if the calendar has been set back.
+fn latest_passed(scheduled: Moment?, witnessed: Moment?, calendar: Moment) -> Moment? {
+  reset = witnessed else return scheduled
+  if (scheduled else reset) <= reset < calendar { reset } else { scheduled }
 }
 
 // A listing is kept until every search that could have shown it is over. A world that came back
@@ -238,6 +249,7 @@ fn Listing.update(edit self, take world: World, resets: Upcoming, stamp: Stamp) 
   }
 
   @graces.observe(Notice { heard: calendar, next_reset: resets.first })
+  if @resets.last(calendar) is some(reset) and reset >= @resets.since { @witnessed = reset }
   @world = world
   @resets = resets
   @latest = stamp

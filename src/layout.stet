@@ -180,6 +180,7 @@ pub spec fn match_bytes(found: Match) -> List<u8> {
     + number_bytes(found.address.port, 2)
     + world_bytes(found.world)
     + reset_bytes(found.next_reset)
+    + reset_bytes(found.last_reset)
     + flag_bytes(found.is_demoted)
 }
 

@@ -20,7 +20,13 @@ pub fn begin(uptime: Duration) -> Progress {
   Progress { began: uptime, from: Place { is_demoted: false, serial: 0 } }
 }
 
-pub data Match { address: Endpoint, world: World, next_reset: Moment?, is_demoted: Bool }
+pub data Match {
+  address: Endpoint,
+  world: World,
+  next_reset: Moment?,
+  last_reset: Moment?,
+  is_demoted: Bool,
+}
 
 // `next` is none on the last page.
 pub data Page { matches: List<Match>, next: Place? }
@@ -49,6 +55,7 @@ pub spec fn describes(found: Match, listing: Listing, began: Duration, now: Now)
   found.address == listing.address
     and found.world == listing.world
     and found.next_reset == listing.resets.next(now.calendar)
+    and found.last_reset == listing.last_reset(now.calendar)
     and found.is_demoted == place_of(listing, began).is_demoted
 }
 
@@ -72,6 +79,7 @@ fn match_for(listing: Listing, began: Duration, now: Now) -> Match {
     address: listing.address,
     world: listing.world,
     next_reset: listing.resets.next(now.calendar),
+    last_reset: listing.last_reset(now.calendar),
     is_demoted: listing.demotions.covers(began),
   }
 }

@@ -4,7 +4,7 @@ import ./resets { Upcoming }
 const roomy = Quotas { worlds: 100, worlds_per_site: 100 }
 
 // Each of these worlds takes this many bytes of a page.
-const match_size = 24
+const match_size = 32
 const pair = Query { party: 2 }
 
 fn at(uptime: Duration) -> Now { Now { uptime, calendar: Moment.epoch() + uptime } }

@@ -248,14 +248,14 @@ fn read_text(edit input: Cursor) -> Text {
 
 // ## Replies
 
-pub const max_match_size = 1119
+pub const max_match_size = 1127
 
 // Returns how many bytes of a page a match takes.
 pub fn match_size(found: Match) -> Int {
-  claim 24 <= result <= max_match_size
+  claim 32 <= result <= max_match_size
 
   address_size = if found.address.address is :v4(_) { 4 } else { 16 }
-  19 + address_size + found.world.name.size + 4 * found.world.mods.ids.size
+  27 + address_size + found.world.name.size + 4 * found.world.mods.ids.size
 }
 
 // The most that a reply takes.
@@ -310,11 +310,12 @@ fn put_match(edit out: List<u8>, found: Match) {
   claim out == old out + layout.match_bytes(found)
   claim out.size == old out.size + match_size(found)
 
-  Match { address, world, next_reset, is_demoted } = found
+  Match { address, world, next_reset, last_reset, is_demoted } = found
   put_address(edit out, address.address)
   out.put_be16(address.port)
   put_world(edit out, world)
   put_reset(edit out, next_reset)
+  put_reset(edit out, last_reset)
   put_flag(edit out, is_demoted)
 }
 
