@@ -73,7 +73,7 @@ A world has a **grace** from five minutes before a scheduled reset until ten min
 
 ### Query (kind 3)
 
-Pad it to between 1,200 and 1,472 bytes. The larger it is, the more matches fit in the reply. Its two lists of mods may have 353 ids between them, which leaves room for a marker.
+Pad it to between 1,200 and 1,472 bytes. The larger it is, the more matches fit in the reply. Its two lists of mods may have 340 ids between them, which leaves room for a marker.
 
 | Field | Type | |
 |-|-|-|
@@ -84,6 +84,8 @@ Pad it to between 1,200 and 1,472 bytes. The larger it is, the more matches fit 
 | required | mods | a world has to have all of these |
 | others rule | u8 | what else it may have: 0 for anything but the next list, 1 for nothing but the next list |
 | others | mods | so rule 0 with no ids allows anything, and rule 1 with no ids allows nothing else |
+| least | u16 | a world needs at least this many players |
+| since | time | a world's last reset has to be at or after this, so one with none doesn't match. Send 0 if it doesn't matter. One after the year 9999 may be refused |
 | marker | u8 size, and bytes | empty at first, and then the last page's |
 
 ### Page (kind 131)

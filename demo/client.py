@@ -74,11 +74,12 @@ def announce(sock, body):
     return struct.unpack(">Q?", ask(sock, 1, body))
 
 
-def find_page(sock, marker, party, until=0, seasons=SEASONS, required=(), banned=()):
+def find_page(sock, marker, party, until=0, seasons=SEASONS, required=(), banned=(),
+              least=0, since=0):
     """Returns a page's worlds, and the marker for the next, which is empty at the end."""
     season_bits = sum(1 << SEASONS.index(season) for season in set(seasons))
     terms = struct.pack(">HQB", party, until, season_bits) + mod_list(required)
-    terms += b"\0" + mod_list(banned)
+    terms += b"\0" + mod_list(banned) + struct.pack(">HQ", least, since)
     fields = ask(sock, 3, terms + bytes([len(marker)]) + marker, padded_size=1472)
     at = 0
 

@@ -146,6 +146,16 @@ pub fn Browser.handle(edit self, sender: Endpoint, kind: u8, datagram: [u8], now
     }
   }
 
+  // None has fewer players than those bytes ask for, or a last reset before their other date.
+  spec tail = layout.after(query, layout.preferences_size(query))
+  claim if succeeds and result is :page(matches, _) {
+    every found in matches {
+      found.world.population >= field(tail, 0, 2)
+        and (field(tail, 2, 8) == 0
+          or found.last_reset is some(reset) and reset.seconds() >= field(tail, 2, 8))
+    }
+  }
+
   // A marker is never a dead end: the same query, with that marker, fits in a datagram.
   claim if succeeds and result is :page(_, some(marker)) {
     9 + 8 + layout.query_size(query) + layout.marker_bytes(marker).size <= wire.max_datagram_size
@@ -260,11 +270,12 @@ fn Browser.search(self, search: Search, request_size: Size, now: Now) -> Reply f
     succeeds and result is :page(matches, marker) and is_page(self, search, now, matches, marker)
   }
 
-  // No result lacks room for the party, or resets before its date.
+  // No result lacks room for the party, resets before its date, or is too quiet or too old.
   claim if succeeds and result is :page(matches, _) {
     every found in matches {
       found.world.population + search.query.party <= found.world.capacity
         and (found.next_reset is not some(reset) or reset >= search.query.until)
+        and paging.is_lively_and_fresh(found, search.query)
     }
   }
 

@@ -69,6 +69,8 @@ pub data Wish {
   required: List<u32> = [],
   others_rule: u8 = 0,
   others: List<u32> = [],
+  least: u16 = 0,
+  since: u64 = 0,
   marker: List<u8> = [],
   padded_size: Size = 1200,
 }
@@ -82,6 +84,8 @@ pub fn Wish.bytes(self) -> List<u8> {
   put_mods(edit out, @required)
   out.push(@others_rule)
   put_mods(edit out, @others)
+  out.put_be16(@least)
+  out.put_be64(@since)
   out.push(u8(@marker.size))
   out.extend(@marker)
   out.grow_to(@padded_size, 0)

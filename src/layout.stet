@@ -91,8 +91,8 @@ spec fn says_repeat(bytes: [u8], repeat: Repeat) -> Bool {
   }
 }
 
-// The size of a query with 353 ids, without its cookie or its marker.
-const longest_query = 14 + 4 * 353
+// The size of a query with 340 ids, without its cookie or its marker.
+const longest_query = 24 + 4 * 340
 
 pub spec fn says_search(bytes: [u8], search: Search) -> Bool {
   says_query(bytes, search.query)
@@ -104,6 +104,7 @@ pub spec fn says_search(bytes: [u8], search: Search) -> Bool {
 
 pub spec fn says_query(bytes: [u8], query: Query) -> Bool {
   rest = after(bytes, 11 + mods_size(after(bytes, 11)))
+  tail = after(bytes, preferences_size(bytes))
   query.party == field(bytes, 0, 2)
     and query.until.micros() == field(bytes, 2, 8) * 1_000_000
     and says_seasons(field(bytes, 10, 1), query.seasons)
@@ -112,23 +113,31 @@ pub spec fn says_query(bytes: [u8], query: Query) -> Bool {
       :anything_but(mods) => field(rest, 0, 1) == 0 and says_mods(after(rest, 1), mods)
       :nothing_but(mods) => field(rest, 0, 1) == 1 and says_mods(after(rest, 1), mods)
     }
+    and query.least == field(tail, 0, 2)
+    and (query.since is none) == (field(tail, 2, 8) == 0)
+    and (query.since?.micros() else 0) == field(tail, 2, 8) * 1_000_000
 }
 
-// Whether `bytes` starts with a query that has to be understood. Its date is before the year 10000,
-// and it has at most 353 ids.
+// Whether `bytes` starts with a query that has to be understood. Its dates are before the year
+// 10000, and it has at most 340 ids.
 pub spec fn has_query(bytes: [u8]) -> Bool {
+  tail = after(bytes, preferences_size(bytes))
   query_size(bytes) <= min(bytes.size, longest_query)
     and field(bytes, 0, 2) >= 1
     and field(bytes, 2, 8) < 253_402_300_800
     and 1 <= field(bytes, 10, 1) <= 15
     and field(after(bytes, 11 + mods_size(after(bytes, 11))), 0, 1) <= 1
+    and field(tail, 2, 8) < 253_402_300_800
 }
 
 pub spec fn has_search(bytes: [u8], marker: Marker?) -> Bool {
   has_query(bytes) and after(bytes, query_size(bytes)).starts_with(marker_bytes(marker))
 }
 
-pub spec fn query_size(bytes: [u8]) -> Int {
+pub spec fn query_size(bytes: [u8]) -> Int { preferences_size(bytes) + 10 }
+
+// The size of a query up to the end of its second list of mods.
+pub spec fn preferences_size(bytes: [u8]) -> Int {
   rule_at = 11 + mods_size(after(bytes, 11))
   rule_at + 1 + mods_size(after(after(bytes, rule_at), 1))
 }

@@ -69,7 +69,7 @@ test "without a cookie, a malformed query is refused, and one with a bad marker 
   with_server(() => {
     whole = Wish { marker: List.filled(25, u8(0)), padded_size: 0 }.bytes()
     for size in 10..whole.size { expect send("player", whole[..size]) == :refused(1) }
-    too_long = Wish { required: List.filled(99, u32(1)), others: List.filled(255, u32(2)) }
+    too_long = Wish { required: List.filled(86, u32(1)), others: List.filled(255, u32(2)) }
     for wish in [Wish { party: 0 }, too_long] { expect send("player", wish.bytes()) == :refused(1) }
 
     for (size, byte) in [(24, 0), (25, 0), (25, 1), (25, 0x7f), (25, 0xff)] {
@@ -204,6 +204,29 @@ test "a player isn't shown a world that resets before their date" {
   })
 }
 
+test "a player chooses by population, and by how lately a world was reset" {
+  with_server(() => {
+    move_clock(Moment.from_seconds(Int(seconds_at("2027-01-07T12:00:00Z"))) - Clock.now())
+    resets = Resets { repeat: 2, days: 14, date: (2026, 12, 3) }
+    _ = announce(Announcement { name: "busy", population: 300, capacity: 400 })
+    _ = announce(Announcement { name: "fresh", population: 299, capacity: 400, resets })
+
+    since = seconds_at("2026-12-31T18:00:00Z")
+    expect find(Wish { least: 299 }).results().rows.map(row => row.last_reset) == [0, since]
+    expect find(Wish { least: 300 }).results().names() == ["busy"]
+    for date in [1, since] {
+      expect find(Wish { since: date }).results().names() == ["fresh"]
+    }
+
+    for wish in [Wish { since: since + 1 }, Wish { least: 300, since }] {
+      expect find(wish).results().rows.is_empty()
+    }
+
+    expect find(Wish { since: seconds_at("9999-12-31T23:59:59Z") }).results().rows.is_empty()
+    expect find(Wish { since: u64.max_value() }) == :refused(1)
+  })
+}
+
 test "a reset counts again once the server's calendar is set back past it" {
   repeat: u8 = each(1, 2)
   with_server(() => {
@@ -273,12 +296,12 @@ test "the longest query can be paged through, and one that leaves no room for a 
     required = List.filled_by(110, id => u32(id))
     for name in ["a", "b", "c", "d"] { _ = announce(Announcement { name, mods: required }) }
 
-    longest = Wish { required, others: List.filled_by(243, id => u32(1000 + id)) }
+    longest = Wish { required, others: List.filled_by(230, id => u32(1000 + id)) }
     first = find(longest).results()
     second = find(Wish { ..longest, marker: first.marker }).results()
     expect first.names() + second.names() == ["a", "b", "c", "d"] and second.marker.is_empty()
 
-    others = List.filled_by(each(244, 250), id => u32(1000 + id))
+    others = List.filled_by(each(231, 247), id => u32(1000 + id))
     expect find(Wish { required, others }) == :refused(1)
   })
 }
@@ -311,7 +334,9 @@ test "a marker is refused if it's damaged, for another query, or from before a r
     expect find(Wish { marker: marker[1..] }) == :refused(3)
     expect find(Wish { party: 2, marker }) == :refused(3)
     others = [Wish { until: 1 }, Wish { seasons: 1 }, Wish { required: [1] }, Wish { others: [1] }]
-    for wish in others { expect find(Wish { ..wish, marker }) == :refused(3) }
+    for wish in others[..] + [Wish { least: 1 }, Wish { since: 1 }] {
+      expect find(Wish { ..wish, marker }) == :refused(3)
+    }
 
     kill()
     start([])

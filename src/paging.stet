@@ -59,6 +59,11 @@ pub spec fn describes(found: Match, listing: Listing, began: Duration, now: Now)
     and found.is_demoted == place_of(listing, began).is_demoted
 }
 
+pub spec fn is_lively_and_fresh(found: Match, query: Query) -> Bool {
+  found.world.population >= query.least
+    and (query.since is not some(since) or found.last_reset is some(reset) and reset >= since)
+}
+
 pub spec fn has_demoted_last(matches: [Match]) -> Bool {
   every j in 0..matches.size {
     every i in 0..j { matches[j].is_demoted or not matches[i].is_demoted }
@@ -69,9 +74,15 @@ pub fn is_wanted(listing: Listing, query: Query, now: Now) -> Bool {
   claim result
     == (not listing.is_withdrawn
       and now.uptime < listing.latest.heard.uptime + 3m
-      and query.matches(listing.world, listing.resets.next(now.calendar)))
+      and query.matches(
+        listing.world,
+        listing.resets.next(now.calendar),
+        listing.last_reset(now.calendar),
+      ))
 
-  listing.is_shown(now.uptime) and query.matches(listing.world, listing.resets.next(now.calendar))
+  Now { uptime, calendar } = now
+  listing.is_shown(uptime)
+    and query.matches(listing.world, listing.resets.next(calendar), listing.last_reset(calendar))
 }
 
 fn match_for(listing: Listing, began: Duration, now: Now) -> Match {
@@ -112,6 +123,9 @@ pub fn find_page(
     found.world.population + query.party <= found.world.capacity
       and (found.next_reset is not some(reset) or reset >= query.until)
   }
+
+  // None has too few players, or a last reset that's too old.
+  claim every found in result.matches { is_lively_and_fresh(found, query) }
 
   // No demoted world comes before one that isn't, on this page or a later one.
   claim has_demoted_last(result.matches)

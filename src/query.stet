@@ -12,12 +12,16 @@ pub data Query {
   seasons: List<Season> = [:spring, :summer, :autumn, :winter],
   required_mods: Mods = Mods.of([]),
   other_mods: OtherMods = :anything_but(Mods.of([])),
+  least: u16 = 0,         // A world needs this many players.
+  since: Moment? = none,  // It has to have been reset then, or later.
 }
 
-pub fn Query.matches(self, world: World, next_reset: Moment?) -> Bool {
+pub fn Query.matches(self, world: World, next_reset: Moment?, last_reset: Moment?) -> Bool {
   claim result
     == (world.capacity - world.population >= @party
       and (next_reset is not some(reset) or reset >= @until)
+      and world.population >= @least
+      and (@since is not some(since) or last_reset is some(reset) and reset >= since)
       and @seasons.has(world.season)
       and (every id in @required_mods.ids { world.mods.ids.has(id) })
       and every id in world.mods.ids {
@@ -29,6 +33,8 @@ pub fn Query.matches(self, world: World, next_reset: Moment?) -> Bool {
 
   Int(world.population) + @party <= world.capacity
     and @is_outlasted_by(next_reset)
+    and world.population >= @least
+    and @is_fresh_enough(last_reset)
     and @seasons.has(world.season)
     and @accepts_mods(world.mods)
 }
@@ -36,6 +42,11 @@ pub fn Query.matches(self, world: World, next_reset: Moment?) -> Bool {
 fn Query.is_outlasted_by(self, next_reset: Moment?) -> Bool {
   reset = next_reset else return true
   reset >= @until
+}
+
+fn Query.is_fresh_enough(self, last_reset: Moment?) -> Bool {
+  since = @since else return true
+  last_reset is some(reset) and reset >= since
 }
 
 fn Query.accepts_mods(self, installed: Mods) -> Bool {

@@ -4,7 +4,7 @@ fn world_of(population: u16, capacity: u16) -> World {
 
 const today = Moment.from_seconds(1_800_000_000)
 
-fn Query.matches_world(self, world: World) -> Bool { @matches(world, none) }
+fn Query.matches_world(self, world: World) -> Bool { @matches(world, none, none) }
 
 test "the whole party has to fit" {
   expect Query { party: 4 }.matches_world(world_of(6, 10))
@@ -41,6 +41,19 @@ test "a player can rule out all the mods that they haven't named" {
 
 test "a world may reset at the requested moment, but not before it" {
   query = Query { party: 1, until: today + 24h }
-  expect query.matches(world_of(0, 10), each(today + 24h, today + 9000h))
-  expect not query.matches(world_of(0, 10), each(today + 24h - 1s, today))
+  expect query.matches(world_of(0, 10), each(today + 24h, today + 9000h), none)
+  expect not query.matches(world_of(0, 10), each(today + 24h - 1s, today), none)
+}
+
+test "a world needs as many players as were asked for" {
+  query = Query { party: 1, least: 5 }
+  expect query.matches_world(world_of(each(5, 9), 10))
+  expect not query.matches_world(world_of(each(0, 4), 10))
+}
+
+test "a world has to have been reset at the requested moment or after it" {
+  query = Query { party: 1, since: today }
+  expect query.matches(world_of(0, 10), none, each(today, today + 1s))
+  expect not query.matches(world_of(0, 10), none, today - 1s)
+  expect not query.matches(world_of(0, 10), none, none)
 }

@@ -20,11 +20,11 @@ const first_reply_kind = 128
 pub data Header { kind: u8, id: u32 }
 pub const header_size = 9
 
-const cookie_size = 8
 const marker_size = 25
 
 // A query has to leave room for a marker, or its second page could never be asked for.
-const max_terms_size = max_datagram_size - header_size - cookie_size - 1 - marker_size
+const max_query_ids = 340
+const max_terms_size = 24 + 4 * max_query_ids
 
 // The most that a page takes, apart from its matches.
 pub const page_overhead = header_size + 1 + marker_size + 1
@@ -193,7 +193,10 @@ fn read_query(edit input: Cursor) -> Query {
     else => fail Refusal.malformed
   }
 
-  Query { party, until, seasons, required_mods, other_mods }
+  least = input.be16()
+  date = read_time(edit input)
+  since = if date == Moment.epoch() { none } else { date }
+  Query { party, until, seasons, required_mods, other_mods, least, since }
 }
 
 fn read_mods(edit input: Cursor) -> Mods {

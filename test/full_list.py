@@ -99,7 +99,7 @@ def check(server):
 
     # Costly queries, which have to look at every world's mods and match none.
     assert search(required=[1], banned=[2, *range(1000, 1254)]) == []
-    assert search(required=range(98), banned=range(254, 509)) == []  # It has all 353 ids.
+    assert search(required=range(85), banned=range(254, 509)) == []  # It has all 340 ids.
 
     server.terminate()
     assert server.wait(10) == 0
