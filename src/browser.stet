@@ -32,6 +32,13 @@ pub fn Browser.new(sealer: Sealer, quotas: Quotas) -> Browser {
   Browser { directory: Directory(quotas), sealer }
 }
 
+// Takes a snapshot of the standings if one is due, and returns how long it is until the next. This
+// has to be called before each `answer`, with the same time.
+pub fn Browser.keep_time(edit self, now: Now) -> Duration {
+  if now.uptime >= @directory.standings.next_due() { @directory.take_snapshot(now) }
+  @directory.standings.next_due() - now.uptime
+}
+
 // Returns the datagram to send back, if any.
 pub fn Browser.answer(edit self, sender: Endpoint, datagram: [u8], now: Now) -> List<u8>? {
   // A sender's address can be forged, so a larger reply would help to flood someone else.

@@ -14,6 +14,7 @@ fn Rig.new(quotas: Quotas = Quotas { worlds: 100, worlds_per_site: 100 }) -> Rig
 
 fn Rig.send(edit self, sender: Endpoint, datagram: [u8]) -> Answer {
   now = Now { uptime: @uptime, calendar: @booted + @uptime }
+  _ = @browser.keep_time(now)
   reply = @browser.answer(sender, datagram, now) else []
   expect reply.size <= datagram.size
   client.read_answer(reply)

@@ -5,8 +5,9 @@ import ./demotions { Demotions, is_live, search_lifetime }
 import ./graces { Graces, Notice }
 import ./jumps { Sample, Trend }
 import ./now { Now, is_real_uptime }
-import ./resets { Upcoming }
+import ./resets { Upcoming, Zones }
 import ./sites { site_of }
+import ./standings { Standing, Standings }
 import ./world { World }
 
 // How long a world is shown after its latest announcement.
@@ -69,6 +70,7 @@ pub type Rejection = overtaken | list_full | site_full
 pub type Directory {
   pub readonly listings: List<Listing> = [],
   pub readonly withdrawals: Map<Endpoint, Stamp> = Map(),  // Only those of unlisted worlds.
+  pub readonly standings: Standings = Standings.new(),
   positions: Map<Endpoint, Size> = Map(),
   site_counts: Map<Addr, Int> = Map(),
   next_serial: u64 = 0,
@@ -210,6 +212,7 @@ pub fn Directory.announce(
 
     trend = Trend(world.population, stamp.heard.uptime)
     graces = Graces(Notice { heard: stamp.heard.calendar, next_reset: resets.first })
+    @standings.add(Standing(world.population, resets.last(stamp.heard.calendar)))
     @positions[address] = @listings.size
     @listings.push(Listing {
       serial: @next_serial,
@@ -301,6 +304,17 @@ fn Directory.withdraw_unlisted(edit self, address: Endpoint, stamp: Stamp) fails
   @withdrawals[address] = stamp
 }
 
+// Records every world's standing, for the searches that begin in the next minute.
+pub fn Directory.take_snapshot(edit self, now: Now) {
+  var zones = Zones()
+  standings = @listings.map(listing => {
+    scheduled = zones.last_reset(listing.resets, now.calendar)
+    Standing(listing.world.population, latest_passed(scheduled, listing.witnessed, now.calendar))
+  })
+
+  @standings.record(standings, now.uptime)
+}
+
 // Drops the listings and the withdrawals whose hosts have been silent for long enough.
 pub fn Directory.forget_silent(edit self, uptime: Duration) {
   claim keeps_ranks(old @listings, @listings, uptime)
@@ -327,6 +341,10 @@ pub fn Directory.forget_silent(edit self, uptime: Duration) {
   }
 
   @listings.retain(listing => listing.is_needed(uptime))
+  if @listings.size < @positions.size {
+    @standings.keep_only(@listings.map(listing => @positions[listing.address]))
+  }
+
   @withdrawals.retain((_, stamp) => stamp.still_counts(uptime))
   @positions.clear()
   @site_counts.clear()

@@ -129,3 +129,25 @@ test "a sweep frees the share of an old withdrawal, and not that of a recent one
   directory.hear(host(4), 3m)
   expect directory.hear(host(5), 3m) fails :site_full
 }
+
+fn Directory.standings_at(self, began: Duration) -> List<Standing> {
+  List.filled_by(@listings.size, at => @standings.as_of(began).standing(at))
+}
+
+test "a snapshot outlasts changes and sweeps, and a newer world has its first standing in it" {
+  var directory = Directory(roomy)
+  for port in 1..=3 { directory.hear(host(u16(port)), 0s, population: u16(port)) }
+  directory.hear(host(2), 29m, population: 20)
+  directory.take_snapshot(stamp_at(30m).heard)
+  for (port, population) in [(2, 21), (4, 4), (4, 5)] {
+    directory.hear(host(u16(port)), 30m, population: u16(population))
+  }
+
+  expect directory.standings_at(30m) == [1, 20, 3, 4].map(crowd => Standing(u16(crowd), none))
+
+  directory.forget_silent(64m)
+  directory.hear(host(1), 64m, population: 9)
+  directory.take_snapshot(stamp_at(64m).heard)
+  expect directory.standings_at(30m) == [20, 4, 9].map(crowd => Standing(u16(crowd), none))
+  expect directory.standings_at(64m) == [21, 5, 9].map(crowd => Standing(u16(crowd), none))
+}

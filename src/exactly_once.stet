@@ -49,6 +49,12 @@ pub fn page_through(take browser: Browser, player: Player, history: [Arrival]) -
     invariant is_on_track(browser, player, seen)
 
     if not player.began <= now.uptime <= player.began + 1h { break }
+
+    // Main does this before each datagram. When it wakes without one, that's like an empty one.
+    spec earlier = browser
+    _ = browser.keep_time(now)
+    proof others_keep_it_on_track(earlier, browser, player, seen, now)
+
     spec before = browser
     if not reaches_player or not player.asks_next(datagram, seen.marker, now) {
       _ = browser.answer(sender, datagram, now)

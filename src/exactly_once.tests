@@ -17,6 +17,7 @@ fn Recorder.send(
 ) -> client.Answer {
   now = Now { uptime: @uptime, calendar: Moment.epoch() + @uptime }
   @history.push(Arrival { sender, datagram, now, reaches_player })
+  _ = @browser.keep_time(now)
   client.read_answer(@browser.answer(sender, datagram, now) else [])
 }
 

@@ -53,13 +53,19 @@ fn serve(socket: net.Socket, quotas: Quotas) -> Bool {
   var key = [u8(0); 16]
   key.copy_from(Random.bytes(16))
   var browser = Browser(Sealer(key), quotas)
+  var time_to_snapshot = forever
   loop {
     var buffer = List<u8>()
-    match Udp.receive(socket, edit buffer, wire.max_datagram_size) {
+    received = tasks.limit_waits(
+      time_to_snapshot,
+      () => Udp.receive(socket, edit buffer, wire.max_datagram_size),
+    )
+    now = Now { uptime: Clock.monotonic() - started, calendar: Clock.now() }
+    time_to_snapshot = browser.keep_time(now)
+    match received {
       :ok(size, peer) => {
         datagram = buffer.slice(0, size) else panic("receive appends the bytes that it counts")
         sender = peer.endpoint() else continue  // A Unix socket's sender can't be answered.
-        now = Now { uptime: Clock.monotonic() - started, calendar: Clock.now() }
         reply = browser.answer(sender, datagram, now) else continue
         _ = Udp.reply(socket, peer, reply)  // If it's lost, the client asks again.
       }

@@ -6,6 +6,9 @@ pub type Party = u16 where it >= 1
 // Which mods a world may have besides the required ones.
 pub type OtherMods = anything_but(Mods) | nothing_but(Mods)
 
+// The protocol numbers these in this order.
+pub type Order = first_announced | liveliest | freshest
+
 pub data Query {
   party: Party,
   until: Moment = Moment.epoch(),  // A world has to stand until then.

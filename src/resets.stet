@@ -157,6 +157,21 @@ pub fn Upcoming.last(self, now: Moment) -> Moment? {
   if @first is some(first) and first < now { first } else { @previous }
 }
 
+// The zones that one pass over the list has loaded. Loading one takes a hundred times as long as
+// working out a reset.
+pub type Zones { loaded: Map<Text, Zone> = Map() }
+
+pub fn Zones.new() -> Zones { Zones {} }
+
+pub fn Zones.last_reset(edit self, resets: Upcoming, now: Moment) -> Moment? {
+  if not resets.covers(now) and resets.announced is some(announced) {
+    clocks = @loaded.get_or_insert_by(announced.zone_name, () => load_listed(announced.zone_name))
+    return announced.schedule.last_before(clocks, now)
+  }
+
+  resets.last(now)
+}
+
 fn load_listed(zone_name: Str) -> Zone {
   tzdata.load(zone_name) else panic("an unknown zone is never listed")
 }

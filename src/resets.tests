@@ -147,7 +147,9 @@ test "a listing's last reset is its schedule's, whenever that was announced" (mi
   resets = schedule("2027-01-07", "19:00", each(Repeat.once, :every_days(1), :every_days(7)))
   first = moment("2027-01-07T18:00:00Z")
   upcoming = upcoming_in_stockholm(resets, first + each(-1m, 0s, 1m, 100h))
+  var zones = Zones()
   for now in [first, first + 1us, first + 24h, first + 24h + 1us, first + 1m * minutes] {
+    expect zones.last_reset(upcoming, now) == upcoming.last(now)
     expect upcoming.last(now) == resets.last_before(zone_named("Europe/Stockholm"), now)
   }
 }
