@@ -84,6 +84,7 @@ Pad it to between 1,200 and 1,472 bytes. The larger it is, the more matches fit 
 | required | mods | a world has to have all of these |
 | others rule | u8 | what else it may have: 0 for anything but the next list, 1 for nothing but the next list |
 | others | mods | so rule 0 with no ids allows anything, and rule 1 with no ids allows nothing else |
+| order | u8 | 0 for the first announced first, 1 for the highest population first, and 2 for the latest last reset first |
 | least | u16 | a world needs at least this many players |
 | since | time | a world's last reset has to be at or after this, so one with none doesn't match. Send 0 if it doesn't matter. One after the year 9999 may be refused |
 | marker | u8 size, and bytes | empty at first, and then the last page's |
@@ -112,11 +113,13 @@ Pad it to between 1,200 and 1,472 bytes. The larger it is, the more matches fit 
 
 A world's **last reset** is the latest one that has passed, out of those in its current schedule, counting from the date that was given, and those that were in its schedule when their time came, even if its host was silent or had withdrawn then. So announcing the next date doesn't lose it, but a reset that was moved or cancelled beforehand doesn't count. A reset at this very instant is still the next one. A world that's forgotten starts over.
 
-For the next page, send the same query with this page's marker. The cookie, the padding and the id may differ. A marker can be used again, and from any address with that address's cookie, until an hour after the search's first page.
+For the next page, send the same query, with the same `order`, `least` and `since` too, and this page's marker. The cookie, the padding and the id may differ. A marker can be used again, and from any address with that address's cookie, until an hour after the search's first page.
 
 **Only an empty marker means that the search is over.** The work for one page is limited, so in a large list a page can be short, or have no matches at all.
 
-Worlds come in the order that they were first announced, except that those which were demoted when the search began come after all the others.
+Worlds come in the order that was asked for, and ties go to the one that was first announced. In order 2, worlds with no last reset come after those with one. Worlds that were demoted when the search began come after all the others, and among themselves follow the same order.
+
+A search ranks each world by one value throughout. That's one that the world had in the minute before the first page, or, if it was listed later, the first that it had. What a match shows, and whether it matches, go by the latest, so a page may look a little out of order.
 
 ## Refused (kind 255)
 

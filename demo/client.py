@@ -10,6 +10,7 @@ import time
 import weakref
 
 SEASONS = ["spring", "summer", "autumn", "winter"]
+ORDERS = ["announced", "liveliest", "freshest"]
 ACCEPTED, CHALLENGE, PAGE, REFUSED = 129, 130, 131, 255
 TOO_FAST = 8
 
@@ -75,11 +76,11 @@ def announce(sock, body):
 
 
 def find_page(sock, marker, party, until=0, seasons=SEASONS, required=(), banned=(),
-              least=0, since=0):
+              order="announced", least=0, since=0):
     """Returns a page's worlds, and the marker for the next, which is empty at the end."""
     season_bits = sum(1 << SEASONS.index(season) for season in set(seasons))
     terms = struct.pack(">HQB", party, until, season_bits) + mod_list(required)
-    terms += b"\0" + mod_list(banned) + struct.pack(">HQ", least, since)
+    terms += b"\0" + mod_list(banned) + struct.pack(">BHQ", ORDERS.index(order), least, since)
     fields = ask(sock, 3, terms + bytes([len(marker)]) + marker, padded_size=1472)
     at = 0
 

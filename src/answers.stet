@@ -20,22 +20,24 @@ pub spec fn is_page(
   matches: [Match],
   marker: Marker?,
 ) -> Bool {
-  start = Progress { began: now.uptime, from: Place { is_demoted: false, serial: 0 } }
+  start = Progress { began: now.uptime, from: Place { is_demoted: false, rank: 0, serial: 0 } }
   Progress { began, from } = (search.marker?.progress else start)
   next = marker?.progress.from
+  list = browser.directory
+  order = search.query.order
 
   // It has each wanted world between the two markers once, and nothing else.
   is_complete = every address: Endpoint {
-    is_due = browser.directory.listing_at(address) is some(listing)
+    is_due = list.listing_at(address) is some(listing)
       and is_wanted(listing, search.query, now)
-      and spans(from, next, place_of(listing, began))
+      and spans(from, next, place_of(list, listing, order, began))
     matches.count(found => found.address == address) == if is_due { 1 } else { 0 }
   }
 
   is_truthful = every found in matches {
-    browser.directory.listing_at(found.address) is some(listing)
-      and describes(found, listing, began, now)
-      and spans(from, next, place_of(listing, began))
+    list.listing_at(found.address) is some(listing)
+      and describes(found, listing, place_of(list, listing, order, began), now)
+      and spans(from, next, found.place)
   }
 
   // The new marker is further on in the same search, and will be accepted.

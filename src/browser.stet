@@ -157,9 +157,9 @@ pub fn Browser.handle(edit self, sender: Endpoint, kind: u8, datagram: [u8], now
   spec tail = layout.after(query, layout.preferences_size(query))
   claim if succeeds and result is :page(matches, _) {
     every found in matches {
-      found.world.population >= field(tail, 0, 2)
-        and (field(tail, 2, 8) == 0
-          or found.last_reset is some(reset) and reset.seconds() >= field(tail, 2, 8))
+      found.world.population >= field(tail, 1, 2)
+        and (field(tail, 3, 8) == 0
+          or found.last_reset is some(reset) and reset.seconds() >= field(tail, 3, 8))
     }
   }
 

@@ -69,6 +69,7 @@ pub data Wish {
   required: List<u32> = [],
   others_rule: u8 = 0,
   others: List<u32> = [],
+  order: u8 = 0,
   least: u16 = 0,
   since: u64 = 0,
   marker: List<u8> = [],
@@ -84,6 +85,7 @@ pub fn Wish.bytes(self) -> List<u8> {
   put_mods(edit out, @required)
   out.push(@others_rule)
   put_mods(edit out, @others)
+  out.push(@order)
   out.put_be16(@least)
   out.put_be64(@since)
   out.push(u8(@marker.size))

@@ -106,6 +106,11 @@ pub spec fn Directory.latest_from(self, address: Endpoint) -> Stamp? {
   @listing_at(address)?.latest else @withdrawals.get(address)
 }
 
+// What a search that began at `began` ranks a world by.
+pub spec fn Directory.standing_of(self, address: Endpoint, began: Duration) -> Standing? {
+  @standings.as_of(began).standing(try @positions.get(address))
+}
+
 // How much of each quota is used.
 pub spec fn Directory.shares(self) -> Int { @listings.size + @withdrawals.size }
 

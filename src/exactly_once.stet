@@ -102,13 +102,18 @@ spec fn is_on_track(browser: Browser, player: Player, seen: Seen) -> Bool {
   Progress { began, from } = marker.progress
   count = times_in(seen.matches, player.watched)
   is_in_order = has_demoted_last(seen.matches)
-    and (from.is_demoted or every found in seen.matches { not found.is_demoted })
+    and (from.is_demoted or every found in seen.matches { not found.place.is_demoted })
 
   // Once the world has matched, it's too fresh to be forgotten before the search expires. It has
   // appeared just if the marker has passed its place.
   is_tracked = browser.directory.listing_at(player.watched) is some(listing)
     and began < listing.latest.heard.uptime + 3m
-    and count == if precedes(place_of(listing, began), from) { 1 } else { 0 }
+    and count
+      == if precedes(place_of(browser.directory, listing, player.query.order, began), from) {
+        1
+      } else {
+        0
+      }
 
   began == player.began
     and browser.sealer.accepts_marker(marker, player.terms)

@@ -54,7 +54,7 @@ test "the proof covers a search in which worlds come, go, lapse and are demoted"
   while not marker.is_empty() { marker = recorder.next_page(marker) }
 
   port: u16 = each(1, 2, 3, 4, 5)
-  terms = Wish {}.bytes()[17..41]
+  terms = Wish {}.bytes()[17..42]
   player = Player { query: Query { party: 1 }, terms, began: 0s, watched: host(port) }
   (ending, seen) = page_through(empty, player, recorder.history)
   expect seen.matches.map(found => found.address.port) == [1, 3, 4, 5]

@@ -2,7 +2,7 @@
 // must use none of that module's functions or constants, or one slip would change both.
 import addr { Addr }
 import ./paging { Match }
-import ./query { Query }
+import ./query { Order, Query }
 import ./resets { Repeat, ZonedSchedule }
 import ./seals { Marker }
 import ./wire { Announcement, Refusal, Reply, Request, Search }
@@ -14,6 +14,14 @@ spec fn season_number(season: Season) -> Int {
     :summer => 1
     :autumn => 2
     :winter => 3
+  }
+}
+
+spec fn order_number(order: Order) -> Int {
+  match order {
+    :first_announced => 0
+    :liveliest => 1
+    :freshest => 2
   }
 }
 
@@ -92,7 +100,7 @@ spec fn says_repeat(bytes: [u8], repeat: Repeat) -> Bool {
 }
 
 // The size of a query with 340 ids, without its cookie or its marker.
-const longest_query = 24 + 4 * 340
+const longest_query = 25 + 4 * 340
 
 pub spec fn says_search(bytes: [u8], search: Search) -> Bool {
   says_query(bytes, search.query)
@@ -113,9 +121,10 @@ pub spec fn says_query(bytes: [u8], query: Query) -> Bool {
       :anything_but(mods) => field(rest, 0, 1) == 0 and says_mods(after(rest, 1), mods)
       :nothing_but(mods) => field(rest, 0, 1) == 1 and says_mods(after(rest, 1), mods)
     }
-    and query.least == field(tail, 0, 2)
-    and (query.since is none) == (field(tail, 2, 8) == 0)
-    and (query.since?.micros() else 0) == field(tail, 2, 8) * 1_000_000
+    and order_number(query.order) == field(tail, 0, 1)
+    and query.least == field(tail, 1, 2)
+    and (query.since is none) == (field(tail, 3, 8) == 0)
+    and (query.since?.micros() else 0) == field(tail, 3, 8) * 1_000_000
 }
 
 // Whether `bytes` starts with a query that has to be understood. Its dates are before the year
@@ -127,14 +136,15 @@ pub spec fn has_query(bytes: [u8]) -> Bool {
     and field(bytes, 2, 8) < 253_402_300_800
     and 1 <= field(bytes, 10, 1) <= 15
     and field(after(bytes, 11 + mods_size(after(bytes, 11))), 0, 1) <= 1
-    and field(tail, 2, 8) < 253_402_300_800
+    and field(tail, 0, 1) <= 2
+    and field(tail, 3, 8) < 253_402_300_800
 }
 
 pub spec fn has_search(bytes: [u8], marker: Marker?) -> Bool {
   has_query(bytes) and after(bytes, query_size(bytes)).starts_with(marker_bytes(marker))
 }
 
-pub spec fn query_size(bytes: [u8]) -> Int { preferences_size(bytes) + 10 }
+pub spec fn query_size(bytes: [u8]) -> Int { preferences_size(bytes) + 11 }
 
 // The size of a query up to the end of its second list of mods.
 pub spec fn preferences_size(bytes: [u8]) -> Int {
@@ -190,7 +200,7 @@ pub spec fn match_bytes(found: Match) -> List<u8> {
     + world_bytes(found.world)
     + reset_bytes(found.next_reset)
     + reset_bytes(found.last_reset)
-    + flag_bytes(found.is_demoted)
+    + flag_bytes(found.place.is_demoted)
 }
 
 pub spec fn world_bytes(world: World) -> List<u8> {
@@ -216,9 +226,10 @@ pub spec fn mods_bytes(mods: Mods) -> List<u8> {
 // Clients don't look inside a marker, so PROTOCOL.md leaves its fields out.
 pub spec fn marker_bytes(marker: Marker?) -> List<u8> {
   Marker { progress, seal } = marker else return [0]
-  [25]
+  [33]
     + number_bytes(u64.wrap(progress.began.micros()), 8)
     + flag_bytes(progress.from.is_demoted)
+    + number_bytes(progress.from.rank, 8)
     + number_bytes(progress.from.serial, 8)
     + number_bytes(seal, 8)
 }

@@ -67,12 +67,12 @@ test "a query is answered only with the cookie that was sent to its address" {
 
 test "without a cookie, a malformed query is refused, and one with a bad marker is challenged" {
   with_server(() => {
-    whole = Wish { marker: List.filled(25, u8(0)), padded_size: 0 }.bytes()
+    whole = Wish { marker: List.filled(33, u8(0)), padded_size: 0 }.bytes()
     for size in 10..whole.size { expect send("player", whole[..size]) == :refused(1) }
     too_long = Wish { required: List.filled(86, u32(1)), others: List.filled(255, u32(2)) }
     for wish in [Wish { party: 0 }, too_long] { expect send("player", wish.bytes()) == :refused(1) }
 
-    for (size, byte) in [(24, 0), (25, 0), (25, 1), (25, 0x7f), (25, 0xff)] {
+    for (size, byte) in [(32, 0), (33, 0), (33, 1), (33, 0x7f), (33, 0xff)] {
       wish = Wish { marker: List.filled(size, u8(byte)) }
       expect send("player", wish.bytes()) is :challenge(_)
       expect find(wish) == :refused(3)

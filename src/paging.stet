@@ -3,21 +3,26 @@
 // Every world has a place that doesn't move during a search. A page holds the matches from one
 // place up to another, where the next page starts. So pages neither overlap nor leave a gap,
 // whatever comes and goes between them.
+part shortlist
+
 import addr { Endpoint }
 import ./directory { Directory, Listing }
 import ./now { Now }
-import ./query { Query }
+import ./query { Order, Query }
 import ./wire
 import ./world { World }
 
-// Demoted worlds come after all the others. Within each group, the longest listed come first.
-pub data Place { is_demoted: Bool, serial: u64 }
+// Demoted worlds come after all the others. Within each group, the lowest rank comes first, and
+// ties go to the longest listed.
+pub data Place { is_demoted: Bool, rank: u64, serial: u64 }
+
+pub Place is Ordered
 
 // How far a search has come. `began` is the uptime at its first page.
 pub data Progress { began: Duration, from: Place }
 
 pub fn begin(uptime: Duration) -> Progress {
-  Progress { began: uptime, from: Place { is_demoted: false, serial: 0 } }
+  Progress { began: uptime, from: Place { is_demoted: false, rank: 0, serial: 0 } }
 }
 
 pub data Match {
@@ -25,7 +30,7 @@ pub data Match {
   world: World,
   next_reset: Moment?,
   last_reset: Moment?,
-  is_demoted: Bool,
+  place: Place,
 }
 
 // `next` is none on the last page.
@@ -38,12 +43,14 @@ pub data Budget { bytes: Size, work: Size = 20_000 }
 // What it takes to work a listing's next reset out again, in those units.
 const reset_work = 1000
 
-pub spec fn place_of(listing: Listing, began: Duration) -> Place {
-  Place { is_demoted: listing.demotions.covers(began), serial: listing.serial }
+pub spec fn place_of(list: Directory, listing: Listing, order: Order, began: Duration) -> Place {
+  rank = list.standing_of(listing.address, began)?.rank(order) else 0
+  Place { is_demoted: listing.demotions.covers(began), rank, serial: listing.serial }
 }
 
 pub spec fn precedes(a: Place, b: Place) -> Bool {
-  if a.is_demoted == b.is_demoted { a.serial < b.serial } else { b.is_demoted }
+  if a.is_demoted != b.is_demoted { return b.is_demoted }
+  if a.rank != b.rank { a.rank < b.rank } else { a.serial < b.serial }
 }
 
 // Whether `place` is at or after `from`, and before `next` if there is one.
@@ -51,12 +58,12 @@ pub spec fn spans(from: Place, next: Place?, place: Place) -> Bool {
   not precedes(place, from) and (next is not some(end) or precedes(place, end))
 }
 
-pub spec fn describes(found: Match, listing: Listing, began: Duration, now: Now) -> Bool {
+pub spec fn describes(found: Match, listing: Listing, place: Place, now: Now) -> Bool {
   found.address == listing.address
     and found.world == listing.world
     and found.next_reset == listing.resets.next(now.calendar)
     and found.last_reset == listing.last_reset(now.calendar)
-    and found.is_demoted == place_of(listing, began).is_demoted
+    and found.place == place
 }
 
 pub spec fn is_lively_and_fresh(found: Match, query: Query) -> Bool {
@@ -66,7 +73,9 @@ pub spec fn is_lively_and_fresh(found: Match, query: Query) -> Bool {
 
 pub spec fn has_demoted_last(matches: [Match]) -> Bool {
   every j in 0..matches.size {
-    every i in 0..j { matches[j].is_demoted or not matches[i].is_demoted }
+    every i in 0..j {
+      matches[j].place.is_demoted or not matches[i].place.is_demoted
+    }
   }
 }
 
@@ -85,14 +94,33 @@ pub fn is_wanted(listing: Listing, query: Query, now: Now) -> Bool {
     and query.matches(listing.world, listing.resets.next(calendar), listing.last_reset(calendar))
 }
 
-fn match_for(listing: Listing, began: Duration, now: Now) -> Match {
-  Match {
-    address: listing.address,
-    world: listing.world,
-    next_reset: listing.resets.next(now.calendar),
-    last_reset: listing.last_reset(now.calendar),
-    is_demoted: listing.demotions.covers(began),
-  }
+// Whether a listing is wanted, and the work that it took to find out.
+data Verdict { is_wanted: Bool, work: Int, next_reset: Moment? = none, last_reset: Moment? = none }
+
+fn judge(listing: Listing, query: Query, now: Now) -> Verdict {
+  if not listing.is_shown(now.uptime) { return Verdict { is_wanted: false, work: 0 } }
+  next_reset = listing.resets.next(now.calendar)
+  last_reset = listing.last_reset(now.calendar)
+  work = listing.world.mods.ids.size
+    + if listing.resets.covers(now.calendar) { 0 } else { reset_work }
+  is_wanted = query.matches(listing.world, next_reset, last_reset)
+  Verdict { is_wanted, work, next_reset, last_reset }
+}
+
+// A page that's being filled.
+data Draft { matches: List<Match> = [], bytes_left: Int, work_left: Int }
+
+// Adds the listing if it's wanted. Returns false if there's no room for it.
+fn Draft.offer(edit self, listing: Listing, place: Place, query: Query, now: Now) -> Bool {
+  Verdict { is_wanted, work, next_reset, last_reset } = judge(listing, query, now)
+  @work_left -= work
+  if not is_wanted { return true }
+  found = Match { address: listing.address, world: listing.world, next_reset, last_reset, place }
+  size = wire.match_size(found)
+  if size > @bytes_left { return false }
+  @bytes_left -= size
+  @matches.push(found)
+  true
 }
 
 // Returns the next matches, as many as the budget allows.
@@ -107,7 +135,11 @@ pub fn find_page(
   claim every listing in directory.listings {
     result.matches.count(found => found.address == listing.address)
       == if is_wanted(listing, query, now)
-          and spans(progress.from, result.next, place_of(listing, progress.began)) {
+          and spans(
+            progress.from,
+            result.next,
+            place_of(directory, listing, query.order, progress.began),
+          ) {
             1
           } else {
             0
@@ -115,7 +147,9 @@ pub fn find_page(
   }
 
   claim every found in result.matches {
-    any listing in directory.listings { describes(found, listing, progress.began, now) }
+    any listing in directory.listings {
+      describes(found, listing, place_of(directory, listing, query.order, progress.began), now)
+    }
   }
 
   // No result lacks room for the party, or resets before its date.
@@ -130,7 +164,7 @@ pub fn find_page(
   // No demoted world comes before one that isn't, on this page or a later one.
   claim has_demoted_last(result.matches)
   claim if result.next is some(next) and not next.is_demoted {
-    every found in result.matches { not found.is_demoted }
+    every found in result.matches { not found.place.is_demoted }
   }
 
   // It fits, and the search moves forward.
@@ -140,23 +174,37 @@ pub fn find_page(
     precedes(progress.from, next)
   }
 
+  match query.order {
+    :first_announced => walk_list(directory, query, progress, budget, now)
+    :liveliest | :freshest => walk_shortlist(directory, query, progress, budget, now)
+  }
+}
+
+// The list is already in this order, in which every rank is 0. So this goes through it twice, and
+// takes the demoted worlds the second time.
+fn walk_list(
+  directory: Directory,
+  query: Query,
+  progress: Progress,
+  budget: Budget,
+  now: Now,
+) -> Page {
   Progress { began, from } = progress
   listings = directory.listings
-  var matches = List<Match>(), bytes_left: Int = budget.bytes, work_left: Int = budget.work
-
-  // It goes through the listings twice, and takes the demoted ones the second time.
+  var draft = Draft { bytes_left: budget.bytes, work_left: budget.work }
   var is_demoted = from.is_demoted
-  var at = listings.partition_point(each => each.serial < from.serial)
+  var at =
+    listings.partition_point(each => Place { is_demoted, rank: 0, serial: each.serial } < from)
   loop {
     invariant 0 <= at <= listings.size and (is_demoted or not from.is_demoted)
     invariant every i in at..listings.size {
-      not precedes(Place { is_demoted, serial: listings[i].serial }, from)
+      not precedes(Place { is_demoted, rank: 0, serial: listings[i].serial }, from)
     }
 
     invariant every i, listing in listings {
-      matches.count(found => found.address == listing.address)
+      draft.matches.count(found => found.address == listing.address)
         == if is_wanted(listing, query, now)
-            and not precedes(place_of(listing, began), from)
+            and not precedes(place_of(directory, listing, query.order, began), from)
             and (if listing.demotions.covers(began) == is_demoted { i < at } else { is_demoted }) {
               1
             } else {
@@ -164,40 +212,48 @@ pub fn find_page(
             }
     }
 
-    invariant every found in matches { is_demoted or not found.is_demoted }
-    invariant bytes_left >= 0
-      and bytes_left + matches.sum(found => wire.match_size(found)) == budget.bytes
-    invariant (work_left == budget.work and bytes_left == budget.bytes)
+    invariant every found in draft.matches { is_demoted or not found.place.is_demoted }
+    invariant draft.bytes_left >= 0
+      and draft.bytes_left + draft.matches.sum(found => wire.match_size(found)) == budget.bytes
+    invariant (draft.work_left == budget.work and draft.bytes_left == budget.bytes)
       or every i in at..listings.size {
-        precedes(from, Place { is_demoted, serial: listings[i].serial })
+        precedes(from, Place { is_demoted, rank: 0, serial: listings[i].serial })
       }
 
     if at == listings.size {
-      if is_demoted { return Page { matches, next: none } }
+      if is_demoted { return Page { matches: draft.matches, next: none } }
       is_demoted = true
       at = 0
       continue
     }
 
     listing = listings[at]
-    place = Place { is_demoted, serial: listing.serial }
-    if work_left <= 0 { return Page { matches, next: place } }
-    work_left -= 1
-    if listing.demotions.covers(began) == is_demoted {
-      work_left -= listing.world.mods.ids.size
-      if listing.is_shown(now.uptime) and not listing.resets.covers(now.calendar) {
-        work_left -= reset_work
-      }
-
-      if is_wanted(listing, query, now) {
-        found = match_for(listing, began, now)
-        size = wire.match_size(found)
-        if size > bytes_left { return Page { matches, next: place } }
-        bytes_left -= size
-        matches.push(found)
-      }
+    place = Place { is_demoted, rank: 0, serial: listing.serial }
+    if draft.work_left <= 0
+        or listing.demotions.covers(began) == is_demoted
+          and not draft.offer(listing, place, query, now) {
+      return Page { matches: draft.matches, next: place }
     }
 
+    draft.work_left -= 1
     at += 1
   }
+}
+
+fn walk_shortlist(
+  directory: Directory,
+  query: Query,
+  progress: Progress,
+  budget: Budget,
+  now: Now,
+) -> Page {
+  shortlist = make_shortlist(directory, query, progress, budget, now)
+  var draft = Draft { bytes_left: budget.bytes, work_left: budget.work }
+  for Candidate { place, position } in shortlist.candidates {
+    if draft.work_left <= 0 or not draft.offer(directory.listings[position], place, query, now) {
+      return Page { matches: draft.matches, next: place }
+    }
+  }
+
+  Page { matches: draft.matches, next: shortlist.end }
 }

@@ -15,6 +15,7 @@ pub data Query {
   seasons: List<Season> = [:spring, :summer, :autumn, :winter],
   required_mods: Mods = Mods.of([]),
   other_mods: OtherMods = :anything_but(Mods.of([])),
+  order: Order = :first_announced,
   least: u16 = 0,         // A world needs this many players.
   since: Moment? = none,  // It has to have been reset then, or later.
 }

@@ -48,7 +48,7 @@ pub fn Sealer.marker(self, progress: Progress, terms: [u8]) -> Marker {
   claim last Sealer.hash(self, _) returned hash and result.seal == hash
 
   Progress { began, from } = progress
-  sealed = concat(["marker {began.micros()} {from.is_demoted} {from.serial} ", terms])
+  sealed = concat(["marker {began.micros()} {from.is_demoted} {from.rank} {from.serial} ", terms])
   Marker { progress, seal: @hash(sealed) }
 }
 

@@ -4,7 +4,7 @@ import cursor { Cursor }
 import time { Date, TimeOfDay }
 import ./layout
 import ./paging { Match, Place, Progress }
-import ./query { OtherMods, Party, Query }
+import ./query { Order, OtherMods, Party, Query }
 import ./resets { Days, Repeat, Schedule, ZonedSchedule }
 import ./seals { Marker }
 import ./world { Mods, Name, Season, World }
@@ -20,11 +20,11 @@ const first_reply_kind = 128
 pub data Header { kind: u8, id: u32 }
 pub const header_size = 9
 
-const marker_size = 25
+const marker_size = 33
 
 // A query has to leave room for a marker, or its second page could never be asked for.
 const max_query_ids = 340
-const max_terms_size = 24 + 4 * max_query_ids
+const max_terms_size = 25 + 4 * max_query_ids
 
 // The most that a page takes, apart from its matches.
 pub const page_overhead = header_size + 1 + marker_size + 1
@@ -193,10 +193,11 @@ fn read_query(edit input: Cursor) -> Query {
     else => fail Refusal.malformed
   }
 
+  order = Order.all.get(input.u8()) else fail Refusal.malformed
   least = input.be16()
   date = read_time(edit input)
   since = if date == Moment.epoch() { none } else { date }
-  Query { party, until, seasons, required_mods, other_mods, least, since }
+  Query { party, until, seasons, required_mods, other_mods, order, least, since }
 }
 
 fn read_mods(edit input: Cursor) -> Mods {
@@ -230,7 +231,7 @@ fn read_marker(edit input: Cursor) -> Marker? {
   began = Duration.checked_from_micros(Int.wrap(input.be64())) else fail Refusal.bad_marker
   group = input.u8()
   if group > 1 { fail Refusal.bad_marker }
-  from = Place { is_demoted: group == 1, serial: input.be64() }
+  from = Place { is_demoted: group == 1, rank: input.be64(), serial: input.be64() }
   Marker { progress: Progress { began, from }, seal: input.be64() }
 }
 
@@ -251,11 +252,12 @@ fn read_text(edit input: Cursor) -> Text {
 
 // ## Replies
 
+pub const min_match_size = 32
 pub const max_match_size = 1127
 
 // Returns how many bytes of a page a match takes.
 pub fn match_size(found: Match) -> Int {
-  claim 32 <= result <= max_match_size
+  claim min_match_size <= result <= max_match_size
 
   address_size = if found.address.address is :v4(_) { 4 } else { 16 }
   27 + address_size + found.world.name.size + 4 * found.world.mods.ids.size
@@ -305,6 +307,7 @@ fn put_marker(edit out: List<u8>, marker: Marker?) {
   out.push(marker_size)
   out.put_be64(u64.wrap(progress.began.micros()))
   put_flag(edit out, progress.from.is_demoted)
+  out.put_be64(progress.from.rank)
   out.put_be64(progress.from.serial)
   out.put_be64(seal)
 }
@@ -313,13 +316,13 @@ fn put_match(edit out: List<u8>, found: Match) {
   claim out == old out + layout.match_bytes(found)
   claim out.size == old out.size + match_size(found)
 
-  Match { address, world, next_reset, last_reset, is_demoted } = found
+  Match { address, world, next_reset, last_reset, place } = found
   put_address(edit out, address.address)
   out.put_be16(address.port)
   put_world(edit out, world)
   put_reset(edit out, next_reset)
   put_reset(edit out, last_reset)
-  put_flag(edit out, is_demoted)
+  put_flag(edit out, place.is_demoted)
 }
 
 fn put_address(edit out: List<u8>, address: Addr) {
