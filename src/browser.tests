@@ -68,14 +68,15 @@ test "every size of padding gets a page that fits, and is nearly full" {
 }
 
 test "the work for a page counts each world's mods, even if none of the worlds matches" {
-  var rig = Rig()
-  for number in 0..99 {
+  (worlds, banned) = each((299, 1), (99, 255))  // A longer list takes longer to look a mod up in.
+  var rig = Rig(Quotas { worlds: 300, worlds_per_site: 300 })
+  for number in 0..worlds {
     rig.announce(host(number), Announcement { mods: first_mods(255) })
   }
 
-  rig.announce(host(99), Announcement { name: "plain" })
+  rig.announce(host(worlds), Announcement { name: "plain" })
 
-  wish = Wish { others: [254] }
+  wish = Wish { others: List.filled_by(banned, id => u32(254 + id)) }
   first = rig.find(wish)
   expect first.rows.is_empty()
   expect rig.find(Wish { ..wish, marker: first.marker }).names() == ["plain"]

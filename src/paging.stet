@@ -6,6 +6,7 @@
 part shortlist
 
 import addr { Endpoint }
+import random
 import ./directory { Directory, Listing }
 import ./now { Now }
 import ./query { Order, Query }
@@ -36,12 +37,15 @@ pub data Match {
 // `next` is none on the last page.
 pub data Page { matches: List<Match>, next: Place? }
 
-// What one page may take. `work` counts the listings that are looked at and the mods that they
-// have, so that no query can keep the server from the others for long.
-pub data Budget { bytes: Size, work: Size = 20_000 }
+// What one page may take. `work` counts the listings that are looked at and the mods that are
+// looked up, so that no query can keep the server from the others for long. It's enough to pass
+// over half of a full list.
+pub data Budget { bytes: Size, work: Size = 60_000 }
 
-// What it takes to work a listing's next reset out again, in those units.
-const reset_work = 1000
+// What it takes, in those units, to work a listing's resets out again, and to look a mod up in a
+// query that names many.
+const reset_work = 3000
+const slow_mod_work = 3
 
 pub spec fn place_of(list: Directory, listing: Listing, order: Order, began: Duration) -> Place {
   rank = list.standing_of(listing.address, began)?.rank(order) else 0
@@ -101,10 +105,13 @@ fn judge(listing: Listing, query: Query, now: Now) -> Verdict {
   if not listing.is_shown(now.uptime) { return Verdict { is_wanted: false, work: 0 } }
   next_reset = listing.resets.next(now.calendar)
   last_reset = listing.last_reset(now.calendar)
-  work = listing.world.mods.ids.size
-    + if listing.resets.covers(now.calendar) { 0 } else { reset_work }
-  is_wanted = query.matches(listing.world, next_reset, last_reset)
-  Verdict { is_wanted, work, next_reset, last_reset }
+  var work = if listing.resets.covers(now.calendar) { 0 } else { reset_work }
+  if not query.matches_but_for_mods(listing.world, next_reset, last_reset) {
+    return Verdict { is_wanted: false, work }
+  }
+
+  work += listing.world.mods.ids.size * if query.names_many_mods() { slow_mod_work } else { 1 }
+  Verdict { is_wanted: query.accepts_mods(listing.world.mods), work, next_reset, last_reset }
 }
 
 // A page that's being filled.

@@ -1,5 +1,6 @@
 import ./directory { Quotas, Stamp }
 import ./resets { Upcoming }
+import ./world { Mods }
 
 const roomy = Quotas { worlds: 100, worlds_per_site: 100 }
 
@@ -87,4 +88,55 @@ test "a page ends when its work is spent, and the search still finds a rare matc
   }
 
   expect pages.map(ports) == [[], [4], [], []]
+}
+
+// ## Lists that are long enough to be sampled
+
+const long = 1500
+
+// One in ten is demoted. Each has a mod, which is 1 if `is_modded` and else 0.
+fn long_list(population: fn(Int) -> Int, is_modded: fn(Int) -> Bool) -> Directory {
+  var directory = Directory(Quotas { worlds: long, worlds_per_site: long })
+  for port in 0..long {
+    if port % 10 == 3 { announce(edit directory, u16(port), population: 60_000) }
+    address = Endpoint { address: :v4(0x0a00_0001), port: u16(port) }
+    mods = Mods.of([u32(Int(is_modded(port)))])
+    world = World { name: "w", population: u16(population(port)), capacity: 2000, mods }
+    _ = directory.announce(address, world, Upcoming {}, Stamp { heard: at(0s), sequence: 0 })
+  }
+
+  directory.take_snapshot(at(1s))
+  directory
+}
+
+const unmodded = Query { party: 1, other_mods: :anything_but(Mods.of([1])), order: :liveliest }
+
+test "however the list is arranged, and however little work a page has, a search is in order" {
+  (stride, values) = each((1, long), (long - 1, long), (7919, long), (7919, 3), (1, 1))
+  one_in = each(1, 40)
+  directory = long_list(port => port * stride % values, port => port % one_in > 0)
+  budget = Budget { bytes: 1400, work: each(20, 400, 60_000) }
+
+  var progress = begin(1s), found = List<u16>()
+  for number in 0..=long {
+    page = find_page(directory, unmodded, progress, budget, at(1s + 1us * number))
+    found.extend(ports(page))
+    progress.from = page.next else break
+    expect number < long
+  }
+
+  expected = List.filled_by(long, port => u16(port)).filter(port => port % one_in == 0)
+  expect found == expected.sorted_by(port => (port % 10 == 3, -(Int(port) * stride % values)))
+}
+
+test "a first page is full of the best matches, even if the best half of the list doesn't match" {
+  directory = long_list(port => port, port => port >= long / 2)
+  page = find_page(directory, unmodded, begin(1s), room(10 * (match_size + 4)), at(1s))
+  expect ports(page) == [749, 748, 747, 746, 745, 744, 742, 741, 740, 739]
+}
+
+test "a page in a ranked order also ends when its work is spent" {
+  directory = long_list(port => port, port => port > 0)
+  page = find_page(directory, unmodded, begin(1s), Budget { bytes: 1400, work: 300 }, at(1s))
+  expect page.matches.is_empty() and page.next is not none
 }

@@ -35,12 +35,20 @@ pub fn Query.matches(self, world: World, next_reset: Moment?, last_reset: Moment
         }
       })
 
+  @matches_but_for_mods(world, next_reset, last_reset) and @accepts_mods(world.mods)
+}
+
+pub fn Query.matches_but_for_mods(
+  self,
+  world: World,
+  next_reset: Moment?,
+  last_reset: Moment?,
+) -> Bool {
   Int(world.population) + @party <= world.capacity
     and @is_outlasted_by(next_reset)
     and world.population >= @least
     and @is_fresh_enough(last_reset)
     and @seasons.has(world.season)
-    and @accepts_mods(world.mods)
 }
 
 fn Query.is_outlasted_by(self, next_reset: Moment?) -> Bool {
@@ -53,9 +61,17 @@ fn Query.is_fresh_enough(self, last_reset: Moment?) -> Bool {
   last_reset is some(reset) and reset >= since
 }
 
-fn Query.accepts_mods(self, installed: Mods) -> Bool {
+pub fn Query.accepts_mods(self, installed: Mods) -> Bool {
   @required_mods.ids.all(id => installed.has(id))
     and installed.ids.all(id => @other_mods.allows(id) or @required_mods.has(id))
+}
+
+pub fn Query.names_many_mods(self) -> Bool {
+  others = match @other_mods {
+    :anything_but(mods) | :nothing_but(mods) => mods.ids.size
+  }
+
+  @required_mods.ids.size + others > 16
 }
 
 fn OtherMods.allows(self, id: u32) -> Bool {

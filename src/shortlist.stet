@@ -1,8 +1,13 @@
 // Picks the candidates for a page in the orders that go by rank.
 //
-// The list isn't kept in those orders, so each page looks through all of it for the first few
-// places that it could hold.
+// The list isn't kept in those orders, so each page looks through every world's rank for the first
+// few places that it could hold.
 part of paging
+
+const sample_step = 128
+
+// This many in the sample stand for about a thousand in the list, which is far more than a page.
+const enough_matches = 8
 
 data Candidate { place: Place, position: Size }
 
@@ -15,9 +20,70 @@ fn Shortlist.add(edit self, candidate: Candidate, size: Int) {
   if @candidates.size > size and @candidates.pop() is some(last) { @end = last.place }
 }
 
-fn place_at(directory: Directory, position: Int, rank: u64, began: Duration) -> Place {
-  listing = directory.listings[position]
+fn place_at(listing: Listing, rank: u64, began: Duration) -> Place {
   Place { is_demoted: listing.demotions.covers(began), rank, serial: listing.serial }
+}
+
+// Guesses from a sample of the list where a shortlist should end, which is once it has enough
+// matches or has used its work. Any place after the start is correct. But without a good one, a
+// list that's in reverse order would put every world on the shortlist in turn.
+fn guess_end(
+  directory: Directory,
+  query: Query,
+  progress: Progress,
+  work: Int,
+  now: Now,
+) -> Place? {
+  Progress { began, from } = progress
+  listings = directory.listings
+  ranking = directory.standings.as_of(began)
+
+  // It's drawn at random, so that no arrangement of the list can keep misleading it.
+  var rng = random.new(now.uptime.micros()), sample = List<Candidate>()
+  for block in 0..listings.size / sample_step {
+    position = block * sample_step + rng.below(sample_step)
+    place = place_at(listings[position], ranking.standing(position).rank(query.order), began)
+    if place > from { sample.push(Candidate { place, position }) }
+  }
+
+  sample.sort_by(candidate => candidate.place)
+  var matches = 0, work_left = work
+  for Candidate { place, position } in sample {
+    verdict = judge(listings[position], query, now)
+    work_left -= verdict.work * sample_step
+    if matches == enough_matches or work_left < 0 { return place }
+    if verdict.is_wanted { matches += 1 }
+  }
+
+  none
+}
+
+// Where a place would be in its group, with a position for its serial.
+fn turn_of(listings: [Listing], place: Place) -> (u64, Int) {
+  (place.rank, listings.partition_point(each => each.serial < place.serial))
+}
+
+// Returns the positions of the worlds that could be from the start up to `end`. It's quick, since
+// it doesn't read their listings, but so it can't tell which are demoted.
+fn within_reach(directory: Directory, order: Order, progress: Progress, end: Place?) -> List<Size> {
+  Progress { began, from } = progress
+  listings = directory.listings
+  ranking = directory.standings.as_of(began)
+  var low = (u64(0), 0), high = (u64.max_value(), Int(listings.size))
+  if from.is_demoted == (end?.is_demoted else true) {
+    low = turn_of(listings, from)
+    if end is some(place) { high = turn_of(listings, place) }
+  }
+
+  var positions = List<Size>()
+  for position in 0..listings.size {
+    rank = ranking.standing(position).rank(order)
+    if (rank < low.0) | (rank > high.0) { continue }  // One branch is easier to predict than two.
+    turn: (u64, Int) = (rank, position)
+    if low <= turn < high { positions.push(position) }
+  }
+
+  positions
 }
 
 fn make_shortlist(
@@ -28,16 +94,25 @@ fn make_shortlist(
   now: Now,
 ) -> Shortlist {
   Progress { began, from } = progress
+  listings = directory.listings
   ranking = directory.standings.as_of(began)
   size = 1 + budget.bytes / wire.min_match_size
-  var shortlist = Shortlist { end: none }, work_left: Int = budget.work
-  for position in 0..directory.listings.size {
-    place = place_at(directory, position, ranking.standing(position).rank(query.order), began)
+
+  // These pages may take longer than those in list order. The guess leaves some work to spare.
+  var work_left = 2 * budget.work
+  var shortlist = Shortlist { end: guess_end(directory, query, progress, work_left * 7 / 8, now) }
+  positions = within_reach(directory, query.order, progress, shortlist.end)
+  for at, position in positions {
+    // The listings are scattered, and waiting for each would take most of the time.
+    if positions.get(at + 16) is some(later) { listings.prefetch(later) }
+    if positions.get(at + 8) is some(soon) { listings[soon].world.mods.ids.prefetch(0) }
+
+    place = place_at(listings[position], ranking.standing(position).rank(query.order), began)
     if place < from or shortlist.end is some(end) and place >= end { continue }
 
     // Once the work is spent, the rest are left for the page to judge.
     if work_left > 0 {
-      verdict = judge(directory.listings[position], query, now)
+      verdict = judge(listings[position], query, now)
       work_left -= verdict.work
       if not verdict.is_wanted { continue }
     }
