@@ -557,6 +557,55 @@ test "a world that resets during a search keeps its place, and is first in a lat
   expect rig.find(Wish { order: 2 }).rows[0].address == host(0)
 }
 
+test "a reset reaches the order within a minute, though no host announces or the calendar moves" {
+  daily = Resets { ..tonight(), days: 1, date: (2026, 12, 1), time: (0, 1) }
+  var rig = Rig()
+  rig.announce(host(0), Announcement { name: "daily", resets: daily })
+  rig.announce(host(1), Announcement {
+    name: "once",
+    resets: Resets { ..once(31, 12), date: (2026, 12, 31) },
+  })
+
+  expect rig.names(Wish { order: 2 }) == "once daily"
+
+  (move, wait, names) = each(
+    (0s, 2m + 1us, "daily once"),
+    (24h * 9, 1m, "daily once"),
+    (-13h, 1m, "daily once"),
+    (-1h, 1m, "once daily"),
+  )
+  rig.booted += move
+  rig.uptime += wait
+  expect rig.names(Wish { order: 2 }) == names
+}
+
+test "a search keeps its order for an hour, while other worlds are forgotten and new ones listed" {
+  var rig = Rig()
+  large = Announcement { capacity: 200, mods: first_mods(255) }
+  for number, population in [u16(50), 10, 30, 20] {
+    rig.announce(host(number), Announcement { ..large, population })
+  }
+
+  rig.uptime = 30m
+  for number, population in [u16(40), 60, 50] {
+    rig.announce(host(number + 1), Announcement { ..large, population })
+  }
+
+  rig.uptime = 31m + 59s
+  first = rig.find(Wish { order: 1 })
+
+  for minute in 32..=91 {
+    rig.uptime = 1m * minute + 59s
+    for number in 1..5 {
+      rig.announce(host(number), Announcement { ..large, population: u16(minute + 13 - number) })
+    }
+  }
+
+  rows = first.rows + rig.find_all(Wish { order: 1, marker: first.marker })
+  expect rig.browser.directory.listings.size == 4
+  expect rows.map(row => row.address) == [2, 3, 4, 1].map(host)
+}
+
 test "demoted worlds come last, and among themselves in the order that was asked for" {
   var rig = Rig()
   rig.announce_all(with_crowds([10, 50, 30, 5]))
@@ -635,12 +684,65 @@ fn model_reset(announcement: Announcement, uptime: Duration) -> Int {
   reset.seconds()
 }
 
-fn model_matches(heard: Heard, wish: Wish, uptime: Duration) -> Bool {
+// `history` is every announcement that a world has made.
+fn model_last_reset(history: [Heard], uptime: Duration) -> Int {
+  var last = 0
+  for number, heard in history {
+    (hour, minute) = heard.announcement.resets?.time else continue
+    replaced = history.get(number + 1)?.at
+    for day in -1..=1 {
+      reset = 24h * day + 1h * hour + 1m * minute
+      counts = replaced is not some(end) or heard.at <= reset < end
+      if counts and reset < uptime { last = max(last, (new_year + reset).seconds()) }
+    }
+  }
+
+  last
+}
+
+// Returns the values that a search may rank a world by, of which the highest comes first.
+fn model_values(history: [Heard], order: u8, began: Duration) -> List<Int> {
+  var moments = List<(Int, Duration)>()
+  if history[0].at >= began { moments.push((0, history[0].at)) }
+  for number, heard in history {
+    from = max(heard.at, began - 1m)
+    to = min(history.get(number + 1)?.at else began, began)
+    if from <= to { moments.extend([(number, from), (number, to)]) }
+  }
+
+  moments.map(((number, uptime)) => match order {
+    0 => 0
+    1 => Int(history[number].announcement.population)
+    else => model_last_reset(history[..number + 1], uptime)
+  })
+}
+
+// Whether there's a choice of those values that puts the rows in order.
+fn model_is_in_order(
+  rows: [client.Row],
+  histories: Map<Endpoint, List<Heard>>,
+  order: u8,
+  began: Duration,
+) -> Bool {
+  var previous = (-1, 0, 0)
+  for row in rows {
+    turn = histories.keys().find(row.address) else return false
+    values = model_values(histories[row.address], order, began)
+    places = values.map(value => (Int(row.demoted), -value, Int(turn)))
+    previous = places.filter(place => place > previous).min() else return false
+  }
+
+  true
+}
+
+fn model_matches(heard: Heard, history: [Heard], wish: Wish, uptime: Duration) -> Bool {
   world = heard.announcement
   reset = model_reset(world, uptime)
   uptime - heard.at < 3m
     and Int(world.capacity) - world.population >= wish.party
     and (reset == 0 or reset >= Int(wish.until))
+    and world.population >= wish.least
+    and model_last_reset(history, uptime) >= Int(wish.since)
     and ((wish.seasons >> world.season) & 1) == 1
     and wish.required.all(id => world.mods.has(id))
 }
@@ -656,7 +758,7 @@ fn random_announcement(edit rng: random.Rng) -> Announcement {
   }
 
   Announcement {
-    population: u16(if rng.below(8) == 0 { rng.below(104) } else { 50 }),
+    population: u16(if rng.below(8) == 0 { rng.below(104) } else { 45 + rng.below(10) }),
     season: u8(rng.below(4)),
     mods: first_mods(rng.below(200)),
     resets: if rng.below(4) == 0 { daily } else { none },
@@ -665,16 +767,20 @@ fn random_announcement(edit rng: random.Rng) -> Announcement {
 
 test "through hours of comings and goings, each search shows what the model says" {
   var rng = random.new(each(0..8)), rig = Rig(), model = Map<Endpoint, Heard>()
-  var steady_worlds = 0, demoted_rows = 0
-  for _ in 0..25 {
+  order: u8 = each(0, 1, 2)
+  var histories = Map<Endpoint, List<Heard>>(), steady_worlds = 0, demoted_rows = 0
+  for _ in 0..40 {
     var wish = Wish {
       party: u16(1 + rng.below(30)),
       until: u64((new_year + rig.uptime + 1m * rng.below(90)).seconds()),
       seasons: if rng.below(3) == 0 { u8(1 + rng.below(15)) } else { 15 },
       required: first_mods(rng.below(20)),
+      order,
+      least: if rng.below(4) == 0 { u16(rng.below(55)) } else { 0 },
+      since: if rng.below(4) == 0 { on_wire(1m * rng.below(30) - 24h * rng.below(2)) } else { 0 },
     }
 
-    var seen = List<client.Row>(), steady = List.filled_by(16, host)
+    var seen = List<client.Row>(), steady = List.filled_by(16, host), began = 0s
     loop {
       for _ in 0..8 {
         rig.uptime += 1s * rng.below(if rng.below(20) == 0 { 120 } else { 8 })
@@ -686,17 +792,21 @@ test "through hours of comings and goings, each search shows what the model says
           announcement = random_announcement(edit rng)
           rig.announce(address, announcement)
           model[address] = Heard { announcement, at: rig.uptime }
+          histories.get_or_insert(address, []).push(model[address])
         }
       }
 
-      matching = model.keys().filter(address => model_matches(model[address], wish, rig.uptime))
+      matching = model.keys()
+        .filter(address => model_matches(model[address], histories[address], wish, rig.uptime))
       steady.retain(address => matching.has(address))
+      if wish.marker.is_empty() { began = rig.uptime }
       page = rig.find(wish)
       for row in page.rows {
         expect matching.has(row.address) and not seen.any(earlier => earlier.address == row.address)
         world = model[row.address].announcement
         expect (row.population, row.season) == (world.population, world.season)
         expect row.mods == world.mods and Int(row.next_reset) == model_reset(world, rig.uptime)
+        expect Int(row.last_reset) == model_last_reset(histories[row.address], rig.uptime)
         seen.push(row)
       }
 
@@ -706,6 +816,7 @@ test "through hours of comings and goings, each search shows what the model says
 
     expect steady.all(address => seen.any(row => row.address == address))
     expect seen.map(row => row.demoted).is_sorted()
+    expect model_is_in_order(seen, histories, order, began)
     steady_worlds += steady.size
     demoted_rows += seen.count(row => row.demoted == 1)
   }

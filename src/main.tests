@@ -279,6 +279,17 @@ test "a schedule that makes no sense is refused" {
   })
 }
 
+test "the order follows a change within a minute, and a quiet server keeps answering" {
+  with_server(() => {
+    _ = announce(Announcement { name: "A", population: 9 })
+    _ = announce(Announcement { name: "B", population: 5 })
+    expect find(Wish { order: 1 }).results().names() == ["A", "B"]
+    _ = announce(Announcement { name: "B", population: 15 })
+    wait(each(1m, 170s))
+    expect find(Wish { order: 1 }).results().names() == ["B", "A"]
+  })
+}
+
 test "a player pages through, and more padding buys a longer page" {
   with_server(() => {
     announce_many(20)
@@ -313,8 +324,9 @@ test "players who page at once, while a host announces, each see every world onc
       if i == 0 {
         expect announce(Announcement { name: long_name(3), population: 1 }) is :accepted(..)
       } else {
-        first = find(Wish {}, "player {i}").results()
-        second = find(Wish { marker: first.marker }, "player {i}").results()
+        wish = Wish { order: u8(i - 1) }
+        first = find(wish, "player {i}").results()
+        second = find(Wish { ..wish, marker: first.marker }, "player {i}").results()
         expect first.names() + second.names() == List.filled_by(20, long_name)
       }
     }))
