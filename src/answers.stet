@@ -46,5 +46,5 @@ pub spec fn is_page(
       and precedes(from, given.progress.from)
       and browser.sealer.accepts_marker(given, search.terms)
 
-  is_complete and is_truthful and leads_on and paging.has_demoted_last(matches)
+  is_complete and is_truthful and leads_on and paging.is_in_order(matches)
 }

@@ -35,6 +35,27 @@ pub fn Browser.new(sealer: Sealer, quotas: Quotas) -> Browser {
 // Takes a snapshot of the standings if one is due, and returns how long it is until the next. This
 // has to be called before each `answer`, with the same time.
 pub fn Browser.keep_time(edit self, now: Now) -> Duration {
+  // It changes no world, and moves none in a search that's under way.
+  claim @directory.listings == old @directory.listings
+  claim identical(@directory.withdrawals, old @directory.withdrawals)
+  claim changes.keeps_places(old @directory, @directory, now.uptime)
+
+  // A search that begins now goes by the worlds as they are, unless the last snapshot is under a
+  // minute old.
+  spec due = (old @directory).standings.next_due()
+  claim if now.uptime < due {
+    identical(self, old self)
+  } else {
+    @directory.standings.next_due() == now.uptime + 1m and every listing in @directory.listings {
+      @directory.standing_of(listing.address, now.uptime) == listing.standing(now.calendar)
+        or not is_real_uptime(now.uptime)
+    }
+  }
+
+  claim if is_real_uptime(now.uptime) {
+    @directory.standings.is_settled(now.uptime) and result > 0s
+  }
+
   if now.uptime >= @directory.standings.next_due() { @directory.take_snapshot(now) }
   @directory.standings.next_due() - now.uptime
 }

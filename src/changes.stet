@@ -85,6 +85,25 @@ pub spec fn is_judged_fairly(before: Listing?, after: Listing?, uptime: Duration
     or is_stale(earlier, uptime) and is_believed(listing)
 }
 
+// Whether the last reset that came since the previous announcement is remembered, or else the one
+// that already was.
+pub spec fn carries_over(before: Listing, after: Listing) -> Bool {
+  passed = before.resets.last(after.latest.heard.calendar)
+  after.witnessed
+    == if passed is some(reset) and reset >= before.resets.since {
+      passed
+    } else {
+      before.witnessed
+    }
+}
+
+// Only a world that's new, or was stale, starts without one.
+pub spec fn keeps_last_reset(before: Listing?, after: Listing?, uptime: Duration) -> Bool {
+  listing = after else return false
+  earlier = before else return listing.witnessed is none
+  carries_over(earlier, listing) or is_stale(earlier, uptime) and listing.witnessed is none
+}
+
 // ## The whole list
 
 // Whether no world but the one at `host`, if that's given, has been listed, changed or withdrawn,
@@ -105,12 +124,27 @@ pub spec fn changes_only(
   }
 }
 
+// Whether a world has kept its standing for each live search.
+pub spec fn keeps_standing(
+  before: Directory,
+  after: Directory,
+  address: Endpoint,
+  uptime: Duration,
+) -> Bool {
+  every began: Duration {
+    if before.standings.is_settled(began) and began <= uptime <= began + 1h {
+      after.standing_of(address, began) == before.standing_of(address, began)
+    }
+  }
+}
+
 // Whether each world that isn't stale is still listed, in the same place for every live search.
 pub spec fn keeps_places(before: Directory, after: Directory, uptime: Duration) -> Bool {
-  every address: Endpoint {
+  after.standings.next_due() >= before.standings.next_due() and every address: Endpoint {
     if before.listing_at(address) is some(was) and not is_stale(was, uptime) {
       after.listing_at(address) is some(listing)
         and ranks_alike(was, listing, uptime)
+        and keeps_standing(before, after, address, uptime)
         and (listing.latest == was.latest or listing.latest.heard.uptime == uptime)
     }
   }
@@ -171,6 +205,7 @@ pub spec fn is_applied(
       and is_announced(after, announcement.world, listing.resets, stamp)
       and are_upcoming(listing.resets, announcement.resets, calendar)
       and is_judged_fairly(before, after, uptime)
+      and keeps_last_reset(before, after, uptime)
       and reply == :accepted(listing.resets.next(calendar), listing.demotions.covers(uptime + 1us))
     :withdraw => reply == :withdrawn
       and is_remembered(old_list, new_list, host, stamp)
@@ -179,14 +214,19 @@ pub spec fn is_applied(
   }
 }
 
-// Whether these give the next reset of the schedule that was announced, in its own zone: now, and
+// Whether these give the resets of the schedule that was announced, in its own zone: now, and
 // whatever the calendar shows afterward, since it can be set back or forward.
 pub spec fn are_upcoming(resets: Upcoming, announced: ZonedSchedule?, now: Moment) -> Bool {
   ZonedSchedule { schedule, zone_name } = announced else return resets == Upcoming {}
   clocks = tzdata.load(zone_name) else return false
-  resets.first == schedule.next_from(clocks, now) and every calendar: Moment {
-    if schedule.is_ordinary(clocks, now) {
-      resets.next(calendar) == schedule.next_from(clocks, calendar)
+  resets.since == now
+    and resets.first == schedule.next_from(clocks, now)
+    and every calendar: Moment {
+      if schedule.is_ordinary(clocks, now) {
+        resets.next(calendar) == schedule.next_from(clocks, calendar)
+          and if schedule.runs_in_order(clocks) {
+            resets.last(calendar) == schedule.last_before(clocks, calendar)
+          }
+      }
     }
-  }
 }

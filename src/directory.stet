@@ -42,7 +42,18 @@ pub fn Listing.is_shown(self, uptime: Duration) -> Bool {
 }
 
 pub fn Listing.last_reset(self, calendar: Moment) -> Moment? {
+  // It's the later of the schedule's last reset, and the one that was witnessed if that has passed.
+  spec scheduled = @resets.last(calendar)
+  claim result == scheduled or result == @witnessed and result is some(reset) and reset < calendar
+  claim if scheduled is some(reset) { result is some(last) and reset <= last }
+  claim if @witnessed is some(reset) and reset < calendar { result is some(last) and reset <= last }
+
   latest_passed(@resets.last(calendar), @witnessed, calendar)
+}
+
+// What a world would be ranked by if a snapshot were taken.
+pub spec fn Listing.standing(self, calendar: Moment) -> Standing {
+  Standing(@world.population, @last_reset(calendar))
 }
 
 // A reset that was witnessed can be ahead again, if the calendar has been set back.
@@ -76,7 +87,7 @@ pub type Directory {
   next_serial: u64 = 0,
   pub readonly quotas: Quotas,
 }
-  claim is_in_order(@listings)
+  claim is_in_order(@listings) and @standings.size() == @listings.size
   claim every listing in @listings { listing.serial < @next_serial }
   claim every at, listing in @listings { @positions.get(listing.address) == at }
   claim every address, at in @positions { at < @listings.size and @listings[at].address == address }
@@ -108,7 +119,7 @@ pub spec fn Directory.latest_from(self, address: Endpoint) -> Stamp? {
 
 // What a search that began at `began` ranks a world by.
 pub spec fn Directory.standing_of(self, address: Endpoint, began: Duration) -> Standing? {
-  @standings.as_of(began).standing(try @positions.get(address))
+  @standings.at(try @positions.get(address), began)
 }
 
 // How much of each quota is used.
@@ -151,6 +162,17 @@ pub spec fn keeps_ranks(before: [Listing], after: [Listing], uptime: Duration) -
   }
 }
 
+// Whether the snapshots are the same, for each world that's in both lists.
+spec fn keeps_standings(before: Directory, after: Directory) -> Bool {
+  after.standings.next_due() == before.standings.next_due() and every address: Endpoint {
+    if before.listing_at(address) is not none and after.listing_at(address) is not none {
+      every began: Duration {
+        after.standing_of(address, began) == before.standing_of(address, began)
+      }
+    }
+  }
+}
+
 // Whether all the worlds but the one at `address` are as they were.
 pub spec fn spares_others(before: [Listing], after: [Listing], address: Endpoint) -> Bool {
   before.size <= after.size and every at, listing in after {
@@ -189,8 +211,17 @@ pub fn Directory.announce(
   claim if succeeds {
     changes.is_announced(@listing_at(address), old world, resets, stamp)
       and changes.is_judged_fairly(before, @listing_at(address), stamp.heard.uptime)
+      and changes.keeps_last_reset(before, @listing_at(address), stamp.heard.uptime)
       and @listing_at(address) is some(listing)
       and result == listing.demotions.covers(stamp.heard.uptime + 1us)
+  }
+
+  // No standing changes, and a new world has its first one in every search that's under way.
+  claim keeps_standings(old self, self)
+  claim if before is none and @listing_at(address) is some(listing) {
+    every began: Duration {
+      @standing_of(address, began) == listing.standing(stamp.heard.calendar)
+    }
   }
 
   claim (fails :overtaken) == changes.is_overtaken((old self).latest_from(address), stamp)
@@ -237,7 +268,9 @@ pub fn Directory.announce(
 fn Listing.update(edit self, take world: World, resets: Upcoming, stamp: Stamp) fails Rejection {
   claim @address == old @address and ranks_alike(old self, self, stamp.heard.uptime)
   claim if succeeds {
-    changes.is_announced(self, old world, resets, stamp) and @is_measured()
+    changes.is_announced(self, old world, resets, stamp)
+      and @is_measured()
+      and changes.carries_over(old self, self)
   }
 
   claim if succeeds and is_real_uptime(stamp.heard.uptime) { changes.is_judged(old self, self) }
@@ -277,6 +310,8 @@ pub fn Directory.withdraw(edit self, address: Endpoint, stamp: Stamp) fails Reje
     if other != address or fails { @withdrawals.get(other) == (old @withdrawals).get(other) }
   }
 
+  claim keeps_standings(old self, self)
+
   spec before = (old self).listing_at(address)
   claim if changes.is_overtaken((old self).latest_from(address), stamp) {
     fails :overtaken
@@ -311,18 +346,43 @@ fn Directory.withdraw_unlisted(edit self, address: Endpoint, stamp: Stamp) fails
 
 // Records every world's standing, for the searches that begin in the next minute.
 pub fn Directory.take_snapshot(edit self, now: Now) {
-  var zones = Zones()
-  standings = @listings.map(listing => {
-    scheduled = zones.last_reset(listing.resets, now.calendar)
-    Standing(listing.world.population, latest_passed(scheduled, listing.witnessed, now.calendar))
-  })
+  proved require now.uptime >= @standings.next_due()
 
-  @standings.record(standings, now.uptime)
+  claim identical(self, Directory { ..old self, standings: @standings })
+  claim changes.keeps_places(old self, self, now.uptime)
+  claim @standings.next_due() == now.uptime + 1m
+  claim every began: Duration {
+    if now.uptime <= began < now.uptime + 1m {
+      every listing in @listings {
+        @standing_of(listing.address, began) == listing.standing(now.calendar)
+      }
+    }
+  }
+
+  @standings.record(standings_of(@listings, now.calendar), now.uptime)
+}
+
+fn standings_of(listings: [Listing], calendar: Moment) -> List<Standing> {
+  claim result.size == listings.size
+  claim every at, listing in listings { result[at] == listing.standing(calendar) }
+
+  var zones = Zones(), standings = List<Standing>()
+  standings.reserve(listings.size)
+  for at, listing in listings {
+    invariant standings.size == at
+      and every i in 0..at { standings[i] == listings[i].standing(calendar) }
+
+    last_reset =
+      latest_passed(zones.last_reset(listing.resets, calendar), listing.witnessed, calendar)
+    standings.push(Standing(listing.world.population, last_reset))
+  }
+
+  standings
 }
 
 // Drops the listings and the withdrawals whose hosts have been silent for long enough.
 pub fn Directory.forget_silent(edit self, uptime: Duration) {
-  claim keeps_ranks(old @listings, @listings, uptime)
+  claim keeps_ranks(old @listings, @listings, uptime) and keeps_standings(old self, self)
   claim every listing in old @listings {
     if listing.is_shown(uptime) { @listings.has(listing) }
   }
@@ -345,11 +405,7 @@ pub fn Directory.forget_silent(edit self, uptime: Duration) {
     return
   }
 
-  @listings.retain(listing => listing.is_needed(uptime))
-  if @listings.size < @positions.size {
-    @standings.keep_only(@listings.map(listing => @positions[listing.address]))
-  }
-
+  drop_stale(edit @listings, edit @standings, @positions, uptime)
   @withdrawals.retain((_, stamp) => stamp.still_counts(uptime))
   @positions.clear()
   @site_counts.clear()
@@ -365,4 +421,36 @@ pub fn Directory.forget_silent(edit self, uptime: Duration) {
     @positions[listing.address] = at
     @site_counts.increment(site_of(listing.address.address))
   }
+}
+
+// `positions` says where each listing was beforehand.
+fn drop_stale(
+  edit listings: List<Listing>,
+  edit standings: Standings,
+  positions: Map<Endpoint, Size>,
+  uptime: Duration,
+) {
+  proved require standings.size() == listings.size
+  proved require every at, listing in listings { positions.get(listing.address) == at }
+
+  claim identical(listings, (old listings).filter(listing => listing.is_needed(uptime)))
+  claim every site: Addr { worlds_at(listings, site) <= worlds_at(old listings, site) }
+  claim standings.size() == listings.size and standings.next_due() == (old standings).next_due()
+  claim every at, listing in listings {
+    positions.get(listing.address) is some(was)
+      and every began: Duration { standings.at(at, began) == (old standings).at(was, began) }
+  }
+
+  if listings.all(listing => listing.is_needed(uptime)) { return }
+  listings.retain(listing => listing.is_needed(uptime))
+  var kept = List<Size>()
+  for at, listing in listings {
+    invariant kept.size == at and every i in 0..at {
+      positions.get(listings[i].address) == kept[i] and kept[i] < standings.size()
+    }
+
+    kept.push(positions[listing.address])
+  }
+
+  standings.keep_only(kept)
 }

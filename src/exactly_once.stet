@@ -8,7 +8,7 @@ import ./answers
 import ./browser { Browser }
 import ./changes
 import ./now { Now, is_real_uptime }
-import ./paging { Match, Progress, has_demoted_last, is_wanted, place_of, precedes }
+import ./paging { Match, Progress, has_demoted_last, is_in_order, is_wanted, place_of, precedes }
 import ./query { Query }
 import ./seals { Marker }
 import ./wire { Search }
@@ -42,7 +42,8 @@ pub fn page_through(take browser: Browser, player: Player, history: [Arrival]) -
   // For an hour, the server accepts each marker that it has given.
   claim result.0 != :refused
 
-  claim has_demoted_last(result.1.matches)
+  // The whole search is in the order that was asked for, with the demoted worlds last.
+  claim is_in_order(result.1.matches) and has_demoted_last(result.1.matches)
 
   var seen = Seen {}
   for Arrival { sender, datagram, now, reaches_player } in history {
@@ -101,8 +102,8 @@ spec fn is_on_track(browser: Browser, player: Player, seen: Seen) -> Bool {
   marker = seen.marker else return seen.matches.is_empty()
   Progress { began, from } = marker.progress
   count = times_in(seen.matches, player.watched)
-  is_in_order = has_demoted_last(seen.matches)
-    and (from.is_demoted or every found in seen.matches { not found.place.is_demoted })
+  is_orderly = is_in_order(seen.matches)
+    and every found in seen.matches { precedes(found.place, from) }
 
   // Once the world has matched, it's too fresh to be forgotten before the search expires. It has
   // appeared just if the marker has passed its place.
@@ -117,7 +118,8 @@ spec fn is_on_track(browser: Browser, player: Player, seen: Seen) -> Bool {
 
   began == player.began
     and browser.sealer.accepts_marker(marker, player.terms)
-    and is_in_order
+    and browser.directory.standings.is_settled(began)
+    and is_orderly
     and (is_tracked or count == 0 and not seen.kept_matching)
 }
 
@@ -145,9 +147,10 @@ fn Seen.turn_page(
 ) {
   proved require is_on_track(browser, player, self)
   proved require player.began == now.uptime or @marker is not none and player.began <= now.uptime
+  proved require browser.directory.standings.is_settled(player.began)
   proved require answers.is_page(browser, player.search(@marker), now, matches, marker)
 
-  claim @marker == marker and has_demoted_last(@matches) and times_in(@matches, player.watched) <= 1
+  claim @marker == marker and is_in_order(@matches) and times_in(@matches, player.watched) <= 1
   claim if marker is not none { is_on_track(browser, player, self) }
   claim if marker is none and @kept_matching { times_in(@matches, player.watched) == 1 }
 

@@ -30,6 +30,13 @@ claim before Browser.answer(_, sender, datagram, _) {
   last Udp.receive returned :ok(size, peer) and peer.endpoint() == sender and datagram.size == size
 }
 
+// A snapshot is taken before each answer if one is due, and in no other way.
+claim before Browser.answer(_, _, _, now) {
+  last Browser.keep_time(_, time) returned _ and time == now
+}
+
+claim never uses Directory.take_snapshot except [Browser.keep_time]
+
 // The key is random, and the list and the allowances change only by the way that checks cookies.
 claim before Sealer.new(key) { last Random.bytes returned bytes and key[..] == bytes }
 claim never uses Browser.handle except [Browser.answer]

@@ -83,6 +83,57 @@ pub spec fn has_demoted_last(matches: [Match]) -> Bool {
   }
 }
 
+pub spec fn is_in_order(matches: [Match]) -> Bool {
+  every j in 0..matches.size {
+    every i in 0..j { precedes(matches[i].place, matches[j].place) }
+  }
+}
+
+// Whether these are the wanted worlds from the page's start up to `next`, each once, and in order.
+spec fn holds_span(
+  matches: [Match],
+  next: Place?,
+  directory: Directory,
+  query: Query,
+  progress: Progress,
+  now: Now,
+) -> Bool {
+  Progress { began, from } = progress
+  is_complete = every listing in directory.listings {
+    is_due = is_wanted(listing, query, now)
+      and spans(from, next, place_of(directory, listing, query.order, began))
+    matches.count(found => found.address == listing.address) == if is_due { 1 } else { 0 }
+  }
+
+  is_truthful = every found in matches {
+    spans(from, next, found.place) and any listing in directory.listings {
+      is_wanted(listing, query, now)
+        and describes(found, listing, place_of(directory, listing, query.order, began), now)
+    }
+  }
+
+  is_complete and is_truthful and is_in_order(matches)
+}
+
+// Whether a page holds its span and fits, and the search moves forward.
+spec fn is_right(
+  page: Page,
+  directory: Directory,
+  query: Query,
+  progress: Progress,
+  budget: Budget,
+  now: Now,
+) -> Bool {
+  holds_span(page.matches, page.next, directory, query, progress, now)
+    and page.matches.sum(found => wire.match_size(found)) <= budget.bytes
+    and if page.next is some(next) {
+      not precedes(next, progress.from)
+        and if budget.work > 0 and budget.bytes >= wire.max_match_size {
+          precedes(progress.from, next)
+        }
+    }
+}
+
 pub fn is_wanted(listing: Listing, query: Query, now: Now) -> Bool {
   claim result
     == (not listing.is_withdrawn
@@ -102,6 +153,12 @@ pub fn is_wanted(listing: Listing, query: Query, now: Now) -> Bool {
 data Verdict { is_wanted: Bool, work: Int, next_reset: Moment? = none, last_reset: Moment? = none }
 
 fn judge(listing: Listing, query: Query, now: Now) -> Verdict {
+  claim result.is_wanted == is_wanted(listing, query, now) and 0 <= result.work <= 4000
+  claim if result.is_wanted {
+    result.next_reset == listing.resets.next(now.calendar)
+      and result.last_reset == listing.last_reset(now.calendar)
+  }
+
   if not listing.is_shown(now.uptime) { return Verdict { is_wanted: false, work: 0 } }
   next_reset = listing.resets.next(now.calendar)
   last_reset = listing.last_reset(now.calendar)
@@ -119,6 +176,8 @@ data Draft { matches: List<Match> = [], bytes_left: Int, work_left: Int }
 
 // Adds the listing if it's wanted. Returns false if there's no room for it.
 fn Draft.offer(edit self, listing: Listing, place: Place, query: Query, now: Now) -> Bool {
+  proved require @work_left > 0
+
   Verdict { is_wanted, work, next_reset, last_reset } = judge(listing, query, now)
   @work_left -= work
   if not is_wanted { return true }
@@ -138,26 +197,7 @@ pub fn find_page(
   budget: Budget,
   now: Now,
 ) -> Page {
-  // It holds each wanted world in its span once, and no other.
-  claim every listing in directory.listings {
-    result.matches.count(found => found.address == listing.address)
-      == if is_wanted(listing, query, now)
-          and spans(
-            progress.from,
-            result.next,
-            place_of(directory, listing, query.order, progress.began),
-          ) {
-            1
-          } else {
-            0
-          }
-  }
-
-  claim every found in result.matches {
-    any listing in directory.listings {
-      describes(found, listing, place_of(directory, listing, query.order, progress.began), now)
-    }
-  }
+  claim is_right(result, directory, query, progress, budget, now)
 
   // No result lacks room for the party, or resets before its date.
   claim every found in result.matches {
@@ -172,13 +212,6 @@ pub fn find_page(
   claim has_demoted_last(result.matches)
   claim if result.next is some(next) and not next.is_demoted {
     every found in result.matches { not found.place.is_demoted }
-  }
-
-  // It fits, and the search moves forward.
-  claim result.matches.sum(found => wire.match_size(found)) <= budget.bytes
-  claim if result.next is some(next) { not precedes(next, progress.from) }
-  claim if result.next is some(next) and budget.work > 0 and budget.bytes >= wire.max_match_size {
-    precedes(progress.from, next)
   }
 
   match query.order {
@@ -196,6 +229,10 @@ fn walk_list(
   budget: Budget,
   now: Now,
 ) -> Page {
+  proved require query.order == :first_announced
+
+  claim is_right(result, directory, query, progress, budget, now)
+
   Progress { began, from } = progress
   listings = directory.listings
   var draft = Draft { bytes_left: budget.bytes, work_left: budget.work }
@@ -219,7 +256,18 @@ fn walk_list(
             }
     }
 
-    invariant every found in draft.matches { is_demoted or not found.place.is_demoted }
+    invariant is_in_order(draft.matches) and every found in draft.matches {
+      (is_demoted or not found.place.is_demoted)
+        and not precedes(found.place, from)
+        and (every i in at..listings.size {
+          precedes(found.place, Place { is_demoted, rank: 0, serial: listings[i].serial })
+        })
+        and any listing in listings {
+          is_wanted(listing, query, now)
+            and describes(found, listing, place_of(directory, listing, query.order, began), now)
+        }
+    }
+
     invariant draft.bytes_left >= 0
       and draft.bytes_left + draft.matches.sum(found => wire.match_size(found)) == budget.bytes
     invariant (draft.work_left == budget.work and draft.bytes_left == budget.bytes)
@@ -254,9 +302,23 @@ fn walk_shortlist(
   budget: Budget,
   now: Now,
 ) -> Page {
+  claim is_right(result, directory, query, progress, budget, now)
+
   shortlist = make_shortlist(directory, query, progress, budget, now)
   var draft = Draft { bytes_left: budget.bytes, work_left: budget.work }
-  for Candidate { place, position } in shortlist.candidates {
+  for at, Candidate { place, position } in shortlist.candidates {
+    invariant holds_span(
+      draft.matches,
+      shortlist.candidates.get(at)?.place else shortlist.end,
+      directory,
+      query,
+      progress,
+      now,
+    )
+    invariant draft.bytes_left >= 0
+      and draft.bytes_left + draft.matches.sum(found => wire.match_size(found)) == budget.bytes
+    invariant at > 0 or draft.work_left == budget.work and draft.bytes_left == budget.bytes
+
     if draft.work_left <= 0 or not draft.offer(directory.listings[position], place, query, now) {
       return Page { matches: draft.matches, next: place }
     }

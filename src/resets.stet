@@ -65,6 +65,8 @@ fn Schedule.surely_past(self, today: Date) -> u32 {
     if number < result and @date_of(number) is some(date) { time.days_between(date, today) >= 2 }
   }
 
+  claim result == 0 or @date_of(result - 1) is not none
+
   count = match @repeat {
     :once => 0
     :every_days(days) => (time.days_between(@first, today) - 1) / days
@@ -97,15 +99,33 @@ pub fn Schedule.next_from(self, clocks: Zone, start: Moment) -> Moment? {
 
 // Returns the latest reset before `start`, or none if the first is still to come.
 pub fn Schedule.last_before(self, clocks: Zone, start: Moment) -> Moment? {
+  // It's one of the schedule's resets and has passed, and no later one has.
+  claim if result is some(last) and @is_ordinary(clocks, start) {
+    last < start and any number: u32 { @reset(clocks, number) == last }
+  }
+
+  claim if @is_ordinary(clocks, start) and @runs_in_order(clocks) {
+    every number: u32 {
+      if @reset(clocks, number) is some(reset) and reset < start {
+        result is some(last) and reset <= last
+      }
+    }
+  }
+
   count = @count_past(clocks, start)
   if count == 0 { none } else { @reset(clocks, count - 1) }
 }
 
 // Returns how many resets are before `start`, which is also the number of the next.
 fn Schedule.count_past(self, clocks: Zone, start: Moment) -> u32 {
+  claim @reset(clocks, result) is not some(next) or next >= start
+  claim if @is_ordinary(clocks, start) { @are_over(clocks, result, start) }
+  claim result == 0 or @date_of(result - 1) is not none
+
   var number = @surely_past(time.date(start))
   loop {
     invariant not @is_ordinary(clocks, start) or @are_over(clocks, number, start)
+    invariant number == 0 or @date_of(number - 1) is not none
 
     reset = @reset(clocks, number) else return number
     if reset >= start { return number }
@@ -160,10 +180,15 @@ pub fn Upcoming.last(self, now: Moment) -> Moment? {
 // The zones that one pass over the list has loaded. Loading one takes a hundred times as long as
 // working out a reset.
 pub type Zones { loaded: Map<Text, Zone> = Map() }
+  claim every name, clocks in @loaded {
+    tzdata.load(name) is some(real) and identical(clocks, real)
+  }
 
 pub fn Zones.new() -> Zones { Zones {} }
 
 pub fn Zones.last_reset(edit self, resets: Upcoming, now: Moment) -> Moment? {
+  claim result == resets.last(now)
+
   if not resets.covers(now) and resets.announced is some(announced) {
     clocks = @loaded.get_or_insert_by(announced.zone_name, () => load_listed(announced.zone_name))
     return announced.schedule.last_before(clocks, now)
@@ -188,6 +213,17 @@ spec fn Schedule.lags_under_a_day(self, clocks: Zone) -> Bool {
   every number: u32 {
     if @date_of(number) is some(date) and @reset(clocks, number) is some(reset) {
       reset < date.at(@time) + 24h
+    }
+  }
+}
+
+// What the claims about the last reset assume too. It holds unless a zone leaps by over a day.
+pub spec fn Schedule.runs_in_order(self, clocks: Zone) -> Bool {
+  every a: u32 {
+    every b: u32 {
+      if a <= b and @reset(clocks, a) is some(earlier) and @reset(clocks, b) is some(later) {
+        earlier <= later
+      }
     }
   }
 }

@@ -14,6 +14,40 @@ data Candidate { place: Place, position: Size }
 // The candidates are in order. Every wanted world from the page's start up to `end` is among them.
 data Shortlist { candidates: List<Candidate> = [], end: Place? }
 
+spec fn place_in(directory: Directory, position: Int, order: Order, began: Duration) -> Place? {
+  place_of(directory, try directory.listings.get(position), order, began)
+}
+
+// Whether it's right as far as the worlds before position `done` go.
+spec fn Shortlist.is_right_for(
+  self,
+  done: Int,
+  directory: Directory,
+  query: Query,
+  progress: Progress,
+  now: Now,
+) -> Bool {
+  Progress { began, from } = progress
+  is_in_order = every j in 0..@candidates.size {
+    every i in 0..j { precedes(@candidates[i].place, @candidates[j].place) }
+  }
+
+  is_truthful = every each in @candidates {
+    each.position < done
+      and place_in(directory, each.position, query.order, began) == each.place
+      and spans(from, @end, each.place)
+  }
+
+  is_complete = every position, listing in directory.listings {
+    place = place_of(directory, listing, query.order, began)
+    if position < done and is_wanted(listing, query, now) and spans(from, @end, place) {
+      @candidates.has(Candidate { place, position })
+    }
+  }
+
+  is_in_order and is_truthful and is_complete and (@end is not some(end) or precedes(from, end))
+}
+
 // If it then has more than `size`, it drops the last and ends there.
 fn Shortlist.add(edit self, candidate: Candidate, size: Int) {
   @candidates.insert(@candidates.partition_point(each => each.place < candidate.place), candidate)
@@ -34,6 +68,10 @@ fn guess_end(
   work: Int,
   now: Now,
 ) -> Place? {
+  proved require 0 <= work <= 1 << 58
+
+  claim if result is some(end) { precedes(progress.from, end) }
+
   Progress { began, from } = progress
   listings = directory.listings
   ranking = directory.standings.as_of(began)
@@ -66,6 +104,16 @@ fn turn_of(listings: [Listing], place: Place) -> (u64, Int) {
 // Returns the positions of the worlds that could be from the start up to `end`. It's quick, since
 // it doesn't read their listings, but so it can't tell which are demoted.
 fn within_reach(directory: Directory, order: Order, progress: Progress, end: Place?) -> List<Size> {
+  claim every j in 0..result.size {
+    result[j] < directory.listings.size and every i in 0..j { result[i] < result[j] }
+  }
+
+  claim every position, listing in directory.listings {
+    if spans(progress.from, end, place_of(directory, listing, order, progress.began)) {
+      result.has(position)
+    }
+  }
+
   Progress { began, from } = progress
   listings = directory.listings
   ranking = directory.standings.as_of(began)
@@ -93,6 +141,8 @@ fn make_shortlist(
   budget: Budget,
   now: Now,
 ) -> Shortlist {
+  claim result.is_right_for(directory.listings.size, directory, query, progress, now)
+
   Progress { began, from } = progress
   listings = directory.listings
   ranking = directory.standings.as_of(began)
@@ -102,7 +152,17 @@ fn make_shortlist(
   var work_left = 2 * budget.work
   var shortlist = Shortlist { end: guess_end(directory, query, progress, work_left * 7 / 8, now) }
   positions = within_reach(directory, query.order, progress, shortlist.end)
+  spec reach = shortlist.end
   for at, position in positions {
+    invariant shortlist.is_right_for(
+      positions.get(at) else listings.size,
+      directory,
+      query,
+      progress,
+      now,
+    )
+    invariant reach is not some(limit) or shortlist.end is some(end) and not precedes(limit, end)
+
     // The listings are scattered, and waiting for each would take most of the time.
     if positions.get(at + 16) is some(later) { listings.prefetch(later) }
     if positions.get(at + 8) is some(soon) { listings[soon].world.mods.ids.prefetch(0) }
