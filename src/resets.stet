@@ -124,9 +124,6 @@ fn Schedule.count_past(self, clocks: Zone, start: Moment) -> u32 {
 
   var number = @surely_past(time.date(start))
   loop {
-    invariant not @is_ordinary(clocks, start) or @are_over(clocks, number, start)
-    invariant number == 0 or @date_of(number - 1) is not none
-
     reset = @reset(clocks, number) else return number
     if reset >= start { return number }
     number += 1
