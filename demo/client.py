@@ -3,6 +3,7 @@
 import argparse
 import collections
 import datetime
+import itertools
 import os
 import socket
 import struct
@@ -104,6 +105,22 @@ def find_page(sock, marker, party, until=0, seasons=SEASONS, required=(), banned
     return worlds, marker
 
 
+def find(sock, **wishes):
+    """Yields every match, and only asks for a page when it's needed."""
+    marker = b""
+    while True:
+        worlds, marker = find_page(sock, marker, **wishes)
+        yield from worlds
+        if not marker:
+            return
+
+
+def seconds_at(text):
+    """Reads a date, or a date and time, which is in UTC unless it has an offset."""
+    moment = datetime.datetime.fromisoformat(text)
+    return max(0, int(moment.replace(tzinfo=moment.tzinfo or datetime.timezone.utc).timestamp()))
+
+
 def describe_reset(seconds, verb="resets"):
     if seconds == 0:
         return f"never {verb}"
@@ -129,6 +146,11 @@ def main():
     player.add_argument("--days", type=int, default=0, help="how long the world has to last")
     player.add_argument("--seasons", choices=SEASONS, nargs="+", default=SEASONS)
     player.add_argument("--mods", type=int, nargs="*", default=[])
+    player.add_argument("--order", choices=ORDERS, default="announced")
+    player.add_argument("--least", type=int, default=0, help="how many players a world needs")
+    player.add_argument("--since", type=seconds_at, default=0,
+                        help="the date and time in UTC since which it has to have been reset")
+    player.add_argument("--limit", type=int, help="stop after this many worlds")
     args = parser.parse_args()
 
     name, _, port = args.server.rpartition(":")
@@ -144,16 +166,14 @@ def main():
         return
 
     sock.connect(server)
-    until, marker = int(time.time()) + 86400 * args.days, b""
-    while True:
-        worlds, marker = find_page(sock, marker, args.party, until, args.seasons, args.mods)
-        for world in worlds:
-            print(f"{world.name}: {world.address} port {world.port},",
-                  f"{world.population}/{world.capacity}, {world.season}, mods {list(world.mods)},",
-                  describe_reset(world.last_reset, "was reset") + ",",
-                  describe_reset(world.next_reset) + (", demoted" if world.demoted else ""))
-        if not marker:
-            return
+    worlds = find(sock, party=args.party, until=int(time.time()) + 86400 * args.days,
+                  seasons=args.seasons, required=args.mods, order=args.order, least=args.least,
+                  since=args.since)
+    for world in itertools.islice(worlds, args.limit):
+        print(f"{world.name}: {world.address} port {world.port},",
+              f"{world.population}/{world.capacity}, {world.season}, mods {list(world.mods)},",
+              describe_reset(world.last_reset, "was reset") + ",",
+              describe_reset(world.next_reset) + (", demoted" if world.demoted else ""))
 
 
 if __name__ == "__main__":
