@@ -4,6 +4,7 @@ import collections
 import datetime
 import os
 import pathlib
+import random
 import socket
 import subprocess
 import sys
@@ -15,10 +16,24 @@ import client
 
 SITES, WORLDS_PER_SITE = 200, 500
 SERVER = ("127.0.0.1", int(os.environ["PORT"]))
-WEEKLY = client.every(7, datetime.datetime(1971, 1, 7, 19), "Europe/Stockholm")
-LARGEST = client.announcement("å" * 32, 10, 100, mods=range(255), schedule=WEEKLY)
-USUAL = client.announcement("Norrland", 10, 100, mods=[1, 2], schedule=WEEKLY)
-BATCH = [LARGEST] + [USUAL] * 49
+WORLDS, BATCH = SITES * WORLDS_PER_SITE, 50
+FIRST_RESET = datetime.datetime(2020, 1, 1, tzinfo=datetime.timezone.utc)
+
+
+def population_of(number):
+    return 90 if number == WORLDS - 1 else 10 if number < WORLDS_PER_SITE else number * 7 % 51
+
+
+def reset_of(number):
+    """Each world was last reset a minute after the one that was announced before it."""
+    return FIRST_RESET + datetime.timedelta(minutes=number)
+
+
+def announcement(number, population):
+    """The first in each batch is as large as a world can be."""
+    name, mods = ("å" * 32, range(255)) if number % BATCH == 0 else ("Norrland", [1, 2])
+    schedule = client.every(65535, reset_of(number), "UTC")
+    return client.announcement(name, population, 100, mods=mods, schedule=schedule)
 
 
 def socket_at(site):
@@ -36,11 +51,12 @@ def refusal_for_new_world(site):
         return refusal.args[0]
 
 
-def announce_batch(sockets):
+def announce_batch(sockets, first):
     """The hosts all send before any of them waits, which is several times as fast."""
     cookies = [bytes(8)] * len(sockets)
+    bodies = [announcement(n, population_of(n)) for n in range(first, first + BATCH)]
     for expected in client.CHALLENGE, client.ACCEPTED:
-        for sock, cookie, body in zip(sockets, cookies, BATCH):
+        for sock, cookie, body in zip(sockets, cookies, bodies):
             sock.send(b"SWB1\x01...." + cookie + body)
         replies = [sock.recv(2000) for sock in sockets]
         assert all(reply[4] == expected for reply in replies)
@@ -52,8 +68,8 @@ def fill():
     addresses = []
     for site in range(SITES):
         sockets = [socket_at(site) for _ in range(WORLDS_PER_SITE)]
-        for start in range(0, WORLDS_PER_SITE, len(BATCH)):
-            announce_batch(sockets[start:start + len(BATCH)])
+        for start in range(0, WORLDS_PER_SITE, BATCH):
+            announce_batch(sockets[start:start + BATCH], len(addresses) + start)
         addresses += [sock.getsockname() for sock in sockets]
         if site == 0:
             assert refusal_for_new_world(0) == 7
@@ -76,11 +92,43 @@ def search(between_pages=lambda: None, **wishes):
     return found
 
 
+def check_orders(addresses, first_site):
+    liveliest = sorted(range(WORLDS), key=lambda number: -population_of(number))
+    freshest = range(WORLDS)[::-1]
+
+    def check_first_page(numbers, **wishes):
+        worlds, _ = client.find_page(socket_at(SITES), b"", **wishes)
+        found = [(world.address, world.port) for world in worlds]
+        assert found and found == [addresses[number] for number in numbers[:len(found)]]
+
+    # In the first two, nearly half of the list comes before the first match.
+    check_first_page(range(49_000, WORLDS), party=1,
+                     since=int(reset_of(49_000).timestamp()))
+    check_first_page([n for n in liveliest if population_of(n) <= 26], party=74, order="liveliest")
+    check_first_page(liveliest, party=1, order="liveliest")
+    check_first_page(freshest, party=1, order="freshest")
+
+    def change_one():
+        number = random.randrange(WORLDS_PER_SITE)
+        client.announce(first_site[number], announcement(number, random.randrange(21)))
+
+    assert search(change_one, order="liveliest") == [addresses[number] for number in liveliest]
+    assert search(order="freshest") == addresses[::-1]
+
+    demo = [sys.executable, client.__file__, "%s:%d" % SERVER, "find", "4", "--order", "liveliest"]
+    lines = subprocess.check_output(demo + ["--limit", "100"]).splitlines()
+    assert len(lines) == 100 and b"90/100" in lines[0] and b"was reset 2020-03-10 10:39" in lines[0]
+    lines = subprocess.check_output(demo + ["--least", "48", "--since", "2020-03-10T10:00"])
+    assert len(lines.splitlines()) == sum(population_of(n) >= 48 for n in range(WORLDS)[-40:])
+
+
 def check(server):
     assert server.stdout.readline().startswith(b"listening on")
     started = time.monotonic()
     addresses, first_site = fill()
     print(f"announced {len(addresses)} worlds, {time.monotonic() - started:.2f} s")
+
+    check_orders(addresses, first_site)
 
     def demote_one():
         if first_site:
@@ -98,8 +146,9 @@ def check(server):
     assert search() == found[WORLDS_PER_SITE:] + found[:WORLDS_PER_SITE]
 
     # Costly queries, which have to look at every world's mods and match none.
-    assert search(required=[1], banned=[2, *range(1000, 1254)]) == []
-    assert search(required=range(85), banned=range(254, 509)) == []  # It has all 340 ids.
+    for order in client.ORDERS:
+        assert search(order=order, required=[1], banned=[2, *range(1000, 1254)]) == []
+        assert search(order=order, required=range(85), banned=range(254, 509)) == []  # All 340 ids.
 
     server.terminate()
     assert server.wait(10) == 0
