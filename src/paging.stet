@@ -42,10 +42,12 @@ pub data Page { matches: List<Match>, next: Place? }
 // over half of a full list.
 pub data Budget { bytes: Size, work: Size = 60_000 }
 
-// What it takes, in those units, to work a listing's resets out again, and to look a mod up in a
-// query that names many.
+// What it takes, in those units, to work a listing's resets out again, to fetch its mods from
+// memory, and to look one up in a query that names more than a few.
 const reset_work = 3000
+const fetch_work = 2
 const slow_mod_work = 3
+const few_mods = 16
 
 pub spec fn place_of(list: Directory, listing: Listing, order: Order, began: Duration) -> Place {
   rank = list.standing_of(listing.address, began)?.rank(order) else 0
@@ -167,7 +169,11 @@ fn judge(listing: Listing, query: Query, now: Now) -> Verdict {
     return Verdict { is_wanted: false, work }
   }
 
-  work += listing.world.mods.ids.size * if query.names_many_mods() { slow_mod_work } else { 1 }
+  mods = listing.world.mods.ids.size
+  if mods > 0 {
+    work += fetch_work + mods * if query.mod_count() > few_mods { slow_mod_work } else { 1 }
+  }
+
   Verdict { is_wanted: query.accepts_mods(listing.world.mods), work, next_reset, last_reset }
 }
 

@@ -66,12 +66,13 @@ pub fn Query.accepts_mods(self, installed: Mods) -> Bool {
     and installed.ids.all(id => @other_mods.allows(id) or @required_mods.has(id))
 }
 
-pub fn Query.names_many_mods(self) -> Bool {
+// How many mods its two lists name.
+pub fn Query.mod_count(self) -> Int {
   others = match @other_mods {
     :anything_but(mods) | :nothing_but(mods) => mods.ids.size
   }
 
-  @required_mods.ids.size + others > 16
+  @required_mods.ids.size + others
 }
 
 fn OtherMods.allows(self, id: u32) -> Bool {

@@ -88,7 +88,7 @@ fn guess_end(
   var matches = 0, work_left = work
   for Candidate { place, position } in sample {
     verdict = judge(listings[position], query, now)
-    work_left -= verdict.work * sample_step
+    work_left -= (1 + verdict.work) * sample_step
     if matches == enough_matches or work_left < 0 { return place }
     if verdict.is_wanted { matches += 1 }
   }
@@ -148,9 +148,10 @@ fn make_shortlist(
   ranking = directory.standings.as_of(began)
   size = 1 + budget.bytes / wire.min_match_size
 
-  // These pages may take longer than those in list order. The guess leaves some work to spare.
+  // These pages may take longer than those in list order. Only the guess counts the listings
+  // themselves, which leaves some work to spare in case it's wrong.
   var work_left = 2 * budget.work
-  var shortlist = Shortlist { end: guess_end(directory, query, progress, work_left * 7 / 8, now) }
+  var shortlist = Shortlist { end: guess_end(directory, query, progress, work_left, now) }
   positions = within_reach(directory, query.order, progress, shortlist.end)
   spec reach = shortlist.end
   for at, position in positions {
@@ -165,7 +166,9 @@ fn make_shortlist(
 
     // The listings are scattered, and waiting for each would take most of the time.
     if positions.get(at + 16) is some(later) { listings.prefetch(later) }
-    if positions.get(at + 8) is some(soon) { listings[soon].world.mods.ids.prefetch(0) }
+    if query.mod_count() > 0 and positions.get(at + 8) is some(soon) {
+      listings[soon].world.mods.ids.prefetch(0)
+    }
 
     place = place_at(listings[position], ranking.standing(position).rank(query.order), began)
     if place < from or shortlist.end is some(end) and place >= end { continue }
