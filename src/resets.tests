@@ -130,6 +130,17 @@ test "no zone is as much as a day behind UTC" {
   }
 }
 
+// The proof that no later reset has passed assumes that a schedule's resets never run backward.
+test "no zone leaps forward by more than a day" {
+  start = moment("1970-12-31T00:00:00Z")
+  for name in tzdata.names() {
+    clocks = zone_named(name)
+    offsets =
+      List.filled_by(4 * 70, quarter => clocks.offset_at(start + 24h * 91 * quarter).seconds)
+    for at in 1..offsets.size { expect Int(offsets[at]) - offsets[at - 1] <= 86_400 }
+  }
+}
+
 fn upcoming_in_stockholm(resets: Schedule, now: Moment) -> Upcoming {
   zoned = ZonedSchedule { schedule: resets, zone_name: "Europe/Stockholm" }
   zoned.upcoming(now) else panic("no such zone")
