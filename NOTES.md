@@ -1,7 +1,8 @@
 # Notes
 
 ## Open questions about the spec
-None.
+- **Should one list be able to ban 340 mods?** The ticket's case 7 has a query that bans 340, but a list's count is a u8, and the ticket doesn't change that. So one list still holds 255, and the limit of 340 is for the two lists together, as 353 was.
+- **Which comes first, a quick page or a full first page?** They clash when the best-ranked worlds are ruled out only by their mods, which are slow to look up, and the limit of 2 ms wins. If they have two mods each, a page can pass over about 24,000 of them, or 12,000 in order 0, and fewer if they have more or the query names over 16. Beyond that the first page is short or empty, even if most worlds match, and the best matches come on the next ones.
 
 ## Rules that must always hold
 1. In every order, a world that keeps matching appears exactly once as I page through, even while others come and go, however populations and resets change, and even if it's demoted or forgiven meanwhile.
