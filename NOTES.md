@@ -1,8 +1,7 @@
 # Notes
 
 ## Open questions about the spec
-- **Should one list be able to ban 340 mods?** The ticket's case 7 has a query that bans 340, but a list's count is a u8, and the ticket doesn't change that. So one list still holds 255, and the limit of 340 is for the two lists together, as 353 was.
-- **Which comes first, a quick page or a full first page?** They clash when the best-ranked worlds are ruled out only by their mods, which are slow to look up, and the limit of 2 ms wins. If they have two mods each, a page can pass over about 24,000 of them, or 12,000 in order 0, and fewer if they have more or the query names over 16. Beyond that the first page is short or empty, even if most worlds match, and the best matches come on the next ones.
+- **What should a player get when a description doesn't fit in the reply?** The largest world now needs a reply of 1,372 bytes, but queries stay as they are, so one may have only 1,200. Sending it whole would break rule 4, and skipping the world or stopping at it would break rule 1. So the world gets a page of its own, and if that's still too large, its description is cut to fit, between characters. Nothing marks the cut. It only happens to a world with over 212 mods, and never to a query of 1,372 bytes or more. Raising the least padding to that would end it, but would refuse queries that work today.
 
 ## Rules that must always hold
 1. In every order, a world that keeps matching appears exactly once as I page through, even while others come and go, however populations and resets change, and even if it's demoted or forgiven meanwhile.
@@ -16,6 +15,8 @@
 9. For three minutes after a withdrawal that was remembered, no older announcement lists my world.
 10. Worlds come in the order that I asked for, with the demoted ones last.
 11. I'm never shown a world with fewer players than I asked for, or one that hasn't been reset since my date.
+12. The description that I'm shown comes from that world's latest accepted announcement.
+13. I'm never shown a description that isn't valid text, or that could garble my screen.
 
 ## Other rules
 - Preferences filter: a world that misses one isn't shown.

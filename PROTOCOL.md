@@ -73,7 +73,7 @@ A world has a **grace** from five minutes before a scheduled reset until ten min
 
 ### Query (kind 3)
 
-Pad it to between 1,200 and 1,472 bytes. The larger it is, the more matches fit in the reply. Its two lists of mods may have 340 ids between them, which leaves room for a marker.
+Pad it to between 1,200 and 1,472 bytes. The larger it is, the more matches fit in the reply. A list of mods holds 255 ids, and its two lists may have 340 between them, which leaves room for a marker.
 
 | Field | Type | |
 |-|-|-|

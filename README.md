@@ -52,6 +52,7 @@ Every world has a serial number, and the server remembers when it was demoted. A
 - A host can climb orders 1 and 2 by lying about its population or its resets. A first population is believed, so is one that rises slowly, and so is any date of a reset.
 - Anyone who can receive at their address may host, without an account. So a demoted host can start afresh on another port, at the back of the honest worlds, and anyone with 200 addresses can fill the list.
 - Each site's queries are limited, but there's no limit for the whole server, and a flood from many sites can crowd out hosts' datagrams. Only a real address can make the server search, so block those at the firewall.
+- A quick page comes before a full first page. If the best-ranked worlds are ruled out only by their mods, and have two each, a page can pass over about 24,000 of them, or 12,000 in order 0. It's fewer if they have more mods, or the query names over 16. Beyond that the first page is short or empty, even if most worlds match, and the best matches come on the next ones.
 
 ## What's proved
 
@@ -88,7 +89,7 @@ No index, conversion or sum in the server's own code can fail, apart from adding
 - That main hands `Browser` the bytes that arrived, the right times and the quotas from its flags, and sends each reply. Restarts and shutdown are tested too.
 - That a cookie expires, that a seal covers every bit of its marker, and that stale listings and withdrawals are swept away in time to free their share of the quotas.
 - That serial numbers, which give order 0 and break ties in the others, follow the worlds' first accepted announcements.
-- That the work for one page is limited, that a first page isn't empty when most worlds match (NOTES.md has an exception), and that no more than 61 snapshots are kept.
+- That the work for one page is limited, that a first page isn't empty when most worlds match (but for the limit above), and that no more than 61 snapshots are kept.
 - That no zone in the tz database is a day behind UTC or leaps by more, going by four days of each year from 1971 to 2040.
 
 Beside the proofs, reset dates are compared with a walk through the calendar, jumps and graces with a model that keeps every announcement, and whole searches in every order, with their last resets, with a model that does too. test/full_list.py pages through 100,000 worlds in every order on the built server.
