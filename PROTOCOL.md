@@ -31,6 +31,7 @@ A world is known by the address and port that it announces from, and players are
 | cookie | u64 | from the latest challenge, or 0 at first |
 | sequence | u64 | higher in each new request, so that a late one can be told apart. The time in milliseconds will do, raised to one more than the last if it isn't higher |
 | name | text | 1 to 64 bytes, with no control characters or direction marks |
+| description | text | 0 to 200 bytes, with none of those either. It replaces the last, so an empty one clears it |
 | population | u16 | may be over the capacity |
 | capacity | u16 | |
 | season | u8 | 0 spring, 1 summer, 2 autumn, 3 winter |
@@ -103,6 +104,7 @@ Pad it to between 1,200 and 1,472 bytes. The larger it is, the more matches fit 
 | address | 4 or 16 bytes | |
 | port | u16 | |
 | name | text | |
+| description | text | |
 | population | u16 | |
 | capacity | u16 | |
 | season | u8 | |

@@ -22,9 +22,12 @@ fn Rig.send(edit self, sender: Endpoint, datagram: [u8]) -> Answer {
 
 fn Rig.cookie(self, host: Endpoint) -> u64 { @browser.sealer.cookie(host, @uptime) }
 
+fn Rig.try_announce(edit self, host: Endpoint, announcement: Announcement) -> Answer {
+  @send(host, Announcement { ..announcement, cookie: @cookie(host) }.bytes())
+}
+
 fn Rig.announce(edit self, host: Endpoint, announcement: Announcement) {
-  expect @send(host, Announcement { ..announcement, cookie: @cookie(host) }.bytes())
-    is :accepted(..)
+  expect @try_announce(host, announcement) is :accepted(..)
 }
 
 fn Rig.ask_from(edit self, player: Endpoint, wish: Wish) -> Answer {
@@ -63,7 +66,7 @@ test "every size of padding gets a page that fits, and is nearly full" {
   }
 
   for padded_size in 1200..=1472 {
-    expect rig.find(Wish { padded_size }).rows.size == (padded_size - 44) / 32
+    expect rig.find(Wish { padded_size }).rows.size == (padded_size - 44) / 33
   }
 }
 
@@ -86,10 +89,10 @@ test "a damaged request gets a well-formed reply or none" (edits: List<(u8, u8)>
   var rig = Rig()
   resets = Resets { repeat: 2, date: (2027, 1, 7) }
   cookie = rig.cookie(host(1))
-  announcement = Announcement { cookie, mods: [1, 2], resets }
+  announcement = Announcement { cookie, description: "på", mods: [1, 2], resets }
   for request in [announcement.bytes(), Wish { cookie, required: [1], others: [3] }.bytes()] {
     var damaged = copy request
-    for (at, byte) in edits { damaged[9 + at % 60] = byte }
+    for (at, byte) in edits { damaged[9 + at % 69] = byte }
     if cut is some(size) { damaged.truncate(size) }
     _ = rig.send(host(1), damaged)
   }
@@ -275,7 +278,7 @@ test "after the calendar is set back, a page works out only a few resets, and mi
     rig.announce(host(number), Announcement { name: "w", resets })
   }
 
-  expect rig.count(Wish {}) == 30
+  expect rig.count(Wish { padded_size: 1230 }) == 30
 
   rig.booted -= 1h
   first = rig.find(Wish {})
@@ -632,6 +635,77 @@ test "the longest query can be paged in order 2, and a marker is good only with 
   }
 }
 
+// ## Descriptions
+
+fn described(number: Int, description: Str, population: u16 = 10) -> Announcement {
+  Announcement { ..lettered(number), description, population }
+}
+
+fn Rig.descriptions(edit self, wish: Wish = Wish {}) -> List<Text> {
+  @find_all(wish).map(row => row.description)
+}
+
+test "a match has its world's description, which may be empty" {
+  rules = "PvE på svenska. Inga räder före 18:00."
+  var rig = Rig()
+  rig.announce_all([described(0, rules), described(1, "")])
+  expect rig.names(Wish {}) == "A B" and rig.descriptions() == [rules, ""]
+}
+
+test "a description may have 200 bytes, and a longer one changes nothing" {
+  longest = "å".repeat(100)
+  var rig = Rig()
+  rig.announce(host(0), described(0, longest))
+  expect rig.descriptions() == [longest]
+
+  expect rig.try_announce(host(0), described(0, longest + "a", population: 15)) == :refused(1)
+  expect rig.find(Wish {}).rows.map(row => (row.population, row.description)) == [(10, longest)]
+}
+
+test "a description with a control character or a direction mark is refused" {
+  controls = "\u{0}\t\n\r\u{1b}\u{7f}\u{85}\u{9b}\u{2028}\u{2029}"
+  marks = "\u{61c}\u{200e}\u{200f}\u{202a}\u{202e}\u{2066}\u{2069}"
+  var rig = Rig()
+  for bad in (controls + marks).chars {
+    expect rig.try_announce(host(0), described(0, "No{bad}raids")) == :refused(1)
+  }
+
+  expect rig.count(Wish {}) == 0
+}
+
+test "a description that isn't UTF-8 is refused" {
+  // The others are half a character, an overlong line feed and a surrogate.
+  bad: List<u8> = each([0xff], [0xc3], [0xc0, 0x8a], [0xed, 0xa0, 0x80])
+  var rig = Rig()
+  valid = Announcement { ..described(0, "?".repeat(bad.size)), cookie: rig.cookie(host(0)) }.bytes()
+  at = valid.find_last('?') else panic("there's no description")
+  expect rig.send(host(0), concat([valid[..at + 1 - bad.size], bad, valid[at + 1..]]))
+    == :refused(1)
+  expect rig.count(Wish {}) == 0
+  expect rig.send(host(0), valid) is :accepted(..)
+}
+
+test "each accepted announcement replaces the description, and a late one doesn't" {
+  var rig = Rig()
+  rig.announce(host(0), Announcement { ..described(0, "Old rules"), sequence: 5 })
+  rig.announce(host(0), Announcement { ..described(0, "New rules"), sequence: 7 })
+  late = Announcement { ..described(0, "Late"), sequence: 6 }
+  expect rig.try_announce(host(0), late) == :refused(5)
+  expect rig.descriptions() == ["New rules"]
+
+  rig.announce(host(0), Announcement { ..described(0, ""), sequence: 8 })
+  expect rig.descriptions() == [""]
+}
+
+test "a new description neither moves a world nor demotes it" {
+  var rig = Rig()
+  rig.announce_all([described(0, "One", 5), described(1, "Two", 60), described(2, "Three", 30)])
+  rig.announce(host(0), described(0, "Four", 5))
+  expect rig.descriptions() == ["Four", "Two", "Three"]
+  expect rig.descriptions(Wish { order: 1 }) == ["Two", "Three", "Four"]
+  expect rig.find(Wish {}).rows.all(row => row.demoted == 0)
+}
+
 // ## The key
 
 // Returns the replies to one request of each sort, without their cookies and seals.
@@ -758,6 +832,7 @@ fn random_announcement(edit rng: random.Rng) -> Announcement {
   }
 
   Announcement {
+    description: "{rng.below(1000)}å".repeat(rng.below(41)),
     population: u16(if rng.below(8) == 0 { rng.below(104) } else { 45 + rng.below(10) }),
     season: u8(rng.below(4)),
     mods: first_mods(rng.below(200)),
@@ -804,6 +879,7 @@ test "through hours of comings and goings, each search shows what the model says
       for row in page.rows {
         expect matching.has(row.address) and not seen.any(earlier => earlier.address == row.address)
         world = model[row.address].announcement
+        expect row.description == world.description
         expect (row.population, row.season) == (world.population, world.season)
         expect row.mods == world.mods and Int(row.next_reset) == model_reset(world, rig.uptime)
         expect Int(row.last_reset) == model_last_reset(histories[row.address], rig.uptime)

@@ -37,6 +37,7 @@ pub data Announcement {
   cookie: u64 = 0,
   sequence: u64 = 0,
   name: Text = "Norrland",
+  description: Text = "",
   population: u16 = 0,
   capacity: u16 = 100,
   season: u8 = 0,
@@ -49,6 +50,7 @@ pub fn Announcement.bytes(self) -> List<u8> {
   out.put_be64(@cookie)
   out.put_be64(@sequence)
   put_text(edit out, @name)
+  put_text(edit out, @description)
   out.put_be16(@population)
   out.put_be16(@capacity)
   out.push(@season)
@@ -97,6 +99,7 @@ pub fn Wish.bytes(self) -> List<u8> {
 pub data Row {
   address: addr.Endpoint,
   name: Text,
+  description: Text,
   population: u16,
   capacity: u16,
   season: u8,
@@ -115,6 +118,10 @@ fn read_sized(edit input: Cursor) -> List<u8> {
   copy input.bytes(size)
 }
 
+fn read_text(edit input: Cursor) -> Text {
+  read_sized(edit input).into_text() else panic("a text isn't UTF-8")
+}
+
 fn read_mods(edit input: Cursor) -> List<u32> {
   var ids = List<u32>()
   for _ in 0..input.u8() { ids.push(input.be32()) }
@@ -127,7 +134,8 @@ fn read_row(edit input: Cursor) -> Row {
   address = addr.from_bytes(input.bytes(if family == 4 { 4 } else { 16 })) else panic("no address")
   Row {
     address: addr.Endpoint { address, port: input.be16() },
-    name: read_sized(edit input).utf8_lossy(),
+    name: read_text(edit input),
+    description: read_text(edit input),
     population: input.be16(),
     capacity: input.be16(),
     season: input.u8(),

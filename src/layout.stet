@@ -63,8 +63,9 @@ pub spec fn says_announcement(bytes: [u8], announcement: Announcement) -> Bool {
 }
 
 pub spec fn says_world(bytes: [u8], world: World) -> Bool {
-  rest = after(bytes, text_size(bytes))
+  rest = after_text(after_text(bytes))
   says_text(bytes, world.name)
+    and says_text(after_text(bytes), world.description)
     and world.population == field(rest, 0, 2)
     and world.capacity == field(rest, 2, 2)
     and season_number(world.season) == field(rest, 4, 1)
@@ -72,7 +73,8 @@ pub spec fn says_world(bytes: [u8], world: World) -> Bool {
 }
 
 pub spec fn world_size(bytes: [u8]) -> Int {
-  text_size(bytes) + 5 + mods_size(after(after(bytes, text_size(bytes)), 5))
+  rest = after_text(after_text(bytes))
+  text_size(bytes) + text_size(after_text(bytes)) + 5 + mods_size(after(rest, 5))
 }
 
 pub spec fn says_resets(bytes: [u8], resets: ZonedSchedule?) -> Bool {
@@ -174,6 +176,8 @@ pub spec fn says_text(bytes: [u8], text: Str) -> Bool {
 
 pub spec fn text_size(bytes: [u8]) -> Int { 1 + field(bytes, 0, 1) }
 
+spec fn after_text(bytes: [u8]) -> [u8] { after(bytes, text_size(bytes)) }
+
 // ## Replies
 
 pub spec fn reply_bytes(id: Int, reply: Reply) -> List<u8> {
@@ -204,13 +208,15 @@ pub spec fn match_bytes(found: Match) -> List<u8> {
 }
 
 pub spec fn world_bytes(world: World) -> List<u8> {
-  number_bytes(world.name.size, 1)
-    + world.name.bytes
+  text_bytes(world.name)
+    + text_bytes(world.description)
     + number_bytes(world.population, 2)
     + number_bytes(world.capacity, 2)
     + number_bytes(season_number(world.season), 1)
     + mods_bytes(world.mods)
 }
+
+pub spec fn text_bytes(text: Str) -> List<u8> { number_bytes(text.size, 1) + text.bytes }
 
 pub spec fn address_bytes(address: Addr) -> List<u8> {
   match address {

@@ -5,7 +5,7 @@ import ./world { Mods }
 const roomy = Quotas { worlds: 100, worlds_per_site: 100 }
 
 // Each of these worlds takes this many bytes of a page.
-const match_size = 32
+const match_size = 33
 const pair = Query { party: 2 }
 
 fn at(uptime: Duration) -> Now { Now { uptime, calendar: Moment.epoch() + uptime } }

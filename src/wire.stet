@@ -7,7 +7,7 @@ import ./paging { Match, Place, Progress }
 import ./query { Order, OtherMods, Party, Query }
 import ./resets { Days, Repeat, Schedule, ZonedSchedule }
 import ./seals { Marker }
-import ./world { Mods, Name, Season, World }
+import ./world { Description, Mods, Name, Season, World }
 
 pub const max_datagram_size = 1472
 
@@ -132,10 +132,11 @@ fn read_world(edit input: Cursor) -> World {
   }
 
   name = Name.of(read_text(edit input)) else fail Refusal.malformed
+  description = Description.of(read_text(edit input)) else fail Refusal.malformed
   population = input.be16()
   capacity = input.be16()
   season = Season.all.get(input.u8()) else fail Refusal.malformed
-  World { name, population, capacity, season, mods: read_mods(edit input) }
+  World { name, description, population, capacity, season, mods: read_mods(edit input) }
 }
 
 fn read_schedule(edit input: Cursor) -> ZonedSchedule? {
@@ -252,15 +253,16 @@ fn read_text(edit input: Cursor) -> Text {
 
 // ## Replies
 
-pub const min_match_size = 32
-pub const max_match_size = 1127
+pub const min_match_size = 33
+pub const max_match_size = 1328
 
 // Returns how many bytes of a page a match takes.
 pub fn match_size(found: Match) -> Int {
   claim min_match_size <= result <= max_match_size
 
   address_size = if found.address.address is :v4(_) { 4 } else { 16 }
-  27 + address_size + found.world.name.size + 4 * found.world.mods.ids.size
+  World { name, description, mods, .. } = found.world
+  28 + address_size + name.size + description.size + 4 * mods.ids.size
 }
 
 // The most that a reply takes.
@@ -343,14 +345,25 @@ fn put_address(edit out: List<u8>, address: Addr) {
 
 fn put_world(edit out: List<u8>, world: World) {
   claim out == old out + layout.world_bytes(world)
-  claim out.size == old out.size + 7 + world.name.size + 4 * world.mods.ids.size
+  claim out.size
+    == old out.size + 8 + world.name.size + world.description.size + 4 * world.mods.ids.size
 
-  out.push(u8(world.name.size))
-  out.extend(world.name)
+  put_text(edit out, world.name)
+  put_text(edit out, world.description)
   out.put_be16(world.population)
   out.put_be16(world.capacity)
   out.push(u8(Int(world.season)))
   put_mods(edit out, world.mods)
+}
+
+fn put_text(edit out: List<u8>, text: Str) {
+  require text.size <= 255
+
+  claim out == old out + layout.text_bytes(text)
+  claim out.size == old out.size + 1 + text.size
+
+  out.push(u8(text.size))
+  out.extend(text)
 }
 
 fn put_mods(edit out: List<u8>, mods: Mods) {

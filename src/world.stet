@@ -1,7 +1,10 @@
 // What a host says about its world.
 
-// Players' screens show a name as it is, so it can't hold anything that would garble them.
-pub type Name = Text where 1 <= it.size <= 64 and not it.chars.any(c => c.is_unsafe_to_print())
+pub type Name = Text where 1 <= it.size <= 64 and is_printable(it)
+pub type Description = Text where it.size <= 200 and is_printable(it)
+
+// Players' screens show a host's text as it is, so it can't hold anything that would garble them.
+fn is_printable(text: Str) -> Bool { not text.chars.any(c => c.is_unsafe_to_print()) }
 
 // The protocol numbers these in this order.
 pub type Season = spring | summer | autumn | winter
@@ -28,6 +31,7 @@ pub fn Mods.has(self, id: u32) -> Bool {
 
 pub data World {
   name: Name,
+  description: Description = "",
   population: u16,
   capacity: u16,
   season: Season = :spring,
