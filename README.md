@@ -1,6 +1,6 @@
 # Survival World Browser
 
-A UDP server list for a survival game. Hosts announce their population, season, mods and reset schedule. A player asks for worlds with room for a party, with the liveliest or the most recently reset first if they like, and gets a packet of matches with a marker for the next one. The server keeps no session for any player, calculates recurring resets in each host's time zone, and puts hosts whose populations jump implausibly last.
+A UDP server list for a survival game. Hosts announce their world's description, population, season, mods and reset schedule. A player asks for worlds with room for a party, with the liveliest or the most recently reset first if they like, and gets a packet of matches with a marker for the next one. The server keeps no session for any player, calculates recurring resets in each host's time zone, and puts hosts whose populations jump implausibly last.
 
 PROTOCOL.md has the packets, and NOTES.md has the rules and the open questions.
 
@@ -11,11 +11,11 @@ PROTOCOL.md has the packets, and NOTES.md has the rules and the open questions.
 
 In another terminal, with the Python demo client:
 
-    demo/client.py 127.0.0.1:27900 announce Norrland 12 40 --port 7777 --season winter --mods 3 8 --reset 2027-01-07T19:00 --every 14
+    demo/client.py 127.0.0.1:27900 announce Norrland 12 40 --port 7777 --season winter --mods 3 8 --reset 2027-01-07T19:00 --every 14 --description "No raids before 18:00"
     demo/client.py 127.0.0.1:27900 announce Gotland 38 40 --port 7778
     demo/client.py 127.0.0.1:27900 find 4 --seasons winter spring
 
-That finds Norrland, since Gotland has no room for four. Add `--days 15` and it finds nothing, since Norrland resets before then.
+That finds Norrland, with its description on the next line. Gotland has no room for four. Add `--days 15` and it finds nothing, since Norrland resets before then.
 
     demo/client.py 127.0.0.1:27900 find 2 --order liveliest --least 10 --limit 1
     demo/client.py 127.0.0.1:27900 find 2 --order freshest --since 2027-01-01

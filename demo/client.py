@@ -16,7 +16,8 @@ ACCEPTED, CHALLENGE, PAGE, REFUSED = 129, 130, 131, 255
 TOO_FAST = 8
 
 World = collections.namedtuple(
-    "World", "address port name population capacity season mods next_reset last_reset demoted")
+    "World",
+    "address port name description population capacity season mods next_reset last_reset demoted")
 
 # The latest cookie that each socket was given.
 cookies = weakref.WeakKeyDictionary()
@@ -64,9 +65,10 @@ def ask(sock, kind, body, padded_size=0):
     raise TimeoutError("the server didn't answer")
 
 
-def announcement(name, population, capacity, season="spring", mods=(), schedule=b"\0"):
+def announcement(name, population, capacity, season="spring", mods=(), schedule=b"\0",
+                 description=""):
     """Returns the fields that follow the cookie."""
-    body = struct.pack(">Q", time.time_ns()) + text(name)
+    body = struct.pack(">Q", time.time_ns()) + text(name) + text(description)
     body += struct.pack(">HHB", population, capacity, SEASONS.index(season))
     return body + mod_list(mods) + schedule
 
@@ -98,10 +100,10 @@ def find_page(sock, marker, party, until=0, seasons=SEASONS, required=(), banned
     for _ in range(take("B")[0]):
         family, layout = (socket.AF_INET, "4sH") if take("B") == (4,) else (socket.AF_INET6, "16sH")
         address, port = take(layout)
-        name = take_sized().decode()
+        name, description = take_sized().decode(), take_sized().decode()
         population, capacity, season, mod_count = take("HHBB")
-        worlds.append(World(socket.inet_ntop(family, address), port, name, population, capacity,
-                            SEASONS[season], take(f"{mod_count}I"), *take("QQ?")))
+        worlds.append(World(socket.inet_ntop(family, address), port, name, description, population,
+                            capacity, SEASONS[season], take(f"{mod_count}I"), *take("QQ?")))
     return worlds, marker
 
 
@@ -136,6 +138,7 @@ def main():
     host.add_argument("population", type=int)
     host.add_argument("capacity", type=int)
     host.add_argument("--port", type=int, default=0, help="the game's own port")
+    host.add_argument("--description", default="", help="up to 200 bytes about the world")
     host.add_argument("--season", choices=SEASONS, default="spring")
     host.add_argument("--mods", type=int, nargs="*", default=[])
     host.add_argument("--reset", type=datetime.datetime.fromisoformat, help="a local date and time")
@@ -161,7 +164,8 @@ def main():
         sock.connect(server)
         schedule = every(args.every, args.reset, args.zone) if args.reset else b"\0"
         reset, demoted = announce(sock, announcement(
-            args.name, args.population, args.capacity, args.season, args.mods, schedule))
+            args.name, args.population, args.capacity, args.season, args.mods, schedule,
+            args.description))
         print("demoted," if demoted else "listed,", describe_reset(reset))
         return
 
@@ -174,6 +178,8 @@ def main():
               f"{world.population}/{world.capacity}, {world.season}, mods {list(world.mods)},",
               describe_reset(world.last_reset, "was reset") + ",",
               describe_reset(world.next_reset) + (", demoted" if world.demoted else ""))
+        if world.description:
+            print(f"  {world.description}")
 
 
 if __name__ == "__main__":
