@@ -310,8 +310,9 @@ fn Browser.search(self, search: Search, request_size: Size, now: Now) -> Reply f
   if request_size < wire.min_query_size { fail :unpadded }
   progress = @progress_of(search, now.uptime) else fail :bad_marker
   budget = paging.Budget { bytes: request_size - wire.page_overhead }
-  page = paging.find_page(@directory, search.query, progress, budget, now)
+  var page = paging.find_page(@directory, search.query, progress, budget, now)
   marker = page.next.map(from => @sealer.marker(Progress { ..progress, from }, search.terms))
+  if page.matches.size == 1 { wire.cut_to_fit(edit page.matches[0], marker, request_size) }
   :page(page.matches, marker)
 }
 

@@ -706,6 +706,45 @@ test "a new description neither moves a world nor demotes it" {
   expect rig.find(Wish {}).rows.all(row => row.demoted == 0)
 }
 
+fn largest_with(description: Str) -> Announcement {
+  Announcement { name: "å".repeat(32), description, population: 10, mods: first_mods(255) }
+}
+
+test "worlds that are too large for a reply are cut, and hold up no search" {
+  order: u8 = each(0, 1, 2)
+  whole = "å".repeat(100)
+  var rig = Rig()
+  large = largest_with(whole)
+  rig.announce_all([large, described(1, whole), described(2, whole), large, large])
+  rows = rig.find_all(Wish { order })
+  expect rows.map(row => row.address) == List.filled_by(5, host)
+  expect rows[0].name == large.name and rows[0].mods == large.mods
+
+  // The fourth has a shorter address, and the last page has no marker.
+  expect rows.map(row => row.description) == [14, 100, 100, 20, 30].map(count => "å".repeat(count))
+  expect rig.descriptions(Wish { order, padded_size: 1372 }) == List.filled(5, whole)
+}
+
+test "with any padding, a description keeps every whole character that fits" {
+  letter = each("a", "å", "€", "🌲")
+  whole = letter.repeat(200 / letter.size)
+  var rig = Rig()
+  for number in [0, 2] { rig.announce(host(number), largest_with(whole)) }
+  for padded_size in 1200..=1472 {
+    // Without their descriptions, the two pages take this many bytes.
+    expect rig.descriptions(Wish { padded_size })
+      == [1172, 1139].map(rest => letter.repeat(min(padded_size - rest, 200) / letter.size))
+  }
+}
+
+test "no description is cut for a world with up to 212 mods" {
+  (mods, size) = each((212, 200), (213, 196))
+  var rig = Rig()
+  world = Announcement { ..largest_with("a".repeat(200)), mods: first_mods(mods) }
+  rig.announce_all([world, world])
+  expect rig.descriptions()[0].size == size
+}
+
 // ## The key
 
 // Returns the replies to one request of each sort, without their cookies and seals.

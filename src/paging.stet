@@ -117,7 +117,7 @@ spec fn holds_span(
   is_complete and is_truthful and is_in_order(matches)
 }
 
-// Whether a page holds its span and fits, and the search moves forward.
+// Whether a page holds its span, fits unless it has just one match, and moves the search forward.
 spec fn is_right(
   page: Page,
   directory: Directory,
@@ -127,12 +127,10 @@ spec fn is_right(
   now: Now,
 ) -> Bool {
   holds_span(page.matches, page.next, directory, query, progress, now)
-    and page.matches.sum(found => wire.match_size(found)) <= budget.bytes
+    and (page.matches.sum(found => wire.match_size(found)) <= budget.bytes
+      or page.matches.size == 1)
     and if page.next is some(next) {
-      not precedes(next, progress.from)
-        and if budget.work > 0 and budget.bytes >= wire.max_match_size {
-          precedes(progress.from, next)
-        }
+      not precedes(next, progress.from) and if budget.work > 0 { precedes(progress.from, next) }
     }
 }
 
@@ -180,7 +178,8 @@ fn judge(listing: Listing, query: Query, now: Now) -> Verdict {
 // A page that's being filled.
 data Draft { matches: List<Match> = [], bytes_left: Int, work_left: Int }
 
-// Adds the listing if it's wanted. Returns false if there's no room for it.
+// Adds the listing if it's wanted. Returns false if there's no room for it. A page's first match is
+// taken whatever its size, or the search could never get past it.
 fn Draft.offer(edit self, listing: Listing, place: Place, query: Query, now: Now) -> Bool {
   proved require @work_left > 0
 
@@ -189,13 +188,13 @@ fn Draft.offer(edit self, listing: Listing, place: Place, query: Query, now: Now
   if not is_wanted { return true }
   found = Match { address: listing.address, world: listing.world, next_reset, last_reset, place }
   size = wire.match_size(found)
-  if size > @bytes_left { return false }
+  if size > @bytes_left and not @matches.is_empty() { return false }
   @bytes_left -= size
   @matches.push(found)
   true
 }
 
-// Returns the next matches, as many as the budget allows.
+// Returns the next matches, as many as the budget allows. One that's too large for it comes alone.
 pub fn find_page(
   directory: Directory,
   query: Query,

@@ -11,7 +11,7 @@ import ./world { Description, Mods, Name, Season, World }
 
 pub const max_datagram_size = 1472
 
-// Any one match fits in a reply of this size, so no world can hold up a search.
+// Any one match can be cut to fit in a reply of this size, so no world can hold up a search.
 pub const min_query_size = 1200
 
 const magic: Str = "SWB1"
@@ -254,7 +254,7 @@ fn read_text(edit input: Cursor) -> Text {
 // ## Replies
 
 pub const min_match_size = 33
-pub const max_match_size = 1328
+const max_match_size = 1328
 
 // Returns how many bytes of a page a match takes.
 pub fn match_size(found: Match) -> Int {
@@ -265,10 +265,24 @@ pub fn match_size(found: Match) -> Int {
   28 + address_size + name.size + description.size + 4 * mods.ids.size
 }
 
+fn empty_page_size(marker: Marker?) -> Int {
+  if marker is none { page_overhead - marker_size } else { page_overhead }
+}
+
 // The most that a reply takes.
 pub spec fn reply_size(reply: Reply) -> Int {
-  :page(matches, _) = reply else return header_size + 9
-  page_overhead + matches.sum(found => match_size(found))
+  :page(matches, marker) = reply else return header_size + 9
+  empty_page_size(marker) + matches.sum(found => match_size(found))
+}
+
+// Cuts the description of a page's only match, if the page would be larger than its request.
+pub fn cut_to_fit(edit found: Match, marker: Marker?, request_size: Size) {
+  require request_size >= min_query_size
+
+  excess = empty_page_size(marker) + match_size(found) - request_size
+  if excess <= 0 { return }
+  whole = found.world.description
+  found.world.description = whole.first_bytes(whole.size - excess)
 }
 
 pub fn write_reply(id: u32, reply: Reply) -> List<u8> {
