@@ -13,9 +13,18 @@ pub spec fn may_continue(sealer: Sealer, search: Search, uptime: Duration) -> Bo
     and marker.progress.began <= uptime <= marker.progress.began + 1h
 }
 
+// Whether a description is whole, or else is its start, with too few bytes to `spare` in the reply
+// for the next character.
+pub spec fn is_all_that_fits(shown: Str, whole: Str, spare: Int) -> Bool {
+  whole.bytes.starts_with(shown.bytes) and every size in shown.size + 1..whole.size + 1 {
+    if whole.is_boundary(size) { size - shown.size > spare }
+  }
+}
+
 pub spec fn is_page(
   browser: Browser,
   search: Search,
+  request_size: Int,
   now: Now,
   matches: [Match],
   marker: Marker?,
@@ -34,9 +43,17 @@ pub spec fn is_page(
     matches.count(found => found.address == address) == if is_due { 1 } else { 0 }
   }
 
+  spare = request_size - wire.page_size(matches, marker)
   is_truthful = every found in matches {
     list.listing_at(found.address) is some(listing)
-      and describes(found, listing, place_of(list, listing, order, began), now)
+      and is_all_that_fits(found.world.description, listing.world.description, spare)
+      and (matches.size == 1 or found.world.description == listing.world.description)
+      and describes(
+        found.described_as(listing.world.description),
+        listing,
+        place_of(list, listing, order, began),
+        now,
+      )
       and spans(from, next, found.place)
   }
 

@@ -156,7 +156,7 @@ pub fn Browser.handle(edit self, sender: Endpoint, kind: u8, datagram: [u8], now
     identical(self, old self)
       and if succeeds {
         result is :page(matches, marker)
-          and is_page(self, search, now, matches, marker)
+          and is_page(self, search, datagram.size, now, matches, marker)
           and may_continue(@sealer, search, now.uptime)
       } else {
         (fails :too_fast and rate.spend returned false)
@@ -181,6 +181,18 @@ pub fn Browser.handle(edit self, sender: Endpoint, kind: u8, datagram: [u8], now
       found.world.population >= field(tail, 1, 2)
         and (field(tail, 3, 8) == 0
           or found.last_reset is some(reset) and reset.seconds() >= field(tail, 3, 8))
+    }
+  }
+
+  // A description is its own world's, and can't garble a screen. It's whole if the query has 1,372
+  // bytes.
+  claim if succeeds and result is :page(matches, _) {
+    every found in matches {
+      shown = found.world.description
+      @directory.listing_at(found.address) is some(listing)
+        and listing.world.description.bytes.starts_with(shown.bytes)
+        and (datagram.size < 1372 or shown == listing.world.description)
+        and not shown.chars.any(c => c.is_unsafe_to_print())
     }
   }
 
@@ -286,8 +298,8 @@ fn upcoming_resets(announced: ZonedSchedule?, now: Moment) -> Upcoming fails Ref
 // This can't edit the list, so it keeps nothing about the player.
 fn Browser.search(self, search: Search, request_size: Size, now: Now) -> Reply fails Refusal {
   // A page always fits, so `answer` never has to hold one back.
-  claim if succeeds and result is :page(matches, _) {
-    wire.page_overhead + matches.sum(found => wire.match_size(found)) <= request_size
+  claim if succeeds and result is :page(matches, marker) {
+    wire.page_size(matches, marker) <= request_size
   }
 
   claim if request_size < 1200 {
@@ -295,7 +307,9 @@ fn Browser.search(self, search: Search, request_size: Size, now: Now) -> Reply f
   } else if not may_continue(@sealer, search, now.uptime) {
     fails :bad_marker
   } else {
-    succeeds and result is :page(matches, marker) and is_page(self, search, now, matches, marker)
+    succeeds
+      and result is :page(matches, marker)
+      and is_page(self, search, request_size, now, matches, marker)
   }
 
   // No result lacks room for the party, resets before its date, or is too quiet or too old.

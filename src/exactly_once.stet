@@ -73,7 +73,7 @@ pub fn page_through(take browser: Browser, player: Player, history: [Arrival]) -
 
     if reply is :challenge(_) { continue }
     :page(matches, marker) = reply else return (:refused, seen)
-    seen.turn_page(browser, player, now, matches, marker)
+    seen.turn_page(browser, player, datagram.size, now, matches, marker)
     if marker is none { return (:last_page, seen) }
   }
 
@@ -141,6 +141,7 @@ fn Seen.turn_page(
   edit self,
   browser: Browser,
   player: Player,
+  request_size: Size,
   now: Now,
   matches: [Match],
   marker: Marker?,
@@ -148,7 +149,14 @@ fn Seen.turn_page(
   proved require is_on_track(browser, player, self)
   proved require player.began == now.uptime or @marker is not none and player.began <= now.uptime
   proved require browser.directory.standings.is_settled(player.began)
-  proved require answers.is_page(browser, player.search(@marker), now, matches, marker)
+  proved require answers.is_page(
+    browser,
+    player.search(@marker),
+    request_size,
+    now,
+    matches,
+    marker,
+  )
 
   claim @marker == marker and is_in_order(@matches) and times_in(@matches, player.watched) <= 1
   claim if marker is not none { is_on_track(browser, player, self) }

@@ -11,7 +11,7 @@ import ./directory { Directory, Listing }
 import ./now { Now }
 import ./query { Order, Query }
 import ./wire
-import ./world { World }
+import ./world { Description, World }
 
 // Demoted worlds come after all the others. Within each group, the lowest rank comes first, and
 // ties go to the longest listed.
@@ -32,6 +32,10 @@ pub data Match {
   next_reset: Moment?,
   last_reset: Moment?,
   place: Place,
+}
+
+pub spec fn Match.described_as(self, description: Description) -> Match {
+  Match { ..self, world: World { ..@world, description } }
 }
 
 // `next` is none on the last page.
@@ -181,7 +185,7 @@ data Draft { matches: List<Match> = [], bytes_left: Int, work_left: Int }
 // Adds the listing if it's wanted. Returns false if there's no room for it. A page's first match is
 // taken whatever its size, or the search could never get past it.
 fn Draft.offer(edit self, listing: Listing, place: Place, query: Query, now: Now) -> Bool {
-  proved require @work_left > 0
+  proved require @work_left > 0 and (@bytes_left >= 0 or @matches.size == 1)
 
   Verdict { is_wanted, work, next_reset, last_reset } = judge(listing, query, now)
   @work_left -= work
@@ -273,9 +277,9 @@ fn walk_list(
         }
     }
 
-    invariant draft.bytes_left >= 0
+    invariant (draft.bytes_left >= 0 or draft.matches.size == 1)
       and draft.bytes_left + draft.matches.sum(found => wire.match_size(found)) == budget.bytes
-    invariant (draft.work_left == budget.work and draft.bytes_left == budget.bytes)
+    invariant (draft.work_left == budget.work and draft.matches.is_empty())
       or every i in at..listings.size {
         precedes(from, Place { is_demoted, rank: 0, serial: listings[i].serial })
       }
@@ -320,9 +324,9 @@ fn walk_shortlist(
       progress,
       now,
     )
-    invariant draft.bytes_left >= 0
+    invariant (draft.bytes_left >= 0 or draft.matches.size == 1)
       and draft.bytes_left + draft.matches.sum(found => wire.match_size(found)) == budget.bytes
-    invariant at > 0 or draft.work_left == budget.work and draft.bytes_left == budget.bytes
+    invariant at > 0 or draft.work_left == budget.work and draft.matches.is_empty()
 
     if draft.work_left <= 0 or not draft.offer(directory.listings[position], place, query, now) {
       return Page { matches: draft.matches, next: place }

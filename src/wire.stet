@@ -2,6 +2,7 @@
 import addr { Addr }
 import cursor { Cursor }
 import time { Date, TimeOfDay }
+import ./answers
 import ./layout
 import ./paging { Match, Place, Progress }
 import ./query { Order, OtherMods, Party, Query }
@@ -269,15 +270,27 @@ fn empty_page_size(marker: Marker?) -> Int {
   if marker is none { page_overhead - marker_size } else { page_overhead }
 }
 
+pub spec fn page_size(matches: [Match], marker: Marker?) -> Int {
+  empty_page_size(marker) + matches.sum(found => match_size(found))
+}
+
 // The most that a reply takes.
 pub spec fn reply_size(reply: Reply) -> Int {
   :page(matches, marker) = reply else return header_size + 9
-  empty_page_size(marker) + matches.sum(found => match_size(found))
+  page_size(matches, marker)
 }
 
 // Cuts the description of a page's only match, if the page would be larger than its request.
 pub fn cut_to_fit(edit found: Match, marker: Marker?, request_size: Size) {
   require request_size >= min_query_size
+
+  claim found == (old found).described_as(found.world.description)
+  claim empty_page_size(marker) + match_size(found) <= request_size
+  claim answers.is_all_that_fits(
+    found.world.description,
+    old found.world.description,
+    request_size - empty_page_size(marker) - match_size(found),
+  )
 
   excess = empty_page_size(marker) + match_size(found) - request_size
   if excess <= 0 { return }
@@ -288,6 +301,7 @@ pub fn cut_to_fit(edit found: Match, marker: Marker?, request_size: Size) {
 pub fn write_reply(id: u32, reply: Reply) -> List<u8> {
   claim result == layout.reply_bytes(id, reply)
   claim result.size <= reply_size(reply)
+  claim if reply is :page(..) { result.size == reply_size(reply) }
 
   var out = copy magic.bytes
   out.push(kind_of(reply))
@@ -305,7 +319,7 @@ pub fn write_reply(id: u32, reply: Reply) -> List<u8> {
       spec start = out
       for at, found in matches {
         invariant out == start + matches[..at].flat_map(layout.match_bytes)
-        invariant out.size <= page_overhead + matches[..at].sum(each => match_size(each))
+        invariant out.size == empty_page_size(marker) + matches[..at].sum(each => match_size(each))
 
         put_match(edit out, found)
       }
