@@ -17,6 +17,7 @@ import client
 SITES, WORLDS_PER_SITE = 200, 500
 SERVER = ("127.0.0.1", int(os.environ["PORT"]))
 WORLDS, BATCH = SITES * WORLDS_PER_SITE, 50
+LONGEST_NAME = "å" * 32
 FIRST_RESET = datetime.datetime(2020, 1, 1, tzinfo=datetime.timezone.utc)
 
 
@@ -29,11 +30,16 @@ def reset_of(number):
     return FIRST_RESET + datetime.timedelta(minutes=number)
 
 
+def description_of(name):
+    return "å" * 100 if name == LONGEST_NAME else ""
+
+
 def announcement(number, population):
     """The first in each batch is as large as a world can be."""
-    name, mods = ("å" * 32, range(255)) if number % BATCH == 0 else ("Norrland", [1, 2])
+    name, mods = (LONGEST_NAME, range(255)) if number % BATCH == 0 else ("Norrland", [1, 2])
     schedule = client.every(65535, reset_of(number), "UTC")
-    return client.announcement(name, population, 100, mods=mods, schedule=schedule)
+    return client.announcement(name, population, 100, mods=mods, schedule=schedule,
+                               description=description_of(name))
 
 
 def socket_at(site):
@@ -86,6 +92,7 @@ def search(between_pages=lambda: None, **wishes):
         players.rotate()
         worlds, marker = client.find_page(players[0], marker, party=4, **wishes)
         found += [(world.address, world.port) for world in worlds]
+        assert all(world.description == description_of(world.name) for world in worlds)
         pages += 1
         between_pages()
     print(f"{len(found)} worlds in {pages} pages, {time.monotonic() - started:.2f} s")
@@ -117,6 +124,7 @@ def check_orders(addresses, first_site):
 
     demo = [sys.executable, client.__file__, "%s:%d" % SERVER, "find", "4", "--order", "liveliest"]
     lines = subprocess.check_output(demo + ["--limit", "100"]).splitlines()
+    lines = [line for line in lines if line.decode() != "  " + description_of(LONGEST_NAME)]
     assert len(lines) == 100 and b"90/100" in lines[0] and b"was reset 2020-03-10 10:39" in lines[0]
     lines = subprocess.check_output(demo + ["--least", "48", "--since", "2020-03-10T10:00"])
     assert len(lines.splitlines()) == sum(population_of(n) >= 48 for n in range(WORLDS)[-40:])
