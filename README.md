@@ -40,6 +40,8 @@ So some 600 of the costliest pages a second keep the server busy. A page in orde
 
 The list takes about 96 MB at its peak, or 201 MB with the largest worlds. That's 54 MB more than before there were orders, however often hosts announce. It was measured with the uptime sped up 60 times, over nearly three hours of that, while every population kept changing and worlds came and went.
 
+Those figures are from before there were descriptions. They add 2 MB, or 24 MB if every world has 200 bytes, and about 0.05 ms to a page when no world has room.
+
 Once a minute, requests wait about 1 ms for a snapshot, or 20 ms if the calendar has just been moved. They also wait about 15 ms for a sweep that forgets a world, much as they did before.
 
 ## How paging works without sessions
@@ -52,6 +54,7 @@ Every world has a serial number, and the server remembers when it was demoted. A
 - A host can climb orders 1 and 2 by lying about its population or its resets. A first population is believed, so is one that rises slowly, and so is any date of a reset.
 - Anyone who can receive at their address may host, without an account. So a demoted host can start afresh on another port, at the back of the honest worlds, and anyone with 200 addresses can fill the list.
 - Each site's queries are limited, but there's no limit for the whole server, and a flood from many sites can crowd out hosts' datagrams. Only a real address can make the server search, so block those at the firewall.
+- A query that's padded to under 1,372 bytes may get only the start of a description, for a world with over 212 mods. The demo client pads to 1,472.
 - A quick page comes before a full first page. If the best-ranked worlds are ruled out only by their mods, and have two each, a page can pass over about 24,000 of them, or 12,000 in order 0. It's fewer if they have more mods, or the query names over 16. Beyond that the first page is short or empty, even if most worlds match, and the best matches come on the next ones.
 
 ## What's proved
@@ -67,6 +70,8 @@ The claims on `Browser.answer` and `Browser.handle`, in src/browser.stet, follow
 - Every result has room for the party, by its host's latest accepted announcement, and has the seasons and mods that were asked for. None has fewer players than were asked for, or lacks a last reset at or after the query's `since`. A valid, padded query gets its page unless its cookie or its marker is bad, or the rate limiter refuses it.
 - No result's next reset is before the requested date. That reset is from the schedule and zone that the host announced, its date follows PROTOCOL.md's table, and no earlier one that's still to come is passed over. That holds even if the server's calendar has been moved since the announcement. It assumes that no zone is a day behind UTC, and that the calendar shows 1970 or later. Turning a local date and time into a moment is only tested.
 - A result's last reset is the later of two: the latest in its current schedule that has passed, and the one that most recently came under an earlier announcement, if that has passed. Besides the above, it assumes that no zone leaps forward by more than a day. That those two stand for all the resets that PROTOCOL.md counts is only tested.
+- A result's description is from its world's latest accepted announcement. It's whole, unless the world is alone on its page and the reply would still be larger than the query. It then keeps every whole character that fits. A query of 1,372 bytes or more always gets it whole.
+- A description that's shown is UTF-8, even if it was cut, and has no character that Stet's library calls unsafe to print. That those are the control characters and direction marks is only tested, on a sample.
 
 **Hosts**
 - An accepted announcement shows the world as it was announced, for three minutes. A withdrawal hides it. A listing is only forgotten after 63 minutes of silence.
