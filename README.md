@@ -55,46 +55,57 @@ Every world has a serial number, and the server remembers when it was demoted. A
 - Anyone who can receive at their address may host, without an account. So a demoted host can start afresh on another port, at the back of the honest worlds, and anyone with 200 addresses can fill the list.
 - Each site's queries are limited, but there's no limit for the whole server, and a flood from many sites can crowd out hosts' datagrams. Only a real address can make the server search, so block those at the firewall.
 - A query that's padded to under 1,372 bytes may get only the start of a description, for a world with over 212 mods. The demo client pads to 1,472.
-- A quick page comes before a full first page. If the best-ranked worlds are ruled out only by their mods, and have two each, a page can pass over about 24,000 of them, or 12,000 in order 0. It's fewer if they have more mods, or the query names over 16. Beyond that the first page is short or empty, even if most worlds match, and the best matches come on the next ones.
+- A quick page comes before a full first page. If the best-ranked worlds are ruled out only by their mods, and have two each, a page can pass over about 24,000 of them, or 12,000 in order 0. It's fewer if they have more mods, or the query names over 16. Beyond that the first page is short or empty, even if most worlds match, and the best matches come on the next ones. In order 0, it's also empty if the first 60,000 worlds are all withdrawn, silent or demoted.
 
 ## What's proved
 
-The claims on `Browser.answer` and `Browser.handle`, in src/browser.stet, follow a request from its bytes to those of its reply. `stet prove --list-claims` lists them all.
+The proofs follow a request from its bytes to those of its reply, within one run of the server. A restart forgets every world, sequence, demotion and remembered reset, and ends every search. The main claims are on `Browser.answer` and `Browser.handle`, in src/browser.stet, and `stet prove --list-claims` lists them all.
 
 **Paging**
-- In every order, no world appears twice in a search, and one that matches at every page is in a finished search exactly once. That holds whatever datagrams anyone sends between the pages, and if replies are lost or the player is challenged. src/exactly_once.stet plays a player against the server's own `Browser`, for the hour that a search may last. The player has to send the same query with the latest marker.
-- A marker always fits in a datagram with its query, reads back as it was written, and is accepted until that hour is up. Each page moves the search forward. That a search ends is only tested.
-- A whole search is in order: worlds that were demoted when it began come after all the others, and each group goes by the population or the last reset in the search's snapshot, and then by serial number. A snapshot has each world's real values from when it was taken, a world that's listed later has its first ones, and neither changes during a search. A new one is taken before any request that finds the last a minute old.
+- In every order, no world appears twice in a search, and one that matches at every page is in a finished search exactly once (src/exactly_once.stet). That holds whatever anyone sends between the pages, and if replies are lost or the player is challenged. The player has to send the same query with the latest marker, within an hour of the first page.
+- A marker always fits in a datagram with its query, and is accepted until that hour is up. Each page moves the search forward, though it may be empty. That a search ends is only tested.
+- A whole search is in order. Worlds that were demoted when it began come last. In orders 1 and 2, each group goes by the population or the last reset in the search's snapshot. Order 0 and ties go by serial number. That this means the first announced first is only tested.
+- That snapshot is under a minute old at the first page, and has each world's values from when it was taken. A world that's listed later goes by its first ones. Neither changes during the search.
 
 **Results**
-- Every result has room for the party, by its host's latest accepted announcement, and has the seasons and mods that were asked for. None has fewer players than were asked for, or lacks a last reset at or after the query's `since`. A valid, padded query gets its page unless its cookie or its marker is bad, or the rate limiter refuses it.
-- No result's next reset is before the requested date. That reset is from the schedule and zone that the host announced, its date follows PROTOCOL.md's table, and no earlier one that's still to come is passed over. That holds even if the server's calendar has been moved since the announcement. It assumes that no zone is a day behind UTC, and that the calendar shows 1970 or later. Turning a local date and time into a moment is only tested.
-- A result's last reset is the later of two: the latest in its current schedule that has passed, and the one that most recently came under an earlier announcement, if that has passed. Besides the above, it assumes that no zone leaps forward by more than a day. That those two stand for all the resets that PROTOCOL.md counts is only tested.
-- A result's description is from its world's latest accepted announcement. It's whole, unless the world is alone on its page and the reply would still be larger than the query. It then keeps every whole character that fits. A query of 1,372 bytes or more always gets it whole.
-- A description that's shown is UTF-8, even if it was cut, and has no character that Stet's library calls unsafe to print. That those are the control characters and direction marks is only tested, on a sample.
+- A valid, padded query gets its page, unless its cookie or its marker is bad or the rate limiter refuses it.
+- By its host's latest accepted announcement, every result has room for the party, at least as many players as were asked for, and a season and mods that the query allows. If the query gives `since`, the result's last reset is no earlier than that.
+- No result's next reset is before the requested date. The next reset is the first that's still to come in the host's schedule, on a date from PROTOCOL.md's table, even if the server's calendar has been moved. Turning that local date and time into UTC is only tested.
+- A result's last reset has passed. It's the later of two: the latest in its current schedule, and the one that most recently came under an earlier announcement. That this always gives PROTOCOL.md's last reset is only tested.
+- A result's description is from its world's latest accepted announcement, and a query of 1,372 bytes or more gets it whole. It's cut only if the world is alone on its page and the reply would still be larger than the query. It then keeps every whole character that fits.
+- A description that's shown is UTF-8, even if it was cut, and has no character that Stet's library calls unsafe to print. That those include the control characters and direction marks is only tested, on a sample. Invisible characters and piles of accents can get through.
 
 **Hosts**
-- An accepted announcement shows the world as it was announced, for three minutes. A withdrawal hides it. A listing is only forgotten after 63 minutes of silence.
-- For three minutes after either, no message with a lower sequence is accepted for that world, whatever else arrives. The one exception is the withdrawal of an unlisted world when a quota is used up. A world's first accepted announcement is believed, even after a withdrawal.
-- A world is demoted for 30 minutes by every jump outside a grace, as PROTOCOL.md defines them, and by nothing else. Exactly when it has a grace is proved for a calendar that hasn't been set back since the world was listed. For any calendar, it only has one around a reset that it gave ten minutes ahead.
-- A message that was read, and has a good cookie, is accepted unless it was overtaken, names an unknown zone, or is for a new world when a quota is used up. Neither the list nor a site ever has more worlds than its quota, counting the remembered withdrawals of unlisted ones.
+- An accepted announcement shows the world as it was announced, for three minutes. A withdrawal hides it. A world is only forgotten after 63 minutes of silence.
+- For three minutes after either, no message with a lower sequence is accepted for that world. The exception is that the withdrawal of an unlisted world isn't remembered when a quota is used up.
+- A world is demoted for 30 minutes by every jump outside a grace, as PROTOCOL.md defines them, and by nothing else. The first announcement of a new or forgotten world is never a jump. A listed world that withdraws and comes back isn't new.
+- A world has a grace exactly when PROTOCOL.md says, unless the calendar has been set back since it was listed. Even then, it only has one around a reset that it gave ten minutes ahead.
+- Once the server has read a host's message and found its cookie good, it accepts it, unless it was overtaken, names an unknown zone, or announces a new world when a quota is used up.
+- Neither the list nor a site (an IPv4 address or an IPv6 /48) ever has more worlds than its quota, counting the remembered withdrawals of unlisted ones.
+
+**Cookies and packets**
 - A datagram can list, change or withdraw only the world at its sender's address, and only with that address's cookie. A query changes nothing in the list.
-- A request that was read, and lacks a good cookie, gets a challenge, searches nothing and costs its site nothing. Each search is charged to the sender's site, whatever its port. The rate and the burst are only tested.
+- If the server can read a request and its cookie is bad, it gets a challenge, searches nothing and costs its site nothing. That the challenge's cookie then works, and expires in 10 to 20 minutes, is only tested.
+- Each page is charged to the sender's site, whatever its port. How many a site may have is only tested.
+- Every field that's read from a request is the one that PROTOCOL.md puts there, and every reply is laid out as it says (src/layout.stet).
+- The server sends nothing but replies to the latest datagram's sender, and none is larger than that datagram. All but refusals are proved to fit, and a refusal's size is checked before it's sent. That a request gets no more than one reply is only tested.
+- The server's secret key is random. Apart from deciding whether a cookie or a marker is good, it affects only a new marker's seal and the sender's own cookie (src/secrecy.stet). Each of those is a whole SipHash under the key. That they can't be forged rests on SipHash, and timing isn't covered.
 
-**Packets**
-- Every field that's read from a request is the one that PROTOCOL.md puts there, and every reply is laid out as it says. src/layout.stet is that page, written for the prover.
-- The server sends nothing but replies to the latest datagram's sender, and none is larger than that datagram. All but refusals are proved to fit, and a refusal's size is checked before it's sent.
-- The key is random. Once a request's cookie or marker has been judged, the key affects only a new marker's seal, or the cookie in a challenge, which is the sender's own (src/secrecy.stet). Each cookie and seal is a whole SipHash under that key. That they can't be forged rests on SipHash, and timing isn't covered.
+**Crashes**
+- No index, conversion or sum in the server's own code can fail, apart from adding one to a counter. That's checked at run time, as are four assumptions that are each written as a `panic`. If one of those checks failed, the server would stop.
 
-No index, conversion or sum in the server's own code can fail, apart from adding one to a counter, which is checked at run time. So are four stated assumptions, each a `panic`. The libraries' own claims are assumed, and their code isn't covered. The claims about paging and jumps are for an uptime of up to 1,000 years.
+**What the proofs assume**
+- Stet's libraries do what their own claims say. Their code isn't covered.
+- For resets, the calendar shows 1970 or later, and no zone is a day behind UTC or leaps forward by more than a day.
+- For paging and jumps, the server has been up for no more than 1,000 years.
 
 ## What's only tested
 
+Besides what's named above:
 - That a valid announcement or withdrawal is read, that a malformed request is refused, and which code a refusal has. A separate client sends those, with large values and with damage.
 - That main hands `Browser` the bytes that arrived, the right times and the quotas from its flags, and sends each reply. Restarts and shutdown are tested too.
-- That a cookie expires, that a seal covers every bit of its marker, and that stale listings and withdrawals are swept away in time to free their share of the quotas.
-- That serial numbers, which give order 0 and break ties in the others, follow the worlds' first accepted announcements.
-- That the work for one page is limited, that a first page isn't empty when most worlds match (but for the limit above), and that no more than 61 snapshots are kept.
+- That a seal covers every bit of its marker, and that stale listings and withdrawals are swept away in time to free their share of the quotas.
+- That the work for one page is limited, that a first page isn't empty when most worlds match (within the limits under "What it doesn't prevent"), and that no more than 61 snapshots are kept.
 - That no zone in the tz database is a day behind UTC or leaps by more, going by four days of each year from 1971 to 2040.
 
 Beside the proofs, reset dates are compared with a walk through the calendar, jumps and graces with a model that keeps every announcement, and whole searches in every order, with their last resets, with a model that does too. test/full_list.py pages through 100,000 worlds in every order on the built server.
