@@ -6,7 +6,13 @@ import ./client { Announcement, Answer, Resets, Wish }
 const new_year = Moment.from_seconds(1_798_761_600)  // 2027-01-01T00:00:00Z
 
 // `booted` is what the calendar would have shown at an uptime of 0.
-type Rig { browser: Browser, uptime: Duration = 0s, booted: Moment = new_year, players: u32 = 0 }
+type Rig {
+  browser: Browser,
+  uptime: Duration = 0s,
+  booted: Moment = new_year,
+  players: u32 = 0,
+  sequence: u64 = 0,
+}
 
 fn Rig.new(quotas: Quotas = Quotas { worlds: 100, worlds_per_site: 100 }) -> Rig {
   Rig { browser: Browser(Sealer([7; 16]), quotas) }
@@ -22,8 +28,19 @@ fn Rig.send(edit self, sender: Endpoint, datagram: [u8]) -> Answer {
 
 fn Rig.cookie(self, host: Endpoint) -> u64 { @browser.sealer.cookie(host, @uptime) }
 
+fn Rig.next_sequence(edit self) -> u64 {
+  @sequence += 1
+  @sequence
+}
+
 fn Rig.try_announce(edit self, host: Endpoint, announcement: Announcement) -> Answer {
-  @send(host, Announcement { ..announcement, cookie: @cookie(host) }.bytes())
+  sequence = announcement.sequence else @next_sequence()
+  @send(host, Announcement { ..announcement, cookie: @cookie(host), sequence }.bytes())
+}
+
+fn Rig.withdraw(edit self, host: Endpoint, sequence: u64? = none) -> Answer {
+  number = sequence else @next_sequence()
+  @send(host, client.withdrawal(@cookie(host), number))
 }
 
 fn Rig.announce(edit self, host: Endpoint, announcement: Announcement) {
@@ -297,14 +314,14 @@ fn next_week() -> Resets { Resets { ..tonight(), date: (2027, 1, 8) } }
 // Announces the one world at that uptime, and returns whether it's then demoted.
 fn Rig.report(edit self, uptime: Duration, population: Int, resets: Resets? = tonight()) -> Bool {
   @uptime = uptime
-  announcement = Announcement { cookie: @cookie(host(1)), population: u16(population), resets }
-  :accepted(_, demoted) = @send(host(1), announcement.bytes()) else panic("it wasn't accepted")
+  announcement = Announcement { population: u16(population), resets }
+  :accepted(_, demoted) = @try_announce(host(1), announcement) else panic("it wasn't accepted")
   demoted == 1
 }
 
 fn Rig.close_world(edit self, uptime: Duration) {
   @uptime = uptime
-  expect @send(host(1), client.withdrawal(@cookie(host(1)), 0)) == :withdrawn
+  expect @withdraw(host(1)) == :withdrawn
 }
 
 test "a world can empty before its reset and fill after it, and is then measured from there" {
@@ -900,7 +917,7 @@ test "through hours of comings and goings, each search shows what the model says
         rig.uptime += 1s * rng.below(if rng.below(20) == 0 { 120 } else { 8 })
         address = host(rng.below(16))
         if rng.below(12) == 0 {
-          expect rig.send(address, client.withdrawal(rig.cookie(address), 0)) == :withdrawn
+          expect rig.withdraw(address) == :withdrawn
           _ = model.swap_remove(address)
         } else {
           announcement = random_announcement(edit rng)

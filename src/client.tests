@@ -35,7 +35,7 @@ fn put_resets(edit out: List<u8>, resets: Resets?) {
 
 pub data Announcement {
   cookie: u64 = 0,
-  sequence: u64 = 0,
+  sequence: u64? = none,  // If there's none, a test's helper gives it a higher one than the last.
   name: Text = "Norrland",
   description: Text = "",
   population: u16 = 0,
@@ -48,7 +48,7 @@ pub data Announcement {
 pub fn Announcement.bytes(self) -> List<u8> {
   var out = header(1)
   out.put_be64(@cookie)
-  out.put_be64(@sequence)
+  out.put_be64(@sequence else 0)
   put_text(edit out, @name)
   put_text(edit out, @description)
   out.put_be16(@population)

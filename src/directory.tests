@@ -6,15 +6,17 @@ fn stamp_at(uptime: Duration, sequence: u64 = 0) -> Stamp {
   Stamp { heard: Now { uptime, calendar: Moment.epoch() + uptime }, sequence }
 }
 
+// Unless it's given a sequence, it takes the next one for that world.
 fn Directory.hear(
   edit self,
   address: Endpoint,
   heard: Duration,
-  sequence: u64 = 0,
+  sequence: u64? = none,
   population: u16 = 0,
 ) {
   world = World { name: "Norrland", population, capacity: 100 }
-  _ = @announce(address, world, Upcoming {}, stamp_at(heard, sequence))
+  next = (@listings.first_where(each => each.address == address)?.latest.sequence else 0) + 1
+  _ = @announce(address, world, Upcoming {}, stamp_at(heard, sequence else next))
 }
 
 // Returns the port and population of each world that's shown.
@@ -68,12 +70,12 @@ fn world_of(population: u16) -> World { World { name: "Norrland", population, ca
 test "withdrawing excuses a fall, but neither hides a rise nor ends a demotion" {
   var directory = Directory(roomy)
   directory.hear(host(1), 0s, population: 90)
-  directory.withdraw(host(1), stamp_at(1s))
-  expect not directory.announce(host(1), world_of(0), Upcoming {}, stamp_at(2s))
-  directory.withdraw(host(1), stamp_at(3s))
-  expect directory.announce(host(1), world_of(90), Upcoming {}, stamp_at(4s))
-  directory.withdraw(host(1), stamp_at(5s))
-  expect directory.announce(host(1), world_of(90), Upcoming {}, stamp_at(20m))
+  directory.withdraw(host(1), stamp_at(1s, 2))
+  expect not directory.announce(host(1), world_of(0), Upcoming {}, stamp_at(2s, 3))
+  directory.withdraw(host(1), stamp_at(3s, 4))
+  expect directory.announce(host(1), world_of(90), Upcoming {}, stamp_at(4s, 5))
+  directory.withdraw(host(1), stamp_at(5s, 6))
+  expect directory.announce(host(1), world_of(90), Upcoming {}, stamp_at(20m, 7))
 }
 
 test "a reset excuses a fall once it's due, even if the players leave a little late" {
@@ -82,7 +84,7 @@ test "a reset excuses a fall once it's due, even if the players leave a little l
   resets = Upcoming { first: Moment.epoch() + reset }
   _ = directory.announce(host(1), world_of(90), resets, stamp_at(0s))
   directory.hear(host(1), 11s, population: 90)
-  expect directory.announce(host(1), world_of(0), Upcoming {}, stamp_at(41s)) == (reset == 1h)
+  expect directory.announce(host(1), world_of(0), Upcoming {}, stamp_at(41s, 2)) == (reset == 1h)
 }
 
 test "a full list or site refuses new worlds, and still hears from those that it has" {

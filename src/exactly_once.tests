@@ -24,10 +24,12 @@ fn Recorder.send(
 
 fn Recorder.cookie(self, port: u16) -> u64 { @browser.sealer.cookie(host(port), @uptime) }
 
+fn Recorder.sequence(self) -> u64 { u64(@history.size) }
+
 // Each of these worlds fills a page.
 fn Recorder.announce(edit self, port: u16, population: u16 = 0) {
   mods = List.filled_by(255, id => u32(id))
-  announcement = Announcement { cookie: @cookie(port), population, mods }
+  announcement = Announcement { cookie: @cookie(port), sequence: @sequence(), population, mods }
   expect @send(host(port), announcement.bytes()) is :accepted(..)
 }
 
@@ -47,7 +49,7 @@ test "the proof covers a search in which worlds come, go, lapse and are demoted"
   var marker = recorder.next_page([])
 
   recorder.announce(1, population: 90)
-  _ = recorder.send(host(2), client.withdrawal(recorder.cookie(2), 1))
+  _ = recorder.send(host(2), client.withdrawal(recorder.cookie(2), recorder.sequence()))
   _ = recorder.next_page(marker, reaches_player: false)  // The reply to this one is lost.
   marker = recorder.next_page(marker)
 

@@ -26,10 +26,11 @@ fn cookie_for(name: Str) -> u64 {
   cookie
 }
 
-// The world's name is also its host's.
+// The world's name is also its host's. Each request takes time, so the time will do as a sequence.
 fn announce(announcement: Announcement) -> Answer {
   cookie = cookie_for(announcement.name)
-  send(announcement.name, Announcement { ..announcement, cookie }.bytes())
+  sequence = announcement.sequence else u64(checkpoint().at)
+  send(announcement.name, Announcement { ..announcement, cookie, sequence }.bytes())
 }
 
 fn find(wish: Wish, player: Str = "player") -> Answer {

@@ -10,10 +10,15 @@ const pair = Query { party: 2 }
 
 fn at(uptime: Duration) -> Now { Now { uptime, calendar: Moment.epoch() + uptime } }
 
-fn announce(edit directory: Directory, port: u16, population: u16 = 0, uptime: Duration = 0s) {
+fn announce_world(edit directory: Directory, port: u16, world: World, uptime: Duration = 0s) {
   address = Endpoint { address: :v4(0x0a00_0001), port }
-  world = World { name: "w", population, capacity: 100 }
-  _ = directory.announce(address, world, Upcoming {}, Stamp { heard: at(uptime), sequence: 0 })
+  latest = directory.listings.last_where(each => each.address == address)?.latest.sequence else 0
+  stamp = Stamp { heard: at(uptime), sequence: latest + 1 }
+  _ = directory.announce(address, world, Upcoming {}, stamp)
+}
+
+fn announce(edit directory: Directory, port: u16, population: u16 = 0, uptime: Duration = 0s) {
+  announce_world(edit directory, port, World { name: "w", population, capacity: 100 }, uptime)
 }
 
 fn room(bytes: Size) -> Budget { Budget { bytes } }
@@ -99,10 +104,9 @@ fn long_list(population: fn(Int) -> Int, is_modded: fn(Int) -> Bool) -> Director
   var directory = Directory(Quotas { worlds: long, worlds_per_site: long })
   for port in 0..long {
     if port % 10 == 3 { announce(edit directory, u16(port), population: 60_000) }
-    address = Endpoint { address: :v4(0x0a00_0001), port: u16(port) }
     mods = Mods.of([u32(Int(is_modded(port)))])
     world = World { name: "w", population: u16(population(port)), capacity: 2000, mods }
-    _ = directory.announce(address, world, Upcoming {}, Stamp { heard: at(0s), sequence: 0 })
+    announce_world(edit directory, u16(port), world)
   }
 
   directory.take_snapshot(at(1s))
