@@ -269,6 +269,44 @@ test "a site's quota of worlds is still exact after others have been forgotten" 
   rig.announce(at_site(is_v6, 1, 4), Announcement {})
 }
 
+// ## Resending
+
+test "resending doesn't demote a host, as new announcements of the same population would" {
+  var rig = Rig()
+  for second in 0..30 {
+    rig.uptime = 1s * second
+    rig.announce(host(1), Announcement { sequence: 1, population: 10 })
+    rig.announce(host(3), Announcement { population: 10 })
+  }
+
+  rig.uptime = 30s
+  expect rig.try_announce(host(1), Announcement { sequence: 2, population: 31 }) == :accepted(0, 0)
+  expect rig.try_announce(host(3), Announcement { population: 31 }) == :accepted(0, 1)
+}
+
+test "resending doesn't keep a world shown" {
+  var rig = Rig()
+  for uptime in [0s, 170s] {
+    rig.uptime = uptime
+    rig.announce(host(1), Announcement { sequence: 1 })
+  }
+
+  rig.uptime = each(180s, 181s)
+  expect rig.count(Wish {}) == 0
+}
+
+test "a different message with the same sequence is refused" {
+  var rig = Rig()
+  rig.announce(host(1), Announcement { sequence: 5, population: 10 })
+  expect rig.try_announce(host(1), Announcement { sequence: 5, population: 11 }) == :refused(5)
+  expect rig.withdraw(host(1), 5) == :refused(5)
+  expect rig.find(Wish {}).rows.map(row => row.population) == [10]
+
+  for _ in 0..2 { expect rig.withdraw(host(1), 6) == :withdrawn }
+  expect rig.try_announce(host(1), Announcement { sequence: 6, population: 10 }) == :refused(5)
+  expect rig.count(Wish {}) == 0
+}
+
 // ## The server's calendar
 
 test "wherever the calendar is moved, a world is shown as it would be if it had just announced" (
