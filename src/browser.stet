@@ -240,6 +240,14 @@ fn Browser.apply(edit self, host: Endpoint, sequence: u64, change: Change, now: 
     }
   }
 
+  // For those three minutes, only a higher sequence changes anything at all about the world.
+  claim if before.latest_from(host) is some(latest)
+      and now.uptime < latest.heard.uptime + 3m
+      and sequence <= latest.sequence {
+    @directory.listing_at(host) == before.listing_at(host)
+      and @directory.latest_from(host) == latest
+  }
+
   // Outside a grace, no world can leap from the population that was shown and keep its standing.
   claim if succeeds and is_real_uptime(now.uptime) and before.listing_at(host) is some(was) {
     gap = now.uptime - was.latest.heard.uptime
