@@ -17,11 +17,14 @@
 11. I'm never shown a world with fewer players than I asked for, or one that hasn't been reset since my date.
 12. The description that I'm shown comes from that world's latest accepted announcement.
 13. I'm never shown a description that isn't valid text, or that could garble my screen.
+14. Sending my latest request again within three minutes changes nothing about my world.
 
 ## Other rules
 - Preferences filter: a world that misses one isn't shown.
 - A silent or withdrawn world keeps its place, its demotions, its last reset and its share of the quotas until about 63 minutes after its host was last heard from.
 - The withdrawal of an unlisted world keeps its share of the quotas for three to four minutes. If its host announces meanwhile, the world takes that share over.
+- A refused request doesn't use up its sequence, so sending it again is a new try, and may be accepted. Rule 14 is about the latest that was accepted.
+- An announcement that differs only in the order of its mods, or by naming one twice, is a repeat. A repeat doesn't count as hearing from its host.
 - A world may reset exactly at the requested time. One whose only reset has passed counts as never resetting.
 - Resets go by the server's calendar as it is at each query, even if it has been set back or forward. Pages may then be short until the hosts announce again.
 - A last reset is never ahead of that calendar. Of the resets that are no longer in a world's schedule, only the one that came most recently is remembered, so none counts while the calendar is set back before it.

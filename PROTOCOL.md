@@ -24,6 +24,8 @@ It has one u64, a cookie, and means that nothing was changed, searched or counte
 
 A world is known by the address and port that it announces from, and players are sent there. So announce from the game's own socket. It's shown for three minutes after each announcement, so send one about every 30 seconds, and when the population changes.
 
+The sequence of a world's latest accepted request counts for three minutes, in which only a higher one changes anything. A **repeat** is that same request again, whatever its id, cookie and padding. It gets Withdrawn again, or Accepted with the world's present next reset and demotion. It doesn't renew the three minutes, so **raise the sequence each time to stay shown,** even if nothing has changed. Any other request with that sequence, or a lower one, gets refusal 5.
+
 ### Announce (kind 1)
 
 | Field | Type | |
@@ -135,7 +137,7 @@ It has one u8:
 | 2 | The query isn't padded to 1,200 bytes |
 | 3 | The marker is damaged, has expired, is for another query, or is from before the server restarted. Start over |
 | 4 | The time zone is unknown |
-| 5 | A higher sequence was accepted for this world in the last three minutes |
+| 5 | A higher sequence, or a different request with this one, was accepted for this world in the last three minutes |
 | 6 | The list is full |
 | 7 | This IPv4 address, or IPv6 /48, has as many worlds as it may |
 | 8 | This IPv4 address, or IPv6 /48, is sending too many queries. Wait a second, and send the same one again |

@@ -76,8 +76,9 @@ The proofs follow a request from its bytes to those of its reply, within one run
 - A description that's shown is UTF-8, even if it was cut, and has no character that Stet's library calls unsafe to print. That those include the control characters and direction marks is only tested, on a sample. Invisible characters and piles of accents can get through.
 
 **Hosts**
-- An accepted announcement shows the world as it was announced, for three minutes. A withdrawal hides it. A world is only forgotten after 63 minutes of silence.
-- For three minutes after either, no message with a lower sequence is accepted for that world. The exception is that the withdrawal of an unlisted world isn't remembered when a quota is used up.
+- An accepted announcement, unless it's a repeat, shows the world as it was announced, for three minutes. A withdrawal hides it. A world is only forgotten after 63 minutes of silence.
+- For three minutes after either, no message with the same or a lower sequence changes anything about that world, or renews those minutes. The exception is that the withdrawal of an unlisted world isn't remembered when a quota is used up.
+- In that time, a repeat of the latest accepted request gets Withdrawn again, or Accepted with the world's present next reset and demotion. Any other such message is refused.
 - A world is demoted for 30 minutes by every jump outside a grace, as PROTOCOL.md defines them, and by nothing else. The first announcement of a new or forgotten world is never a jump. A listed world that withdraws and comes back isn't new.
 - A world has a grace exactly when PROTOCOL.md says, unless the calendar has been set back since it was listed. Even then, it only has one around a reset that it gave ten minutes ahead.
 - Once the server has read a host's message and found its cookie good, it accepts it, unless it was overtaken, names an unknown zone, or announces a new world when a quota is used up.

@@ -232,12 +232,18 @@ fn Browser.apply(edit self, host: Endpoint, sequence: u64, change: Change, now: 
 
   // Once a message is obeyed, no older one is for three minutes, if there was room to remember it.
   claim changes.keeps_sequences(before, @directory, now.uptime)
-  claim if succeeds and changes.has_room_for(before, host, now.uptime) {
+  spec is_repeat = changes.is_repeat(before, host, change, message)
+  claim if succeeds and not is_repeat and changes.has_room_for(before, host, now.uptime) {
     every late: Stamp {
-      if late.sequence < sequence and late.heard.uptime < now.uptime + 3m {
+      if late.sequence <= sequence and late.heard.uptime < now.uptime + 3m {
         changes.is_overtaken(@directory.latest_from(host), late)
       }
     }
+  }
+
+  // The same request is known for a repeat, for as long as its sequence counts.
+  claim if succeeds and changes.has_room_for(before, host, now.uptime) {
+    changes.is_latest_request(@directory, host, change, sequence)
   }
 
   // For those three minutes, only a higher sequence changes anything at all about the world.
@@ -270,12 +276,13 @@ fn Browser.apply(edit self, host: Endpoint, sequence: u64, change: Change, now: 
     }
   }
 
+  stamp = Stamp { heard: now, sequence }
+  if reply_to_repeat(@directory, host, change, stamp) is some(reply) { return reply }
   if now.uptime >= @next_sweep {
     @directory.forget_silent(now.uptime)
     @next_sweep = now.uptime + sweep_interval
   }
 
-  stamp = Stamp { heard: now, sequence }
   match change {
     :announce(announcement) => {
       resets = upcoming_resets(announcement.resets, now.calendar)
@@ -286,6 +293,25 @@ fn Browser.apply(edit self, host: Endpoint, sequence: u64, change: Change, now: 
       @directory.withdraw(host, stamp)
       :withdrawn
     }
+  }
+}
+
+// Returns none unless the host has sent its latest request again, as it does if a reply is lost.
+fn reply_to_repeat(list: Directory, host: Endpoint, change: Change, stamp: Stamp) -> Reply? {
+  claim (result is not none) == changes.is_repeat(list, host, change, stamp)
+  claim if result is some(reply) { changes.confirms(reply, list.listing_at(host), stamp.heard) }
+
+  match change {
+    :announce(announcement) => {
+      listing = try list.announced_with(host, stamp)
+      if listing.world != announcement.world or listing.resets.announced != announcement.resets {
+        return none
+      }
+
+      Now { uptime, calendar } = stamp.heard
+      :accepted(listing.resets.next(calendar), listing.is_demoted_after(uptime))
+    }
+    :withdraw => if list.has_withdrawn_with(host, stamp) { :withdrawn } else { none }
   }
 }
 

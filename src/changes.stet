@@ -30,7 +30,7 @@ pub spec fn is_recent(message: Stamp?, uptime: Duration) -> Bool {
 pub spec fn is_overtaken(before: Stamp?, stamp: Stamp) -> Bool {
   is_recent(before, stamp.heard.uptime)
     and before is some(latest)
-    and stamp.sequence < latest.sequence
+    and stamp.sequence <= latest.sequence
 }
 
 // An accepted announcement shows the world just as it was announced.
@@ -150,13 +150,13 @@ pub spec fn keeps_places(before: Directory, after: Directory, uptime: Duration) 
   }
 }
 
-// Whether each sequence from the last three minutes still counts, or one that's as high and as new.
+// Whether each sequence from the last three minutes still counts, or one that's higher and as new.
 pub spec fn keeps_sequences(before: Directory, after: Directory, uptime: Duration) -> Bool {
   every host: Endpoint {
     if before.latest_from(host) is some(was)
         and was.heard.uptime <= uptime < was.heard.uptime + 3m {
       after.latest_from(host) is some(latest)
-        and (latest == was or latest.sequence >= was.sequence and latest.heard.uptime == uptime)
+        and (latest == was or latest.sequence > was.sequence and latest.heard.uptime == uptime)
     }
   }
 }
@@ -180,15 +180,47 @@ pub spec fn is_remembered(
   latest == stamp or latest is none and not has_room_for(before, host, stamp.heard.uptime)
 }
 
+// Whether this is the request that the list last obeyed for a host.
+pub spec fn is_latest_request(
+  list: Directory,
+  host: Endpoint,
+  change: Change,
+  sequence: u64,
+) -> Bool {
+  list.latest_from(host)?.sequence == sequence
+    and if list.listing_at(host) is some(listing) and not listing.is_withdrawn {
+      change is :announce(announcement)
+        and announcement.world == listing.world
+        and announcement.resets == listing.resets.announced
+    } else {
+      change is :withdraw
+    }
+}
+
+pub spec fn is_repeat(list: Directory, host: Endpoint, change: Change, stamp: Stamp) -> Bool {
+  is_recent(list.latest_from(host), stamp.heard.uptime)
+    and is_latest_request(list, host, change, stamp.sequence)
+}
+
+// Whether a reply tells a host how its world now stands.
+pub spec fn confirms(reply: Reply, world: Listing?, now: Now) -> Bool {
+  if world is some(listing) and not listing.is_withdrawn {
+    reply
+      == :accepted(listing.resets.next(now.calendar), listing.demotions.covers(now.uptime + 1us))
+  } else {
+    reply == :withdrawn
+  }
+}
+
 // Whether a message from a host that has shown its cookie has to be accepted.
 pub spec fn is_acceptable(list: Directory, host: Endpoint, change: Change, stamp: Stamp) -> Bool {
-  if is_overtaken(list.latest_from(host), stamp) { return false }
+  if is_overtaken(list.latest_from(host), stamp) { return is_repeat(list, host, change, stamp) }
   :announce(announcement) = change else return true
   has_room_for(list, host, stamp.heard.uptime)
     and (announcement.resets is not some(resets) or tzdata.load(resets.zone_name) is not none)
 }
 
-// Whether a host's listing has taken in its message, and the reply tells it so.
+// Whether a host's listing has taken in its message, or already had, and the reply tells it so.
 pub spec fn is_applied(
   old_list: Directory,
   new_list: Directory,
@@ -200,15 +232,15 @@ pub spec fn is_applied(
   before = old_list.listing_at(host)
   after = new_list.listing_at(host)
   Now { uptime, calendar } = stamp.heard
+  if not confirms(reply, after, stamp.heard) { return false }
+  if is_repeat(old_list, host, change, stamp) { return identical(new_list, old_list) }
   not is_overtaken(old_list.latest_from(host), stamp) and match change {
     :announce(announcement) => after is some(listing)
       and is_announced(after, announcement.world, listing.resets, stamp)
       and are_upcoming(listing.resets, announcement.resets, calendar)
       and is_judged_fairly(before, after, uptime)
       and keeps_last_reset(before, after, uptime)
-      and reply == :accepted(listing.resets.next(calendar), listing.demotions.covers(uptime + 1us))
-    :withdraw => reply == :withdrawn
-      and is_remembered(old_list, new_list, host, stamp)
+    :withdraw => is_remembered(old_list, new_list, host, stamp)
       and (is_withdrawn(before, after, stamp)
         or after is none and is_left_alone(before, after, uptime))
   }
@@ -219,7 +251,8 @@ pub spec fn is_applied(
 pub spec fn are_upcoming(resets: Upcoming, announced: ZonedSchedule?, now: Moment) -> Bool {
   ZonedSchedule { schedule, zone_name } = announced else return resets == Upcoming {}
   clocks = tzdata.load(zone_name) else return false
-  resets.since == now
+  resets.announced == announced
+    and resets.since == now
     and resets.first == schedule.next_from(clocks, now)
     and every calendar: Moment {
       if schedule.is_ordinary(clocks, now) {

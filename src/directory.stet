@@ -19,9 +19,14 @@ pub data Stamp { heard: Now, sequence: u64 }
 // A host that has lost count is believed again once its listing would have lapsed.
 fn Stamp.still_counts(self, uptime: Duration) -> Bool { uptime < @heard.uptime + listing_lifetime }
 
-// A message that was overtaken on its way would bring back free slots that are gone.
+// A message that was overtaken on its way would bring back free slots that are gone. One with the
+// same sequence can't be told from such a message.
 fn Stamp.overtook(self, late: Stamp) -> Bool {
-  late.sequence < @sequence and @still_counts(late.heard.uptime)
+  late.sequence <= @sequence and @still_counts(late.heard.uptime)
+}
+
+fn Stamp.shares_sequence(self, later: Stamp) -> Bool {
+  later.sequence == @sequence and @still_counts(later.heard.uptime)
 }
 
 pub data Listing {
@@ -40,6 +45,8 @@ pub data Listing {
 pub fn Listing.is_shown(self, uptime: Duration) -> Bool {
   not @is_withdrawn and uptime < @latest.heard.uptime + listing_lifetime
 }
+
+pub fn Listing.is_demoted_after(self, uptime: Duration) -> Bool { @demotions.covers(uptime + 1us) }
 
 pub fn Listing.last_reset(self, calendar: Moment) -> Moment? {
   // It's the later of the schedule's last reset, and the one that was witnessed if that has passed.
@@ -189,6 +196,21 @@ fn Directory.lack_of_room(self, site: Addr) -> Rejection? {
   if (@site_counts.get(site) else 0) >= @quotas.worlds_per_site { :site_full } else { none }
 }
 
+// Returns the listing if its latest message is an announcement, with this sequence still counting.
+pub fn Directory.announced_with(self, address: Endpoint, stamp: Stamp) -> read Listing? {
+  listing = @listings[try @positions.get(address)]
+  if not listing.is_withdrawn and listing.latest.shares_sequence(stamp) { listing } else { none }
+}
+
+// Whether a host's latest message is a withdrawal, with this sequence still counting.
+pub fn Directory.has_withdrawn_with(self, address: Endpoint, stamp: Stamp) -> Bool {
+  if @positions.get(address) is some(at) {
+    @listings[at].is_withdrawn and @listings[at].latest.shares_sequence(stamp)
+  } else {
+    @withdrawals.get(address) is some(withdrawal) and withdrawal.shares_sequence(stamp)
+  }
+}
+
 // Returns true if the world is demoted from now on.
 pub fn Directory.announce(
   edit self,
@@ -235,7 +257,7 @@ pub fn Directory.announce(
 
   if @positions.get(address) is some(at) {
     @listings[at].update(world, resets, stamp)
-    @listings[at].demotions.covers(stamp.heard.uptime + 1us)
+    @listings[at].is_demoted_after(stamp.heard.uptime)
   } else {
     if @withdrawals.get(address) is some(withdrawal) {
       if withdrawal.overtook(stamp) { fail :overtaken }

@@ -44,12 +44,12 @@ test "a world lapses after three minutes of silence, and comes back to its turn"
   expect directory.shown(3m) == [(1, 0), (2, 0)]
 }
 
-test "a message that was overtaken changes nothing, but a repeated one is accepted" {
+test "a message whose sequence is no higher than the latest changes nothing" {
   var directory = Directory(roomy)
   directory.hear(host(1), 0s, sequence: 8, population: 9)
-  directory.hear(host(1), 0s, sequence: 8, population: 9)
-  expect directory.hear(host(1), 1s, sequence: 7, population: 3) fails :overtaken
-  expect directory.withdraw(host(1), stamp_at(1s, 7)) fails :overtaken
+  late: u64 = each(7, 8)
+  expect directory.hear(host(1), 1s, sequence: late, population: 3) fails :overtaken
+  expect directory.withdraw(host(1), stamp_at(1s, late)) fails :overtaken
   expect directory.shown(1s) == [(1, 9)]
 
   directory.withdraw(host(1), stamp_at(2s, 10))
@@ -113,8 +113,8 @@ test "a world is forgotten an hour after it lapses, which frees its share of the
 test "an unlisted world's highest withdrawal counts for three minutes, on one share of the quotas" {
   var directory = Directory(Quotas { worlds: 1, worlds_per_site: 1 })
   directory.withdraw(host(1), stamp_at(0s, 5))
-  directory.withdraw(host(1), stamp_at(1m, each(5, 8)))
-  expect directory.withdraw(host(1), stamp_at(2m, 3)) fails :overtaken
+  directory.withdraw(host(1), stamp_at(1m, each(6, 8)))
+  expect directory.withdraw(host(1), stamp_at(2m, each(3, 6))) fails :overtaken
 
   directory.forget_silent(4m - 1us)
   expect directory.hear(host(1), 4m - 1us, sequence: 4) fails :overtaken
