@@ -362,6 +362,28 @@ test "after its three minutes, the same announcement is a new one" {
   expect rig.count(Wish {}) == 1
 }
 
+// ## A world's allowance of announcements
+
+test "a burst of announcements is cut short, and stops neither a neighbor nor a withdrawal" {
+  (gap, accepted, latest) = each((0s, 50, 50), (9ms, 58, 90))
+  var rig = Rig(), answers = List<Answer>()
+  for number in 1..=100 {
+    rig.uptime += gap
+    answers.push(rig.try_announce(host(1), described(0, "{number}")))
+  }
+
+  expect answers[..50].all(answer => answer == :accepted(0, 0))
+  expect answers.count(answer => answer == :refused(8)) == 100 - accepted
+  expect answers.find_last_where(answer => answer is :accepted(..)) == latest - 1
+  expect rig.descriptions() == ["{latest}"]
+
+  rig.announce(host(3), lettered(1))
+  expect rig.withdraw(host(1)) == :withdrawn and rig.names(Wish {}) == "B"
+  rig.uptime += 1s
+  rig.announce(host(1), described(0, ""))
+  expect rig.names(Wish {}) == "A B"
+}
+
 // ## The server's calendar
 
 test "wherever the calendar is moved, a world is shown as it would be if it had just announced" (
