@@ -254,6 +254,12 @@ fn Browser.apply(edit self, host: Endpoint, sequence: u64, change: Change, now: 
       and @directory.latest_from(host) == latest
   }
 
+  // Loading a zone is most of an announcement's cost. None is loaded for a message that's refused,
+  // or for a repeat unless the calendar has been moved.
+  claim if tzdata.load returned some(_) {
+    succeeds and not (is_repeat and before.listing_at(host)?.resets.covers(now.calendar) == true)
+  }
+
   // Outside a grace, no world can leap from the population that was shown and keep its standing.
   claim if succeeds and is_real_uptime(now.uptime) and before.listing_at(host) is some(was) {
     gap = now.uptime - was.latest.heard.uptime

@@ -384,6 +384,62 @@ test "a burst of announcements is cut short, and stops neither a neighbor nor a 
   expect rig.names(Wish {}) == "A B"
 }
 
+type Sending = fresh | repeated | late | unknown_zone | withdrawal
+
+// Whether one more would keep every stretch of time within 50, and 10 for each second.
+fn model_allows(accepted: [Duration], uptime: Duration) -> Bool {
+  for at, start in accepted {
+    if 100ms * (accepted.size - at + 1 - 50) > uptime - start { return false }
+  }
+
+  true
+}
+
+test "whatever a host sends, only its accepted announcements count against its allowance" (
+  bursts: List<(u8, Sending, u8)>,
+) {
+  var rig = Rig(), accepted: List<Duration> = [0s]
+  var latest: Announcement? = Announcement { sequence: 1 }, sequence = rig.next_sequence()
+  rig.announce(host(1), Announcement { sequence })
+  for (pause, sending, count) in bursts + [(u8(0), Sending.fresh, u8(51))] {
+    rig.uptime += 25ms * pause
+    if rig.uptime >= 3m { break }  // After that, an old sequence could count as a new one.
+    for _ in 0..count {
+      match sending {
+        :fresh => {
+          fresh = Announcement { sequence: rig.next_sequence(), description: "{accepted.size}" }
+          if model_allows(accepted, rig.uptime) {
+            rig.announce(host(1), fresh)
+            accepted.push(rig.uptime)
+            latest = fresh
+            sequence = rig.sequence
+          } else {
+            expect rig.try_announce(host(1), fresh) == :refused(8)
+          }
+        }
+        :repeated => if latest is some(announcement) {
+          rig.announce(host(1), announcement)
+        } else {
+          expect rig.withdraw(host(1), sequence) == :withdrawn
+        }
+        :late => expect rig.try_announce(host(1), Announcement { sequence: 0 }) == :refused(5)
+        :unknown_zone => {
+          lost = Announcement { resets: Resets { ..tonight(), zone: "Mu" } }
+          code: u8 = if model_allows(accepted, rig.uptime) { 4 } else { 8 }
+          expect rig.try_announce(host(1), lost) == :refused(code)
+        }
+        :withdrawal => {
+          expect rig.withdraw(host(1)) == :withdrawn
+          latest = none
+          sequence = rig.sequence
+        }
+      }
+    }
+
+    expect rig.descriptions().first() == latest?.description
+  }
+}
+
 // ## The server's calendar
 
 test "wherever the calendar is moved, a world is shown as it would be if it had just announced" (
