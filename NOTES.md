@@ -18,6 +18,7 @@
 12. The description that I'm shown comes from that world's latest accepted announcement.
 13. I'm never shown a description that isn't valid text, or that could garble my screen.
 14. Sending my latest request again within three minutes changes nothing about my world.
+15. No world has more than 10 announcements accepted a second, in bursts of 50, and nobody else can use up its allowance.
 
 ## Other rules
 - Preferences filter: a world that misses one isn't shown.

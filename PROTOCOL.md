@@ -26,6 +26,8 @@ A world is known by the address and port that it announces from, and players are
 
 The sequence of a world's latest accepted request counts for three minutes, in which only a higher one changes anything. A **repeat** is that same request again, whatever its id, cookie and padding. It gets Withdrawn again, or Accepted with the world's present next reset and demotion. It doesn't renew the three minutes, so **raise the sequence each time to stay shown,** even if nothing has changed. Any other request with that sequence, or a lower one, gets refusal 5.
 
+Each world may have 10 announcements accepted a second, in bursts of 50. Any more get refusal 8, and change nothing. Repeats and refused ones don't count, and a repeat is never refused for this. Withdrawals aren't limited, and don't refill the allowance.
+
 ### Announce (kind 1)
 
 | Field | Type | |
@@ -129,7 +131,7 @@ A search ranks each world by one value throughout. That's one that the world had
 
 ## Refused (kind 255)
 
-It has one u8:
+It has one u8. Where several of these apply, it may be any of them.
 
 | Code | Meaning |
 |-|-|
@@ -140,4 +142,4 @@ It has one u8:
 | 5 | A higher sequence, or a different request with this one, was accepted for this world in the last three minutes |
 | 6 | The list is full |
 | 7 | This IPv4 address, or IPv6 /48, has as many worlds as it may |
-| 8 | This IPv4 address, or IPv6 /48, is sending too many queries. Wait a second, and send the same one again |
+| 8 | This IPv4 address, or IPv6 /48, is sending too many queries, or this world too many announcements. Wait a second, and send it again, or a newer one |

@@ -53,7 +53,7 @@ Every world has a serial number, and the server remembers when it was demoted. A
 - The list can't tell who's honest. A world has a grace around a reset that it announced in time, but a crash, or a rush after a restart with no reset, can still demote it. A liar who keeps announcing new resets can stay in a grace.
 - A host can climb orders 1 and 2 by lying about its population or its resets. A first population is believed, so is one that rises slowly, and so is any date of a reset.
 - Anyone who can receive at their address may host, without an account. So a demoted host can start afresh on another port, at the back of the honest worlds, and anyone with 200 addresses can fill the list.
-- Each site's queries are limited, but there's no limit for the whole server, and a flood from many sites can crowd out hosts' datagrams. Only a real address can make the server search, so block those at the firewall.
+- Each site's queries and each world's announcements are limited, but there's no limit for the whole server. A flood from many sites can crowd out hosts' datagrams, and so can any that's faster than the server can read, with or without a cookie. Only a real address can make the server search, so block those at the firewall.
 - A query that's padded to under 1,372 bytes may get only the start of a description, for a world with over 212 mods. The demo client pads to 1,472.
 - A quick page comes before a full first page. If the best-ranked worlds are ruled out only by their mods, and have two each, a page can pass over about 24,000 of them, or 12,000 in order 0. It's fewer if they have more mods, or the query names over 16. Beyond that the first page is short or empty, even if most worlds match, and the best matches come on the next ones. In order 0, it's also empty if the first 60,000 worlds are all withdrawn, silent or demoted.
 
@@ -81,7 +81,9 @@ The proofs follow a request from its bytes to those of its reply, within one run
 - In that time, a repeat of the latest accepted request gets Withdrawn again, or Accepted with the world's present next reset and demotion. Any other such message is refused.
 - A world is demoted for 30 minutes by every jump outside a grace, as PROTOCOL.md defines them, and by nothing else. The first announcement of a new or forgotten world is never a jump. A listed world that withdraws and comes back isn't new.
 - A world has a grace exactly when PROTOCOL.md says, unless the calendar has been set back since it was listed. Even then, it only has one around a reset that it gave ten minutes ahead.
-- Once the server has read a host's message and found its cookie good, it accepts it, unless it was overtaken, names an unknown zone, or announces a new world when a quota is used up.
+- Once the server has read a host's message and found its cookie good, it accepts it, unless its sequence is too low, or it's an announcement that's over its world's allowance, names an unknown zone, or is for a new world when a quota is used up.
+- In any stretch of time, a world has at most 50 announcements accepted, and 10 more for each second, until it's forgotten. One is only over its allowance if it would break that. Repeats, refusals and withdrawals neither use the allowance nor refill it.
+- No time zone is loaded for a refused message, or for a repeat unless the calendar has been moved. That they cost about as little as a request with no cookie is only tested, by test/floods.py.
 - Neither the list nor a site (an IPv4 address or an IPv6 /48) ever has more worlds than its quota, counting the remembered withdrawals of unlisted ones.
 
 **Cookies and packets**

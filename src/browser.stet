@@ -291,6 +291,8 @@ fn Browser.apply(edit self, host: Endpoint, sequence: u64, change: Change, now: 
 
   match change {
     :announce(announcement) => {
+      // This is asked early, so that a flood of refused announcements loads no zones.
+      if @directory.rejection(host, stamp) is some(rejection) { fail rejection }
       resets = upcoming_resets(announcement.resets, now.calendar)
       is_demoted = @directory.announce(host, announcement.world, resets, stamp)
       :accepted(resets.next(now.calendar), is_demoted)
@@ -323,12 +325,13 @@ fn reply_to_repeat(list: Directory, host: Endpoint, change: Change, stamp: Stamp
 
 table refusal_for(rejection: Rejection) -> Refusal {
   :overtaken => :overtaken
+  :too_fast  => :too_fast
   :list_full => :list_full
   :site_full => :site_full
 }
 
 fn upcoming_resets(announced: ZonedSchedule?, now: Moment) -> Upcoming fails Refusal {
-  claim succeeds == (announced is not some(resets) or tzdata.load(resets.zone_name) is not none)
+  claim succeeds == (announced is not some(resets) or resets.has_known_zone())
   claim if succeeds { changes.are_upcoming(result, announced, now) }
 
   schedule = announced else return Upcoming {}

@@ -104,6 +104,18 @@ pub spec fn keeps_last_reset(before: Listing?, after: Listing?, uptime: Duration
   carries_over(earlier, listing) or is_stale(earlier, uptime) and listing.witnessed is none
 }
 
+pub spec fn is_too_fast(before: Listing?, uptime: Duration) -> Bool {
+  before is some(listing) and not listing.allowance.has_one(uptime)
+}
+
+// An accepted announcement counts once, on top of the earlier ones unless the world was stale.
+pub spec fn is_charged(before: Listing?, after: Listing?, uptime: Duration) -> Bool {
+  spent = after?.allowance.spent else return false
+  earlier = before else return spent == [uptime]
+  earlier.allowance.has_one(uptime) and spent == earlier.allowance.spent + [uptime]
+    or is_stale(earlier, uptime) and spent == [uptime]
+}
+
 // ## The whole list
 
 // Whether no world but the one at `host`, if that's given, has been listed, changed or withdrawn,
@@ -217,7 +229,8 @@ pub spec fn is_acceptable(list: Directory, host: Endpoint, change: Change, stamp
   if is_overtaken(list.latest_from(host), stamp) { return is_repeat(list, host, change, stamp) }
   :announce(announcement) = change else return true
   has_room_for(list, host, stamp.heard.uptime)
-    and (announcement.resets is not some(resets) or tzdata.load(resets.zone_name) is not none)
+    and not is_too_fast(list.listing_at(host), stamp.heard.uptime)
+    and (announcement.resets is not some(resets) or resets.has_known_zone())
 }
 
 // Whether a host's listing has taken in its message, or already had, and the reply tells it so.
@@ -240,6 +253,7 @@ pub spec fn is_applied(
       and are_upcoming(listing.resets, announcement.resets, calendar)
       and is_judged_fairly(before, after, uptime)
       and keeps_last_reset(before, after, uptime)
+      and is_charged(before, after, uptime)
     :withdraw => is_remembered(old_list, new_list, host, stamp)
       and (is_withdrawn(before, after, stamp)
         or after is none and is_left_alone(before, after, uptime))

@@ -1,5 +1,6 @@
 // The worlds that have been announced, in the order that they were first heard from.
 import addr { Addr, Endpoint }
+import ./allowance { Allowance }
 import ./changes
 import ./demotions { Demotions, is_live, search_lifetime }
 import ./graces { Graces, Notice }
@@ -39,6 +40,7 @@ pub data Listing {
   is_withdrawn: Bool = false,
   trend: Trend,
   graces: Graces,
+  allowance: Allowance,
   demotions: Demotions = Demotions.new(),
 }
 
@@ -83,7 +85,7 @@ spec fn Listing.is_measured(self) -> Bool {
 // These count the listings that are hidden too, and the withdrawals of unlisted worlds.
 pub data Quotas { worlds: Size, worlds_per_site: Size }
 
-pub type Rejection = overtaken | list_full | site_full
+pub type Rejection = overtaken | too_fast | list_full | site_full
 
 pub type Directory {
   pub readonly listings: List<Listing> = [],
@@ -211,6 +213,19 @@ pub fn Directory.has_withdrawn_with(self, address: Endpoint, stamp: Stamp) -> Bo
   }
 }
 
+// Returns none if an announcement would be accepted, whatever it says.
+pub fn Directory.rejection(self, address: Endpoint, stamp: Stamp) -> Rejection? {
+  if @positions.get(address) is some(at) {
+    listing = @listings[at]
+    if listing.latest.overtook(stamp) { return :overtaken }
+    if listing.allowance.has_one(stamp.heard.uptime) { none } else { :too_fast }
+  } else if @withdrawals.get(address) is some(withdrawal) {
+    if withdrawal.overtook(stamp) { :overtaken } else { none }
+  } else {
+    @lack_of_room(site_of(address.address))
+  }
+}
+
 // Returns true if the world is demoted from now on.
 pub fn Directory.announce(
   edit self,
@@ -234,6 +249,7 @@ pub fn Directory.announce(
     changes.is_announced(@listing_at(address), old world, resets, stamp)
       and changes.is_judged_fairly(before, @listing_at(address), stamp.heard.uptime)
       and changes.keeps_last_reset(before, @listing_at(address), stamp.heard.uptime)
+      and changes.is_charged(before, @listing_at(address), stamp.heard.uptime)
       and @listing_at(address) is some(listing)
       and result == listing.demotions.covers(stamp.heard.uptime + 1us)
   }
@@ -247,6 +263,9 @@ pub fn Directory.announce(
   }
 
   claim (fails :overtaken) == changes.is_overtaken((old self).latest_from(address), stamp)
+  claim if not fails :overtaken {
+    (fails :too_fast) == changes.is_too_fast(before, stamp.heard.uptime)
+  }
 
   // Only a new world is refused for a quota, and only if that's really used up.
   spec is_new = (old self).latest_from(address) is none
@@ -255,17 +274,17 @@ pub fn Directory.announce(
     is_new and (old self).shares_at(site_of(address.address)) >= @quotas.worlds_per_site
   }
 
+  claim succeeds == ((old self).rejection(address, stamp) is none)
+
+  if @rejection(address, stamp) is some(rejection) { fail rejection }
   if @positions.get(address) is some(at) {
     @listings[at].update(world, resets, stamp)
     @listings[at].is_demoted_after(stamp.heard.uptime)
   } else {
-    if @withdrawals.get(address) is some(withdrawal) {
-      if withdrawal.overtook(stamp) { fail :overtaken }
+    if @withdrawals.has(address) {
       @withdrawals.swap_remove(address)  // The listing takes over its share of the quotas.
     } else {
-      site = site_of(address.address)
-      if @lack_of_room(site) is some(rejection) { fail rejection }
-      @site_counts.increment(site)
+      @site_counts.increment(site_of(address.address))
     }
 
     trend = Trend(world.population, stamp.heard.uptime)
@@ -280,6 +299,7 @@ pub fn Directory.announce(
       latest: stamp,
       trend,
       graces,
+      allowance: Allowance(stamp.heard.uptime),
     })
 
     @next_serial += 1
@@ -287,23 +307,18 @@ pub fn Directory.announce(
   }
 }
 
-fn Listing.update(edit self, take world: World, resets: Upcoming, stamp: Stamp) fails Rejection {
+fn Listing.update(edit self, take world: World, resets: Upcoming, stamp: Stamp) {
+  proved require @allowance.has_one(stamp.heard.uptime)
+
   claim @address == old @address and ranks_alike(old self, self, stamp.heard.uptime)
-  claim if succeeds {
-    changes.is_announced(self, old world, resets, stamp)
-      and @is_measured()
-      and changes.carries_over(old self, self)
-  }
+  claim changes.is_announced(self, old world, resets, stamp)
+    and @is_measured()
+    and changes.carries_over(old self, self)
+  claim @allowance.spent == old @allowance.spent + [stamp.heard.uptime]
+  claim if is_real_uptime(stamp.heard.uptime) { changes.is_judged(old self, self) }
 
-  claim if succeeds and is_real_uptime(stamp.heard.uptime) { changes.is_judged(old self, self) }
-  claim if changes.is_overtaken(old @latest, stamp) {
-    fails :overtaken and self == old self
-  } else {
-    succeeds
-  }
-
-  if @latest.overtook(stamp) { fail :overtaken }
   Now { uptime, calendar } = stamp.heard
+  @allowance.spend(uptime)
   if @resets.first is some(reset) and reset <= calendar { @trend.expect_exodus(uptime) }
   if @graces.covers(calendar) {
     @trend.start_over(world.population, uptime)

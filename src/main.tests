@@ -398,6 +398,26 @@ test "a site that floods the server with queries has to wait, but can still anno
   })
 }
 
+test "a host that floods the server has to wait, while another announces and a player searches" {
+  with_server(() => {
+    cookie = cookie_for("flood")
+    simulate(only: [], () => tasks.map_index(3, i => {
+      if i == 0 {
+        answers = List.filled_by(100, number => {
+          request = Announcement { cookie, sequence: u64(number) }.bytes()
+          client.read_answer(write_bytes("flood", request, 1ms).bytes())
+        })
+
+        expect answers[..50].all(answer => answer is :accepted(..)) and answers.has(:refused(8))
+      } else if i == 1 {
+        expect announce(Announcement { name: "other" }) is :accepted(..)
+      } else {
+        expect find(Wish {}) is :page(_)
+      }
+    }))
+  })
+}
+
 test "the quotas refuse a new world until a silent one has been forgotten" {
   (flag, code) = each(("--max-worlds", 6), ("--max-worlds-per-site", 7))
   scenarios.run(main, settings: ["--listen", "127.0.0.1:8090", flag, "1"], () => {

@@ -143,8 +143,16 @@ pub data Upcoming {
   second: Moment? = none,
 }
 
+// `tzdata.load` takes longer to find that a name is unknown than the rest of a refusal takes.
+const zone_names: Set<Text> = Set.of(tzdata.names())
+
+pub spec fn ZonedSchedule.has_known_zone(self) -> Bool {
+  zone_names.has(@zone_name) and tzdata.load(@zone_name) is not none
+}
+
 // Returns none if the zone is unknown.
 pub fn ZonedSchedule.upcoming(self, now: Moment) -> Upcoming? {
+  if not zone_names.has(@zone_name) { return none }
   clocks = try tzdata.load(@zone_name)
   previous = @schedule.last_before(clocks, now)
   first = @schedule.next_from(clocks, now)

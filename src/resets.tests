@@ -141,6 +141,13 @@ test "no zone leaps forward by more than a day" {
   }
 }
 
+test "every zone in the tz database is known, by its old names too" {
+  once = schedule("2027-01-07", "19:00", :once)
+  for zone_name in tzdata.names() + ["US/Eastern", "Asia/Calcutta"] {
+    expect ZonedSchedule { schedule: once, zone_name }.upcoming(Moment.epoch()) is not none
+  }
+}
+
 fn upcoming_in_stockholm(resets: Schedule, now: Moment) -> Upcoming {
   zoned = ZonedSchedule { schedule: resets, zone_name: "Europe/Stockholm" }
   zoned.upcoming(now) else panic("no such zone")

@@ -1,12 +1,14 @@
 #!/usr/bin/env python3
-"""Compares what each kind of futile announcement costs the built server with one that has no cookie.
+"""Checks that a refused or repeated announcement costs about as little as one with no cookie.
 
-It goes by the server's processor time, and by its best round, so a busy machine doesn't matter.
+The floods take turns in many short rounds, and it goes by the server's processor time in a typical
+one, so a busy machine affects them all alike.
 """
 import datetime
 import os
 import pathlib
 import socket
+import statistics
 import struct
 import subprocess
 import sys
@@ -16,7 +18,7 @@ sys.path.insert(0, str(pathlib.Path(__file__).resolve().parent.parent / "demo"))
 import client
 
 SERVER = ("127.0.0.1", int(os.environ["PORT"]))
-ROUNDS, ROUND_SIZE, BATCH = 25, 2000, 100
+ROUNDS, ROUND_SIZE, BATCH = 50, 2000, 100
 MIDDLE = 1 << 32
 
 
@@ -71,9 +73,10 @@ def check(server):
     rounds = {name: [] for name in floods}
     for start in range(1, ROUNDS * ROUND_SIZE, ROUND_SIZE):
         for name, (sock, body, _) in floods.items():
-            rounds[name].append(send_round(server, sock, map(body, range(start, start + ROUND_SIZE))))
+            bodies = map(body, range(start, start + ROUND_SIZE))
+            rounds[name].append(send_round(server, sock, bodies))
 
-    costs = {name: min(rounds[name])[0] for name in floods}
+    costs = {name: statistics.median(cost for cost, _ in rounds[name]) for name in floods}
     print(", ".join(f"{name} {cost:.1f} µs" for name, cost in costs.items()))
     for name, (_, _, refusal) in floods.items():
         assert costs[name] < 1.5 * costs["no cookie"], name
