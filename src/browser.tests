@@ -632,6 +632,41 @@ test "a reset that came isn't the last while the calendar is set back before it"
   expect rig.last_resets() == [on_wire(19h)]
 }
 
+test "a reset that's moved in its last minute still counts, once its time has passed" {
+  february = 24h * 31
+  var rig = Rig { ..Rig(), booted: new_year + february }
+  for (number, uptime, day) in [
+    (0, 19h - 10m, 1),
+    (1, 19h - 10m, 1),
+    (1, 19h - 1m, 8),
+    (0, 19h - 1s, 8),
+  ] {
+    rig.uptime = uptime
+    resets = Resets { ..tonight(), date: (2027, 2, u8(day)) }
+    rig.announce(host(2 * number + 1), Announcement { ..lettered(number), resets })
+  }
+
+  expect rig.find(Wish {}).rows.map(row => (row.last_reset, row.next_reset))
+    == List.filled(2, (u64(0), on_wire(february + 24h * 7 + 19h)))
+
+  rig.uptime = 19h + 1s
+  expect rig.last_resets() == [on_wire(february + 19h), 0]
+  expect rig.names(Wish { since: on_wire(february + 18h) }) == "A"
+}
+
+test "a reset that's cancelled in its last minute leaves the one before it until its time" {
+  var rig = Rig()
+  _ = rig.report(17h + 50m, 10, once(1, 18))
+  _ = rig.report(18h + 10m, 10, once(1, 19))
+  for uptime in [19h - 30s, 19h - 10s] { _ = rig.report(uptime, 10, none) }
+  rig.uptime = 19h - 5s
+  expect rig.last_resets() == [on_wire(18h)]
+  rig.uptime = 19h + 1s
+  expect rig.last_resets() == [on_wire(19h)]
+  _ = rig.report(19h + 20s, 10, none)
+  expect rig.last_resets() == [on_wire(19h)]
+}
+
 // ## Orders
 
 // Returns the rest of a search, from its marker on.
