@@ -1028,7 +1028,7 @@ fn model_last_reset(history: [Heard], uptime: Duration) -> Int {
     replaced = history.get(number + 1)?.at
     for day in -1..=1 {
       reset = 24h * day + 1h * hour + 1m * minute
-      counts = replaced is not some(end) or heard.at <= reset < end
+      counts = replaced is not some(end) or heard.at <= reset < end + 1m
       if counts and reset < uptime { last = max(last, (new_year + reset).seconds()) }
     }
   }
@@ -1160,6 +1160,30 @@ test "through hours of comings and goings, each search shows what the model says
   }
 
   expect steady_worlds > 20 and demoted_rows > 5  // Or else the checks above showed little.
+}
+
+test "however a host moves its resets at the last moment, its last one is what the model says" {
+  var rng = random.new(each(0..40)), rig = Rig(), history = List<Heard>()
+  var resets: Resets? = none, tick = 0s
+  for _ in 0..100 {
+    // The times fall on and beside the minutes, which is where the rule changes.
+    tick += 20s * rng.below(4)
+    rig.uptime = max(rig.uptime + 1us, tick + 1us * (rng.below(3) - 1))
+    if rng.below(3) == 0 {
+      minute = tick.seconds() / 60 + rng.below(3)
+      time = (u8(minute / 60), u8(minute % 60))
+      daily = Resets { ..tonight(), days: 1, date: (2026, 5, 1), time }
+      resets = if rng.below(3) == 0 { none } else { daily }
+    }
+
+    if rng.below(2) == 0 or rig.uptime >= (history.last()?.at else -3m) + 3m {
+      if rng.below(8) == 0 { expect rig.withdraw(host(1)) == :withdrawn }
+      rig.announce(host(1), Announcement { resets })
+      history.push(Heard { announcement: Announcement { resets }, at: rig.uptime })
+    }
+
+    expect rig.last_resets() == [u64(model_last_reset(history, rig.uptime))]
+  }
 }
 
 // ## A model of demotions, which keeps all that a host has said
