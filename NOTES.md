@@ -19,6 +19,7 @@
 13. I'm never shown a description that isn't valid text, or that could garble my screen.
 14. Sending my latest request again within three minutes changes nothing about my world.
 15. No world has more than 10 announcements accepted a second, in bursts of 50, and nobody else can use up its allowance.
+16. A reset that's moved or cancelled a minute or more ahead doesn't become my last reset, and no last reset is ever in the future.
 
 ## Other rules
 - Preferences filter: a world that misses one isn't shown.
@@ -29,7 +30,8 @@
 - A world may reset exactly at the requested time. One whose only reset has passed counts as never resetting.
 - Resets go by the server's calendar as it is at each query, even if it has been set back or forward. Pages may then be short until the hosts announce again.
 - A last reset is never ahead of that calendar. Of the resets that are no longer in a world's schedule, only the one that came most recently is remembered, so none counts while the calendar is set back before it.
-- A reset that's moved or cancelled at its very instant is still the next one then, so it doesn't become the last.
+- If the calendar is set back while a reset that was moved in its last minute is still to come, it still counts at its time. It doesn't if it's put back and then moved a minute or more ahead, or if another is moved late meanwhile.
+- A reset that was moved in its last minute excuses no fall in population, apart from any grace that it had earned.
 - Every world's population and last reset are recorded once a minute, and a search ranks by the latest record at its first page. So a change can take a minute to reach the order.
 - Announcing that there's no next reset counts as announcing a different one. A withdrawal or a silence before a grace doesn't lose it, unless the world is forgotten, after those 63 minutes.
 - A grace includes its first instant and not its last. It goes by the server's calendar, as its reset does.

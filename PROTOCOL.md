@@ -119,7 +119,9 @@ Pad it to between 1,200 and 1,472 bytes. The larger it is, the more matches fit 
 
 **Pad a query to at least 1,372 bytes to be sure of whole descriptions.** With less, a world that has over 212 mods may not fit even on a page of its own. Its description is then cut to the whole characters that do fit, for which there are always at least 28 bytes. Nothing marks the cut.
 
-A world's **last reset** is the latest one that has passed, out of those in its current schedule, counting from the date that was given, and those that were in its schedule when their time came, even if its host was silent or had withdrawn then. So announcing the next date doesn't lose it, but a reset that was moved or cancelled beforehand doesn't count. A reset at this very instant is still the next one. A world that's forgotten starts over.
+A world's **last reset** is the latest one that has passed, out of those in its current schedule, counting from the date that was given, and those that were in its schedule when their time came, even if its host was silent or had withdrawn then. So announcing the next date doesn't lose it, but a reset that was moved or cancelled a minute or more beforehand doesn't count. A reset at this very instant is still the next one. A world that's forgotten starts over, as they all do when the server restarts.
+
+If an announcement moves or cancels the next reset less than a minute before it's due, or at that instant, it still counts toward the last reset once its time has passed. Until then, it doesn't affect the last reset. The next reset goes by the new schedule at once.
 
 For the next page, send the same query, with the same `order`, `least` and `since` too, and this page's marker. The cookie, the padding and the id may differ. A marker can be used again, and from any address with that address's cookie, until an hour after the search's first page.
 

@@ -24,6 +24,8 @@ The first finds Gotland, and stops there. The second finds Norrland, once its fi
 
 `--max-worlds` (100,000) and `--max-worlds-per-site` (500 for an IPv4 address or an IPv6 /48) limit the list. Nothing is saved: after a restart the list fills again as hosts announce. SIGTERM stops it.
 
+**Hosts: only an earlier date in your schedule survives the list's restart.** To keep showing a last reset, go on announcing a recurring schedule from a date that has passed, and don't move that date forward after each reset.
+
 ## Measurements
 
 These are for a full list of 100,000 worlds, on one core of a shared virtual machine. The times are the server's own, and typical: the same page sometimes took three times as long when the machine was busy.
@@ -51,6 +53,7 @@ Every world has a serial number, and the server remembers when it was demoted. A
 ## What it doesn't prevent
 
 - The list can't tell who's honest. A world has a grace around a reset that it announced in time, but a crash, or a rush after a restart with no reset, can still demote it. A liar who keeps announcing new resets can stay in a grace.
+- The list can't tell a host whose clock is fast from a late postponement. A reset that's moved or cancelled less than a minute before it's due, or at that instant, counts as the last reset once its time has passed, even if it never happened. One that's moved a minute or more ahead doesn't, even if it did.
 - A host can climb orders 1 and 2 by lying about its population or its resets. A first population is believed, so is one that rises slowly, and so is any date of a reset.
 - Anyone who can receive at their address may host, without an account. So a demoted host can start afresh on another port, at the back of the honest worlds, and anyone with 200 addresses can fill the list.
 - Each site's queries and each world's announcements are limited, but there's no limit for the whole server. A flood from many sites can crowd out hosts' datagrams, and so can any that's faster than the server can read, with or without a cookie. Only a real address can make the server search, so block those at the firewall.
@@ -71,7 +74,7 @@ The proofs follow a request from its bytes to those of its reply, within one run
 - A valid, padded query gets its page, unless its cookie or its marker is bad or the rate limiter refuses it.
 - By its host's latest accepted announcement, every result has room for the party, at least as many players as were asked for, and a season and mods that the query allows. If the query gives `since`, the result's last reset is no earlier than that.
 - No result's next reset is before the requested date. The next reset is the first that's still to come in the host's schedule, on a date from PROTOCOL.md's table, even if the server's calendar has been moved. Turning that local date and time into UTC is only tested.
-- A result's last reset has passed. It's the later of two: the latest in its current schedule, and the one that most recently came under an earlier announcement. That this always gives PROTOCOL.md's last reset is only tested.
+- A result's last reset has passed. It's the latest of three: the last in its current schedule, the one that most recently came under an earlier announcement, and one that was moved or cancelled with under a minute to go. Moving or cancelling one any earlier never makes it the last. That this always gives PROTOCOL.md's last reset is only tested.
 - A result's description is from its world's latest accepted announcement, and a query of 1,372 bytes or more gets it whole. It's cut only if the world is alone on its page and the reply would still be larger than the query. It then keeps every whole character that fits.
 - A description that's shown is UTF-8, even if it was cut, and has no character that Stet's library calls unsafe to print. That those include the control characters and direction marks is only tested, on a sample. Invisible characters and piles of accents can get through.
 

@@ -604,13 +604,13 @@ test "a reset is the next one at its very instant, and the last one just after" 
 }
 
 test "a reset that came outlasts any new schedule, until the world is forgotten" {
-  changed = each(19h - 1us, 19h, 19h + 1us, 20h + 2m, 20h + 2m + 1us)
+  changed = each(19h - 1m, 19h - 1m + 1us, 19h - 1us, 19h, 19h + 1us, 20h + 2m, 20h + 2m + 1us)
   resets: Resets? = if each(true, false) { next_week() } else { none }
   var rig = Rig()
   _ = rig.report(18h + 59m, 0)
   _ = rig.report(changed, 0, resets)
   _ = rig.report(changed + 1m, 0, resets)
-  expect rig.last_resets() == [if 19h < changed <= 20h + 2m { on_wire(19h) } else { 0 }]
+  expect rig.last_resets() == [if 19h - 1m < changed <= 20h + 2m { on_wire(19h) } else { 0 }]
 }
 
 test "a date that was already past when it was given counts only while it's in the schedule" {
@@ -665,6 +665,26 @@ test "a reset that's cancelled in its last minute leaves the one before it until
   expect rig.last_resets() == [on_wire(19h)]
   _ = rig.report(19h + 20s, 10, none)
   expect rig.last_resets() == [on_wire(19h)]
+}
+
+test "a late move outlasts setting the calendar back, unless the reset is then cancelled in time" {
+  is_put_back = each(false, true)
+  var rig = Rig()
+  _ = rig.report(18h + 50m, 0)
+  _ = rig.report(19h - 1s, 0, none)
+  rig.booted -= 5m
+  if is_put_back { _ = rig.report(19h, 0) }
+  for uptime in [19h + 1m, 19h + 6m] { _ = rig.report(uptime, 0, none) }
+  expect rig.last_resets() == [if is_put_back { 0 } else { on_wire(19h) }]
+}
+
+test "a reset that was moved in its last minute reaches the order, though its host is silent" {
+  var rig = Rig { ..Rig(), uptime: 19h - 1m }
+  rig.announce(host(0), Announcement { resets: once(1, 18) })
+  _ = rig.report(19h - 1m, 0)
+  _ = rig.report(19h - 1s, 0, next_week())
+  rig.uptime = 19h + 1m
+  expect rig.find(Wish { order: 2 }).rows.map(row => row.address) == [host(1), host(0)]
 }
 
 // ## Orders

@@ -85,23 +85,65 @@ pub spec fn is_judged_fairly(before: Listing?, after: Listing?, uptime: Duration
     or is_stale(earlier, uptime) and is_believed(listing)
 }
 
+// The next reset, if an announcement has moved or cancelled it.
+spec fn moved_reset(before: Listing, after: Listing) -> Moment? {
+  next = before.resets.next(after.latest.heard.calendar)
+  if after.resets.first == next { none } else { next }
+}
+
 // Whether the last reset that came since the previous announcement is remembered, or else the one
-// that already was.
+// that already was. One that's moved with under a minute to go is kept until it comes, unless it's
+// put back in the schedule.
 pub spec fn carries_over(before: Listing, after: Listing) -> Bool {
-  passed = before.resets.last(after.latest.heard.calendar)
-  after.witnessed
-    == if passed is some(reset) and reset >= before.resets.since {
-      passed
+  now = after.latest.heard.calendar
+  passed = before.resets.last(now)
+  witnessed = if passed is some(reset) and reset >= before.resets.since {
+    if before.moved_late is some(late) and reset < late < now { before.moved_late } else { passed }
+  } else if before.moved_late is some(late) and late < now {
+    before.moved_late
+  } else {
+    before.witnessed
+  }
+
+  after.witnessed == witnessed
+    and if moved_reset(before, after) is some(reset) and reset - now < 1m {
+      after.moved_late == reset
+    } else if before.moved_late is some(late) and late >= now and late != before.resets.next(now) {
+      after.moved_late == late
     } else {
-      before.witnessed
+      after.moved_late is none
     }
 }
 
-// Only a world that's new, or was stale, starts without one.
+// What that means for the last reset that a player is shown, at any `later` time.
+pub proof fn only_a_late_move_counts(
+  before: Listing,
+  after: Listing,
+  reset: Moment,
+  later: Moment,
+) {
+  require carries_over(before, after), moved_reset(before, after) == reset
+
+  // With under a minute's notice, the world is at least that fresh once the time has passed.
+  spec now = after.latest.heard.calendar
+  claim if reset - now < 1m and later > reset and after.last_reset(later) returns shown {
+    shown is some(last) and last >= reset
+  }
+
+  // Until then, or with more notice, it's only the last reset if it has come in some other way.
+  claim if (reset - now >= 1m or later <= reset) and after.last_reset(later) == reset {
+    reset == after.resets.last(later)
+      or reset == before.resets.last(now)
+      or reset == before.witnessed
+  }
+}
+
+// Only a world that's new, or was stale, starts without them.
 pub spec fn keeps_last_reset(before: Listing?, after: Listing?, uptime: Duration) -> Bool {
   listing = after else return false
-  earlier = before else return listing.witnessed is none
-  carries_over(earlier, listing) or is_stale(earlier, uptime) and listing.witnessed is none
+  is_blank = listing.witnessed is none and listing.moved_late is none
+  earlier = before else return is_blank
+  carries_over(earlier, listing) or is_stale(earlier, uptime) and is_blank
 }
 
 pub spec fn is_too_fast(before: Listing?, uptime: Duration) -> Bool {

@@ -14,6 +14,9 @@ import ./world { World }
 // How long a world is shown after its latest announcement.
 pub const listing_lifetime = 3m
 
+// A reset that's moved with less notice may really have happened, by a host's clock that's fast.
+const least_notice_of_move = 1m
+
 // When the server heard a host's message, and the number that the host gave it.
 pub data Stamp { heard: Now, sequence: u64 }
 
@@ -35,7 +38,8 @@ pub data Listing {
   address: Endpoint,
   world: World,
   resets: Upcoming,
-  witnessed: Moment? = none,  // The last reset whose time came under an earlier announcement.
+  witnessed: Moment? = none,   // The last reset whose time came under an earlier announcement.
+  moved_late: Moment? = none,  // One that left the schedule in its last minute, and so will count.
   latest: Stamp,
   is_withdrawn: Bool = false,
   trend: Trend,
@@ -51,13 +55,23 @@ pub fn Listing.is_shown(self, uptime: Duration) -> Bool {
 pub fn Listing.is_demoted_after(self, uptime: Duration) -> Bool { @demotions.covers(uptime + 1us) }
 
 pub fn Listing.last_reset(self, calendar: Moment) -> Moment? {
-  // It's the later of the schedule's last reset, and the one that was witnessed if that has passed.
+  // It's the latest of the schedule's last reset, and the two remembered ones if they have passed.
   spec scheduled = @resets.last(calendar)
-  claim result == scheduled or result == @witnessed and result is some(reset) and reset < calendar
+  claim result == scheduled
+    or (result == @witnessed or result == @moved_late)
+      and result is some(reset)
+      and reset < calendar
   claim if scheduled is some(reset) { result is some(last) and reset <= last }
   claim if @witnessed is some(reset) and reset < calendar { result is some(last) and reset <= last }
+  claim if @moved_late is some(reset) and reset < calendar {
+    result is some(last) and reset <= last
+  }
 
-  latest_passed(@resets.last(calendar), @witnessed, calendar)
+  @last_reset_given(@resets.last(calendar), calendar)
+}
+
+fn Listing.last_reset_given(self, scheduled: Moment?, calendar: Moment) -> Moment? {
+  latest_passed(latest_passed(scheduled, @witnessed, calendar), @moved_late, calendar)
 }
 
 // What a world would be ranked by if a snapshot were taken.
@@ -65,10 +79,10 @@ pub spec fn Listing.standing(self, calendar: Moment) -> Standing {
   Standing(@world.population, @last_reset(calendar))
 }
 
-// A reset that was witnessed can be ahead again, if the calendar has been set back.
-fn latest_passed(scheduled: Moment?, witnessed: Moment?, calendar: Moment) -> Moment? {
-  reset = witnessed else return scheduled
-  if (scheduled else reset) <= reset < calendar { reset } else { scheduled }
+// Even a reset that was witnessed can be ahead, if the calendar has been set back.
+fn latest_passed(passed: Moment?, remembered: Moment?, calendar: Moment) -> Moment? {
+  reset = remembered else return passed
+  if (passed else reset) <= reset < calendar { reset } else { passed }
 }
 
 // A listing is kept until every search that could have shown it is over. A world that came back
@@ -327,11 +341,24 @@ fn Listing.update(edit self, take world: World, resets: Upcoming, stamp: Stamp) 
   }
 
   @graces.observe(Notice { heard: calendar, next_reset: resets.first })
-  if @resets.last(calendar) is some(reset) and reset >= @resets.since { @witnessed = reset }
+  @remember_resets(resets.first, calendar)
   @world = world
   @resets = resets
   @latest = stamp
   @is_withdrawn = false
+}
+
+// Keeps the resets that still count, from a schedule that's being replaced by one with `new_next`.
+fn Listing.remember_resets(edit self, new_next: Moment?, calendar: Moment) {
+  came = if @resets.last(calendar) is some(reset) and reset >= @resets.since { reset } else { none }
+  @witnessed = latest_passed(came, @moved_late, calendar) else @witnessed
+
+  // One that was put back in the schedule goes by what becomes of it there.
+  next = @resets.next(calendar)
+  if @moved_late is some(reset) and (reset < calendar or reset == next) { @moved_late = none }
+  if next != new_next and next is some(reset) and reset - calendar < least_notice_of_move {
+    @moved_late = reset
+  }
 }
 
 // The listing is only hidden, so a world that comes back has the same place as before, and can't
@@ -409,8 +436,7 @@ fn standings_of(listings: [Listing], calendar: Moment) -> List<Standing> {
     invariant standings.size == at
       and every i in 0..at { standings[i] == listings[i].standing(calendar) }
 
-    last_reset =
-      latest_passed(zones.last_reset(listing.resets, calendar), listing.witnessed, calendar)
+    last_reset = listing.last_reset_given(zones.last_reset(listing.resets, calendar), calendar)
     standings.push(Standing(listing.world.population, last_reset))
   }
 
