@@ -980,6 +980,22 @@ test "with any padding, a description keeps every whole character that fits" {
   }
 }
 
+test "a description that's cut ends in an ellipsis" {
+  rules = "Raids and PvP are allowed on this server only on Saturdays after 18:00."
+  var rig = Rig()
+  rig.announce(host(1), largest_with(rules))
+  rig.announce(host(3), described(1, ""))
+  (padded_size, shown) = each(
+    (1200, "Raids and PvP are allowed on this ser…"),
+    (1230, "Raids and PvP are allowed on this server only on Saturdays after 18…"),
+    (1231, rules),
+  )
+  expect rig.find(Wish { padded_size }).rows[0].description == shown
+
+  rig.announce(host(1), largest_with("å".repeat(100)))
+  expect rig.find(Wish {}).rows[0].description == "å".repeat(18) + "…"
+}
+
 test "no description is cut for a world with up to 212 mods" {
   (mods, size) = each((212, 200), (213, 196))
   var rig = Rig()
