@@ -196,6 +196,15 @@ pub fn Browser.handle(edit self, sender: Endpoint, kind: u8, datagram: [u8], now
     }
   }
 
+  // No part of a description can pass for the whole.
+  claim if succeeds and result is :page(matches, _) {
+    every found in matches {
+      shown = found.world.description
+      @directory.listing_at(found.address) is some(listing)
+        and (shown == listing.world.description or shown.bytes.ends_with("…"))
+    }
+  }
+
   // A marker is never a dead end: the same query, with that marker, fits in a datagram.
   claim if succeeds and result is :page(_, some(marker)) {
     9 + 8 + layout.query_size(query) + layout.marker_bytes(marker).size <= wire.max_datagram_size
