@@ -1,7 +1,7 @@
 # Notes
 
 ## Open questions about the spec
-- **What should a player get when a description doesn't fit in the reply?** The largest world now needs a reply of 1,372 bytes, but queries stay as they are, so one may have only 1,200. Sending it whole would break rule 4, and skipping the world or stopping at it would break rule 1. So the world gets a page of its own, and if that's still too large, its description is cut to fit, between characters. Nothing marks the cut. It only happens to a world with over 212 mods, and never to a query of 1,372 bytes or more. Raising the least padding to that would end it, but would refuse queries that work today.
+There are none.
 
 ## Rules that must always hold
 1. In every order, a world that keeps matching appears exactly once as I page through, even while others come and go, however populations and resets change, and even if it's demoted or forgiven meanwhile.
@@ -20,6 +20,7 @@
 14. Sending my latest request again within three minutes changes nothing about my world.
 15. No world has more than 10 announcements accepted a second, in bursts of 50, and nobody else can use up its allowance.
 16. A reset that's moved or cancelled a minute or more ahead doesn't become my last reset, and no last reset is ever in the future.
+17. A description that I'm shown is whole, or ends in "…".
 
 ## Other rules
 - Preferences filter: a world that misses one isn't shown.

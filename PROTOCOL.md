@@ -117,7 +117,7 @@ Pad it to between 1,200 and 1,472 bytes. The larger it is, the more matches fit 
 | last reset | time | or 0 if there's none |
 | demoted | u8 | 1 if the world was demoted when the search began, and else 0 |
 
-**Pad a query to at least 1,372 bytes to be sure of whole descriptions.** With less, a world that has over 212 mods may not fit even on a page of its own. Its description is then cut to the whole characters that do fit, for which there are always at least 28 bytes. Nothing marks the cut.
+**Pad a query to at least 1,372 bytes to be sure of whole descriptions.** With less, a world that has over 212 mods may not fit even on a page of its own. Its description is then cut, and ends in "…" (U+2026, three bytes), after as many whole characters as then fit, for which there are always at least 25 bytes. One that fits is sent as it is.
 
 A world's **last reset** is the latest one that has passed, out of those in its current schedule, counting from the date that was given, and those that were in its schedule when their time came, even if its host was silent or had withdrawn then. So announcing the next date doesn't lose it, but a reset that was moved or cancelled a minute or more beforehand doesn't count. A reset at this very instant is still the next one. A world that's forgotten starts over, as they all do when the server restarts.
 

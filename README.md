@@ -57,7 +57,7 @@ Every world has a serial number, and the server remembers when it was demoted. A
 - A host can climb orders 1 and 2 by lying about its population or its resets. A first population is believed, so is one that rises slowly, and so is any date of a reset.
 - Anyone who can receive at their address may host, without an account. So a demoted host can start afresh on another port, at the back of the honest worlds, and anyone with 200 addresses can fill the list.
 - Each site's queries and each world's announcements are limited, but there's no limit for the whole server. A flood from many sites can crowd out hosts' datagrams, and so can any that's faster than the server can read, with or without a cookie. Only a real address can make the server search, so block those at the firewall.
-- A query that's padded to under 1,372 bytes may get only the start of a description, for a world with over 212 mods. The demo client pads to 1,472.
+- A query that's padded to under 1,372 bytes may get only the start of a description, ending in "…", for a world with over 212 mods. The demo client pads to 1,472.
 - A quick page comes before a full first page. If the best-ranked worlds are ruled out only by their mods, and have two each, a page can pass over about 24,000 of them, or 12,000 in order 0. It's fewer if they have more mods, or the query names over 16. Beyond that the first page is short or empty, even if most worlds match, and the best matches come on the next ones. In order 0, it's also empty if the first 60,000 worlds are all withdrawn, silent or demoted.
 
 ## What's proved
@@ -75,7 +75,7 @@ The proofs follow a request from its bytes to those of its reply, within one run
 - By its host's latest accepted announcement, every result has room for the party, at least as many players as were asked for, and a season and mods that the query allows. If the query gives `since`, the result's last reset is no earlier than that.
 - No result's next reset is before the requested date. The next reset is the first that's still to come in the host's schedule, on a date from PROTOCOL.md's table, even if the server's calendar has been moved. Turning that local date and time into UTC is only tested.
 - A result's last reset has passed. It's the latest of three: the last in its current schedule, the one that most recently came under an earlier announcement, and one that was moved or cancelled with under a minute to go. Moving or cancelling one any earlier never makes it the last. That this always gives PROTOCOL.md's last reset is only tested.
-- A result's description is from its world's latest accepted announcement, and a query of 1,372 bytes or more gets it whole. It's cut only if the world is alone on its page and the reply would still be larger than the query. It then keeps every whole character that fits.
+- A result's description is from its world's latest accepted announcement, and a query of 1,372 bytes or more gets it whole. It's cut only if the world is alone on its page and the reply would still be larger than the query. It then ends in "…", after every whole character that fits.
 - A description that's shown is UTF-8, even if it was cut, and has no character that Stet's library calls unsafe to print. That those include the control characters and direction marks is only tested, on a sample. Invisible characters and piles of accents can get through.
 
 **Hosts**

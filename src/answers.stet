@@ -13,12 +13,22 @@ pub spec fn may_continue(sealer: Sealer, search: Search, uptime: Duration) -> Bo
     and marker.progress.began <= uptime <= marker.progress.began + 1h
 }
 
-// Whether a description is whole, or else is its start, with too few bytes to `spare` in the reply
-// for the next character.
+// Whether a description is the start of the whole one, and then the three bytes of U+2026.
+pub spec fn is_marked_start(shown: Str, whole: Str) -> Bool {
+  3 <= shown.size <= whole.size + 3
+    and shown.bytes == whole.bytes[..shown.size - 3] + [0xe2, 0x80, 0xa6]
+}
+
+// Whether a description is whole, or else is cut, with too few bytes to `spare` in the reply for
+// the whole one or for another character.
 pub spec fn is_all_that_fits(shown: Str, whole: Str, spare: Int) -> Bool {
-  whole.bytes.starts_with(shown.bytes) and every size in shown.size + 1..whole.size + 1 {
-    if whole.is_boundary(size) { size - shown.size > spare }
-  }
+  if shown == whole { return true }
+  kept = shown.size - 3
+  is_marked_start(shown, whole)
+    and whole.size - shown.size > spare
+    and every size in kept + 1..whole.size + 1 {
+      if whole.is_boundary(size) { size - kept > spare }
+    }
 }
 
 pub spec fn is_page(

@@ -190,8 +190,8 @@ pub fn Browser.handle(edit self, sender: Endpoint, kind: u8, datagram: [u8], now
     every found in matches {
       shown = found.world.description
       @directory.listing_at(found.address) is some(listing)
-        and listing.world.description.bytes.starts_with(shown.bytes)
-        and (datagram.size < 1372 or shown == listing.world.description)
+        and (shown == listing.world.description
+          or datagram.size < 1372 and answers.is_marked_start(shown, listing.world.description))
         and not shown.chars.any(c => c.is_unsafe_to_print())
     }
   }

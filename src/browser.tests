@@ -953,6 +953,8 @@ fn largest_with(description: Str) -> Announcement {
   Announcement { name: "å".repeat(32), description, population: 10, mods: first_mods(255) }
 }
 
+fn cut(letter: Str, count: Int) -> Text { letter.repeat(count) + "…" }
+
 test "worlds that are too large for a reply are cut, and hold up no search" {
   order: u8 = each(0, 1, 2)
   whole = "å".repeat(100)
@@ -964,7 +966,8 @@ test "worlds that are too large for a reply are cut, and hold up no search" {
   expect rows[0].name == large.name and rows[0].mods == large.mods
 
   // The fourth has a shorter address, and the last page has no marker.
-  expect rows.map(row => row.description) == [14, 100, 100, 20, 30].map(count => "å".repeat(count))
+  expect rows.map(row => row.description)
+    == [cut("å", 12), whole, whole, cut("å", 18), cut("å", 29)]
   expect rig.descriptions(Wish { order, padded_size: 1372 }) == List.filled(5, whole)
 }
 
@@ -975,8 +978,12 @@ test "with any padding, a description keeps every whole character that fits" {
   for number in [0, 2] { rig.announce(host(number), largest_with(whole)) }
   for padded_size in 1200..=1472 {
     // Without their descriptions, the two pages take this many bytes.
-    expect rig.descriptions(Wish { padded_size })
-      == [1172, 1139].map(rest => letter.repeat(min(padded_size - rest, 200) / letter.size))
+    rooms = [1172, 1139].map(rest => padded_size - rest)
+    expect rig.descriptions(Wish { padded_size }) == rooms.map(room => if room >= whole.size {
+      whole
+    } else {
+      cut(letter, (room - 3) / letter.size)
+    })
   }
 }
 

@@ -280,6 +280,9 @@ pub spec fn reply_size(reply: Reply) -> Int {
   page_size(matches, marker)
 }
 
+// Without it, the start of a description could say the opposite of the whole.
+const cut_mark: Str = "…"
+
 // Cuts the description of a page's only match, if the page would be larger than its request.
 pub fn cut_to_fit(edit found: Match, marker: Marker?, request_size: Size) {
   require request_size >= min_query_size
@@ -295,7 +298,7 @@ pub fn cut_to_fit(edit found: Match, marker: Marker?, request_size: Size) {
   excess = empty_page_size(marker) + match_size(found) - request_size
   if excess <= 0 { return }
   whole = found.world.description
-  found.world.description = whole.first_bytes(whole.size - excess)
+  found.world.description = whole.first_bytes(whole.size - excess - cut_mark.size) + cut_mark
 }
 
 pub fn write_reply(id: u32, reply: Reply) -> List<u8> {
