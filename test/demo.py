@@ -33,6 +33,48 @@ def check_mistakes():
     assert "no server" in complaint("find", "1", server=f"127.0.0.1:{two_free_ports()[0]}")
 
 
+def check_every_field():
+    """Each value that can't be sent as it's meant is explained, and lists no world."""
+    world = "announce A 1 9"
+    resetting = f"{world} --reset 2027-02-01T19:00"
+    mistakes = [
+        (f"{world} --reset {start}{offset}", "--zone")
+        for start in ("2027-02-01T19:00", "20270201T1900", "2027-02-01")
+        for offset in ("Z", "+01:00", "-0500")
+    ] + [
+        (command.format(number), word)
+        for command, word, too_large in [
+            ("announce A {} 9", "population", 1 << 16),
+            ("announce A 1 {}", "capacity", 1 << 16),
+            (world + " --port {}", "--port", 1 << 16),
+            (world + " --mods {}", "--mods", 1 << 32),
+            (resetting + " --every {}", "--every", 1 << 16),
+            ("find {}", "party", 1 << 16),
+            ("find 1 --least {}", "--least", 1 << 16),
+            ("find 1 --mods {}", "--mods", 1 << 32),
+            ("find 1 --days {}", "--days", 1 << 64),
+            ("find 1 --limit {}", "--limit", 1 << 64),
+        ]
+        for number in (too_large, -too_large)
+    ] + [
+        (f"{world} --reset 2027-02-01T19:00:30", "seconds"),
+        (f"announce {'å' * 150} 1 9", "64 bytes"),
+        ("announce \udcff 1 9", "UTF-8"),
+        (f"{resetting} --zone {'a' * 256}", "255 bytes"),
+        (f"{world} --mods {'1 ' * 256}", "255 mods"),
+        (f"find 1 --mods {'1 ' * 256}", "255 mods"),
+        (f"{world} --port {os.environ['PORT']}", "--port"),
+        (f"{world} --reset 1970-01-01T19:00", "out of range"),
+        ("find 0", "out of range"),
+    ]
+    for command, word in mistakes:
+        assert word in complaint(*command.split()), command
+    for server in "127.0.0.1", "127.0.0.1:x", f"127.0.0.1:{int(os.environ['PORT']) + 65536}":
+        assert "HOST:PORT" in complaint(*world.split(), server=server), server
+    assert "can't reach" in complaint("find", "1", server="a..b:1")
+    assert demo("find", "1") == []
+
+
 def two_free_ports():
     with socket.socket(type=socket.SOCK_DGRAM) as a, socket.socket(type=socket.SOCK_DGRAM) as b:
         a.bind(("127.0.0.1", 0))
@@ -42,6 +84,7 @@ def two_free_ports():
 
 def check(server):
     assert server.stdout.readline().startswith(b"listening on")
+    check_every_field()
     check_mistakes()
     first, second = two_free_ports()
     demo("announce", "Norrland", "10", "200", "--port", first,
@@ -53,6 +96,13 @@ def check(server):
         "  No raids before 18:00",
         f"Gotland: 127.0.0.1 port {second}, {details}",
     ]
+    for reset, zone, shown in [
+        ("2999-02-01T19:00", "UTC", "19:00"),
+        ("2999-02-01 19:00:00", "Europe/Stockholm", "18:00"),
+        ("2999-02-01", "UTC", "00:00"),
+    ]:
+        assert demo("announce", "A", "1", "9", "--reset", reset, "--zone", zone) == [
+            f"listed, resets 2999-02-01 {shown} UTC"]
 
 
 process = subprocess.Popen([os.environ["PROGRAM"], "--listen", SERVER], stdout=subprocess.PIPE)
