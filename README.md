@@ -15,7 +15,7 @@ In another terminal, with the Python demo client:
     demo/client.py 127.0.0.1:27900 announce Gotland 38 40 --port 7778
     demo/client.py 127.0.0.1:27900 find 4 --seasons winter spring
 
-That finds Norrland, with its description on the next line. Gotland has no room for four. Add `--days 15` and it finds nothing, since Norrland resets before then.
+That finds Norrland, with its description on the next line. Gotland has no room for four. Add `--days 15` and it finds nothing, since Norrland resets before then. `--reset` is a local time in `--zone`, which is Europe/Stockholm by default, so it's refused if it has an offset or isn't a whole minute. When the client fails, it says why on standard error, and its exit code isn't 0.
 
     demo/client.py 127.0.0.1:27900 find 2 --order liveliest --least 10 --limit 1
     demo/client.py 127.0.0.1:27900 find 2 --order freshest --since 2027-01-01

@@ -71,7 +71,7 @@ def check_every_field():
         assert word in complaint(*command.split()), command
     for server in "127.0.0.1", "127.0.0.1:x", f"127.0.0.1:{int(os.environ['PORT']) + 65536}":
         assert "HOST:PORT" in complaint(*world.split(), server=server), server
-    assert "can't reach" in complaint("find", "1", server="a..b:1")
+    assert "invalid" in complaint("find", "1", server="a..b:1")
     assert demo("find", "1") == []
 
 
