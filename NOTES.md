@@ -1,7 +1,7 @@
 # Notes
 
 ## Open questions about the spec
-There are none.
+- **Does rule 14 cover a request that was refused?** It's taken to mean the latest request that was accepted. A refusal changes nothing, so it doesn't use up its sequence, and refusal 8 tells a host to wait and send again. That's a new try, which may be accepted, and then changes the world.
 
 ## Rules that must always hold
 1. In every order, a world that keeps matching appears exactly once as I page through, even while others come and go, however populations and resets change, and even if it's demoted or forgiven meanwhile.
@@ -26,7 +26,6 @@ There are none.
 - Preferences filter: a world that misses one isn't shown.
 - A silent or withdrawn world keeps its place, its demotions, its last reset and its share of the quotas until about 63 minutes after its host was last heard from.
 - The withdrawal of an unlisted world keeps its share of the quotas for three to four minutes. If its host announces meanwhile, the world takes that share over.
-- A refused request doesn't use up its sequence, so sending it again is a new try, and may be accepted. Rule 14 is about the latest that was accepted.
 - An announcement that differs only in the order of its mods, or by naming one twice, is a repeat. A repeat doesn't count as hearing from its host.
 - A world may reset exactly at the requested time. One whose only reset has passed counts as never resetting.
 - Resets go by the server's calendar as it is at each query, even if it has been set back or forward. Pages may then be short until the hosts announce again.

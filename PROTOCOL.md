@@ -22,7 +22,7 @@ It has one u64, a cookie, and means that nothing was changed, searched or counte
 
 ## Hosts
 
-A world is known by the address and port that it announces from, and players are sent there. So announce from the game's own socket. It's shown for three minutes after each announcement, so send one about every 30 seconds, and when the population changes.
+A world is known by the address and port that it announces from, and players are sent there. So announce from the game's own socket. It's shown for three minutes after each new announcement, so send one about every 30 seconds, and when the population changes.
 
 The sequence of a world's latest accepted request counts for three minutes, in which only a higher one changes anything. A **repeat** is that same request again, whatever its id, cookie and padding. It gets Withdrawn again, or Accepted with the world's present next reset and demotion. It doesn't renew the three minutes, so **raise the sequence each time to stay shown,** even if nothing has changed. Any other request with that sequence, or a lower one, gets refusal 5.
 

@@ -44,6 +44,10 @@ The list takes about 96 MB at its peak, or 201 MB with the largest worlds. That'
 
 Those figures are from before there were descriptions. They add 2 MB, or 24 MB if every world has 200 bytes, and about 0.05 ms to a page when no world has room.
 
+Each world's allowance and late-moved reset add about 2 MB more, and up to a tenth to such a page.
+
+A refused or repeated announcement takes about 2 µs, as one with no cookie does, and an accepted one with a schedule about 15 µs. So does a repeat if the calendar has just been moved, for three minutes at most. While one socket sent half a million weekly schedules a second for eight seconds, another host was answered 25 to 37 times of 40, whether the sequences rose, fell or stayed the same. With no cookie it was about 29.
+
 Once a minute, requests wait about 1 ms for a snapshot, or 20 ms if the calendar has just been moved. They also wait about 15 ms for a sweep that forgets a world, much as they did before.
 
 ## How paging works without sessions
@@ -79,7 +83,7 @@ The proofs follow a request from its bytes to those of its reply, within one run
 - A description that's shown is UTF-8, even if it was cut, and has no character that Stet's library calls unsafe to print. That those include the control characters and direction marks is only tested, on a sample. Invisible characters and piles of accents can get through.
 
 **Hosts**
-- An accepted announcement, unless it's a repeat, shows the world as it was announced, for three minutes. A withdrawal hides it. A world is only forgotten after 63 minutes of silence.
+- An accepted announcement, unless it's a repeat, shows the world as it was announced, for three minutes. A withdrawal hides it. A world is only forgotten after 63 minutes with no new message accepted.
 - For three minutes after either, no message with the same or a lower sequence changes anything about that world, or renews those minutes. The exception is that the withdrawal of an unlisted world isn't remembered when a quota is used up.
 - In that time, a repeat of the latest accepted request gets Withdrawn again, or Accepted with the world's present next reset and demotion. Any other such message is refused.
 - A world is demoted for 30 minutes by every jump outside a grace, as PROTOCOL.md defines them, and by nothing else. The first announcement of a new or forgotten world is never a jump. A listed world that withdraws and comes back isn't new.
@@ -112,6 +116,6 @@ Besides what's named above:
 - That main hands `Browser` the bytes that arrived, the right times and the quotas from its flags, and sends each reply. Restarts and shutdown are tested too.
 - That a seal covers every bit of its marker, and that stale listings and withdrawals are swept away in time to free their share of the quotas.
 - That the work for one page is limited, that a first page isn't empty when most worlds match (within the limits under "What it doesn't prevent"), and that no more than 61 snapshots are kept.
-- That no zone in the tz database is a day behind UTC or leaps by more, going by four days of each year from 1971 to 2040.
+- That every zone in the tz database is known, and that none is a day behind UTC or leaps by more, going by four days of each year from 1971 to 2040.
 
 Beside the proofs, reset dates are compared with a walk through the calendar, jumps and graces with a model that keeps every announcement, and whole searches in every order, with their last resets, with a model that does too. test/full_list.py pages through 100,000 worlds in every order on the built server.
