@@ -46,7 +46,7 @@ Those figures are from before there were descriptions. They add 2 MB, or 24 MB i
 
 Each world's allowance and late-moved reset add about 2 MB more, and up to a tenth to such a page.
 
-A refused or repeated announcement takes about 2 µs, as one with no cookie does, and an accepted one with a schedule about 15 µs. So does a repeat if the calendar has just been moved, for three minutes at most. While one socket sent half a million weekly schedules a second for eight seconds, another host was answered 25 to 37 times of 40, whether the sequences rose, fell or stayed the same. With no cookie it was about 29.
+A refused or repeated announcement takes about 2 µs, as one with no cookie does, and an accepted one with a schedule about 15 µs. So does a repeat if the calendar has just been moved, for three minutes at most. While one socket sent weekly schedules as fast as it could for eight seconds, typically half a million a second, another host was answered 25 to 37 times of 40, whether the sequences rose, fell or stayed the same. With no cookie it was 16 to 29.
 
 Once a minute, requests wait about 1 ms for a snapshot, or 20 ms if the calendar has just been moved. They also wait about 15 ms for a sweep that forgets a world, much as they did before.
 
