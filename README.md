@@ -1,8 +1,8 @@
 # Survival World Browser
 
-A UDP server list for a survival game. Hosts announce their world's description, population, season, mods and reset schedule. A player asks for worlds with room for a party, with the liveliest or the most recently reset first if they like, and gets a packet of matches with a marker for the next one. The server keeps no session for any player, calculates recurring resets in each host's time zone, and puts hosts whose populations jump implausibly last.
+A UDP server list for a survival game. Hosts announce their world's description, population, season, mods and reset schedule. A player asks for worlds with room for a party, with the liveliest or the most recently reset first if they like, and gets a packet of matches with a marker for the next one. A world that misses any of their preferences isn't shown. The server keeps no session for any player, calculates recurring resets in each host's time zone, and puts hosts whose populations jump implausibly last.
 
-PROTOCOL.md has the packets, and NOTES.md has the rules and the open questions.
+PROTOCOL.md has the packets, and NOTES.md has the rules.
 
 ## Run it
 
@@ -56,7 +56,7 @@ Every world has a serial number, and the server remembers when it was demoted. A
 
 ## What it doesn't prevent
 
-- The list can't tell who's honest. A world has a grace around a reset that it announced in time, but a crash, or a rush after a restart with no reset, can still demote it. A liar who keeps announcing new resets can stay in a grace.
+- The list can't tell who's honest. A world has a grace around a reset that it announced in time, but a crash, or a rush after a restart with no reset, can still demote it. So can a fall after a reset that was moved in its last minute, outside any grace that it had earned. There's no least time between graces, so a liar who keeps announcing new resets can stay in one.
 - The list can't tell a host whose clock is fast from a late postponement. A reset that's moved or cancelled less than a minute before it's due, or at that instant, counts as the last reset once its time has passed, even if it never happened. One that's moved a minute or more ahead doesn't, even if it did.
 - A host can climb orders 1 and 2 by lying about its population or its resets. A first population is believed, so is one that rises slowly, and so is any date of a reset.
 - Anyone who can receive at their address may host, without an account. So a demoted host can start afresh on another port, at the back of the honest worlds, and anyone with 200 addresses can fill the list.
