@@ -57,12 +57,19 @@ Every world has a serial number, and the server remembers when it was demoted. A
 ## What it doesn't prevent
 
 - The list can't tell who's honest. A world has a grace around a reset that it announced in time, but a crash, or a rush after a restart with no reset, can still demote it. So can a fall after a reset that was moved in its last minute, outside any grace that it had earned. There's no least time between graces, so a liar who keeps announcing new resets can stay in one.
+- A withdrawal excuses a fall for only five minutes. So a world of 250 players is demoted if it comes back empty six minutes after withdrawing.
+- A host that restarts its sequence, or whose port changes, is shown as it was for up to three minutes, even if its world has filled up or closed.
 - The list can't tell a host whose clock is fast from a late postponement. A reset that's moved or cancelled less than a minute before it's due, or at that instant, counts as the last reset once its time has passed, even if it never happened. One that's moved a minute or more ahead doesn't, even if it did.
 - A host can climb orders 1 and 2 by lying about its population or its resets. A first population is believed, so is one that rises slowly, and so is any date of a reset.
 - Anyone who can receive at their address may host, without an account. So a demoted host can start afresh on another port, at the back of the honest worlds, and anyone with 200 addresses can fill the list.
+- A player can use up the queries of everyone who shares their address, as on a mobile network or a campus.
 - Each site's queries and each world's announcements are limited, but there's no limit for the whole server. A flood from many sites can crowd out hosts' datagrams, and so can any that's faster than the server can read, with or without a cookie. Only a real address can make the server search, so block those at the firewall.
 - A query that's padded to under 1,372 bytes may get only the start of a description, ending in "…", for a world with over 212 mods. The demo client pads to 1,472.
-- A quick page comes before a full first page. If the best-ranked worlds are ruled out only by their mods, and have two each, a page can pass over about 24,000 of them, or 12,000 in order 0. It's fewer if they have more mods, or the query names over 16. Beyond that the first page is short or empty, even if most worlds match, and the best matches come on the next ones. In order 0, it's also empty if the first 60,000 worlds are all withdrawn, silent or demoted.
+- A quick page comes before a full first page. So a first page can be short or empty even if most worlds match, and the best matches then come on the next ones.
+  - In orders 1 and 2, half of first pages are empty if the best-ranked 24,000 or so worlds have two mods each and are ruled out only by those. Some are empty with fewer. In order 0, the limit is about 12,000.
+  - It takes fewer worlds if they have more mods, or the query names over 16. Twenty heavily modded worlds can, by chance, empty a first page in order 1 or 2.
+  - In order 0, the first page is also empty if the first 60,000 worlds are all withdrawn, silent or demoted.
+  - A search for rare mods can take hundreds of pages.
 
 ## What's proved
 
