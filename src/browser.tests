@@ -1,70 +1,9 @@
-// These tests send real packets straight to a Browser, so they can choose any address and time.
 import random
 import tasks
 import ./client { Announcement, Answer, Resets, Wish }
-
-const new_year = Moment.from_seconds(1_798_761_600)  // 2027-01-01T00:00:00Z
-
-// `booted` is what the calendar would have shown at an uptime of 0.
-type Rig {
-  browser: Browser,
-  uptime: Duration = 0s,
-  booted: Moment = new_year,
-  players: u32 = 0,
-  sequence: u64 = 0,
+import ./rig {
+  Rig, described, first_mods, host, lettered, new_year, next_week, on_wire, once, tonight,
 }
-
-fn Rig.new(quotas: Quotas = Quotas { worlds: 100, worlds_per_site: 100 }) -> Rig {
-  Rig { browser: Browser(Sealer([7; 16]), quotas) }
-}
-
-fn Rig.send(edit self, sender: Endpoint, datagram: [u8]) -> Answer {
-  now = Now { uptime: @uptime, calendar: @booted + @uptime }
-  _ = @browser.keep_time(now)
-  reply = @browser.answer(sender, datagram, now) else []
-  expect reply.size <= datagram.size
-  client.read_answer(reply)
-}
-
-fn Rig.cookie(self, host: Endpoint) -> u64 { @browser.sealer.cookie(host, @uptime) }
-
-fn Rig.next_sequence(edit self) -> u64 {
-  @sequence += 1
-  @sequence
-}
-
-fn Rig.try_announce(edit self, host: Endpoint, announcement: Announcement) -> Answer {
-  sequence = announcement.sequence else @next_sequence()
-  @send(host, Announcement { ..announcement, cookie: @cookie(host), sequence }.bytes())
-}
-
-fn Rig.withdraw(edit self, host: Endpoint, sequence: u64? = none) -> Answer {
-  number = sequence else @next_sequence()
-  @send(host, client.withdrawal(@cookie(host), number))
-}
-
-fn Rig.announce(edit self, host: Endpoint, announcement: Announcement) {
-  expect @try_announce(host, announcement) is :accepted(..)
-}
-
-fn Rig.ask_from(edit self, player: Endpoint, wish: Wish) -> Answer {
-  @send(player, Wish { ..wish, cookie: @cookie(player) }.bytes())
-}
-
-// Each page is asked for from a new address, which a server without sessions can't mind.
-fn Rig.ask(edit self, wish: Wish) -> Answer {
-  @players += 1
-  @ask_from(Endpoint { address: :v4(@players), port: 1 }, wish)
-}
-
-fn Rig.find(edit self, wish: Wish) -> client.Results { @ask(wish).results() }
-
-fn host(number: Int) -> Endpoint {
-  address = if number % 2 == 0 { addr.Addr.v6(0x2001_0db8 << 32, 5) } else { :v4(0x0a00_0001) }
-  Endpoint { address, port: u16(7000 + number) }
-}
-
-fn first_mods(count: Int) -> List<u32> { List.filled_by(count, id => u32(id)) }
 
 test "the largest world fits in the reply to the smallest query" {
   var rig = Rig()
@@ -138,8 +77,6 @@ test "a search goes on after a challenge, at another address or once its cookie 
 
 // ## Large values
 // Each of these numbers would be taken for another if it lost its high bytes.
-
-fn Rig.count(edit self, wish: Wish) -> Int { @find(wish).rows.size }
 
 test "a large party needs room for all of it" {
   party: u16 = each(255, 256, 257, 0x8000, 65_000)
@@ -474,26 +411,6 @@ test "after the calendar is set back, a page works out only a few resets, and mi
 }
 
 // ## Reset day
-// A rig starts at midnight, so its uptime is also the time of day.
-
-fn tonight() -> Resets {
-  Resets { repeat: 2, date: (2027, 1, 1), time: (19, 0), zone: "UTC" }
-}
-
-fn next_week() -> Resets { Resets { ..tonight(), date: (2027, 1, 8) } }
-
-// Announces the one world at that uptime, and returns whether it's then demoted.
-fn Rig.report(edit self, uptime: Duration, population: Int, resets: Resets? = tonight()) -> Bool {
-  @uptime = uptime
-  announcement = Announcement { population: u16(population), resets }
-  :accepted(_, demoted) = @try_announce(host(1), announcement) else panic("it wasn't accepted")
-  demoted == 1
-}
-
-fn Rig.close_world(edit self, uptime: Duration) {
-  @uptime = uptime
-  expect @withdraw(host(1)) == :withdrawn
-}
 
 test "a world can empty before its reset and fill after it, and is then measured from there" {
   last = each(70, 71)
@@ -570,15 +487,6 @@ test "a grace is only around its reset, wherever the calendar is moved" {
 }
 
 // ## The last reset
-
-fn once(day: u8, hour: u8, minute: u8 = 0) -> Resets {
-  Resets { repeat: 1, date: (2027, 1, day), time: (hour, minute), zone: "UTC" }
-}
-
-// The time in a packet, for that long after the new year.
-fn on_wire(offset: Duration) -> u64 { u64((new_year + offset).seconds()) }
-
-fn Rig.last_resets(edit self) -> List<u64> { @find(Wish {}).rows.map(row => row.last_reset) }
 
 test "a reset counts if its host had withdrawn, and not if it was moved beforehand" {
   var rig = Rig()
@@ -689,34 +597,12 @@ test "a reset that was moved in its last minute reaches the order, though its ho
 
 // ## Orders
 
-// Returns the rest of a search, from its marker on.
-fn Rig.find_all(edit self, wish: Wish) -> List<client.Row> {
-  var page = @find(wish)
-  var rows = copy page.rows
-  while not page.marker.is_empty() {
-    page = @find(Wish { ..wish, marker: page.marker })
-    rows.extend(page.rows)
-  }
-
-  rows
-}
-
-fn Rig.names(edit self, wish: Wish) -> Text { @find_all(wish).map(row => row.name).join(" ") }
-
-fn Rig.announce_all(edit self, worlds: [Announcement]) {
-  for number, world in worlds { @announce(host(number), world) }
-}
-
 // The worlds go on announcing every 30 seconds.
 fn Rig.carry_on(edit self, worlds: [Announcement], duration: Duration) {
   for _ in 0..duration.seconds() / 30 {
     @uptime += 30s
     @announce_all(worlds)
   }
-}
-
-fn lettered(number: Int) -> Announcement {
-  Announcement { name: "ABCDE"[number..number + 1], capacity: 200 }
 }
 
 fn with_crowds(crowds: [u16]) -> List<Announcement> {
@@ -879,14 +765,6 @@ test "the longest query can be paged in order 2, and a marker is good only with 
 }
 
 // ## Descriptions
-
-fn described(number: Int, description: Str, population: u16 = 10) -> Announcement {
-  Announcement { ..lettered(number), description, population }
-}
-
-fn Rig.descriptions(edit self, wish: Wish = Wish {}) -> List<Text> {
-  @find_all(wish).map(row => row.description)
-}
 
 test "a match has its world's description, which may be empty" {
   rules = "PvE på svenska. Inga räder före 18:00."
