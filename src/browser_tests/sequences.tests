@@ -1,0 +1,94 @@
+// Whether a host's message is new, repeated or late, and what comes of each.
+import ../client { Announcement, Resets, Wish }
+import ../rig { Rig, host, on_wire, tonight }
+
+test "resending doesn't demote a host, as new announcements of the same population would" {
+  var rig = Rig()
+  for second in 0..30 {
+    rig.uptime = 1s * second
+    rig.announce(host(1), Announcement { sequence: 1, population: 10 })
+    rig.announce(host(3), Announcement { population: 10 })
+  }
+
+  rig.uptime = 30s
+  expect rig.try_announce(host(1), Announcement { sequence: 2, population: 31 }) == :accepted(0, 0)
+  expect rig.try_announce(host(3), Announcement { population: 31 }) == :accepted(0, 1)
+}
+
+test "resending doesn't keep a world shown" {
+  var rig = Rig()
+  for uptime in [0s, 170s] {
+    rig.uptime = uptime
+    rig.announce(host(1), Announcement { sequence: 1 })
+  }
+
+  rig.uptime = each(180s, 181s)
+  expect rig.count(Wish {}) == 0
+}
+
+test "a different message with the same sequence is refused" {
+  var rig = Rig()
+  rig.announce(host(1), Announcement { sequence: 5, population: 10 })
+  expect rig.try_announce(host(1), Announcement { sequence: 5, population: 11 }) == :refused(5)
+  expect rig.withdraw(host(1), 5) == :refused(5)
+  expect rig.find(Wish {}).rows.map(row => row.population) == [10]
+
+  for _ in 0..2 { expect rig.withdraw(host(1), 6) == :withdrawn }
+  expect rig.try_announce(host(1), Announcement { sequence: 6, population: 10 }) == :refused(5)
+  expect rig.count(Wish {}) == 0
+}
+
+test "an announcement that differs in any one field isn't a repeat" {
+  first = Announcement { sequence: 5, mods: [1, 2], resets: tonight() }
+  others = [
+    Announcement { ..first, name: "Gotland" },
+    Announcement { ..first, description: "PvE" },
+    Announcement { ..first, capacity: 99 },
+    Announcement { ..first, season: 1 },
+    Announcement { ..first, mods: [1] },
+    Announcement { ..first, resets: none },
+    Announcement { ..first, resets: Resets { ..tonight(), days: 14 } },
+    Announcement { ..first, resets: Resets { ..tonight(), zone: "Europe/London" } },
+  ]
+  var rig = Rig()
+  rig.announce(host(1), first)
+  for other in others { expect rig.try_announce(host(1), other) == :refused(5) }
+  rig.announce(host(1), Announcement { ..first, mods: [2, 1, 2] })
+}
+
+test "a repeat gets the present next reset and demotion, whatever its cookie and padding" {
+  var rig = Rig()
+  expect not rig.report(18h + 30m, 0) and rig.report(18h + 30m, 90)
+  rig.uptime = 18h + 59m
+  request = Announcement { sequence: 9, population: 90, resets: tonight() }
+  expect rig.try_announce(host(1), request) == :accepted(on_wire(19h), 1)
+
+  rig.uptime = 19h + 1m
+  padded = concat([Announcement { ..request, cookie: rig.cookie(host(1)) }.bytes(), "padding"])
+  expect rig.send(host(1), padded) == :accepted(on_wire(19h + 24h * 7), 0)
+}
+
+test "a repeated withdrawal doesn't renew its three minutes, whether or not the world is listed" {
+  var rig = Rig()
+  if each(false, true) { rig.announce(host(1), Announcement {}) }
+  for uptime in [0s, 3m - 1us] {
+    rig.uptime = uptime
+    expect rig.withdraw(host(1), 6) == :withdrawn
+    expect rig.try_announce(host(1), Announcement { sequence: 6 }) == :refused(5)
+  }
+
+  rig.uptime = 3m
+  rig.announce(host(1), Announcement { sequence: each(u64(2), 6) })
+  expect rig.count(Wish {}) == 1
+}
+
+test "after its three minutes, the same announcement is a new one" {
+  var rig = Rig()
+  for uptime in [0s, 3m] {
+    rig.uptime = uptime
+    rig.announce(host(1), Announcement { sequence: 1 })
+  }
+
+  rig.uptime = 6m - 1us
+  expect rig.count(Wish {}) == 1
+}
