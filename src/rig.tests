@@ -44,6 +44,8 @@ pub fn described(number: Int, description: Str, population: u16 = 10) -> Announc
 
 // ## The rig
 
+pub data Sent { sender: Endpoint, datagram: List<u8>, now: Now }
+
 // `booted` is what the calendar would have shown at an uptime of 0.
 pub data Rig {
   browser: Browser,
@@ -51,6 +53,7 @@ pub data Rig {
   booted: Moment = new_year,
   players: u32 = 0,
   sequence: u64 = 0,
+  recording: List<Sent>? = none,  // If a test starts one, it gets every datagram.
 }
 
 pub fn Rig.new(quotas: Quotas = Quotas { worlds: 100, worlds_per_site: 100 }) -> Rig {
@@ -59,6 +62,7 @@ pub fn Rig.new(quotas: Quotas = Quotas { worlds: 100, worlds_per_site: 100 }) ->
 
 pub fn Rig.send(edit self, sender: Endpoint, datagram: [u8]) -> Answer {
   now = Now { uptime: @uptime, calendar: @booted + @uptime }
+  if edit @recording is some(sent) { sent.push(Sent { sender, datagram, now }) }
   _ = @browser.keep_time(now)
   reply = @browser.answer(sender, datagram, now) else []
   expect reply.size <= datagram.size
