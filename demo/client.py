@@ -80,9 +80,10 @@ def ask(sock, kind, body, padded_size=0):
 
 
 def announcement(name, population, capacity, season="spring", mods=(), schedule=b"\0",
-                 description=""):
-    """Returns the fields that follow the cookie."""
-    body = struct.pack(">Q", time.time_ns()) + text(name) + text(description)
+                 description="", sequence=None):
+    """Returns the fields that follow the cookie. The sequence is the time, unless one is given."""
+    sequence = time.time_ns() if sequence is None else sequence
+    body = struct.pack(">Q", sequence) + text(name) + text(description)
     body += struct.pack(">HHB", population, capacity, SEASONS.index(season))
     return body + mod_list(mods) + schedule
 

@@ -1,25 +1,28 @@
 #!/usr/bin/env python3
 """Runs the demo client's commands against the built server."""
-import os
-import pathlib
 import socket
 import subprocess
-import sys
 
-CLIENT = pathlib.Path(__file__).resolve().parent.parent / "demo" / "client.py"
-SERVER = f"127.0.0.1:{os.environ['PORT']}"
+from harness import PORT, SERVER, demo_command, running_server
 
 
 def demo(*args):
-    return subprocess.check_output([sys.executable, CLIENT, SERVER, *args], text=True).splitlines()
+    return subprocess.check_output(demo_command(*args), text=True).splitlines()
 
 
 def complaint(*args, server=SERVER):
     """Returns what a command that has to fail says, without any summary of its usage."""
-    run = subprocess.run([sys.executable, CLIENT, server, *args], capture_output=True, text=True)
+    run = subprocess.run(demo_command(*args, server=server), capture_output=True, text=True)
     assert run.returncode != 0 and not run.stdout, (args, run.stdout)
     assert "Traceback" not in run.stderr, (args, run.stderr)
     return run.stderr.splitlines()[-1]
+
+
+def two_free_ports():
+    with socket.socket(type=socket.SOCK_DGRAM) as a, socket.socket(type=socket.SOCK_DGRAM) as b:
+        a.bind(("127.0.0.1", 0))
+        b.bind(("127.0.0.1", 0))
+        return str(a.getsockname()[1]), str(b.getsockname()[1])
 
 
 def check_mistakes():
@@ -63,29 +66,19 @@ def check_every_field():
         (f"{resetting} --zone {'a' * 256}", "255 bytes"),
         (f"{world} --mods {'1 ' * 256}", "255 mods"),
         (f"find 1 --mods {'1 ' * 256}", "255 mods"),
-        (f"{world} --port {os.environ['PORT']}", "--port"),
+        (f"{world} --port {PORT}", "--port"),
         (f"{world} --reset 1970-01-01T19:00", "out of range"),
         ("find 0", "out of range"),
     ]
     for command, word in mistakes:
         assert word in complaint(*command.split()), command
-    for server in "127.0.0.1", "127.0.0.1:x", f"127.0.0.1:{int(os.environ['PORT']) + 65536}":
+    for server in "127.0.0.1", "127.0.0.1:x", f"127.0.0.1:{PORT + 65536}":
         assert "HOST:PORT" in complaint(*world.split(), server=server), server
     assert "invalid" in complaint("find", "1", server="a..b:1")
     assert demo("find", "1") == []
 
 
-def two_free_ports():
-    with socket.socket(type=socket.SOCK_DGRAM) as a, socket.socket(type=socket.SOCK_DGRAM) as b:
-        a.bind(("127.0.0.1", 0))
-        b.bind(("127.0.0.1", 0))
-        return str(a.getsockname()[1]), str(b.getsockname()[1])
-
-
-def check(server):
-    assert server.stdout.readline().startswith(b"listening on")
-    check_every_field()
-    check_mistakes()
+def check_listing():
     first, second = two_free_ports()
     demo("announce", "Norrland", "10", "200", "--port", first,
          "--description", "No raids before 18:00")
@@ -105,8 +98,7 @@ def check(server):
             f"listed, resets 2999-02-01 {shown} UTC"]
 
 
-process = subprocess.Popen([os.environ["PROGRAM"], "--listen", SERVER], stdout=subprocess.PIPE)
-try:
-    check(process)
-finally:
-    process.kill()
+with running_server():
+    check_every_field()
+    check_mistakes()
+    check_listing()

@@ -5,33 +5,22 @@ The floods take turns in many short rounds, and it goes by the server's processo
 one, so a busy machine affects them all alike.
 """
 import datetime
-import os
 import pathlib
-import socket
 import statistics
-import struct
-import subprocess
-import sys
 
-sys.dont_write_bytecode = True
-sys.path.insert(0, str(pathlib.Path(__file__).resolve().parent.parent / "demo"))
-import client
+from harness import client, connect_from, running_server, skip
 
-SERVER = ("127.0.0.1", int(os.environ["PORT"]))
 ROUNDS, ROUND_SIZE, BATCH = 50, 2000, 100
 MIDDLE = 1 << 32
 
 
 def weekly(sequence, population=10, zone="Europe/Stockholm"):
     schedule = client.every(7, datetime.datetime(2027, 2, 1, 19), zone)
-    fields = client.announcement("Norrland", population, 200, schedule=schedule)[8:]
-    return struct.pack(">Q", sequence) + fields
+    return client.announcement("Norrland", population, 200, schedule=schedule, sequence=sequence)
 
 
 def host_at(site, is_listed=True):
-    sock = socket.socket(socket.AF_INET, socket.SOCK_DGRAM)
-    sock.bind((f"127.2.0.{site}", 0))
-    sock.connect(SERVER)
+    sock = connect_from(f"127.2.0.{site}")
     client.find_page(sock, b"", party=1)  # This gets it a cookie.
     if is_listed:
         client.announce(sock, weekly(MIDDLE))
@@ -58,7 +47,6 @@ def send_round(server, sock, bodies):
 
 
 def check(server):
-    assert server.stdout.readline().startswith(b"listening on")
     forger = host_at(1, is_listed=False)
     client.cookies[forger] = bytes(8)
     floods = {
@@ -84,13 +72,7 @@ def check(server):
 
 
 if not pathlib.Path("/proc/self/schedstat").exists():
-    pathlib.Path(os.environ["SKIP_FILE"]).write_text("it needs Linux's schedstat")
-    sys.exit()
+    skip("it needs Linux's schedstat")
 
-process = subprocess.Popen(
-    [os.environ["PROGRAM"], "--listen", "%s:%d" % SERVER, "--max-worlds-per-site", "1"],
-    stdout=subprocess.PIPE)
-try:
+with running_server("--max-worlds-per-site", "1") as process:
     check(process)
-finally:
-    process.kill()

@@ -2,20 +2,14 @@
 """Fills the built server to its default limit over real sockets, and pages through it all."""
 import collections
 import datetime
-import os
-import pathlib
 import random
-import socket
 import subprocess
 import sys
 import time
 
-sys.dont_write_bytecode = True
-sys.path.insert(0, str(pathlib.Path(__file__).resolve().parent.parent / "demo"))
-import client
+from harness import client, connect_from, demo_command, running_server, skip
 
 SITES, WORLDS_PER_SITE = 200, 500
-SERVER = ("127.0.0.1", int(os.environ["PORT"]))
 WORLDS, BATCH = SITES * WORLDS_PER_SITE, 50
 LONGEST_NAME = "å" * 32
 FIRST_RESET = datetime.datetime(2020, 1, 1, tzinfo=datetime.timezone.utc)
@@ -43,11 +37,7 @@ def announcement(number, population):
 
 
 def socket_at(site):
-    sock = socket.socket(socket.AF_INET, socket.SOCK_DGRAM)
-    sock.bind((f"127.1.{site // 250}.{1 + site % 250}", 0))
-    sock.connect(SERVER)
-    sock.settimeout(10)
-    return sock
+    return connect_from(f"127.1.{site // 250}.{1 + site % 250}")
 
 
 def refusal_for_new_world(site):
@@ -122,7 +112,7 @@ def check_orders(addresses, first_site):
     assert search(change_one, order="liveliest") == [addresses[number] for number in liveliest]
     assert search(order="freshest") == addresses[::-1]
 
-    demo = [sys.executable, client.__file__, "%s:%d" % SERVER, "find", "4", "--order", "liveliest"]
+    demo = demo_command("find", "4", "--order", "liveliest")
     lines = subprocess.check_output(demo + ["--limit", "100"]).splitlines()
     lines = [line for line in lines if line.decode() != "  " + description_of(LONGEST_NAME)]
     assert len(lines) == 100 and b"90/100" in lines[0] and b"was reset 2020-03-10 10:39" in lines[0]
@@ -131,7 +121,6 @@ def check_orders(addresses, first_site):
 
 
 def check(server):
-    assert server.stdout.readline().startswith(b"listening on")
     started = time.monotonic()
     addresses, first_site = fill()
     print(f"announced {len(addresses)} worlds, {time.monotonic() - started:.2f} s")
@@ -163,12 +152,7 @@ def check(server):
 
 
 if sys.platform != "linux":
-    pathlib.Path(os.environ["SKIP_FILE"]).write_text("it needs all of 127.0.0.0/8")
-    sys.exit()
+    skip("it needs all of 127.0.0.0/8")
 
-process = subprocess.Popen(
-    [os.environ["PROGRAM"], "--listen", "%s:%d" % SERVER], stdout=subprocess.PIPE)
-try:
+with running_server() as process:
     check(process)
-finally:
-    process.kill()
