@@ -98,7 +98,17 @@ def check_listing():
             f"listed, resets 2999-02-01 {shown} UTC"]
 
 
+def check_demotion():
+    port, _ = two_free_ports()
+    assert demo("announce", "A", "10", "200", "--port", port) == ["listed, never resets"]
+    assert demo("announce", "A", "90", "200", "--port", port) == ["demoted, never resets"]
+    line, = demo("find", "1")
+    assert line.endswith("90/200, spring, mods [], never was reset, never resets, demoted")
+
+
 with running_server():
     check_every_field()
     check_mistakes()
     check_listing()
+with running_server():
+    check_demotion()

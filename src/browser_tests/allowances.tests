@@ -22,6 +22,19 @@ test "a burst of announcements is cut short, and stops neither a neighbor nor a 
   expect rig.names(Wish {}) == "A B"
 }
 
+test "resending an announcement that was over the allowance is a new try" {
+  requests =
+    List.filled_by(51, at => Announcement { ..described(0, "{at + 1}"), sequence: u64(at + 1) })
+  var rig = Rig()
+  for request in requests[..50] { rig.announce(host(1), request) }
+  expect rig.try_announce(host(1), requests[50]) == :refused(8)
+
+  rig.uptime = 1s
+  rig.announce(host(1), requests[50])
+  expect rig.descriptions() == ["51"]
+  expect rig.try_announce(host(1), requests[49]) == :refused(5)
+}
+
 type Sending = fresh | repeated | late | unknown_zone | withdrawal
 
 // Whether one more would keep every stretch of time within 50, and 10 for each second.

@@ -108,3 +108,20 @@ test "a reset that was moved in its last minute reaches the order, though its ho
   rig.uptime = 19h + 1m
   expect rig.find(Wish { order: 2 }).rows.map(row => row.address) == [host(1), host(0)]
 }
+
+test "a reset that's cancelled in its last minute is the last one, but excuses no fall" {
+  var rig = Rig { ..Rig(), uptime: 18h + 58m }
+  a = Announcement { ..lettered(0), population: 90, resets: once(1, 19) }
+  b = Announcement { ..a, name: "B" }
+  rig.announce(host(1), a)
+  rig.announce(host(3), b)
+  rig.uptime = 19h - 30s
+  rig.announce(host(1), Announcement { ..a, resets: none })
+  rig.announce(host(3), b)
+
+  rig.uptime = 19h + 10s
+  expect rig.try_announce(host(1), lettered(0)) == :accepted(0, 1)
+  expect rig.try_announce(host(3), lettered(1)) == :accepted(0, 0)
+  rig.uptime += 1s
+  expect rig.names(Wish {}) == "B A" and rig.last_resets() == [on_wire(19h), on_wire(19h)]
+}

@@ -57,3 +57,30 @@ test "a search goes on after a challenge, at another address or once its cookie 
 
   expect rows.map(row => row.address) == List.filled_by(100, host)
 }
+
+test "a marker can be used again, and with other padding" {
+  var rig = Rig()
+  hosts = List.filled_by(100, number => host(2 * number + 1))
+  for address in hosts {
+    rig.announce(address, Announcement { name: "w", population: 10, capacity: 200 })
+  }
+
+  first = rig.find(Wish {})
+  second = rig.find(Wish { marker: first.marker })
+  longer = rig.find(Wish { marker: first.marker, padded_size: 1472 })
+  last = rig.find(Wish { marker: longer.marker })
+  for (page, from, to) in [(first, 0, 35), (second, 35, 70), (longer, 35, 78), (last, 78, 100)] {
+    expect page.rows.map(row => row.address) == hosts[from..to]
+  }
+
+  expect last.marker.is_empty()
+}
+
+test "a world that's over its capacity is accepted, and is shown in its place once it has room" {
+  var rig = Rig()
+  rig.announce(host(1), Announcement { name: "A", population: 45, capacity: 40 })
+  rig.announce(host(3), Announcement { name: "B", population: 10, capacity: 200 })
+  expect rig.names(Wish {}) == "B"
+  rig.announce(host(1), Announcement { name: "A", population: 39, capacity: 40 })
+  expect rig.names(Wish {}) == "A B" and rig.names(Wish { party: 2 }) == "B"
+}

@@ -1,6 +1,7 @@
 // Whether a host's message is new, repeated or late, and what comes of each.
-import ../client { Announcement, Resets, Wish }
-import ../rig { Rig, host, on_wire, tonight }
+import ../client { Announcement, Answer, Resets, Wish }
+import ../directory { Quotas }
+import ../rig { Rig, host, lettered, on_wire, tonight }
 
 test "resending doesn't demote a host, as new announcements of the same population would" {
   var rig = Rig()
@@ -91,4 +92,24 @@ test "after its three minutes, the same announcement is a new one" {
 
   rig.uptime = 6m - 1us
   expect rig.count(Wish {}) == 1
+}
+
+test "a refused announcement doesn't use up its sequence" {
+  var rig = Rig()
+  rig.announce(host(1), Announcement { ..lettered(0), sequence: 5, population: 10 })
+  resets = Resets { ..tonight(), zone: "Mars/Base" }
+  refused = Announcement { ..lettered(0), sequence: 6, population: 11, resets }
+  expect rig.try_announce(host(1), refused) == :refused(4)
+  rig.announce(host(1), Announcement { ..lettered(0), sequence: 6, population: 12 })
+  expect rig.find(Wish {}).rows.map(row => row.population) == [12]
+}
+
+test "resending doesn't keep a world's share of the quotas, as a new announcement does" {
+  (sequence, answer) = each((u64(1), Answer.accepted(0, 0)), (2, :refused(6)))
+  var rig = Rig(Quotas { worlds: 1, worlds_per_site: 500 })
+  rig.announce(host(1), Announcement { ..lettered(0), sequence: 1, population: 10 })
+  rig.uptime = 170s
+  rig.announce(host(1), Announcement { ..lettered(0), sequence, population: 10 })
+  rig.uptime = 64m
+  expect rig.try_announce(host(3), Announcement { ..lettered(1), population: 10 }) == answer
 }
