@@ -11,7 +11,7 @@ import ./directory { Directory, Quotas, Rejection, Stamp }
 import ./layout { field }
 import ./now { Now, is_real_uptime }
 import ./paging { Progress }
-import ./resets { Upcoming, ZonedSchedule }
+import ./resets { NearbyResets, ZonedSchedule }
 import ./seals { Sealer }
 import ./sites { site_of }
 import ./wire { Change, Refusal, Reply, Search }
@@ -302,7 +302,7 @@ fn Browser.apply(edit self, host: Endpoint, sequence: u64, change: Change, now: 
     :announce(announcement) => {
       // This is asked early, so that a flood of refused announcements loads no zones.
       if @directory.rejection(host, stamp) is some(rejection) { fail rejection }
-      resets = upcoming_resets(announcement.resets, now.calendar)
+      resets = nearby_resets(announcement.resets, now.calendar)
       is_demoted = @directory.announce(host, announcement.world, resets, stamp)
       :accepted(resets.next(now.calendar), is_demoted)
     }
@@ -339,12 +339,12 @@ table refusal_for(rejection: Rejection) -> Refusal {
   :site_full => :site_full
 }
 
-fn upcoming_resets(announced: ZonedSchedule?, now: Moment) -> Upcoming fails Refusal {
+fn nearby_resets(announced: ZonedSchedule?, now: Moment) -> NearbyResets fails Refusal {
   claim succeeds == (announced is not some(resets) or resets.has_known_zone())
-  claim if succeeds { changes.are_upcoming(result, announced, now) }
+  claim if succeeds { changes.follow_schedule(result, announced, now) }
 
-  schedule = announced else return Upcoming {}
-  schedule.upcoming(now) else fail :unknown_zone
+  schedule = announced else return NearbyResets {}
+  schedule.resets_near(now) else fail :unknown_zone
 }
 
 // This can't edit the list, so it keeps nothing about the player.

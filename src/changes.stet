@@ -6,7 +6,7 @@ import ./directory { Directory, Listing, Stamp, ranks_alike }
 import ./graces { Notice }
 import ./jumps { Trend }
 import ./now { Now, is_real_uptime }
-import ./resets { Upcoming, ZonedSchedule }
+import ./resets { NearbyResets, ZonedSchedule }
 import ./sites { site_of }
 import ./wire { Change, Reply }
 import ./world { World }
@@ -34,7 +34,12 @@ pub spec fn is_overtaken(before: Stamp?, stamp: Stamp) -> Bool {
 }
 
 // An accepted announcement shows the world just as it was announced.
-pub spec fn is_announced(after: Listing?, world: World, resets: Upcoming, stamp: Stamp) -> Bool {
+pub spec fn is_announced(
+  after: Listing?,
+  world: World,
+  resets: NearbyResets,
+  stamp: Stamp,
+) -> Bool {
   after is some(listing)
     and listing.world == world
     and listing.resets == resets
@@ -292,7 +297,7 @@ pub spec fn is_applied(
   not is_overtaken(old_list.latest_from(host), stamp) and match change {
     :announce(announcement) => after is some(listing)
       and is_announced(after, announcement.world, listing.resets, stamp)
-      and are_upcoming(listing.resets, announcement.resets, calendar)
+      and follow_schedule(listing.resets, announcement.resets, calendar)
       and is_judged_fairly(before, after, uptime)
       and keeps_last_reset(before, after, uptime)
       and is_charged(before, after, uptime)
@@ -304,8 +309,8 @@ pub spec fn is_applied(
 
 // Whether these give the resets of the schedule that was announced, in its own zone: now, and
 // whatever the calendar shows afterward, since it can be set back or forward.
-pub spec fn are_upcoming(resets: Upcoming, announced: ZonedSchedule?, now: Moment) -> Bool {
-  ZonedSchedule { schedule, zone_name } = announced else return resets == Upcoming {}
+pub spec fn follow_schedule(resets: NearbyResets, announced: ZonedSchedule?, now: Moment) -> Bool {
+  ZonedSchedule { schedule, zone_name } = announced else return resets == NearbyResets {}
   clocks = tzdata.load(zone_name) else return false
   resets.announced == announced
     and resets.since == now

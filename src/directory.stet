@@ -6,7 +6,7 @@ import ./demotions { Demotions, is_live, search_lifetime }
 import ./graces { Graces, Notice }
 import ./jumps { Sample, Trend }
 import ./now { Now, is_real_uptime }
-import ./resets { Upcoming, Zones }
+import ./resets { NearbyResets, Zones }
 import ./sites { site_of }
 import ./standings { Standing, Standings }
 import ./world { World }
@@ -37,7 +37,7 @@ pub data Listing {
   serial: u64,  // These count up, and are never used again.
   address: Endpoint,
   world: World,
-  resets: Upcoming,
+  resets: NearbyResets,
   witnessed: Moment? = none,   // The last reset whose time came under an earlier announcement.
   moved_late: Moment? = none,  // One that left the schedule in its last minute, and so will count.
   latest: Stamp,
@@ -245,7 +245,7 @@ pub fn Directory.announce(
   edit self,
   address: Endpoint,
   take world: World,
-  resets: Upcoming,
+  resets: NearbyResets,
   stamp: Stamp,
 ) -> Bool fails Rejection {
   claim keeps_ranks(old @listings, @listings, stamp.heard.uptime)
@@ -321,7 +321,7 @@ pub fn Directory.announce(
   }
 }
 
-fn Listing.update(edit self, take world: World, resets: Upcoming, stamp: Stamp) {
+fn Listing.update(edit self, take world: World, resets: NearbyResets, stamp: Stamp) {
   proved require @allowance.has_one(stamp.heard.uptime)
 
   claim @address == old @address and ranks_alike(old self, self, stamp.heard.uptime)

@@ -20,7 +20,12 @@ pub fn hear(
   sequence: u64? = none,
 ) {
   latest = directory.listings.last_where(each => each.address == address)?.latest.sequence else 0
-  _ = directory.announce(address, world, Upcoming {}, stamp_at(heard, sequence else (latest + 1)))
+  _ = directory.announce(
+    address,
+    world,
+    NearbyResets {},
+    stamp_at(heard, sequence else (latest + 1)),
+  )
 }
 
 // Returns the port and population of each world that's shown.
@@ -73,20 +78,21 @@ test "withdrawing excuses a fall, but neither hides a rise nor ends a demotion" 
   var directory = Directory(roomy)
   hear(edit directory, host(1), 0s, world_of(90))
   directory.withdraw(host(1), stamp_at(1s, 2))
-  expect not directory.announce(host(1), world_of(0), Upcoming {}, stamp_at(2s, 3))
+  expect not directory.announce(host(1), world_of(0), NearbyResets {}, stamp_at(2s, 3))
   directory.withdraw(host(1), stamp_at(3s, 4))
-  expect directory.announce(host(1), world_of(90), Upcoming {}, stamp_at(4s, 5))
+  expect directory.announce(host(1), world_of(90), NearbyResets {}, stamp_at(4s, 5))
   directory.withdraw(host(1), stamp_at(5s, 6))
-  expect directory.announce(host(1), world_of(90), Upcoming {}, stamp_at(20m, 7))
+  expect directory.announce(host(1), world_of(90), NearbyResets {}, stamp_at(20m, 7))
 }
 
 test "a reset excuses a fall once it's due, even if the players leave a little late" {
   reset = each(10s, 1h)
   var directory = Directory(roomy)
-  resets = Upcoming { first: Moment.epoch() + reset }
+  resets = NearbyResets { first: Moment.epoch() + reset }
   _ = directory.announce(host(1), world_of(90), resets, stamp_at(0s))
   hear(edit directory, host(1), 11s, world_of(90))
-  expect directory.announce(host(1), world_of(0), Upcoming {}, stamp_at(41s, 2)) == (reset == 1h)
+  expect directory.announce(host(1), world_of(0), NearbyResets {}, stamp_at(41s, 2))
+    == (reset == 1h)
 }
 
 test "a full list or site refuses new worlds, and still hears from those that it has" {

@@ -135,7 +135,7 @@ pub data ZonedSchedule { schedule: Schedule, zone_name: Text }
 // A listing's schedule, with its last reset before `since` and its first two from then on, so that
 // a query seldom has to load a zone. Resets are about a day apart at least, and hosts announce far
 // more often.
-pub data Upcoming {
+pub data NearbyResets {
   announced: ZonedSchedule? = none,
   since: Moment = Moment.epoch(),
   previous: Moment? = none,
@@ -151,21 +151,21 @@ pub spec fn ZonedSchedule.has_known_zone(self) -> Bool {
 }
 
 // Returns none if the zone is unknown.
-pub fn ZonedSchedule.upcoming(self, now: Moment) -> Upcoming? {
+pub fn ZonedSchedule.resets_near(self, now: Moment) -> NearbyResets? {
   if not zone_names.has(@zone_name) { return none }
   clocks = try tzdata.load(@zone_name)
   previous = @schedule.last_before(clocks, now)
   first = @schedule.next_from(clocks, now)
   second = if first is some(reset) { @schedule.next_from(clocks, reset + 1us) } else { none }
-  Upcoming { announced: self, since: now, previous, first, second }
+  NearbyResets { announced: self, since: now, previous, first, second }
 }
 
 // Whether these settle the last reset and the next. They do unless the calendar has been moved.
-pub fn Upcoming.covers(self, now: Moment) -> Bool {
+pub fn NearbyResets.covers(self, now: Moment) -> Bool {
   @announced is none or @since <= now <= (@second else now)
 }
 
-pub fn Upcoming.next(self, now: Moment) -> Moment? {
+pub fn NearbyResets.next(self, now: Moment) -> Moment? {
   if not @covers(now) and @announced is some(announced) {
     return announced.schedule.next_from(load_listed(announced.zone_name), now)
   }
@@ -174,7 +174,7 @@ pub fn Upcoming.next(self, now: Moment) -> Moment? {
   if first >= now { first } else { @second }
 }
 
-pub fn Upcoming.last(self, now: Moment) -> Moment? {
+pub fn NearbyResets.last(self, now: Moment) -> Moment? {
   if not @covers(now) and @announced is some(announced) {
     return announced.schedule.last_before(load_listed(announced.zone_name), now)
   }
@@ -191,7 +191,7 @@ pub type Zones { loaded: Map<Text, Zone> = Map() }
 
 pub fn Zones.new() -> Zones { Zones {} }
 
-pub fn Zones.last_reset(edit self, resets: Upcoming, now: Moment) -> Moment? {
+pub fn Zones.last_reset(edit self, resets: NearbyResets, now: Moment) -> Moment? {
   claim result == resets.last(now)
 
   if not resets.covers(now) and resets.announced is some(announced) {

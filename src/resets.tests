@@ -144,31 +144,31 @@ test "no zone leaps forward by more than a day" {
 test "every zone in the tz database is known, by its old names too" {
   once = schedule("2027-01-07", "19:00", :once)
   for zone_name in tzdata.names() + ["US/Eastern", "Asia/Calcutta"] {
-    expect ZonedSchedule { schedule: once, zone_name }.upcoming(Moment.epoch()) is not none
+    expect ZonedSchedule { schedule: once, zone_name }.resets_near(Moment.epoch()) is not none
   }
 }
 
-fn upcoming_in_stockholm(resets: Schedule, now: Moment) -> Upcoming {
+fn nearby_in_stockholm(resets: Schedule, now: Moment) -> NearbyResets {
   zoned = ZonedSchedule { schedule: resets, zone_name: "Europe/Stockholm" }
-  zoned.upcoming(now) else panic("no such zone")
+  zoned.resets_near(now) else panic("no such zone")
 }
 
 test "once the announced reset has passed, the one after it is next" {
   now = moment("2027-01-07T17:59:00Z")
-  weekly = upcoming_in_stockholm(schedule("2027-01-07", "19:00", :every_days(7)), now)
+  weekly = nearby_in_stockholm(schedule("2027-01-07", "19:00", :every_days(7)), now)
   expect weekly.next(now + 1m) == moment("2027-01-07T18:00:00Z")
   expect weekly.next(now + 2m) == moment("2027-01-14T18:00:00Z")
-  expect upcoming_in_stockholm(schedule("2027-01-07", "19:00", :once), now).next(now + 2m) is none
+  expect nearby_in_stockholm(schedule("2027-01-07", "19:00", :once), now).next(now + 2m) is none
 }
 
 test "a listing's last reset is its schedule's, whenever that was announced" (minutes: i16) {
   resets = schedule("2027-01-07", "19:00", each(Repeat.once, :every_days(1), :every_days(7)))
   first = moment("2027-01-07T18:00:00Z")
-  upcoming = upcoming_in_stockholm(resets, first + each(-1m, 0s, 1m, 100h))
+  nearby = nearby_in_stockholm(resets, first + each(-1m, 0s, 1m, 100h))
   var zones = Zones()
   for now in [first, first + 1us, first + 24h, first + 24h + 1us, first + 1m * minutes] {
-    expect zones.last_reset(upcoming, now) == upcoming.last(now)
-    expect upcoming.last(now) == resets.last_before(zone_named("Europe/Stockholm"), now)
+    expect zones.last_reset(nearby, now) == nearby.last(now)
+    expect nearby.last(now) == resets.last_before(zone_named("Europe/Stockholm"), now)
   }
 }
 
