@@ -7,13 +7,14 @@ import server/rate
 import ./answers { is_page, may_continue }
 import ./changes
 import ./demotions
-import ./directory { Directory, Quotas, Rejection, Stamp }
+import ./directory { Directory, Quotas, Rejection }
 import ./layout { field }
 import ./now { Now, is_real_uptime }
 import ./paging { Progress }
 import ./resets { NearbyResets, ZonedSchedule }
 import ./seals { Sealer }
 import ./sites { site_of }
+import ./stamps { Stamp }
 import ./wire { Change, Refusal, Reply, Search }
 
 // Hosts don't count toward it, so a site's players can't get its announcements refused.

@@ -2,12 +2,14 @@
 // are written out from PROTOCOL.md and NOTES.md, so that a slip in a constant is caught.
 import addr { Endpoint }
 import tzdata
-import ./directory { Directory, Listing, Stamp, ranks_alike }
+import ./directory { Directory, ranks_alike }
 import ./graces { Notice }
 import ./jumps { Trend }
+import ./listing { Listing }
 import ./now { Now, is_real_uptime }
 import ./resets { NearbyResets, ZonedSchedule }
 import ./sites { site_of }
+import ./stamps { Stamp }
 import ./wire { Change, Reply }
 import ./world { World }
 

@@ -7,7 +7,8 @@ part shortlist
 
 import addr { Endpoint }
 import random
-import ./directory { Directory, Listing }
+import ./directory { Directory }
+import ./listing { Listing }
 import ./now { Now }
 import ./query { Order, Query }
 import ./wire

@@ -1,0 +1,23 @@
+// When a host's message came, and for how long it counts.
+import ./now { Now }
+
+// How long a world is shown after its latest announcement.
+pub const listing_lifetime = 3m
+
+// When the server heard a host's message, and the number that the host gave it.
+pub data Stamp { heard: Now, sequence: u64 }
+
+// A host that has lost count is believed again once its listing would have lapsed.
+pub fn Stamp.still_counts(self, uptime: Duration) -> Bool {
+  uptime < @heard.uptime + listing_lifetime
+}
+
+// A message that was overtaken on its way would bring back free slots that are gone. One with the
+// same sequence can't be told from such a message.
+pub fn Stamp.overtook(self, late: Stamp) -> Bool {
+  late.sequence <= @sequence and @still_counts(late.heard.uptime)
+}
+
+pub fn Stamp.shares_sequence(self, later: Stamp) -> Bool {
+  later.sequence == @sequence and @still_counts(later.heard.uptime)
+}
