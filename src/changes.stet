@@ -103,22 +103,24 @@ spec fn moved_reset(before: Listing, after: Listing) -> Moment? {
 // put back in the schedule.
 pub spec fn carries_over(before: Listing, after: Listing) -> Bool {
   now = after.latest.heard.calendar
+  was = before.remembered
+  kept = after.remembered
   passed = before.resets.last(now)
   witnessed = if passed is some(reset) and reset >= before.resets.since {
-    if before.moved_late is some(late) and reset < late < now { before.moved_late } else { passed }
-  } else if before.moved_late is some(late) and late < now {
-    before.moved_late
+    if was.moved_late is some(late) and reset < late < now { was.moved_late } else { passed }
+  } else if was.moved_late is some(late) and late < now {
+    was.moved_late
   } else {
-    before.witnessed
+    was.witnessed
   }
 
-  after.witnessed == witnessed
+  kept.witnessed == witnessed
     and if moved_reset(before, after) is some(reset) and reset - now < 1m {
-      after.moved_late == reset
-    } else if before.moved_late is some(late) and late >= now and late != before.resets.next(now) {
-      after.moved_late == late
+      kept.moved_late == reset
+    } else if was.moved_late is some(late) and late >= now and late != before.resets.next(now) {
+      kept.moved_late == late
     } else {
-      after.moved_late is none
+      kept.moved_late is none
     }
 }
 
@@ -141,14 +143,14 @@ pub proof fn only_a_late_move_counts(
   claim if (reset - now >= 1m or later <= reset) and after.last_reset(later) == reset {
     reset == after.resets.last(later)
       or reset == before.resets.last(now)
-      or reset == before.witnessed
+      or reset == before.remembered.witnessed
   }
 }
 
 // Only a world that's new, or was stale, starts without them.
 pub spec fn keeps_last_reset(before: Listing?, after: Listing?, uptime: Duration) -> Bool {
   listing = after else return false
-  is_blank = listing.witnessed is none and listing.moved_late is none
+  is_blank = listing.remembered.witnessed is none and listing.remembered.moved_late is none
   earlier = before else return is_blank
   carries_over(earlier, listing) or is_stale(earlier, uptime) and is_blank
 }

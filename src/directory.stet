@@ -295,7 +295,7 @@ fn standings_of(listings: [Listing], calendar: Moment) -> List<Standing> {
     invariant standings.size == at
       and every i in 0..at { standings[i] == listings[i].standing(calendar) }
 
-    last_reset = listing.last_reset_given(zones.last_reset(listing.resets, calendar), calendar)
+    last_reset = listing.remembered.last_reset(zones.last_reset(listing.resets, calendar), calendar)
     standings.push(Standing(listing.world.population, last_reset))
   }
 

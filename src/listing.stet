@@ -6,22 +6,19 @@ import ./demotions { Demotions, search_lifetime }
 import ./directory { ranks_alike }
 import ./graces { Graces, Notice }
 import ./jumps { Sample, Trend }
+import ./last_reset { RememberedResets }
 import ./now { Now, is_real_uptime }
 import ./resets { NearbyResets }
 import ./stamps { Stamp, listing_lifetime }
 import ./standings { Standing }
 import ./world { World }
 
-// A reset that's moved with less notice may really have happened, by a host's clock that's fast.
-const least_notice_of_move = 1m
-
 pub data Listing {
   serial: u64,  // These count up, and are never used again.
   address: Endpoint,
   world: World,
   resets: NearbyResets,
-  witnessed: Moment? = none,   // The last reset whose time came under an earlier announcement.
-  moved_late: Moment? = none,  // One that left the schedule in its last minute, and so will count.
+  remembered: RememberedResets = RememberedResets {},
   latest: Stamp,
   is_withdrawn: Bool = false,
   trend: Trend,
@@ -53,34 +50,14 @@ pub fn Listing.is_shown(self, uptime: Duration) -> Bool {
 pub fn Listing.is_demoted_after(self, uptime: Duration) -> Bool { @demotions.covers(uptime + 1us) }
 
 pub fn Listing.last_reset(self, calendar: Moment) -> Moment? {
-  // It's the latest of the schedule's last reset, and the two remembered ones if they have passed.
-  spec scheduled = @resets.last(calendar)
-  claim result == scheduled
-    or (result == @witnessed or result == @moved_late)
-      and result is some(reset)
-      and reset < calendar
-  claim if scheduled is some(reset) { result is some(last) and reset <= last }
-  claim if @witnessed is some(reset) and reset < calendar { result is some(last) and reset <= last }
-  claim if @moved_late is some(reset) and reset < calendar {
-    result is some(last) and reset <= last
-  }
+  claim result == @remembered.last_reset(@resets.last(calendar), calendar)
 
-  @last_reset_given(@resets.last(calendar), calendar)
-}
-
-pub fn Listing.last_reset_given(self, scheduled: Moment?, calendar: Moment) -> Moment? {
-  latest_passed(latest_passed(scheduled, @witnessed, calendar), @moved_late, calendar)
+  @remembered.last_reset(@resets.last(calendar), calendar)
 }
 
 // What a world would be ranked by if a snapshot were taken.
 pub spec fn Listing.standing(self, calendar: Moment) -> Standing {
   Standing(@world.population, @last_reset(calendar))
-}
-
-// Even a reset that was witnessed can be ahead, if the calendar has been set back.
-fn latest_passed(passed: Moment?, remembered: Moment?, calendar: Moment) -> Moment? {
-  reset = remembered else return passed
-  if (passed else reset) <= reset < calendar { reset } else { passed }
 }
 
 // A listing is kept until every search that could have shown it is over. A world that came back
@@ -114,24 +91,11 @@ pub fn Listing.update(edit self, take world: World, resets: NearbyResets, stamp:
   }
 
   @graces.observe(Notice { heard: calendar, next_reset: resets.first })
-  @remember_resets(resets.first, calendar)
+  @remembered.keep_from(@resets, resets.first, calendar)
   @world = world
   @resets = resets
   @latest = stamp
   @is_withdrawn = false
-}
-
-// Keeps the resets that still count, from a schedule that's being replaced by one with `new_next`.
-fn Listing.remember_resets(edit self, new_next: Moment?, calendar: Moment) {
-  came = if @resets.last(calendar) is some(reset) and reset >= @resets.since { reset } else { none }
-  @witnessed = latest_passed(came, @moved_late, calendar) else @witnessed
-
-  // One that was put back in the schedule goes by what becomes of it there.
-  next = @resets.next(calendar)
-  if @moved_late is some(reset) and (reset < calendar or reset == next) { @moved_late = none }
-  if next != new_next and next is some(reset) and reset - calendar < least_notice_of_move {
-    @moved_late = reset
-  }
 }
 
 pub fn Listing.withdraw(edit self, stamp: Stamp) {
