@@ -7,10 +7,11 @@ import server/rate
 import ./answers { is_page, may_continue }
 import ./changes
 import ./demotions
-import ./directory { Directory, Quotas, Rejection }
+import ./directory { Directory, Rejection }
 import ./layout { field }
 import ./now { Now, is_real_uptime }
 import ./paging { Progress }
+import ./quotas { Quotas }
 import ./resets { NearbyResets, ZonedSchedule }
 import ./seals { Sealer }
 import ./sites { site_of }

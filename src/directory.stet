@@ -4,14 +4,12 @@ import ./changes
 import ./demotions { is_live }
 import ./listing { Listing }
 import ./now { Now }
+import ./quotas { Quotas, Shares, withdrawals_at, worlds_at }
 import ./resets { NearbyResets, Zones }
 import ./sites { site_of }
 import ./stamps { Stamp }
 import ./standings { Standing, Standings }
 import ./world { World }
-
-// These count the listings that are hidden too, and the withdrawals of unlisted worlds.
-pub data Quotas { worlds: Size, worlds_per_site: Size }
 
 pub type Rejection = overtaken | too_fast | list_full | site_full
 
@@ -20,9 +18,9 @@ pub type Directory {
   pub readonly withdrawals: Map<Endpoint, Stamp> = Map(),  // Only those of unlisted worlds.
   pub readonly standings: Standings = Standings.new(),
   positions: Map<Endpoint, Size> = Map(),
-  site_counts: Map<Addr, Int> = Map(),
   next_serial: u64 = 0,
   pub readonly quotas: Quotas,
+  taken: Shares = Shares.new(),
 }
   claim is_in_order(@listings) and @standings.size() == @listings.size
   claim every listing in @listings { listing.serial < @next_serial }
@@ -35,9 +33,9 @@ pub type Directory {
   claim every site: Addr {
     worlds_at(@listings, site) + withdrawals_at(@withdrawals, site) <= @quotas.worlds_per_site
   }
+  claim @taken.total == @listings.size + @withdrawals.size
   claim every site: Addr {
-    (@site_counts.get(site) else 0)
-      == worlds_at(@listings, site) + withdrawals_at(@withdrawals, site)
+    @taken.at(site) == worlds_at(@listings, site) + withdrawals_at(@withdrawals, site)
   }
 
 pub spec fn Directory.listing_at(self, address: Endpoint) -> Listing? {
@@ -64,14 +62,6 @@ pub spec fn Directory.shares(self) -> Int { @listings.size + @withdrawals.size }
 
 pub spec fn Directory.shares_at(self, site: Addr) -> Int {
   worlds_at(@listings, site) + withdrawals_at(@withdrawals, site)
-}
-
-spec fn withdrawals_at(withdrawals: Map<Endpoint, Stamp>, site: Addr) -> Int {
-  withdrawals.entry_list().count(entry => site_of(entry.key.address) == site)
-}
-
-spec fn worlds_at(listings: [Listing], site: Addr) -> Int {
-  listings.count(listing => site_of(listing.address.address) == site)
 }
 
 // The serials rise, and no address is listed twice.
@@ -120,12 +110,6 @@ pub spec fn spares_others(before: [Listing], after: [Listing], address: Endpoint
 
 pub fn Directory.new(quotas: Quotas) -> Directory { Directory { quotas } }
 
-// Returns none if both quotas have a share to spare.
-fn Directory.lack_of_room(self, site: Addr) -> Rejection? {
-  if @listings.size + @withdrawals.size >= @quotas.worlds { return :list_full }
-  if (@site_counts.get(site) else 0) >= @quotas.worlds_per_site { :site_full } else { none }
-}
-
 // Returns the listing if its latest message is an announcement, with this sequence still counting.
 pub fn Directory.announced_with(self, address: Endpoint, stamp: Stamp) -> read Listing? {
   listing = @listings[try @positions.get(address)]
@@ -150,7 +134,7 @@ pub fn Directory.rejection(self, address: Endpoint, stamp: Stamp) -> Rejection? 
   } else if @withdrawals.get(address) is some(withdrawal) {
     if withdrawal.overtook(stamp) { :overtaken } else { none }
   } else {
-    @lack_of_room(site_of(address.address))
+    @quotas.lack_of_room(@taken, address)
   }
 }
 
@@ -212,7 +196,7 @@ pub fn Directory.announce(
     if @withdrawals.has(address) {
       @withdrawals.swap_remove(address)  // The listing takes over its share of the quotas.
     } else {
-      @site_counts.increment(site_of(address.address))
+      @taken.add(address)
     }
 
     @standings.add(Standing(world.population, resets.last(stamp.heard.calendar)))
@@ -259,9 +243,8 @@ fn Directory.withdraw_unlisted(edit self, address: Endpoint, stamp: Stamp) fails
   if @withdrawals.get(address) is some(earlier) {
     if earlier.overtook(stamp) { fail :overtaken }
   } else {
-    site = site_of(address.address)
-    if @lack_of_room(site) is not none { return }
-    @site_counts.increment(site)
+    if @quotas.lack_of_room(@taken, address) is not none { return }
+    @taken.add(address)
   }
 
   @withdrawals[address] = stamp
@@ -330,18 +313,18 @@ pub fn Directory.forget_silent(edit self, uptime: Duration) {
   drop_stale(edit @listings, edit @standings, @positions, uptime)
   @withdrawals.retain((_, stamp) => stamp.still_counts(uptime))
   @positions.clear()
-  @site_counts.clear()
-  for host, _ in @withdrawals { @site_counts.increment(site_of(host.address)) }
+  @taken.clear()
+  for host, _ in @withdrawals { @taken.add(host) }
   for at, listing in @listings {
     invariant every i in 0..at { @positions.get(@listings[i].address) == i }
     invariant every address, i in @positions { i < at and @listings[i].address == address }
+    invariant @taken.total == at + @withdrawals.size
     invariant every site: Addr {
-      (@site_counts.get(site) else 0)
-        == worlds_at(@listings[..at], site) + withdrawals_at(@withdrawals, site)
+      @taken.at(site) == worlds_at(@listings[..at], site) + withdrawals_at(@withdrawals, site)
     }
 
     @positions[listing.address] = at
-    @site_counts.increment(site_of(listing.address.address))
+    @taken.add(listing.address)
   }
 }
 

@@ -1,6 +1,6 @@
 import ./client { Announcement, Wish }
-import ./directory { Quotas }
 import ./query { Order }
+import ./quotas { Quotas }
 import ./rig { Rig, Sent, first_mods, host }
 
 const visitor = Endpoint { address: :v4(1), port: 1 }

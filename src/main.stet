@@ -13,8 +13,9 @@ import serving
 import tasks
 import server/rate
 import ./browser { Browser }
-import ./directory { Directory, Quotas }
+import ./directory { Directory }
 import ./now { Now }
+import ./quotas { Quotas }
 import ./seals { Sealer }
 import ./wire
 

@@ -1,4 +1,5 @@
-import ./directory { Quotas, hear, host, now_at, roomy, world_of }
+import ./directory { hear, host, now_at, roomy, world_of }
+import ./quotas { Quotas }
 import ./world { Mods }
 
 // Each world from `world_of` takes this many bytes of a page.

@@ -2,8 +2,8 @@
 import addr { Endpoint }
 import ./browser { Browser }
 import ./client { Announcement, Answer, Resets, Wish }
-import ./directory { Quotas }
 import ./now { Now }
+import ./quotas { Quotas }
 import ./seals { Sealer }
 
 // ## Times and schedules

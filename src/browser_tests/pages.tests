@@ -1,6 +1,6 @@
 // How much a page holds, and how a search goes on from one to the next.
 import ../client { Announcement, Wish }
-import ../directory { Quotas }
+import ../quotas { Quotas }
 import ../rig { Rig, first_mods, host }
 
 test "the largest world fits in the reply to the smallest query" {

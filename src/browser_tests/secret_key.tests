@@ -1,7 +1,7 @@
 // The server's key doesn't show in its replies.
 import ../browser { Browser }
 import ../client { Announcement, Answer, Resets, Wish }
-import ../directory { Quotas }
+import ../quotas { Quotas }
 import ../rig { Rig, first_mods, host }
 import ../seals { Sealer }
 

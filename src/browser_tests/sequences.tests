@@ -1,6 +1,6 @@
 // Whether a host's message is new, repeated or late, and what comes of each.
 import ../client { Announcement, Answer, Resets, Wish }
-import ../directory { Quotas }
+import ../quotas { Quotas }
 import ../rig { Rig, host, lettered, on_wire, tonight }
 
 test "resending doesn't demote a host, as new announcements of the same population would" {

@@ -2,7 +2,7 @@
 import addr { Endpoint }
 import tasks
 import ../client { Announcement, Wish }
-import ../directory { Quotas }
+import ../quotas { Quotas }
 import ../rig { Rig }
 
 const office: u64 = 0x2001_0db8_0001_0000
