@@ -14,17 +14,6 @@ pub data RememberedResets {
 
 // `scheduled` is the last reset in the current schedule.
 pub fn RememberedResets.last_reset(self, scheduled: Moment?, calendar: Moment) -> Moment? {
-  // It's the latest of the schedule's last reset, and the two remembered ones if they have passed.
-  claim result == scheduled
-    or (result == @witnessed or result == @moved_late)
-      and result is some(reset)
-      and reset < calendar
-  claim if scheduled is some(reset) { result is some(last) and reset <= last }
-  claim if @witnessed is some(reset) and reset < calendar { result is some(last) and reset <= last }
-  claim if @moved_late is some(reset) and reset < calendar {
-    result is some(last) and reset <= last
-  }
-
   latest_passed(latest_passed(scheduled, @witnessed, calendar), @moved_late, calendar)
 }
 
@@ -52,3 +41,20 @@ fn latest_passed(passed: Moment?, remembered: Moment?, calendar: Moment) -> Mome
   reset = remembered else return passed
   if (passed else reset) <= reset < calendar { reset } else { passed }
 }
+
+// Whether `last` is the latest of the schedule's last reset, and the two remembered ones if they
+// have passed.
+pub spec fn RememberedResets.has_as_last(
+  self,
+  last: Moment?,
+  scheduled: Moment?,
+  calendar: Moment,
+) -> Bool {
+  is_remembered = last == @witnessed or last == @moved_late
+  (last == scheduled or is_remembered and last is some(reset) and reset < calendar)
+    and (if scheduled is some(reset) { is_no_earlier(last, reset) })
+    and (if @witnessed is some(reset) and reset < calendar { is_no_earlier(last, reset) })
+    and if @moved_late is some(reset) and reset < calendar { is_no_earlier(last, reset) }
+}
+
+spec fn is_no_earlier(last: Moment?, reset: Moment) -> Bool { last is some(time) and time >= reset }

@@ -50,7 +50,7 @@ pub fn Listing.is_shown(self, uptime: Duration) -> Bool {
 pub fn Listing.is_demoted_after(self, uptime: Duration) -> Bool { @demotions.covers(uptime + 1us) }
 
 pub fn Listing.last_reset(self, calendar: Moment) -> Moment? {
-  claim result == @remembered.last_reset(@resets.last(calendar), calendar)
+  claim @remembered.has_as_last(result, @resets.last(calendar), calendar)
 
   @remembered.last_reset(@resets.last(calendar), calendar)
 }
