@@ -16,6 +16,7 @@ import ./resets { NearbyResets, ZonedSchedule }
 import ./seals { Sealer }
 import ./sites { site_of }
 import ./stamps { Stamp }
+import ./stability { keeps_places }
 import ./wire { Change, Refusal, Reply, Search }
 
 // Hosts don't count toward it, so a site's players can't get its announcements refused.
@@ -40,7 +41,7 @@ pub fn Browser.keep_time(edit self, now: Now) -> Duration {
   // It changes no world, and moves none in a search that's under way.
   claim @directory.listings == old @directory.listings
   claim identical(@directory.withdrawals, old @directory.withdrawals)
-  claim changes.keeps_places(old @directory, @directory, now.uptime)
+  claim keeps_places(old @directory, @directory, now.uptime)
 
   // A search that begins now goes by the worlds as they are, unless the last snapshot is under a
   // minute old.
@@ -78,7 +79,7 @@ pub fn Browser.answer(edit self, sender: Endpoint, datagram: [u8], now: Now) -> 
   }
 
   claim changes.changes_only(old @directory, @directory, sender, now.uptime)
-  claim changes.keeps_places(old @directory, @directory, now.uptime)
+  claim keeps_places(old @directory, @directory, now.uptime)
   claim changes.keeps_sequences(old @directory, @directory, now.uptime)
 
   // The bytes say what came of it, and only a refusal is ever held back.
@@ -124,7 +125,7 @@ pub fn Browser.handle(edit self, sender: Endpoint, kind: u8, datagram: [u8], now
   // No other world is touched, none moves in a search that's under way, and no sequence is lost.
   spec before = old @directory
   claim changes.changes_only(before, @directory, if succeeds { sender } else { none }, now.uptime)
-  claim changes.keeps_places(before, @directory, now.uptime)
+  claim keeps_places(before, @directory, now.uptime)
   claim changes.keeps_sequences(before, @directory, now.uptime)
 
   spec body = datagram[9..]
@@ -235,7 +236,7 @@ fn Browser.apply(edit self, host: Endpoint, sequence: u64, change: Change, now: 
   spec before = old @directory
   spec message = Stamp { heard: now, sequence }
   claim changes.changes_only(before, @directory, if succeeds { host } else { none }, now.uptime)
-  claim changes.keeps_places(before, @directory, now.uptime)
+  claim keeps_places(before, @directory, now.uptime)
   claim if changes.is_acceptable(before, host, change, message) { succeeds }
   claim if succeeds {
     changes.is_applied(before, @directory, host, change, message, result)

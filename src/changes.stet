@@ -2,7 +2,7 @@
 // are written out from PROTOCOL.md and NOTES.md, so that a slip in a constant is caught.
 import addr { Endpoint }
 import tzdata
-import ./directory { Directory, ranks_alike }
+import ./directory { Directory }
 import ./graces { Notice }
 import ./jumps { Trend }
 import ./listing { Listing }
@@ -187,29 +187,11 @@ pub spec fn changes_only(
   }
 }
 
-// Whether a world has kept its standing for each live search.
-pub spec fn keeps_standing(
-  before: Directory,
-  after: Directory,
-  address: Endpoint,
-  uptime: Duration,
-) -> Bool {
-  every began: Duration {
-    if before.standings.is_settled(began) and began <= uptime <= began + 1h {
-      after.standing_of(address, began) == before.standing_of(address, began)
-    }
-  }
-}
-
-// Whether each world that isn't stale is still listed, in the same place for every live search.
-pub spec fn keeps_places(before: Directory, after: Directory, uptime: Duration) -> Bool {
-  after.standings.next_due() >= before.standings.next_due() and every address: Endpoint {
-    if before.listing_at(address) is some(was) and not is_stale(was, uptime) {
-      after.listing_at(address) is some(listing)
-        and ranks_alike(was, listing, uptime)
-        and keeps_standing(before, after, address, uptime)
-        and (listing.latest == was.latest or listing.latest.heard.uptime == uptime)
-    }
+// Whether all the worlds but the one at `address` are as they were.
+pub spec fn spares_others(before: [Listing], after: [Listing], address: Endpoint) -> Bool {
+  before.size <= after.size and every at, listing in after {
+    listing.address == address and (at >= before.size or before[at].address == address)
+      or at < before.size and listing == before[at]
   }
 }
 

@@ -1,12 +1,12 @@
 // The worlds that have been announced, in the order that they were first heard from.
 import addr { Addr, Endpoint }
 import ./changes
-import ./demotions { is_live }
 import ./listing { Listing }
 import ./now { Now }
 import ./quotas { Quotas, Shares, withdrawals_at, worlds_at }
 import ./resets { NearbyResets, Zones }
 import ./sites { site_of }
+import ./stability { keeps_places, keeps_serials_and_demotions, leaves_snapshots_alone }
 import ./stamps { Stamp }
 import ./standings { Standing, Standings }
 import ./world { World }
@@ -22,7 +22,7 @@ pub type Directory {
   pub readonly quotas: Quotas,
   taken: Shares = Shares.new(),
 }
-  claim is_in_order(@listings) and @standings.size() == @listings.size
+  claim lists_each_once_by_serial(@listings) and @standings.size() == @listings.size
   claim every listing in @listings { listing.serial < @next_serial }
   claim every at, listing in @listings { @positions.get(listing.address) == at }
   claim every address, at in @positions { at < @listings.size and @listings[at].address == address }
@@ -37,76 +37,6 @@ pub type Directory {
   claim every site: Addr {
     @taken.at(site) == worlds_at(@listings, site) + withdrawals_at(@withdrawals, site)
   }
-
-pub spec fn Directory.listing_at(self, address: Endpoint) -> Listing? {
-  claim if result is some(listing) { listing.address == address and @listings.has(listing) }
-  claim every listing in @listings {
-    if listing.address == address { result == listing }
-  }
-
-  @listings[try @positions.get(address)]
-}
-
-// A host's latest message, whether or not its world is listed.
-pub spec fn Directory.latest_from(self, address: Endpoint) -> Stamp? {
-  @listing_at(address)?.latest else @withdrawals.get(address)
-}
-
-// What a search that began at `began` ranks a world by.
-pub spec fn Directory.standing_of(self, address: Endpoint, began: Duration) -> Standing? {
-  @standings.at(try @positions.get(address), began)
-}
-
-// How much of each quota is used.
-pub spec fn Directory.shares(self) -> Int { @listings.size + @withdrawals.size }
-
-pub spec fn Directory.shares_at(self, site: Addr) -> Int {
-  worlds_at(@listings, site) + withdrawals_at(@withdrawals, site)
-}
-
-// The serials rise, and no address is listed twice.
-pub spec fn is_in_order(listings: [Listing]) -> Bool {
-  every j in 0..listings.size {
-    every i in 0..j {
-      listings[i].serial < listings[j].serial and listings[i].address != listings[j].address
-    }
-  }
-}
-
-// Whether every search that's under way ranks the two listings alike.
-pub spec fn ranks_alike(a: Listing, b: Listing, uptime: Duration) -> Bool {
-  a.serial == b.serial and every began: Duration {
-    if is_live(began, uptime) { a.demotions.covers(began) == b.demotions.covers(began) }
-  }
-}
-
-// Whether each world that's in both lists has kept its rank.
-pub spec fn keeps_ranks(before: [Listing], after: [Listing], uptime: Duration) -> Bool {
-  every a in before {
-    every b in after {
-      if a.address == b.address { ranks_alike(a, b, uptime) }
-    }
-  }
-}
-
-// Whether the snapshots are the same, for each world that's in both lists.
-spec fn keeps_standings(before: Directory, after: Directory) -> Bool {
-  after.standings.next_due() == before.standings.next_due() and every address: Endpoint {
-    if before.listing_at(address) is not none and after.listing_at(address) is not none {
-      every began: Duration {
-        after.standing_of(address, began) == before.standing_of(address, began)
-      }
-    }
-  }
-}
-
-// Whether all the worlds but the one at `address` are as they were.
-pub spec fn spares_others(before: [Listing], after: [Listing], address: Endpoint) -> Bool {
-  before.size <= after.size and every at, listing in after {
-    listing.address == address and (at >= before.size or before[at].address == address)
-      or at < before.size and listing == before[at]
-  }
-}
 
 pub fn Directory.new(quotas: Quotas) -> Directory { Directory { quotas } }
 
@@ -146,8 +76,8 @@ pub fn Directory.announce(
   resets: NearbyResets,
   stamp: Stamp,
 ) -> Bool fails Rejection {
-  claim keeps_ranks(old @listings, @listings, stamp.heard.uptime)
-  claim spares_others(old @listings, @listings, address)
+  claim keeps_serials_and_demotions(old @listings, @listings, stamp.heard.uptime)
+  claim changes.spares_others(old @listings, @listings, address)
   claim every other: Endpoint {
     if other != address or fails { @listing_at(other) == (old self).listing_at(other) }
   }
@@ -167,7 +97,7 @@ pub fn Directory.announce(
   }
 
   // No standing changes, and a new world has its first one in every search that's under way.
-  claim keeps_standings(old self, self)
+  claim leaves_snapshots_alone(old self, self)
   claim if before is none and @listing_at(address) is some(listing) {
     every began: Duration {
       @standing_of(address, began) == listing.standing(stamp.heard.calendar)
@@ -210,8 +140,8 @@ pub fn Directory.announce(
 // The listing is only hidden, so a world that comes back has the same place as before, and can't
 // shed a demotion or hide a jump that way.
 pub fn Directory.withdraw(edit self, address: Endpoint, stamp: Stamp) fails Rejection {
-  claim keeps_ranks(old @listings, @listings, stamp.heard.uptime)
-  claim spares_others(old @listings, @listings, address)
+  claim keeps_serials_and_demotions(old @listings, @listings, stamp.heard.uptime)
+  claim changes.spares_others(old @listings, @listings, address)
   claim every other: Endpoint {
     if other != address or fails { @listing_at(other) == (old self).listing_at(other) }
   }
@@ -220,7 +150,7 @@ pub fn Directory.withdraw(edit self, address: Endpoint, stamp: Stamp) fails Reje
     if other != address or fails { @withdrawals.get(other) == (old @withdrawals).get(other) }
   }
 
-  claim keeps_standings(old self, self)
+  claim leaves_snapshots_alone(old self, self)
 
   spec before = (old self).listing_at(address)
   claim if changes.is_overtaken((old self).latest_from(address), stamp) {
@@ -255,7 +185,7 @@ pub fn Directory.take_snapshot(edit self, now: Now) {
   proved require now.uptime >= @standings.next_due()
 
   claim identical(self, Directory { ..old self, standings: @standings })
-  claim changes.keeps_places(old self, self, now.uptime)
+  claim keeps_places(old self, self, now.uptime)
   claim @standings.next_due() == now.uptime + 1m
   claim every began: Duration {
     if now.uptime <= began < now.uptime + 1m {
@@ -287,7 +217,8 @@ fn standings_of(listings: [Listing], calendar: Moment) -> List<Standing> {
 
 // Drops the listings and the withdrawals whose hosts have been silent for long enough.
 pub fn Directory.forget_silent(edit self, uptime: Duration) {
-  claim keeps_ranks(old @listings, @listings, uptime) and keeps_standings(old self, self)
+  claim keeps_serials_and_demotions(old @listings, @listings, uptime)
+    and leaves_snapshots_alone(old self, self)
   claim every listing in old @listings {
     if listing.is_shown(uptime) { @listings.has(listing) }
   }
@@ -358,4 +289,41 @@ fn drop_stale(
   }
 
   standings.keep_only(kept)
+}
+
+// ## How claims read the list
+
+pub spec fn Directory.listing_at(self, address: Endpoint) -> Listing? {
+  claim if result is some(listing) { listing.address == address and @listings.has(listing) }
+  claim every listing in @listings {
+    if listing.address == address { result == listing }
+  }
+
+  @listings[try @positions.get(address)]
+}
+
+// A host's latest message, whether or not its world is listed.
+pub spec fn Directory.latest_from(self, address: Endpoint) -> Stamp? {
+  @listing_at(address)?.latest else @withdrawals.get(address)
+}
+
+// What a search that began at `began` ranks a world by.
+pub spec fn Directory.standing_of(self, address: Endpoint, began: Duration) -> Standing? {
+  @standings.at(try @positions.get(address), began)
+}
+
+// How much of each quota is used.
+pub spec fn Directory.shares(self) -> Int { @listings.size + @withdrawals.size }
+
+pub spec fn Directory.shares_at(self, site: Addr) -> Int {
+  worlds_at(@listings, site) + withdrawals_at(@withdrawals, site)
+}
+
+// The serials rise, and no address is listed twice.
+spec fn lists_each_once_by_serial(listings: [Listing]) -> Bool {
+  every j in 0..listings.size {
+    every i in 0..j {
+      listings[i].serial < listings[j].serial and listings[i].address != listings[j].address
+    }
+  }
 }

@@ -6,11 +6,11 @@
 import addr { Endpoint }
 import ./answers
 import ./browser { Browser }
-import ./changes
 import ./now { Now, is_real_uptime }
 import ./paging { Match, Progress, has_demoted_last, is_in_order, is_wanted, place_of, precedes }
 import ./query { Query }
 import ./seals { Marker }
+import ./stability { keeps_places }
 import ./wire { Search }
 
 // `reaches_player` is false for someone else's datagram, and for one whose reply is lost.
@@ -132,7 +132,7 @@ proof fn others_keep_it_on_track(
 ) {
   require is_real_uptime(player.began), player.began <= now.uptime <= player.began + 1h
   require is_on_track(before, player, seen), after.sealer == before.sealer
-  require changes.keeps_places(before.directory, after.directory, now.uptime)
+  require keeps_places(before.directory, after.directory, now.uptime)
 
   claim is_on_track(after, player, seen)
 }

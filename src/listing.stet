@@ -3,12 +3,12 @@ import addr { Endpoint }
 import ./allowance { Allowance }
 import ./changes
 import ./demotions { Demotions, search_lifetime }
-import ./directory { ranks_alike }
 import ./graces { Graces, Notice }
 import ./jumps { Sample, Trend }
 import ./last_reset { RememberedResets }
 import ./now { Now, is_real_uptime }
 import ./resets { NearbyResets }
+import ./stability { has_same_serial_and_demotions }
 import ./stamps { Stamp, listing_lifetime }
 import ./standings { Standing }
 import ./world { World }
@@ -74,7 +74,8 @@ pub spec fn Listing.is_measured(self) -> Bool {
 pub fn Listing.update(edit self, take world: World, resets: NearbyResets, stamp: Stamp) {
   proved require @allowance.has_one(stamp.heard.uptime)
 
-  claim @address == old @address and ranks_alike(old self, self, stamp.heard.uptime)
+  claim @address == old @address
+    and has_same_serial_and_demotions(old self, self, stamp.heard.uptime)
   claim changes.is_announced(self, old world, resets, stamp)
     and @is_measured()
     and changes.carries_over(old self, self)
