@@ -155,7 +155,7 @@ pub spec fn keeps_last_reset(before: Listing?, after: Listing?, uptime: Duration
   carries_over(earlier, listing) or is_stale(earlier, uptime) and is_blank
 }
 
-pub spec fn is_too_fast(before: Listing?, uptime: Duration) -> Bool {
+pub spec fn is_over_allowance(before: Listing?, uptime: Duration) -> Bool {
   before is some(listing) and not listing.allowance.has_one(uptime)
 }
 
@@ -262,7 +262,7 @@ pub spec fn is_acceptable(list: Directory, host: Endpoint, change: Change, stamp
   if is_overtaken(list.latest_from(host), stamp) { return is_repeat(list, host, change, stamp) }
   :announce(announcement) = change else return true
   has_room_for(list, host, stamp.heard.uptime)
-    and not is_too_fast(list.listing_at(host), stamp.heard.uptime)
+    and not is_over_allowance(list.listing_at(host), stamp.heard.uptime)
     and (announcement.resets is not some(resets) or resets.has_known_zone())
 }
 

@@ -106,7 +106,7 @@ pub fn Directory.announce(
 
   claim (fails :overtaken) == changes.is_overtaken((old self).latest_from(address), stamp)
   claim if not fails :overtaken {
-    (fails :too_fast) == changes.is_too_fast(before, stamp.heard.uptime)
+    (fails :too_fast) == changes.is_over_allowance(before, stamp.heard.uptime)
   }
 
   // Only a new world is refused for a quota, and only if that's really used up.

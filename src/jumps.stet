@@ -35,14 +35,14 @@ spec fn Sample.empty_by(self) -> Duration { @uptime + time_per_player * @populat
 // The rule as PROTOCOL.md gives it, which compares each pair of announcements.
 pub spec fn Trend.is_jump(self, population: u16, uptime: Duration) -> Bool {
   (any earlier in @before_rise {
-    is_too_fast(population - earlier.population, uptime - earlier.uptime)
+    is_implausible(population - earlier.population, uptime - earlier.uptime)
   })
     or uptime >= @exodus_until and any earlier in @before_fall {
-      is_too_fast(earlier.population - population, uptime - earlier.uptime)
+      is_implausible(earlier.population - population, uptime - earlier.uptime)
     }
 }
 
-pub spec fn is_too_fast(players: Int, gap: Duration) -> Bool {
+pub spec fn is_implausible(players: Int, gap: Duration) -> Bool {
   (players - 20) * 2_000_000 > gap.micros()
 }
 

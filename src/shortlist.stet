@@ -28,7 +28,7 @@ spec fn Shortlist.is_right_for(
   now: Now,
 ) -> Bool {
   Progress { began, from } = progress
-  is_in_order = every j in 0..@candidates.size {
+  is_sorted = every j in 0..@candidates.size {
     every i in 0..j { precedes(@candidates[i].place, @candidates[j].place) }
   }
 
@@ -45,7 +45,7 @@ spec fn Shortlist.is_right_for(
     }
   }
 
-  is_in_order and is_truthful and is_complete and (@end is not some(end) or precedes(from, end))
+  is_sorted and is_truthful and is_complete and (@end is not some(end) or precedes(from, end))
 }
 
 // If it then has more than `size`, it drops the last and ends there.
