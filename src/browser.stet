@@ -14,6 +14,7 @@ import ./paging { Progress }
 import ./quotas { Quotas }
 import ./resets { NearbyResets, ZonedSchedule }
 import ./seals { Sealer }
+import ./sequences { Latest, novelty_of }
 import ./sites { site_of }
 import ./stamps { Stamp }
 import ./stability { keeps_places }
@@ -242,9 +243,13 @@ fn Browser.apply(edit self, host: Endpoint, sequence: u64, change: Change, now: 
     changes.is_applied(before, @directory, host, change, message, result)
   }
 
+  // Just the late messages are refused as late.
+  spec is_repeat = changes.is_repeat(before, host, change, message)
+  claim (fails Refusal.overtaken)
+    == (changes.is_overtaken(before.latest_from(host), message) and not is_repeat)
+
   // Once a message is obeyed, no older one is for three minutes, if there was room to remember it.
   claim changes.keeps_sequences(before, @directory, now.uptime)
-  spec is_repeat = changes.is_repeat(before, host, change, message)
   claim if succeeds and not is_repeat and changes.has_room_for(before, host, now.uptime) {
     every late: Stamp {
       if late.sequence <= sequence and late.heard.uptime < now.uptime + 3m {
@@ -295,16 +300,19 @@ fn Browser.apply(edit self, host: Endpoint, sequence: u64, change: Change, now: 
   }
 
   stamp = Stamp { heard: now, sequence }
-  if reply_to_repeat(@directory, host, change, stamp) is some(reply) { return reply }
+  latest = @directory.latest_message(host)
+  novelty = novelty_of(change, stamp, latest)
+  if novelty == :repeated { return reply_to_repeat(latest, now) }
   if now.uptime >= @next_sweep {
     @directory.forget_silent(now.uptime)
     @next_sweep = now.uptime + sweep_interval
   }
 
+  if novelty == :late { fail Refusal.overtaken }
   match change {
     :announce(announcement) => {
       // This is asked early, so that a flood of refused announcements loads no zones.
-      if @directory.rejection(host, stamp) is some(rejection) { fail rejection }
+      if @directory.announcement_rejection(host, now.uptime) is some(rejection) { fail rejection }
       resets = nearby_resets(announcement.resets, now.calendar)
       is_demoted = @directory.announce(host, announcement.world, resets, stamp)
       :accepted(resets.next(now.calendar), is_demoted)
@@ -316,27 +324,12 @@ fn Browser.apply(edit self, host: Endpoint, sequence: u64, change: Change, now: 
   }
 }
 
-// Returns none unless the host has sent its latest request again, as it does if a reply is lost.
-fn reply_to_repeat(list: Directory, host: Endpoint, change: Change, stamp: Stamp) -> Reply? {
-  claim (result is not none) == changes.is_repeat(list, host, change, stamp)
-  claim if result is some(reply) { changes.confirms(reply, list.listing_at(host), stamp.heard) }
-
-  match change {
-    :announce(announcement) => {
-      listing = try list.announced_with(host, stamp)
-      if listing.world != announcement.world or listing.resets.announced != announcement.resets {
-        return none
-      }
-
-      Now { uptime, calendar } = stamp.heard
-      :accepted(listing.resets.next(calendar), listing.is_demoted_after(uptime))
-    }
-    :withdraw => if list.has_withdrawn_with(host, stamp) { :withdrawn } else { none }
-  }
+fn reply_to_repeat(latest: Latest, now: Now) -> Reply {
+  :announcement(listing) = latest else return :withdrawn
+  :accepted(listing.resets.next(now.calendar), listing.is_demoted_after(now.uptime))
 }
 
 table refusal_for(rejection: Rejection) -> Refusal {
-  :overtaken => :overtaken
   :too_fast  => :too_fast
   :list_full => :list_full
   :site_full => :site_full

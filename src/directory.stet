@@ -5,13 +5,15 @@ import ./listing { Listing }
 import ./now { Now }
 import ./quotas { Quotas, Shares, withdrawals_at, worlds_at }
 import ./resets { NearbyResets, Zones }
+import ./sequences { Latest }
 import ./sites { site_of }
 import ./stability { keeps_places, keeps_serials_and_demotions, leaves_snapshots_alone }
 import ./stamps { Stamp }
 import ./standings { Standing, Standings }
 import ./world { World }
 
-pub type Rejection = overtaken | too_fast | list_full | site_full
+// Why the list can't take a new announcement.
+pub type Rejection = too_fast | list_full | site_full
 
 pub type Directory {
   pub readonly listings: List<Listing> = [],
@@ -40,35 +42,29 @@ pub type Directory {
 
 pub fn Directory.new(quotas: Quotas) -> Directory { Directory { quotas } }
 
-// Returns the listing if its latest message is an announcement, with this sequence still counting.
-pub fn Directory.announced_with(self, address: Endpoint, stamp: Stamp) -> read Listing? {
-  listing = @listings[try @positions.get(address)]
-  if not listing.is_withdrawn and listing.latest.shares_sequence(stamp) { listing } else { none }
-}
-
-// Whether a host's latest message is a withdrawal, with this sequence still counting.
-pub fn Directory.has_withdrawn_with(self, address: Endpoint, stamp: Stamp) -> Bool {
+pub fn Directory.latest_message(self, address: Endpoint) -> Latest {
   if @positions.get(address) is some(at) {
-    @listings[at].is_withdrawn and @listings[at].latest.shares_sequence(stamp)
+    listing = @listings[at]
+    if listing.is_withdrawn { :withdrawal(listing.latest) } else { :announcement(listing) }
+  } else if @withdrawals.get(address) is some(withdrawal) {
+    :withdrawal(withdrawal)
   } else {
-    @withdrawals.get(address) is some(withdrawal) and withdrawal.shares_sequence(stamp)
+    :unknown
   }
 }
 
-// Returns none if an announcement would be accepted, whatever it says.
-pub fn Directory.rejection(self, address: Endpoint, stamp: Stamp) -> Rejection? {
+// Returns none if a new announcement would be accepted, whatever it says.
+pub fn Directory.announcement_rejection(self, address: Endpoint, uptime: Duration) -> Rejection? {
   if @positions.get(address) is some(at) {
-    listing = @listings[at]
-    if listing.latest.overtook(stamp) { return :overtaken }
-    if listing.allowance.has_one(stamp.heard.uptime) { none } else { :too_fast }
-  } else if @withdrawals.get(address) is some(withdrawal) {
-    if withdrawal.overtook(stamp) { :overtaken } else { none }
+    if @listings[at].allowance.has_one(uptime) { none } else { :too_fast }
+  } else if @withdrawals.has(address) {
+    none
   } else {
     @quotas.lack_of_room(@taken, address)
   }
 }
 
-// Returns true if the world is demoted from now on.
+// Takes in a new announcement, and returns true if the world is demoted from now on.
 pub fn Directory.announce(
   edit self,
   address: Endpoint,
@@ -76,6 +72,8 @@ pub fn Directory.announce(
   resets: NearbyResets,
   stamp: Stamp,
 ) -> Bool fails Rejection {
+  proved require not changes.is_overtaken(@latest_from(address), stamp)
+
   claim keeps_serials_and_demotions(old @listings, @listings, stamp.heard.uptime)
   claim changes.spares_others(old @listings, @listings, address)
   claim every other: Endpoint {
@@ -104,10 +102,7 @@ pub fn Directory.announce(
     }
   }
 
-  claim (fails :overtaken) == changes.is_overtaken((old self).latest_from(address), stamp)
-  claim if not fails :overtaken {
-    (fails :too_fast) == changes.is_over_allowance(before, stamp.heard.uptime)
-  }
+  claim (fails :too_fast) == changes.is_over_allowance(before, stamp.heard.uptime)
 
   // Only a new world is refused for a quota, and only if that's really used up.
   spec is_new = (old self).latest_from(address) is none
@@ -116,9 +111,9 @@ pub fn Directory.announce(
     is_new and (old self).shares_at(site_of(address.address)) >= @quotas.worlds_per_site
   }
 
-  claim succeeds == ((old self).rejection(address, stamp) is none)
+  claim succeeds == ((old self).announcement_rejection(address, stamp.heard.uptime) is none)
 
-  if @rejection(address, stamp) is some(rejection) { fail rejection }
+  if @announcement_rejection(address, stamp.heard.uptime) is some(rejection) { fail rejection }
   if @positions.get(address) is some(at) {
     @listings[at].update(world, resets, stamp)
     @listings[at].is_demoted_after(stamp.heard.uptime)
@@ -137,42 +132,31 @@ pub fn Directory.announce(
   }
 }
 
-// The listing is only hidden, so a world that comes back has the same place as before, and can't
-// shed a demotion or hide a jump that way.
-pub fn Directory.withdraw(edit self, address: Endpoint, stamp: Stamp) fails Rejection {
+// Takes in a new withdrawal. A listing is only hidden, so a world that comes back has the same
+// place as before, and can't shed a demotion or hide a jump that way.
+pub fn Directory.withdraw(edit self, address: Endpoint, stamp: Stamp) {
+  proved require not changes.is_overtaken(@latest_from(address), stamp)
+
   claim keeps_serials_and_demotions(old @listings, @listings, stamp.heard.uptime)
   claim changes.spares_others(old @listings, @listings, address)
   claim every other: Endpoint {
-    if other != address or fails { @listing_at(other) == (old self).listing_at(other) }
+    if other != address { @listing_at(other) == (old self).listing_at(other) }
   }
 
   claim every other: Endpoint {
-    if other != address or fails { @withdrawals.get(other) == (old @withdrawals).get(other) }
+    if other != address { @withdrawals.get(other) == (old @withdrawals).get(other) }
   }
 
   claim leaves_snapshots_alone(old self, self)
 
   spec before = (old self).listing_at(address)
-  claim if changes.is_overtaken((old self).latest_from(address), stamp) {
-    fails :overtaken
-  } else {
-    succeeds
-      and changes.is_withdrawn(before, @listing_at(address), stamp)
-      and changes.is_remembered(old self, self, address, stamp)
-  }
+  claim changes.is_withdrawn(before, @listing_at(address), stamp)
+  claim changes.is_remembered(old self, self, address, stamp)
 
-  at = @positions.get(address) else return @withdraw_unlisted(address, stamp)
-  if @listings[at].latest.overtook(stamp) { fail :overtaken }
-  @listings[at].withdraw(stamp)
-}
+  if @positions.get(address) is some(at) { return @listings[at].withdraw(stamp) }
 
-// This makes no listing, since it's the first announcement that gives a world its place.
-fn Directory.withdraw_unlisted(edit self, address: Endpoint, stamp: Stamp) fails Rejection {
-  proved require not @positions.has(address)
-
-  if @withdrawals.get(address) is some(earlier) {
-    if earlier.overtook(stamp) { fail :overtaken }
-  } else {
+  // This makes no listing, since it's the first announcement that gives a world its place.
+  if not @withdrawals.has(address) {
     if @quotas.lack_of_room(@taken, address) is not none { return }
     @taken.add(address)
   }
@@ -255,6 +239,7 @@ pub fn Directory.forget_silent(edit self, uptime: Duration) {
     }
 
     @positions[listing.address] = at
+    prove @taken.at(site_of(listing.address.address)) <= @taken.total  // So it can't overflow.
     @taken.add(listing.address)
   }
 }

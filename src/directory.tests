@@ -11,21 +11,15 @@ fn stamp_at(uptime: Duration, sequence: u64 = 0) -> Stamp {
 
 pub fn world_of(population: u16) -> World { World { name: "w", population, capacity: 100 } }
 
-// Unless it's given a sequence, it takes the next one for that world.
+// Announces a world with its next sequence.
 pub fn hear(
   edit directory: Directory,
   address: Endpoint,
   heard: Duration,
   world: World = world_of(0),
-  sequence: u64? = none,
 ) {
   latest = directory.listings.last_where(each => each.address == address)?.latest.sequence else 0
-  _ = directory.announce(
-    address,
-    world,
-    NearbyResets {},
-    stamp_at(heard, sequence else (latest + 1)),
-  )
+  _ = directory.announce(address, world, NearbyResets {}, stamp_at(heard, latest + 1))
 }
 
 // Returns the port and population of each world that's shown.
@@ -51,27 +45,6 @@ test "a world lapses after three minutes of silence, and comes back to its turn"
   expect directory.shown(3m) == [(2, 0)]
   hear(edit directory, host(1), 3m)
   expect directory.shown(3m) == [(1, 0), (2, 0)]
-}
-
-test "a message whose sequence is no higher than the latest changes nothing" {
-  var directory = Directory(roomy)
-  hear(edit directory, host(1), 0s, world_of(9), sequence: 8)
-  late: u64 = each(7, 8)
-  expect hear(edit directory, host(1), 1s, world_of(3), sequence: late) fails :overtaken
-  expect directory.withdraw(host(1), stamp_at(1s, late)) fails :overtaken
-  expect directory.shown(1s) == [(1, 9)]
-
-  directory.withdraw(host(1), stamp_at(2s, 10))
-  expect hear(edit directory, host(1), 3s, sequence: 9) fails :overtaken
-  expect directory.shown(3s).is_empty()
-}
-
-test "a host that has lost count is believed once its listing has lapsed" {
-  var directory = Directory(roomy)
-  hear(edit directory, host(1), 0s, sequence: 500)
-  expect hear(edit directory, host(1), 3m - 1us, sequence: 1) fails :overtaken
-  hear(edit directory, host(1), 3m, world_of(4), sequence: 2)
-  expect directory.shown(3m) == [(1, 4)]
 }
 
 test "withdrawing excuses a fall, but neither hides a rise nor ends a demotion" {
@@ -116,18 +89,6 @@ test "a world is forgotten an hour after it lapses, which frees its share of the
   hear(edit directory, host(1), 64m)
   hear(edit directory, host(2), 64m, world_of(7))
   expect directory.shown(64m) == [(2, 7), (1, 0)]
-}
-
-test "an unlisted world's highest withdrawal counts for three minutes, on one share of the quotas" {
-  var directory = Directory(Quotas { worlds: 1, worlds_per_site: 1 })
-  directory.withdraw(host(1), stamp_at(0s, 5))
-  directory.withdraw(host(1), stamp_at(1m, each(6, 8)))
-  expect directory.withdraw(host(1), stamp_at(2m, each(3, 6))) fails :overtaken
-
-  directory.forget_silent(4m - 1us)
-  expect hear(edit directory, host(1), 4m - 1us, sequence: 4) fails :overtaken
-  hear(edit directory, host(1), 4m, sequence: 4)
-  expect directory.shown(4m) == [(1, 0)]
 }
 
 test "a sweep frees the share of an old withdrawal, and not that of a recent one" {

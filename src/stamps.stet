@@ -11,13 +11,3 @@ pub data Stamp { heard: Now, sequence: u64 }
 pub fn Stamp.still_counts(self, uptime: Duration) -> Bool {
   uptime < @heard.uptime + listing_lifetime
 }
-
-// A message that was overtaken on its way would bring back free slots that are gone. One with the
-// same sequence can't be told from such a message.
-pub fn Stamp.overtook(self, late: Stamp) -> Bool {
-  late.sequence <= @sequence and @still_counts(late.heard.uptime)
-}
-
-pub fn Stamp.shares_sequence(self, later: Stamp) -> Bool {
-  later.sequence == @sequence and @still_counts(later.heard.uptime)
-}

@@ -3,6 +3,54 @@ import ../client { Announcement, Answer, Resets, Wish }
 import ../quotas { Quotas }
 import ../rig { Rig, host, lettered, on_wire, tonight }
 
+fn Rig.populations(edit self) -> List<u16> { @find(Wish {}).rows.map(row => row.population) }
+
+test "a message whose sequence is no higher than the latest changes nothing" {
+  var rig = Rig()
+  rig.announce(host(1), Announcement { sequence: 8, population: 9 })
+  late: u64 = each(7, 8)
+  rig.uptime = 1s
+  expect rig.try_announce(host(1), Announcement { sequence: late, population: 3 }) == :refused(5)
+  expect rig.withdraw(host(1), late) == :refused(5)
+  expect rig.populations() == [9]
+
+  rig.uptime = 2s
+  expect rig.withdraw(host(1), 10) == :withdrawn
+  rig.uptime = 3s
+  expect rig.try_announce(host(1), Announcement { sequence: 9 }) == :refused(5)
+  expect rig.count(Wish {}) == 0
+}
+
+test "a host that has lost count is believed once its listing has lapsed" {
+  var rig = Rig()
+  rig.announce(host(1), Announcement { sequence: 500 })
+  rig.uptime = 3m - 1us
+  expect rig.try_announce(host(1), Announcement { sequence: 1 }) == :refused(5)
+  rig.uptime = 3m
+  rig.announce(host(1), Announcement { sequence: 2, population: 4 })
+  expect rig.populations() == [4]
+}
+
+test "an unlisted world's highest withdrawal counts for three minutes, on one share of the quotas" {
+  var rig = Rig(Quotas { worlds: 1, worlds_per_site: 1 })
+  expect rig.withdraw(host(1), 5) == :withdrawn
+  rig.uptime = 1m
+  highest: u64 = each(6, 8)
+  expect rig.withdraw(host(1), highest) == :withdrawn
+  rig.uptime = 2m
+  again: u64 = each(3, 6)
+  expect rig.withdraw(host(1), again) == if again == highest { :withdrawn } else { :refused(5) }
+
+  rig.uptime = 4m - 1us
+  for _ in 0..2 {  // The first of these brings on a sweep.
+    expect rig.try_announce(host(1), Announcement { sequence: 4 }) == :refused(5)
+  }
+
+  rig.uptime = 4m
+  rig.announce(host(1), Announcement { sequence: 4 })
+  expect rig.populations() == [0]
+}
+
 test "resending doesn't demote a host, as new announcements of the same population would" {
   var rig = Rig()
   for second in 0..30 {
@@ -32,7 +80,7 @@ test "a different message with the same sequence is refused" {
   rig.announce(host(1), Announcement { sequence: 5, population: 10 })
   expect rig.try_announce(host(1), Announcement { sequence: 5, population: 11 }) == :refused(5)
   expect rig.withdraw(host(1), 5) == :refused(5)
-  expect rig.find(Wish {}).rows.map(row => row.population) == [10]
+  expect rig.populations() == [10]
 
   for _ in 0..2 { expect rig.withdraw(host(1), 6) == :withdrawn }
   expect rig.try_announce(host(1), Announcement { sequence: 6, population: 10 }) == :refused(5)
@@ -101,7 +149,7 @@ test "a refused announcement doesn't use up its sequence" {
   refused = Announcement { ..lettered(0), sequence: 6, population: 11, resets }
   expect rig.try_announce(host(1), refused) == :refused(4)
   rig.announce(host(1), Announcement { ..lettered(0), sequence: 6, population: 12 })
-  expect rig.find(Wish {}).rows.map(row => row.population) == [12]
+  expect rig.populations() == [12]
 }
 
 test "resending doesn't keep a world's share of the quotas, as a new announcement does" {
