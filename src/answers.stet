@@ -1,6 +1,8 @@
 // What the reply to a query has to be, as definitions for claims. None of this runs.
 import addr { Endpoint }
 import ./browser { Browser }
+import ./directory { Directory }
+import ./layout { field }
 import ./now { Now }
 import ./paging { Match, Place, Progress, describes, is_wanted, place_of, precedes, spans }
 import ./seals { Marker, Sealer }
@@ -13,8 +15,8 @@ pub spec fn may_continue(sealer: Sealer, search: Search, uptime: Duration) -> Bo
     and marker.progress.began <= uptime <= marker.progress.began + 1h
 }
 
-// Whether a description is the start of the whole one, and then the three bytes of U+2026.
-pub spec fn is_marked_start(shown: Str, whole: Str) -> Bool {
+// Whether a description is the start of the whole one, and then the three bytes of "…".
+spec fn is_marked_start(shown: Str, whole: Str) -> Bool {
   3 <= shown.size <= whole.size + 3
     and shown.bytes == whole.bytes[..shown.size - 3] + [0xe2, 0x80, 0xa6]
 }
@@ -74,4 +76,23 @@ pub spec fn is_page(
       and browser.sealer.accepts_marker(given, search.terms)
 
   is_complete and is_truthful and leads_on and paging.is_in_order(matches)
+}
+
+// This is `paging.suits`, going by the query's bytes and not by what the server read from them.
+pub spec fn suits_query_bytes(found: Match, query: [u8]) -> Bool {
+  tail = layout.after(query, layout.preferences_size(query))
+  (party, until) = (field(query, 0, 2), field(query, 2, 8))
+  (least, since) = (field(tail, 1, 2), field(tail, 3, 8))
+  found.world.population + party <= found.world.capacity
+    and (found.next_reset is not some(next) or next.seconds() >= until)
+    and found.world.population >= least
+    and (since == 0 or found.last_reset is some(last) and last.seconds() >= since)
+}
+
+// Whether a description is its world's whole one. Under 1,372 bytes, it may be marked as cut.
+pub spec fn has_own_description(found: Match, list: Directory, request_size: Int) -> Bool {
+  shown = found.world.description
+  list.listing_at(found.address) is some(listing)
+    and (shown == listing.world.description
+      or request_size < 1372 and is_marked_start(shown, listing.world.description))
 }

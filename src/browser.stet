@@ -101,27 +101,24 @@ pub fn Browser.answer(edit self, sender: Endpoint, datagram: [u8], now: Now) -> 
   if bytes.size <= datagram.size { bytes } else { none }
 }
 
+// Its claims say what a sender may cause, and then what each kind of request gets.
 pub fn Browser.handle(edit self, sender: Endpoint, kind: u8, datagram: [u8], now: Now) -> Reply
     fails Refusal {
   require datagram.size >= wire.header_size
 
-  // The list changes only for a sender whose cookie is good, and only at that sender's address.
+  // The list changes only for a sender whose cookie is good, and no other cookie is worked out.
   claim before Browser.apply(_, host, _, _, _) {
     host == sender and Sealer.accepts_cookie(address: sender) returned true
   }
 
   claim Browser.apply called or identical(self, old self)
-
-  // Nobody else's cookie is even worked out.
   claim before Sealer.cookie(_, address, _) { address == sender }
 
-  // Each search is paid for by the sender's site, whatever its port, and nothing else is.
+  // Each search, and nothing else, is paid for by the sender's site, once its cookie is found good.
   claim before rate.spend(_, key, cost) { key == "{site_of(sender.address)}" and cost == 1 }
+  claim before rate.spend(_, _, _) { Sealer.accepts_cookie(address: sender) returned true }
   claim before Browser.search(_, _, _, _) { rate.spend returned true }
   claim rate.spend.calls.size + Browser.apply.calls.size <= 1
-
-  // Nobody who can't receive at a site can use up its allowance.
-  claim before rate.spend(_, _, _) { Sealer.accepts_cookie(address: sender) returned true }
 
   // No other world is touched, none moves in a search that's under way, and no sequence is lost.
   spec before = old @directory
@@ -129,8 +126,10 @@ pub fn Browser.handle(edit self, sender: Endpoint, kind: u8, datagram: [u8], now
   claim keeps_places(before, @directory, now.uptime)
   claim changes.keeps_sequences(before, @directory, now.uptime)
 
+  // A request that can't be read is refused, and any other reply fits.
   spec body = datagram[9..]
   claim if succeeds { wire.read_request(kind, body) succeeds }
+  claim if succeeds { wire.reply_size(result) <= datagram.size }
 
   // Whoever lacks a good cookie is challenged, at no cost to the site.
   spec has_cookie = (old @sealer).accepts_cookie(u64(field(body, 0, 8)), sender, now.uptime)
@@ -169,43 +168,14 @@ pub fn Browser.handle(edit self, sender: Endpoint, kind: u8, datagram: [u8], now
       }
   }
 
-  // No result lacks room for the party, or resets before the date, that are in the query's bytes.
+  // `is_page` goes by the query as it was read. Each result also suits the bytes that were sent,
+  // and has its own world's description, which can't garble a screen.
   spec query = layout.after(body, 8)
   claim if succeeds and result is :page(matches, _) {
     every found in matches {
-      found.world.population + field(query, 0, 2) <= found.world.capacity
-        and (found.next_reset is not some(reset) or reset.seconds() >= field(query, 2, 8))
-    }
-  }
-
-  // None has fewer players than those bytes ask for, or a last reset before their other date.
-  spec tail = layout.after(query, layout.preferences_size(query))
-  claim if succeeds and result is :page(matches, _) {
-    every found in matches {
-      found.world.population >= field(tail, 1, 2)
-        and (field(tail, 3, 8) == 0
-          or found.last_reset is some(reset) and reset.seconds() >= field(tail, 3, 8))
-    }
-  }
-
-  // A description is its own world's, and can't garble a screen. It's whole if the query has 1,372
-  // bytes.
-  claim if succeeds and result is :page(matches, _) {
-    every found in matches {
-      shown = found.world.description
-      @directory.listing_at(found.address) is some(listing)
-        and (shown == listing.world.description
-          or datagram.size < 1372 and answers.is_marked_start(shown, listing.world.description))
-        and not shown.chars.any(c => c.is_unsafe_to_print())
-    }
-  }
-
-  // No part of a description can pass for the whole.
-  claim if succeeds and result is :page(matches, _) {
-    every found in matches {
-      shown = found.world.description
-      @directory.listing_at(found.address) is some(listing)
-        and (shown == listing.world.description or shown.bytes.ends_with("…"))
+      answers.suits_query_bytes(found, query)
+        and answers.has_own_description(found, @directory, datagram.size)
+        and not found.world.description.chars.any(c => c.is_unsafe_to_print())
     }
   }
 
@@ -213,8 +183,6 @@ pub fn Browser.handle(edit self, sender: Endpoint, kind: u8, datagram: [u8], now
   claim if succeeds and result is :page(_, some(marker)) {
     9 + 8 + layout.query_size(query) + layout.marker_bytes(marker).size <= wire.max_datagram_size
   }
-
-  claim if succeeds { wire.reply_size(result) <= datagram.size }
 
   request = wire.read_request(kind, datagram[wire.header_size..])
   if not @sealer.accepts_cookie(request.cookie(), sender, now.uptime) {
@@ -358,15 +326,6 @@ fn Browser.search(self, search: Search, request_size: Size, now: Now) -> Reply f
     succeeds
       and result is :page(matches, marker)
       and is_page(self, search, request_size, now, matches, marker)
-  }
-
-  // No result lacks room for the party, resets before its date, or is too quiet or too old.
-  claim if succeeds and result is :page(matches, _) {
-    every found in matches {
-      found.world.population + search.query.party <= found.world.capacity
-        and (found.next_reset is not some(reset) or reset >= search.query.until)
-        and paging.is_lively_and_fresh(found, search.query)
-    }
   }
 
   if request_size < wire.min_query_size { fail :unpadded }

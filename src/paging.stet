@@ -77,9 +77,12 @@ pub spec fn describes(found: Match, listing: Listing, place: Place, now: Now) ->
     and found.place == place
 }
 
-pub spec fn is_lively_and_fresh(found: Match, query: Query) -> Bool {
-  found.world.population >= query.least
-    and (query.since is not some(since) or found.last_reset is some(reset) and reset >= since)
+// Whether a result has room for the party, lasts until its date, and isn't too quiet or too old.
+pub spec fn suits(found: Match, query: Query) -> Bool {
+  found.world.population + query.party <= found.world.capacity
+    and (found.next_reset is not some(next) or next >= query.until)
+    and found.world.population >= query.least
+    and (query.since is not some(since) or found.last_reset is some(last) and last >= since)
 }
 
 pub spec fn has_demoted_last(matches: [Match]) -> Bool {
@@ -209,14 +212,9 @@ pub fn find_page(
 ) -> Page {
   claim is_right(result, directory, query, progress, budget, now)
 
-  // No result lacks room for the party, or resets before its date.
-  claim every found in result.matches {
-    found.world.population + query.party <= found.world.capacity
-      and (found.next_reset is not some(reset) or reset >= query.until)
-  }
-
-  // None has too few players, or a last reset that's too old.
-  claim every found in result.matches { is_lively_and_fresh(found, query) }
+  // `is_right` says which listings are chosen, and this says what the results show.
+  // `Browser.handle` claims it again of the query's bytes, which covers reading them too.
+  claim every found in result.matches { suits(found, query) }
 
   // No demoted world comes before one that isn't, on this page or a later one.
   claim has_demoted_last(result.matches)
