@@ -8,6 +8,7 @@ import ./answers { is_page, may_continue }
 import ./changes
 import ./demotions
 import ./directory { Directory, Rejection }
+import ./fitting
 import ./layout { field }
 import ./now { Now, is_real_uptime }
 import ./paging { Progress }
@@ -333,7 +334,7 @@ fn Browser.search(self, search: Search, request_size: Size, now: Now) -> Reply f
   budget = paging.Budget { bytes: request_size - wire.page_overhead }
   var page = paging.find_page(@directory, search.query, progress, budget, now)
   marker = page.next.map(from => @sealer.marker(Progress { ..progress, from }, search.terms))
-  if page.matches.size == 1 { wire.cut_to_fit(edit page.matches[0], marker, request_size) }
+  fitting.fit(edit page.matches, marker, request_size)
   :page(page.matches, marker)
 }
 

@@ -8,6 +8,7 @@ part shortlist
 import addr { Endpoint }
 import random
 import ./directory { Directory }
+import ./fitting
 import ./listing { Listing }
 import ./now { Now }
 import ./query { Order, Query }
@@ -186,8 +187,7 @@ fn judge(listing: Listing, query: Query, now: Now) -> Verdict {
 // A page that's being filled.
 data Draft { matches: List<Match> = [], bytes_left: Int, work_left: Int }
 
-// Adds the listing if it's wanted. Returns false if there's no room for it. A page's first match is
-// taken whatever its size, or the search could never get past it.
+// Adds the listing if it's wanted. Returns false if there's no room for it.
 fn Draft.offer(edit self, listing: Listing, place: Place, query: Query, now: Now) -> Bool {
   proved require @work_left > 0 and (@bytes_left >= 0 or @matches.size == 1)
 
@@ -196,7 +196,7 @@ fn Draft.offer(edit self, listing: Listing, place: Place, query: Query, now: Now
   if not is_wanted { return true }
   found = Match { address: listing.address, world: listing.world, next_reset, last_reset, place }
   size = wire.match_size(found)
-  if size > @bytes_left and not @matches.is_empty() { return false }
+  if not fitting.admits(@matches, @bytes_left, size) { return false }
   @bytes_left -= size
   @matches.push(found)
   true

@@ -2,7 +2,6 @@
 import addr { Addr }
 import cursor { Cursor }
 import time { Date, TimeOfDay }
-import ./answers
 import ./layout
 import ./paging { Match, Place, Progress }
 import ./query { Order, OtherMods, Party, Query }
@@ -266,7 +265,7 @@ pub fn match_size(found: Match) -> Int {
   28 + address_size + name.size + description.size + 4 * mods.ids.size
 }
 
-fn empty_page_size(marker: Marker?) -> Int {
+pub fn empty_page_size(marker: Marker?) -> Int {
   if marker is none { page_overhead - marker_size } else { page_overhead }
 }
 
@@ -278,27 +277,6 @@ pub spec fn page_size(matches: [Match], marker: Marker?) -> Int {
 pub spec fn reply_size(reply: Reply) -> Int {
   :page(matches, marker) = reply else return header_size + 9
   page_size(matches, marker)
-}
-
-// Without it, the start of a description could say the opposite of the whole.
-const cut_mark: Str = "…"
-
-// Cuts the description of a page's only match, if the page would be larger than its request.
-pub fn cut_to_fit(edit found: Match, marker: Marker?, request_size: Size) {
-  require request_size >= min_query_size
-
-  claim found == (old found).described_as(found.world.description)
-  claim empty_page_size(marker) + match_size(found) <= request_size
-  claim answers.is_all_that_fits(
-    found.world.description,
-    old found.world.description,
-    request_size - empty_page_size(marker) - match_size(found),
-  )
-
-  excess = empty_page_size(marker) + match_size(found) - request_size
-  if excess <= 0 { return }
-  whole = found.world.description
-  found.world.description = whole.first_bytes(whole.size - excess - cut_mark.size) + cut_mark
 }
 
 pub fn write_reply(id: u32, reply: Reply) -> List<u8> {
