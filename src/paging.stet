@@ -55,6 +55,10 @@ const fetch_work = 2
 const slow_mod_work = 3
 const few_mods = 16
 
+// A round number above what one listing can take, which is its resets and 255 slow mods. The proofs
+// need some such limit, to show that adding up the work can't overflow.
+const max_listing_work = 4000
+
 pub spec fn place_of(list: Directory, listing: Listing, order: Order, began: Duration) -> Place {
   rank = list.standing_of(listing.address, began)?.rank(order) else 0
   Place { is_demoted: listing.demotions.covers(began), rank, serial: listing.serial }
@@ -162,7 +166,7 @@ pub fn is_wanted(listing: Listing, query: Query, now: Now) -> Bool {
 data Verdict { is_wanted: Bool, work: Int, next_reset: Moment? = none, last_reset: Moment? = none }
 
 fn judge(listing: Listing, query: Query, now: Now) -> Verdict {
-  claim result.is_wanted == is_wanted(listing, query, now) and 0 <= result.work <= 4000
+  claim result.is_wanted == is_wanted(listing, query, now) and 0 <= result.work <= max_listing_work
   claim if result.is_wanted {
     result.next_reset == listing.resets.next(now.calendar)
       and result.last_reset == listing.last_reset(now.calendar)
@@ -228,8 +232,13 @@ pub fn find_page(
   }
 }
 
-// The list is already in this order, in which every rank is 0. So this goes through it twice, and
-// takes the demoted worlds the second time.
+// A listing's place in the order of first announcement, if it's in that group.
+fn unranked_place(listing: Listing, is_demoted: Bool) -> Place {
+  Place { is_demoted, rank: 0, serial: listing.serial }
+}
+
+// The list is already in that order. So this goes through it twice, and takes the demoted worlds
+// the second time.
 fn walk_list(
   directory: Directory,
   query: Query,
@@ -245,12 +254,11 @@ fn walk_list(
   listings = directory.listings
   var draft = Draft { bytes_left: budget.bytes, work_left: budget.work }
   var is_demoted = from.is_demoted
-  var at =
-    listings.partition_point(each => Place { is_demoted, rank: 0, serial: each.serial } < from)
+  var at = listings.partition_point(each => unranked_place(each, is_demoted) < from)
   loop {
     invariant 0 <= at <= listings.size and (is_demoted or not from.is_demoted)
     invariant every i in at..listings.size {
-      not precedes(Place { is_demoted, rank: 0, serial: listings[i].serial }, from)
+      not precedes(unranked_place(listings[i], is_demoted), from)
     }
 
     invariant every i, listing in listings {
@@ -268,7 +276,7 @@ fn walk_list(
       (is_demoted or not found.place.is_demoted)
         and not precedes(found.place, from)
         and (every i in at..listings.size {
-          precedes(found.place, Place { is_demoted, rank: 0, serial: listings[i].serial })
+          precedes(found.place, unranked_place(listings[i], is_demoted))
         })
         and any listing in listings {
           is_wanted(listing, query, now)
@@ -279,9 +287,7 @@ fn walk_list(
     invariant (draft.bytes_left >= 0 or draft.matches.size == 1)
       and draft.bytes_left + draft.matches.sum(found => wire.match_size(found)) == budget.bytes
     invariant (draft.work_left == budget.work and draft.matches.is_empty())
-      or every i in at..listings.size {
-        precedes(from, Place { is_demoted, rank: 0, serial: listings[i].serial })
-      }
+      or every i in at..listings.size { precedes(from, unranked_place(listings[i], is_demoted)) }
 
     if at == listings.size {
       if is_demoted { return Page { matches: draft.matches, next: none } }
@@ -291,7 +297,7 @@ fn walk_list(
     }
 
     listing = listings[at]
-    place = Place { is_demoted, rank: 0, serial: listing.serial }
+    place = unranked_place(listing, is_demoted)
     if draft.work_left <= 0
         or listing.demotions.covers(began) == is_demoted
           and not draft.offer(listing, place, query, now) {

@@ -9,6 +9,14 @@ const sample_step = 128
 // This many in the sample stand for about a thousand in the list, which is far more than a page.
 const enough_matches = 8
 
+// How many candidates ahead a listing is prefetched, which has to be enough for it to arrive in
+// time. Its mods are found through it, so they're prefetched halfway, once it has.
+const listing_lookahead = 16
+const mods_lookahead = listing_lookahead / 2
+
+// These pages may take longer than those in list order.
+fn shortlist_work(budget: Budget) -> Int { 2 * budget.work }
+
 data Candidate { place: Place, position: Size }
 
 // The candidates are in order. Every wanted world from the page's start up to `end` is among them.
@@ -65,11 +73,9 @@ fn guess_end(
   directory: Directory,
   query: Query,
   progress: Progress,
-  work: Int,
+  budget: Budget,
   now: Now,
 ) -> Place? {
-  proved require 0 <= work <= 1 << 58
-
   claim if result is some(end) { precedes(progress.from, end) }
 
   Progress { began, from } = progress
@@ -85,7 +91,7 @@ fn guess_end(
   }
 
   sample.sort_by(candidate => candidate.place)
-  var matches = 0, work_left = work
+  var matches = 0, work_left = shortlist_work(budget)
   for Candidate { place, position } in sample {
     verdict = judge(listings[position], query, now)
     work_left -= (1 + verdict.work) * sample_step
@@ -148,10 +154,9 @@ fn make_shortlist(
   ranking = directory.standings.as_of(began)
   size = 1 + budget.bytes / wire.min_match_size
 
-  // These pages may take longer than those in list order. Only the guess counts the listings
-  // themselves, which leaves some work to spare in case it's wrong.
-  var work_left = 2 * budget.work
-  var shortlist = Shortlist { end: guess_end(directory, query, progress, work_left, now) }
+  // Only the guess counts the listings themselves, which leaves work to spare in case it's wrong.
+  var work_left = shortlist_work(budget)
+  var shortlist = Shortlist { end: guess_end(directory, query, progress, budget, now) }
   positions = within_reach(directory, query.order, progress, shortlist.end)
   spec reach = shortlist.end
   for at, position in positions {
@@ -165,8 +170,8 @@ fn make_shortlist(
     invariant reach is not some(limit) or shortlist.end is some(end) and not precedes(limit, end)
 
     // The listings are scattered, and waiting for each would take most of the time.
-    if positions.get(at + 16) is some(later) { listings.prefetch(later) }
-    if query.mod_count() > 0 and positions.get(at + 8) is some(soon) {
+    if positions.get(at + listing_lookahead) is some(later) { listings.prefetch(later) }
+    if query.mod_count() > 0 and positions.get(at + mods_lookahead) is some(soon) {
       listings[soon].world.mods.ids.prefetch(0)
     }
 
