@@ -1,7 +1,6 @@
 // How many worlds the list and each site may have.
 //
-// Every listing takes a share, even if it's hidden, and so does the withdrawal of an unlisted
-// world.
+// Every listing takes a share, even if it's hidden, and so does an unlisted world's withdrawal.
 import addr { Addr, Endpoint }
 import ./directory { Rejection }
 import ./listing { Listing }

@@ -2,8 +2,7 @@
 // for claims. None of this runs.
 //
 // A place comes from a listing's serial and demotions, and from its standing in a snapshot. Paging
-// relies on `keeps_places`, which covers both. The others are what the list's methods claim of
-// each.
+// relies on `keeps_places`, which covers both. It follows from the others, which each cover a part.
 import addr { Endpoint }
 import ./changes { is_stale }
 import ./demotions { is_live }
