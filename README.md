@@ -1,62 +1,73 @@
 # Survival World Browser
 
-A UDP server list for a survival game. Hosts announce their world's description, population, season, mods and reset schedule. A player asks for worlds with room for a party, with the liveliest or the most recently reset first if they like, and gets a packet of matches with a marker for the next one. A world that misses any of their preferences isn't shown. The server keeps no session for any player, calculates recurring resets in each host's time zone, and puts hosts whose populations jump implausibly last.
+This is a server list for a survival game, which helps a group of players to find a world with room for all of them. Each host announces its world's population, season, mods and description over UDP, and when it resets, which erases everything that's been built. A player sends the size of their party and their preferences, and gets a page of the worlds that meet them all, with a marker for the next page. The server keeps no session for any player. It calculates recurring resets in each host's time zone, and demotes a host whose population jumps implausibly, so that its world comes last.
 
-PROTOCOL.md has the packets, and NOTES.md has the rules.
+PROTOCOL.md describes the packets, NOTES.md lists the rules, and AGENTS.md says where things are in the code.
 
 ## Run it
 
-    stet build
-    tmp/main --listen 127.0.0.1:27900
+Build the server with `stet build`, and start it:
 
-In another terminal, with the Python demo client:
+    $ tmp/main --listen 127.0.0.1:27900
+    listening on 127.0.0.1:27900
 
-    demo/client.py 127.0.0.1:27900 announce Norrland 12 40 --port 7777 --season winter --mods 3 8 --reset 2027-01-07T19:00 --every 14 --description "No raids before 18:00"
-    demo/client.py 127.0.0.1:27900 announce Gotland 38 40 --port 7778
-    demo/client.py 127.0.0.1:27900 find 4 --seasons winter spring
+In another terminal, use the Python demo client to announce two worlds, and to find one for a party of four. A world is shown for three minutes after it's announced, so search within that time.
 
-That finds Norrland, with its description on the next line. Gotland has no room for four. Add `--days 15` and it finds nothing, since Norrland resets before then. `--reset` is a local time in `--zone`, which is Europe/Stockholm by default, so it's refused if it has an offset or isn't a whole minute. When the client fails, it says why on standard error, and its exit code isn't 0.
+    $ demo/client.py 127.0.0.1:27900 announce Norrland 12 40 --port 7777 --season winter --mods 3 8 --reset 2050-01-06T19:00 --every 14 --description "No raids before 18:00"
+    listed, resets 2050-01-06 18:00 UTC
+    $ demo/client.py 127.0.0.1:27900 announce Gotland 38 40 --port 7778
+    listed, never resets
+    $ demo/client.py 127.0.0.1:27900 find 4
+    Norrland: 127.0.0.1 port 7777, 12/40, winter, mods [3, 8], never was reset, resets 2050-01-06 18:00 UTC
+      No raids before 18:00
 
-    demo/client.py 127.0.0.1:27900 find 2 --order liveliest --least 10 --limit 1
-    demo/client.py 127.0.0.1:27900 find 2 --order freshest --since 2027-01-01
+Gotland has no room for four. It has room for two, and comes first if they ask for the liveliest world:
 
-The first finds Gotland, and stops there. The second finds Norrland, once its first reset has passed.
+    $ demo/client.py 127.0.0.1:27900 find 2 --order liveliest --limit 1
+    Gotland: 127.0.0.1 port 7778, 38/40, spring, mods [], never was reset, never resets
 
-`--max-worlds` (100,000) and `--max-worlds-per-site` (500 for an IPv4 address or an IPv6 /48) limit the list. Nothing is saved: after a restart the list fills again as hosts announce. SIGTERM stops it.
+`find` can also choose by `--seasons` and `--mods`, and ask for a world that lasts for some `--days`, has at `--least` so many players, or was reset `--since` a date. A host's `--reset` is a local time in `--zone`, which is Europe/Stockholm by default, so it's refused if it has an offset or isn't a whole minute. When the client fails, it says why on standard error, and its exit code isn't 0.
+
+The list holds 100,000 worlds, and 500 from any one site. The server's flags `--max-worlds` and `--max-worlds-per-site` change those quotas. Nothing is saved, so after a restart the list fills again as hosts announce. SIGTERM stops the server. It exits with 2 if a flag is wrong, and with 1 if it can't listen.
 
 **Hosts: only an earlier date in your schedule survives the list's restart.** To keep showing a last reset, go on announcing a recurring schedule from a date that has passed, and don't move that date forward after each reset.
 
-## Measurements
+## Terms
 
-These are for a full list of 100,000 worlds, on one core of a shared virtual machine. The times are the server's own, and typical: the same page sometimes took three times as long when the machine was busy.
-
-| A page | Order 0 | Orders 1 and 2 |
-|-|-|-|
-| when most worlds match | 0.015 ms, as before there were orders | 0.25 ms, and about 1.2 ms for a search's last few |
-| when no world has room | 0.5 ms, for 4 pages in all | 1.5 ms, for 1 page |
-| when nearly all are ruled out by their two mods | 0.3 ms, for 10 pages | 1.2 ms, for 5 pages |
-| of the largest worlds, against 340 mod ids | 0.2 ms | 0.8 ms |
-| after the calendar has been set back | 0.55 ms | 1.8 ms |
-
-So some 600 of the costliest pages a second keep the server busy. A page in order 1 or 2 looks at every world's rank, so it takes longer on a larger list. Order 0 passes over more worlds for each page than it used to: with no room anywhere, it took 20 pages of 0.1 ms.
-
-The list takes about 96 MB at its peak, or 201 MB with the largest worlds. That's 54 MB more than before there were orders, however often hosts announce. It was measured with the uptime sped up 60 times, over nearly three hours of that, while every population kept changing and worlds came and went.
-
-Those figures are from before there were descriptions. They add 2 MB, or 24 MB if every world has 200 bytes, and about 0.05 ms to a page when no world has room.
-
-Each world's allowance and late-moved reset add about 2 MB more, and up to a tenth to such a page.
-
-A refused or repeated announcement takes about 2 µs, as one with no cookie does, and an accepted one with a schedule about 15 µs. So does a repeat if the calendar has just been moved, for three minutes at most. While one socket sent weekly schedules as fast as it could for eight seconds, typically half a million a second, another host was answered 25 to 37 times of 40, whether the sequences rose, fell or stayed the same. With no cookie it was 16 to 29.
-
-Once a minute, requests wait about 1 ms for a snapshot, or 20 ms if the calendar has just been moved. They also wait about 15 ms for a sweep that forgets a world, much as they did before.
+- A **site** is an IPv4 address or an IPv6 /48.
+- A **cookie** is a number that the server sends to an address in a **challenge**. A client sends it back to show that the address is really its own.
+- A **sequence** is a number that a host raises with each new message, so that the server can tell a late or repeated one.
+- **Order 0** puts the first announced world first, **order 1** the liveliest, and **order 2** the most recently reset.
+- A **jump** is a change in population of more than 20 players, plus one for every two seconds.
+- A **grace** runs from five minutes before a reset that was announced in time until ten minutes after it. No change during it is a jump.
 
 ## How paging works without sessions
 
-Every world has a serial number, and the server remembers when it was demoted. A marker holds the time when the search began and the place that it has reached, under a seal. Once a minute, the server also takes a snapshot of every world's population and last reset, which all searches share, and it keeps each for 61 minutes. Each page ranks the worlds by the demotions and the snapshot from when its search began, so no world moves during a search, though its population and its resets are always the latest.
+Every world has a serial number, and the server remembers when it was demoted. A marker holds the time when the search began and the place that it has reached, under a seal. Once a minute, the server also takes a snapshot of every world's population and last reset, which all searches share, and it keeps each for 61 minutes. Each page ranks the worlds by the demotions and the snapshot from when its search began, so no world moves during a search, though its population and its resets are always the latest. A change can take a minute to reach the order of a new search.
+
+## Measurements
+
+These are typical times for a full list of 100,000 worlds, on one core of a shared virtual machine. They leave out the network. They vary by machine: another was over three times as fast when no world had room.
+
+| A page | Order 0 | Orders 1 and 2 |
+|-|-|-|
+| when most worlds match | 0.01 ms | 0.35 ms, and longer for a search's last few |
+| when no world has room | 2.5 ms, for 4 pages in all | 5 ms, for 1 page |
+| when all are ruled out by their two mods | 0.7 ms, for 10 pages | 3 ms, for 5 pages |
+| of the largest worlds, against 340 mod ids | 0.3 ms | 1.2 ms |
+| after the calendar has been set back | 0.5 ms | 2 ms |
+
+So some 200 of the costliest pages a second keep the server busy, and two or three sites may ask for that many. A page in order 1 or 2 looks at every world's rank, so it takes longer on a larger list.
+
+The server takes about 100 MB once it has an hour of snapshots, or 230 MB if every world has the longest name and description and 255 mods.
+
+An accepted announcement with a schedule takes about 18 µs. A refused or repeated one takes about 1 µs, or 5 µs with receiving and sending, as one with no cookie does. For up to three minutes after the calendar is moved, a repeat can cost as much as a new one.
+
+Once a minute, requests wait about 5 ms for a snapshot, or 20 ms if the calendar has just been moved. They also wait about 35 ms whenever the server sweeps away a silent world, which is at most once a minute.
 
 ## What it doesn't prevent
 
-- The list can't tell who's honest. A world has a grace around a reset that it announced in time, but a crash, or a rush after a restart with no reset, can still demote it. So can a fall after a reset that was moved in its last minute, outside any grace that it had earned. There's no least time between graces, so a liar who keeps announcing new resets can stay in one.
+- The list can't tell who's honest. A world has a grace around a reset that it announced in time, but a crash, or a rush after a restart with no reset, can still demote it. A reset that was moved in its last minute excuses no fall, apart from any grace that it had earned. There's no least time between graces, so a liar who keeps announcing new resets can stay in one.
 - A withdrawal excuses a fall for only five minutes. So a world of 250 players is demoted if it comes back empty six minutes after withdrawing.
 - A host that restarts its sequence, or whose port changes, is shown as it was for up to three minutes, even if its world has filled up or closed.
 - The list can't tell a host whose clock is fast from a late postponement. A reset that's moved or cancelled less than a minute before it's due, or at that instant, counts as the last reset once its time has passed, even if it never happened. One that's moved a minute or more ahead doesn't, even if it did.
@@ -72,6 +83,8 @@ Every world has a serial number, and the server remembers when it was demoted. A
   - A search for rare mods can take hundreds of pages.
 
 ## What's proved
+
+Stet's prover checks the statements below for every possible input, apart from those that are called only tested. Above all, a world that keeps matching appears exactly once in a search, no result lacks room for the party or resets before its date, and no reply is larger than its request. `stet prove` runs the proofs.
 
 The proofs follow a request from its bytes to those of its reply, within one run of the server. A restart forgets every world, sequence, demotion and remembered reset, and ends every search. The main claims are on `Browser.answer` and `Browser.handle`, in src/browser.stet, and `stet prove --list-claims` lists them all.
 
@@ -118,11 +131,14 @@ The proofs follow a request from its bytes to those of its reply, within one run
 
 ## What's only tested
 
-Besides what's named above:
-- That a valid announcement or withdrawal is read, that a malformed request is refused, and which code a refusal has. A separate client sends those, with large values and with damage.
-- That main hands `Browser` the bytes that arrived, the right times and the quotas from its flags, and sends each reply. Restarts and shutdown are tested too.
-- That a seal covers every bit of its marker, and that stale listings and withdrawals are swept away in time to free their share of the quotas.
-- That the work for one page is limited, that a first page isn't empty when most worlds match (within the limits under "What it doesn't prevent"), and that no more than 61 snapshots are kept.
-- That every zone in the tz database is known, and that none is a day behind UTC or leaps by more, going by four days of each year from 1971 to 2040.
+`stet test --scripts` runs the tests. Besides what's named above, these are tested and not proved:
+- A valid announcement or withdrawal is read, a malformed request is refused, and each refusal has the right code. A separate client sends those requests, with large values and with damage.
+- The server's main loop hands `Browser` the bytes that arrived, the right times and the quotas from its flags, and sends each reply. It restarts and shuts down cleanly, and says why if it can't start.
+- A seal covers every bit of its marker.
+- Stale listings and withdrawals are swept away in time to free their share of the quotas.
+- The work for one page is limited, and no more than 61 snapshots are kept.
+- A first page isn't empty when most worlds match, within the limits under "What it doesn't prevent".
+- Every zone in the tz database is known, and none is a day behind UTC or leaps by more, going by four days of each year from 1971 to 2040.
+- The demo client announces and finds worlds, and refuses a value that it can't send.
 
 Beside the proofs, reset dates are compared with a walk through the calendar, jumps and graces with a model that keeps every announcement, and whole searches in every order, with their last resets, with a model that does too. test/full_list.py pages through 100,000 worlds in every order on the built server.
